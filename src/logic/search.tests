@@ -1,0 +1,27 @@
+import ./formula { Link, both, either, negation }
+
+fn at_most(variable: Size, limit: Int) -> Formula { :atom(:at_most(variable, limit)) }
+
+fn no_more_than(left: Size, right: Size) -> Formula { :atom(:link(Link { left, right })) }
+
+fn wide_ranges(count: Size) -> List<Range> {
+  List.filled(count, Range { low: 0, high: 1_000_000_000_000 })
+}
+
+test "a world is found in a gap of one value, and none where the gap closes" {
+  expect find_world([at_most(0, 500), negation(at_most(0, 499))], wide_ranges(1)) == [500]
+  expect find_world([at_most(0, 499), negation(at_most(0, 499))], wide_ranges(1)) is none
+}
+
+test "a bound carries along a chain of links" {
+  chain = [no_more_than(0, 1), no_more_than(1, 2), at_most(2, 40)]
+  expect find_world([formula.all_of(chain), negation(at_most(0, 39))], wide_ranges(3)) == [40; 3]
+  expect not is_possible([formula.all_of(chain), negation(at_most(0, 40))], wide_ranges(3))
+}
+
+test "a clash isn't found again for each way to satisfy the goals before it" {
+  var goals = List.filled_by(60, i => either(at_most(i + 2, 5), negation(at_most(i + 2, 9))))
+  goals.push(either(both(at_most(0, 5), at_most(1, 5)), both(at_most(0, 3), at_most(1, 9))))
+  goals.push(negation(either(at_most(1, 9), at_most(0, 1))))
+  expect not is_possible(goals, wide_ranges(62))
+}
