@@ -1,6 +1,7 @@
 // A set of worlds, which a search narrows by assuming one atom at a time.
 import ./formula { Atom, Formula, Link, Variable, World }
 import ./formula { atom_holds, holds, link_holds, value_of }
+import ./loops
 
 // Values are never negative, which is what lets a loop of links be refuted.
 pub type Value = Int where it >= 0
@@ -119,7 +120,11 @@ pub fn Region.assuming(self, atom: Atom, answer: Bool) -> Region? {
         part.ranges[variable] = Range { ..range, low: max(range.low, limit + 1) }
       }
     }
-    :link(link) => part.links.push(if answer { link } else { link.opposite() })
+    :link(link) => {
+      assumed = if answer { link } else { link.opposite() }
+      if loops.closes_impossible_loop(assumed, @links) { return none }
+      part.links.push(assumed)
+    }
   }
 
   tightened(part)

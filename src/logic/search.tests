@@ -25,3 +25,14 @@ test "a clash isn't found again for each way to satisfy the goals before it" {
   goals.push(negation(either(at_most(1, 9), at_most(0, 1))))
   expect not is_possible(goals, wide_ranges(62))
 }
+
+test "a loop of links is refuted without counting through the range" {
+  // x <= y and y <= 35% of z, but x is over some share of z.
+  y_within = Formula.atom(:link(Link { left: 1, right: 2, left_scale: 100, right_scale: 35 }))
+  for (percent, is_room) in [(34, true), (35, false), (36, false)] {
+    x_within =
+      Formula.atom(:link(Link { left: 0, right: 2, left_scale: 100, right_scale: percent }))
+    expect is_possible([no_more_than(0, 1), y_within, negation(x_within)], wide_ranges(3))
+      == is_room
+  }
+}

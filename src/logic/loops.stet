@@ -1,0 +1,84 @@
+// Refutes links that go round in a loop, such as x <= y and y < x. Raising bounds would show the
+// same thing in the end, but only after counting up through a whole range.
+import ./formula { Link, Variable, World, link_holds, value_of }
+
+type WideScale = i128 where it >= 1
+
+// What a path of links says about its two ends. It reads as a Link does.
+type Path {
+  left: Variable,
+  right: Variable,
+  left_scale: WideScale,
+  right_scale: WideScale,
+  is_strict: Bool,
+}
+
+spec fn path_holds(path: Path, world: [Int]) -> Bool {
+  left = path.left_scale * value_of(world, path.left)
+  right = path.right_scale * value_of(world, path.right)
+  if path.is_strict { left < right } else { left <= right }
+}
+
+// Whether a world has no negative value, and satisfies every link.
+pub spec fn obeys(world: [Int], links: [Link]) -> Bool {
+  (every value in world { value >= 0 }) and every link in links { link_holds(link, world) }
+}
+
+// If this is true, `link` contradicts the others. False promises nothing.
+pub fn closes_impossible_loop(link: Link, others: [Link]) -> Bool {
+  claim every world: World {
+    if result and obeys(world, others) { not link_holds(link, world) }
+  }
+
+  Link { left, right, left_scale, right_scale, is_strict } = link
+  leads_to_contradiction(Path { left, right, left_scale, right_scale, is_strict }, others, [right])
+}
+
+fn leads_to_contradiction(path: Path, links: [Link], visited: [Variable]) -> Bool {
+  claim every world: World {
+    if result and obeys(world, links) { not path_holds(path, world) }
+  }
+
+  if path.right == path.left {
+    return path.is_strict and path.left_scale >= path.right_scale
+  }
+
+  for link in links {
+    if link.left != path.right or visited.has(link.right) { continue }
+
+    // A path whose scales overflow is left to the slow way, which gives the same answer.
+    longer = extended(path, link) else continue
+    if leads_to_contradiction(longer, links, visited + [link.right]) { return true }
+  }
+
+  false
+}
+
+fn extended(path: Path, link: Link) -> Path? {
+  require link.left == path.right
+  claim every world: World {
+    if result is some(longer) and path_holds(path, world) and link_holds(link, world) {
+      path_holds(longer, world)
+    }
+  } by {
+    scales_multiply(path, link, world)
+  }
+
+  Path {
+    left: path.left,
+    right: link.right,
+    left_scale: try path.left_scale.checked_mul(link.left_scale),
+    right_scale: try path.right_scale.checked_mul(link.right_scale),
+    is_strict: path.is_strict or link.is_strict,
+  }
+}
+
+proof fn scales_multiply(path: Path, link: Link, world: [Int]) {
+  require link.left == path.right, path_holds(path, world), link_holds(link, world)
+
+  spec first = path.left_scale * link.left_scale * value_of(world, path.left)
+  spec middle = path.right_scale * link.left_scale * value_of(world, link.left)
+  spec last = path.right_scale * link.right_scale * value_of(world, link.right)
+  claim if path.is_strict { first < middle } else { first <= middle }
+  claim if link.is_strict { middle < last } else { middle <= last }
+}
