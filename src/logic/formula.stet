@@ -63,7 +63,7 @@ pub fn Link.opposite(self) -> Link {
 }
 
 // Constants are folded away, so that rules which the known facts rule out cost nothing later.
-pub fn choose(take condition: Formula, take then: Formula, take otherwise: Formula) -> Formula {
+pub fn choose(condition: Formula, then: Formula, otherwise: Formula) -> Formula {
   claim every world: World {
     holds(result, world) == holds(if holds(condition, world) { then } else { otherwise }, world)
   }
@@ -80,13 +80,13 @@ pub fn choose(take condition: Formula, take then: Formula, take otherwise: Formu
   :branch(Frozen.of(condition), Frozen.of(then), Frozen.of(otherwise))
 }
 
-pub fn negation(take formula: Formula) -> Formula {
+pub fn negation(formula: Formula) -> Formula {
   claim every world: World { holds(result, world) != holds(formula, world) }
 
   choose(formula, :constant(false), :constant(true))
 }
 
-pub fn both(take a: Formula, take b: Formula) -> Formula {
+pub fn both(a: Formula, b: Formula) -> Formula {
   claim every world: World {
     holds(result, world) == (holds(a, world) and holds(b, world))
   }
@@ -94,7 +94,7 @@ pub fn both(take a: Formula, take b: Formula) -> Formula {
   choose(a, b, :constant(false))
 }
 
-pub fn either(take a: Formula, take b: Formula) -> Formula {
+pub fn either(a: Formula, b: Formula) -> Formula {
   claim every world: World { holds(result, world) == (holds(a, world) or holds(b, world)) }
 
   choose(a, :constant(true), b)
