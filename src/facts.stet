@@ -1,0 +1,122 @@
+// The facts that a rule book asks about, and the values that each can take.
+import scan { Scanner }
+import time
+import ./logic/region { Range, Value }
+import ./syntax { Word }
+
+// A position in a Catalog.
+pub type FactId = Size
+
+// Every value is held as a whole number: hundredths, a count, a day, or a position among choices.
+pub type Kind = number | count | date | choice(List<Text>)
+
+// A building fact has two values, the existing one and the proposed one. A parcel fact has one.
+pub type Scope = parcel | building
+
+pub data Fact { name: Text, scope: Scope, kind: Kind }
+pub type Catalog { pub readonly facts: List<Fact> = [], ids: Map<Text, FactId> = Map() }
+
+type Hundredths = Decimal(2)
+
+// An unknown number needs a largest value. This one is far beyond any measure of land.
+const largest_number = 1_000_000_000_000
+
+// A fact with one of these names couldn't be told from the syntax around it.
+const reserved_names = ["not", "no", "waived"]
+const reserved_choices = ["not", "unknown", "unchanged"]
+
+pub fn yes_or_no() -> Kind { :choice(["no", "yes"]) }
+
+pub fn Kind.range(self) -> Range {
+  high = match self {
+    :number => largest_number * 100
+    :count => largest_number
+    :date => syntax.last_day
+    :choice(names) => names.size - 1
+  }
+
+  Range { low: 0, high }
+}
+
+pub fn Catalog.find(self, name: Str) -> FactId? { @ids.get(name) }
+
+pub fn Catalog.add(edit self, take fact: Fact) -> FactId {
+  require @find(fact.name) is none
+
+  id = @facts.size
+  @ids[fact.name] = id
+  @facts.push(fact)
+  id
+}
+
+pub fn Catalog.look_up(self, input: Scanner, name: Word) -> FactId {
+  @find(name.text) else fail input.error_at(name.at, "no fact is called `{name.text}`")
+}
+
+pub fn Catalog.check_new_name(self, input: Scanner, name: Word) {
+  if @find(name.text) is not none or reserved_names.has(name.text) {
+    fail input.error_at(name.at, "the name `{name.text}` is taken")
+  }
+
+  if name.text.has('.') {
+    fail input.error_at(name.at, "a fact's name can't have a dot")
+  }
+}
+
+// Reads what follows `parcel` or `building`, such as `height: number`.
+pub fn Catalog.read_declaration(edit self, edit input: Scanner, scope: Scope) {
+  name = syntax.word(edit input, "a name for the fact")
+  @check_new_name(input, name)
+  input.expect_token(":")
+  _ = @add(Fact { name: name.text, scope, kind: read_kind(edit input) })
+}
+
+fn read_kind(edit input: Scanner) -> Kind {
+  if syntax.eat(edit input, "number") { return :number }
+  if syntax.eat(edit input, "count") { return :count }
+  if syntax.eat(edit input, "date") { return :date }
+  if syntax.eat(edit input, "yes") {
+    syntax.need(edit input, "or no")
+    return yes_or_no()
+  }
+
+  if not syntax.eat(edit input, "one") {
+    fail input.error("expected `number`, `count`, `date`, `yes or no` or `one of`")
+  }
+
+  syntax.need(edit input, "of")
+  read_choices(edit input)
+}
+
+pub fn read_choices(edit input: Scanner) -> Kind {
+  names = syntax.words(edit input, "a name")
+  if names.first_where(name => reserved_choices.has(name.text)) is some(name) {
+    fail input.error_at(name.at, "the name `{name.text}` is taken")
+  }
+
+  :choice(names.map(name => name.text))
+}
+
+pub fn Fact.read_value(self, edit input: Scanner) -> Value {
+  word = syntax.word(edit input, "a value for `{@name}`")
+  if @kind.parse(word.text) is some(value) and 0 <= value <= @kind.range().high { return value }
+  fail input.error_at(word.at, "`{@name}` must be {@kind.description()}")
+}
+
+fn Kind.parse(self, text: Str) -> Int? {
+  match self {
+    :number => Hundredths.read(text)?.units
+    :count => text.to_int()
+    :date => syntax.day_of(try time.Date.parse(text))
+    :choice(names) => names.find_where(name => name == text)
+  }
+}
+
+fn Kind.description(self) -> Text {
+  match self {
+    :number => "a number from 0 to {largest_number}, with at most two decimal places"
+    :count => "a whole number from 0 to {largest_number}"
+    :date => "a date, such as 1987-06-30"
+    :choice(names) => "one of {names.join(", ")}"
+  }
+}
