@@ -14,7 +14,7 @@ pub type Kind = number | count | date | choice(List<Text>)
 pub type Scope = parcel | building
 
 pub data Fact { name: Text, scope: Scope, kind: Kind }
-pub type Catalog { pub readonly facts: List<Fact> = [], ids: Map<Text, FactId> = Map() }
+pub type Catalog { pub readonly facts: List<Fact>, ids: Map<Text, FactId> }
 
 type Hundredths = Decimal(2)
 
@@ -37,6 +37,8 @@ pub fn Kind.range(self) -> Range {
 
   Range { low: 0, high }
 }
+
+pub fn Catalog.new() -> Catalog { Catalog { facts: [], ids: Map() } }
 
 pub fn Catalog.find(self, name: Str) -> FactId? { @ids.get(name) }
 

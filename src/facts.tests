@@ -1,5 +1,5 @@
 fn declared(declaration: Str) -> Fact {
-  var catalog = Catalog {}, input = syntax.scanner(declaration)
+  var catalog = Catalog.new(), input = syntax.scanner(declaration)
   while not syntax.is_finished(edit input) { catalog.read_declaration(edit input, :building) }
   catalog.facts[0]
 }

@@ -1,0 +1,110 @@
+// The limits that rules set, such as `height <= 35`, and the conditions that are made of them.
+import scan { Scanner }
+import ./facts { Catalog, FactId }
+import ./logic/region { Value }
+import ./syntax
+
+// With `percent_of`, the value is in hundredths of a percent of that fact, and isn't 0.
+pub data Amount { value: Value, percent_of: FactId? = none }
+
+pub type Limit = at_most(Amount) | at_least(Amount) | one_of(List<Value>) | none_of(List<Value>)
+pub data Test { fact: FactId, limit: Limit }
+
+pub type Condition =
+  | test(Test)
+  | opposite(Condition)
+  | all_of(List<Condition>)
+  | any_of(List<Condition>)
+
+pub fn always() -> Condition { :all_of([]) }
+
+// `not` binds tightest, then `and`, and then `or`.
+pub fn read_condition(edit input: Scanner, catalog: Catalog) -> Condition {
+  start = syntax.next_offset(edit input)
+  read_alternatives(edit input, catalog) catch TooDeep {} {
+    fail input.error_at(start, "this condition is nested too deeply")
+  }
+}
+
+fn read_alternatives(edit input: Scanner, catalog: Catalog) -> Condition {
+  var alternatives = List<Condition>()
+  loop {
+    var parts: List<Condition> = [read_operand(edit input, catalog)]
+    while syntax.eat(edit input, "and") { parts.push(read_operand(edit input, catalog)) }
+    alternatives.push(:all_of(parts))
+    if not syntax.eat(edit input, "or") { return :any_of(alternatives) }
+  }
+}
+
+fn read_operand(edit input: Scanner, catalog: Catalog) -> Condition {
+  max_depth 200  // This only keeps a damaged file from overflowing the stack.
+
+  if syntax.eat(edit input, "not") { return :opposite(read_operand(edit input, catalog)) }
+  if input.eat_token("(") {
+    inner = read_alternatives(edit input, catalog)
+    input.expect_token(")")
+    return inner
+  }
+
+  read_comparison(edit input, catalog)
+}
+
+// A rule's own limit includes its boundary, so it can't use < or >.
+pub fn read_test(edit input: Scanner, catalog: Catalog) -> Test {
+  start = syntax.next_offset(edit input)
+  :test(test) = read_comparison(edit input, catalog)
+    else fail input.error_at(start, "a limit is written with `<=`, `>=`, `is` or `is not`")
+  test
+}
+
+fn read_comparison(edit input: Scanner, catalog: Catalog) -> Condition {
+  fact = catalog.look_up(input, syntax.word(edit input, "the name of a fact"))
+  if catalog.facts[fact].kind is :choice(_) {
+    return :test(Test { fact, limit: read_selection(edit input, catalog.facts[fact]) })
+  }
+
+  operator = Operator.all.first_where(each => input.eat_token(each.symbol))
+    else fail input.error("expected `<=`, `>=`, `<` or `>`")
+  amount = read_amount(edit input, catalog, fact)
+  match operator {
+    :at_most => :test(Test { fact, limit: :at_most(amount) })
+    :at_least => :test(Test { fact, limit: :at_least(amount) })
+    :below => :opposite(:test(Test { fact, limit: :at_least(amount) }))
+    :above => :opposite(:test(Test { fact, limit: :at_most(amount) }))
+  }
+}
+
+// The longer symbols have to come first.
+table Operator | symbol: Str {
+  at_most      | "<="
+  at_least     | ">="
+  below        | "<"
+  above        | ">"
+}
+
+fn read_selection(edit input: Scanner, fact: facts.Fact) -> Limit {
+  syntax.need(edit input, "is")
+  is_excluded = syntax.eat(edit input, "not")
+  var values: List<Value> = [fact.read_value(edit input)]
+  while input.eat_token(",") { values.push(fact.read_value(edit input)) }
+  if is_excluded { :none_of(values) } else { :one_of(values) }
+}
+
+fn read_amount(edit input: Scanner, catalog: Catalog, fact: FactId) -> Amount {
+  value = catalog.facts[fact].read_value(edit input)
+  if not input.eat_token("%") { return Amount { value } }
+
+  syntax.need(edit input, "of")
+  name = syntax.word(edit input, "the name of a fact")
+  base = catalog.look_up(input, name)
+  if catalog.facts[fact].kind is not :number or catalog.facts[base].kind is not :number {
+    fail input.error_at(name.at, "a percentage compares two facts that are numbers")
+  }
+
+  // If a proposal could change the base, a share could grow worse while its own fact stood still.
+  if catalog.facts[base].scope is :building or base == fact {
+    fail input.error_at(name.at, "a percentage must be of another fact, about the parcel")
+  }
+
+  Amount { value, percent_of: if value == 0 { none } else { base } }
+}
