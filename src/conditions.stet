@@ -85,8 +85,7 @@ table Operator | symbol: Str {
 fn read_selection(edit input: Scanner, fact: facts.Fact) -> Limit {
   syntax.need(edit input, "is")
   is_excluded = syntax.eat(edit input, "not")
-  var values: List<Value> = [fact.read_value(edit input)]
-  while input.eat_token(",") { values.push(fact.read_value(edit input)) }
+  values = fact.read_values(edit input)
   if is_excluded { :none_of(values) } else { :one_of(values) }
 }
 

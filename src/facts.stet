@@ -105,6 +105,12 @@ pub fn Fact.read_value(self, edit input: Scanner) -> Value {
   fail input.error_at(word.at, "`{@name}` must be {@kind.description()}")
 }
 
+pub fn Fact.read_values(self, edit input: Scanner) -> List<Value> {
+  var values: List<Value> = [@read_value(edit input)]
+  while input.eat_token(",") { values.push(@read_value(edit input)) }
+  values
+}
+
 fn Kind.parse(self, text: Str) -> Int? {
   match self {
     :number => Hundredths.read(text)?.units

@@ -1,0 +1,27 @@
+// A town's zoning rules, once they have been read and checked.
+import ./conditions { Condition, Test }
+import ./facts { Catalog, FactId }
+import ./syntax { Day }
+
+// `until` is the first day on which it's no longer in force.
+pub data Period { start: Day, until: Day? }
+
+pub data Provision {
+  citation: Text,
+  source: Text,  // Such as "district R1".
+  area: Test,    // Which parcels it covers.
+  period: Period,
+  condition: Condition,
+  standard: Test?,  // This is none if the provision waives the requirement.
+  wording: Text,
+}
+
+// One thing that a proposal is judged on, such as its greatest height. The first provision that
+// applies controls it, so they're in order of precedence.
+pub data Requirement { name: Text, provisions: List<Provision> }
+
+pub data Book { catalog: Catalog, district: FactId, requirements: List<Requirement> }
+
+pub fn Period.includes(self, day: Int) -> Bool {
+  @start <= day and not (@until is some(until) and until <= day)
+}
