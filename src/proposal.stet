@@ -1,0 +1,128 @@
+// What's known about one parcel, the building on it and the change that's proposed.
+import scan { Scanner }
+import time
+import ./book { Book }
+import ./facts { FactId }
+import ./logic/formula { Variable }
+import ./logic/region { Range }
+import ./syntax { Day, Word }
+
+pub type Stage = existing | proposed
+
+// A proposal holds its book, so it can't be judged by one whose facts are numbered another way.
+pub type Proposal {
+  pub readonly book: Frozen<Book>,
+  pub readonly parcel: Text,
+  pub readonly as_of: time.Date,
+
+  // The values that each variable could have. Fact n has variables 2n and 2n + 1.
+  pub readonly ranges: List<Range>,
+
+  // Building facts that are known to stay as they are, whether or not their value is known.
+  unchanged: Set<FactId> = Set(),
+}
+
+// A proposal of which nothing is known yet, to be judged by the rules in force on `as_of`.
+pub fn Proposal.new(take book: Frozen<Book>, parcel: Str, as_of: time.Date) -> Proposal {
+  ranges = book.catalog.facts.flat_map(fact => List.filled(2, fact.kind.range()))
+  Proposal { book, parcel, as_of, ranges }
+}
+
+pub fn Proposal.today(self) -> Day { syntax.day_of(@as_of) }
+
+// Where the two stages can't differ, they share one variable.
+pub fn Proposal.variable(self, fact: FactId, stage: Stage) -> Variable {
+  may_change = @book.catalog.facts[fact].scope is :building and not @unchanged.has(fact)
+  if stage is :proposed and may_change { 2 * fact + 1 } else { 2 * fact }
+}
+
+// The name under which a proposal would state this variable.
+pub fn Proposal.name_of(self, variable: Variable) -> Text {
+  fact = @book.catalog.facts[variable / 2]
+  match fact.scope {
+    :parcel => fact.name
+    :building => "{Stage.all[variable % 2].name}.{fact.name}"
+  }
+}
+
+// States one fact as a line of a proposal would, in place of whatever was known about it. If this
+// fails, the proposal is as it was.
+pub fn Proposal.state(edit self, name: Str, value: Str) {
+  var input = syntax.scanner(value)
+  (fact, stage) = @resolve(input, Word { text: name, at: 0 })
+  statement = @read_statement(edit input, fact, stage)
+  input.expect_end()
+  @record(fact, stage, statement)
+}
+
+type Statement = within(Range) | unchanged
+
+fn Proposal.resolve(self, input: Scanner, name: Word) -> (FactId, Stage) {
+  (prefix, rest) = name.text.cut('.')
+  fact = @book.catalog.look_up(input, Word { text: rest else prefix, at: name.at })
+  plain = @book.catalog.facts[fact].name
+  match @book.catalog.facts[fact].scope {
+    :parcel if rest is none => (fact, :existing)
+    :parcel => fail input.error_at(name.at, "this is a fact about the parcel, so write `{plain}`")
+    :building => {
+      if rest is not none and Stage.from_name(prefix) is some(stage) { return (fact, stage) }
+      fail input.error_at(name.at, "write `existing.{plain}` or `proposed.{plain}`")
+    }
+  }
+}
+
+fn Proposal.read_statement(self, edit input: Scanner, id: FactId, stage: Stage) -> Statement {
+  fact = @book.catalog.facts[id]
+  at = syntax.next_offset(edit input)
+  if syntax.eat(edit input, "unknown") { return :within(fact.kind.range()) }
+  if syntax.eat(edit input, "unchanged") {
+    if stage is not :proposed {
+      fail input.error_at(at, "only a proposed fact can be unchanged")
+    }
+
+    return :unchanged
+  }
+
+  low = fact.read_value(edit input)
+  is_range = fact.kind is not :choice(_) and syntax.eat(edit input, "to")
+  high = if is_range { fact.read_value(edit input) } else { low }
+  if high < low {
+    fail input.error_at(at, "a range has to start at its low end")
+  }
+
+  :within(Range { low, high })
+}
+
+fn Proposal.record(edit self, fact: FactId, stage: Stage, statement: Statement) {
+  match statement {
+    :unchanged => @unchanged.add(fact)
+    :within(range) => {
+      if stage is :proposed { _ = @unchanged.swap_remove(fact) }
+      @ranges[@variable(fact, stage)] = range
+    }
+  }
+}
+
+// Reads a proposal. README.md describes the format.
+pub fn read_proposal(take book: Frozen<Book>, text: Str) -> Proposal {
+  var input = syntax.scanner(text)
+  syntax.need(edit input, "parcel")
+  parcel = syntax.quoted(edit input, "the parcel's number")
+  syntax.need(edit input, "as of")
+  var proposal = Proposal.new(book, parcel.text, syntax.date(edit input))
+
+  var seen = Set<Text>()
+  while not syntax.is_finished(edit input) {
+    name = syntax.word(edit input, "the name of a fact")
+    (fact, stage) = proposal.resolve(input, name)
+    if seen.has(name.text) {
+      fail input.error_at(name.at, "`{name.text}` is stated twice")
+    }
+
+    seen.add(name.text)
+    input.expect_token("=")
+    proposal.record(fact, stage, proposal.read_statement(edit input, fact, stage))
+  }
+
+  proposal
+}

@@ -1,0 +1,46 @@
+import ./read_book { read_book }
+
+const rules = "districts R1, R2\nparcel lot: number\nbuilding height: number\n"
+
+fn stating(lines: Str) -> Proposal {
+  read_proposal(Frozen.of(read_book(rules)), "parcel \"7\" as of 2027-01-06\n{lines}")
+}
+
+fn Proposal.range_of(self, name: Str, stage: Stage) -> Range {
+  @ranges[@variable(@book.catalog.find(name) else panic("no such fact"), stage)]
+}
+
+fn refusal(lines: Str) -> Text {
+  _ = stating(lines) catch e { return e.message }
+  "accepted"
+}
+
+test "a fact can be exact, a range, unknown or left out" {
+  proposal = stating("district = R2\nlot = 50 to 60.5\nproposed.height = unknown")
+  expect proposal.range_of("district", :proposed) == Range { low: 1, high: 1 }
+  expect proposal.range_of("lot", :proposed) == Range { low: 5000, high: 6050 }
+  expect proposal.range_of("height", each(Stage.all)) == facts.Kind.number.range()
+}
+
+test "an unchanged fact follows the existing one, until it's stated again" {
+  var proposal = stating("proposed.height = unchanged\nexisting.height = 30")
+  expect proposal.range_of("height", :proposed) == Range { low: 3000, high: 3000 }
+  proposal.state("proposed.height", "31")
+  expect proposal.range_of("height", :existing) == Range { low: 3000, high: 3000 }
+  expect proposal.range_of("height", :proposed) == Range { low: 3100, high: 3100 }
+}
+
+test "a statement that's refused changes nothing" {
+  var proposal = stating("lot = 5")
+  expect proposal.state("lot", "6 acres") fails scan.ParseError { .. }
+  expect proposal == stating("lot = 5")
+}
+
+test "mistakes are refused" {
+  expect refusal("lott = 5") == "no fact is called `lott`"
+  expect refusal("lot = 5\nlot = 6") == "`lot` is stated twice"
+  expect refusal("lot = 6 to 5") == "a range has to start at its low end"
+  expect refusal("height = 5") == "write `existing.height` or `proposed.height`"
+  expect refusal("proposed.lot = 5") == "this is a fact about the parcel, so write `lot`"
+  expect refusal("existing.height = unchanged") == "only a proposed fact can be unchanged"
+}
