@@ -4,8 +4,8 @@ import time
 import ./logic/region { Range, Value }
 import ./syntax { Word }
 
-// A position in a Catalog.
-pub type FactId = Size
+// A position in a Catalog, whose Map has room for no more than this.
+pub type FactId = Int where 0 <= it < 1 << 32
 
 // Every value is held as a whole number: hundredths, a count, a day, or a position among choices.
 pub type Kind = number | count | date | choice(List<Text>)

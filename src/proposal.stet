@@ -18,22 +18,26 @@ pub type Proposal {
   // The values that each variable could have. Fact n has variables 2n and 2n + 1.
   pub readonly ranges: List<Range>,
 
-  // Building facts that are known to stay as they are, whether or not their value is known.
-  unchanged: Set<FactId> = Set(),
+  // The building facts, except those that are known to stay as they are.
+  may_change: Set<FactId>,
 }
 
 // A proposal of which nothing is known yet, to be judged by the rules in force on `as_of`.
 pub fn Proposal.new(take book: Frozen<Book>, parcel: Str, as_of: time.Date) -> Proposal {
   ranges = book.catalog.facts.flat_map(fact => List.filled(2, fact.kind.range()))
-  Proposal { book, parcel, as_of, ranges }
+  var may_change = Set<FactId>()
+  for id, fact in book.catalog.facts {
+    if fact.scope is :building { may_change.add(id) }
+  }
+
+  Proposal { book, parcel, as_of, ranges, may_change }
 }
 
 pub fn Proposal.today(self) -> Day { syntax.day_of(@as_of) }
 
 // Where the two stages can't differ, they share one variable.
 pub fn Proposal.variable(self, fact: FactId, stage: Stage) -> Variable {
-  may_change = @book.catalog.facts[fact].scope is :building and not @unchanged.has(fact)
-  if stage is :proposed and may_change { 2 * fact + 1 } else { 2 * fact }
+  if stage is :proposed and @may_change.has(fact) { 2 * fact + 1 } else { 2 * fact }
 }
 
 // The name under which a proposal would state this variable.
@@ -95,9 +99,9 @@ fn Proposal.read_statement(self, edit input: Scanner, id: FactId, stage: Stage) 
 
 fn Proposal.record(edit self, fact: FactId, stage: Stage, statement: Statement) {
   match statement {
-    :unchanged => @unchanged.add(fact)
+    :unchanged => _ = @may_change.swap_remove(fact)
     :within(range) => {
-      if stage is :proposed { _ = @unchanged.swap_remove(fact) }
+      if stage is :proposed { @may_change.add(fact) }
       @ranges[@variable(fact, stage)] = range
     }
   }

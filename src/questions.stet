@@ -1,0 +1,142 @@
+// Turns limits, conditions and provisions into formulas over a proposal's variables. Each has a
+// spec function that says what it means once every fact has a value.
+import ./book { Provision }
+import ./conditions { Amount, Condition, Test }
+import ./facts { FactId }
+import ./logic/formula { Formula, Link, Variable, World, both, holds, negation, value_of }
+import ./logic/region { Value, fits }
+import ./proposal { Proposal, Stage }
+
+// Which building is being asked about, and under the law of which day.
+pub data View { stage: Stage, day: Int }
+
+const hundred_percent = 10_000
+
+pub fn present(case: Proposal) -> View { View { stage: :proposed, day: case.today() } }
+
+pub spec fn value_in(case: Proposal, fact: FactId, view: View, world: [Int]) -> Int {
+  value_of(world, case.variable(fact, view.stage))
+}
+
+pub spec fn is_met(case: Proposal, test: Test, view: View, world: [Int]) -> Bool {
+  value = value_in(case, test.fact, view, world)
+  match test.limit {
+    :at_most(amount) => excess(case, value, amount, view, world) <= 0
+    :at_least(amount) => excess(case, value, amount, view, world) >= 0
+    :one_of(choices) => any choice in choices { choice == value }
+    :none_of(choices) => every choice in choices { choice != value }
+  }
+}
+
+// Has the sign of `value` less `amount`.
+pub spec fn excess(case: Proposal, value: Int, amount: Amount, view: View, world: [Int]) -> Int {
+  base = amount.percent_of else return value - amount.value
+  value * hundred_percent - amount.value * value_in(case, base, view, world)
+}
+
+pub spec fn is_true(case: Proposal, condition: Condition, view: View, world: [Int]) -> Bool {
+  match condition {
+    :test(test) => is_met(case, test, view, world)
+    :opposite(inner) => not is_true(case, inner, view, world)
+    :all_of(parts) => every part in parts { is_true(case, part, view, world) }
+    :any_of(parts) => any part in parts { is_true(case, part, view, world) }
+  }
+}
+
+pub spec fn is_applicable(case: Proposal, provision: Provision, view: View, world: [Int]) -> Bool {
+  provision.period.includes(view.day)
+    and is_met(case, provision.area, view, world)
+    and is_true(case, provision.condition, view, world)
+}
+
+// If the stated facts settle this, it's a constant, and whatever hangs on it folds away.
+pub fn at_most(case: Proposal, variable: Variable, limit: Int) -> Formula {
+  claim every world: World {
+    if fits(world, case.ranges) { holds(result, world) == (value_of(world, variable) <= limit) }
+  }
+
+  range = case.ranges[variable]
+  if range.high <= limit { return :constant(true) }
+  if range.low > limit { :constant(false) } else { :atom(:at_most(variable, limit)) }
+}
+
+fn is_among(case: Proposal, variable: Variable, choices: [Value]) -> Formula {
+  claim every world: World {
+    if fits(world, case.ranges) {
+      holds(result, world) == any choice in choices { choice == value_of(world, variable) }
+    }
+  }
+
+  formula.any_of(
+    choices.map(
+      choice => both(at_most(case, variable, choice), negation(at_most(case, variable, choice - 1)))
+    )
+  )
+}
+
+// Whether a variable is under an amount, or if this isn't strict, no more than it.
+fn is_under(
+  case: Proposal,
+  variable: Variable,
+  amount: Amount,
+  is_strict: Bool,
+  view: View,
+) -> Formula {
+  claim every world: World {
+    if fits(world, case.ranges) {
+      holds(result, world)
+        == (excess(case, value_of(world, variable), amount, view, world)
+          < if is_strict { 0 } else { 1 })
+    }
+  }
+
+  base = amount.percent_of
+    else return at_most(case, variable, if is_strict { amount.value - 1 } else { amount.value })
+  :atom(:link(Link {
+    left: variable,
+    left_scale: hundred_percent,
+    right: case.variable(base, view.stage),
+    right_scale: amount.value,
+    is_strict,
+  }))
+}
+
+pub fn meets(case: Proposal, test: Test, view: View) -> Formula {
+  claim every world: World {
+    if fits(world, case.ranges) { holds(result, world) == is_met(case, test, view, world) }
+  }
+
+  variable = case.variable(test.fact, view.stage)
+  match test.limit {
+    :at_most(amount) => is_under(case, variable, amount, false, view)
+    :at_least(amount) => negation(is_under(case, variable, amount, true, view))
+    :one_of(choices) => is_among(case, variable, choices)
+    :none_of(choices) => negation(is_among(case, variable, choices))
+  }
+}
+
+pub fn satisfies(case: Proposal, condition: Condition, view: View) -> Formula {
+  claim every world: World {
+    if fits(world, case.ranges) {
+      holds(result, world) == is_true(case, condition, view, world)
+    }
+  }
+
+  match condition {
+    :test(test) => meets(case, test, view)
+    :opposite(inner) => negation(satisfies(case, inner, view))
+    :all_of(parts) => formula.all_of(parts.map(part => satisfies(case, part, view)))
+    :any_of(parts) => formula.any_of(parts.map(part => satisfies(case, part, view)))
+  }
+}
+
+pub fn applies(case: Proposal, provision: Provision, view: View) -> Formula {
+  claim every world: World {
+    if fits(world, case.ranges) {
+      holds(result, world) == is_applicable(case, provision, view, world)
+    }
+  }
+
+  if not provision.period.includes(view.day) { return :constant(false) }
+  both(meets(case, provision.area, view), satisfies(case, provision.condition, view))
+}
