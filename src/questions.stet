@@ -1,9 +1,10 @@
 // Turns limits, conditions and provisions into formulas over a proposal's variables. Each has a
 // spec function that says what it means once every fact has a value.
-import ./book { Provision }
+import ./book { Provision, Requirement }
 import ./conditions { Amount, Condition, Test }
 import ./facts { FactId }
 import ./logic/formula { Formula, Link, Variable, World, both, holds, negation, value_of }
+import ./logic/priority
 import ./logic/region { Value, fits }
 import ./proposal { Proposal, Stage }
 
@@ -47,6 +48,20 @@ pub spec fn is_applicable(case: Proposal, provision: Provision, view: View, worl
   provision.period.includes(view.day)
     and is_met(case, provision.area, view, world)
     and is_true(case, provision.condition, view, world)
+}
+
+// Whether this is the provision of highest precedence that applies.
+pub spec fn controls(
+  case: Proposal,
+  requirement: Requirement,
+  at: Int,
+  view: View,
+  world: [Int],
+) -> Bool {
+  provisions = requirement.provisions
+  0 <= at < provisions.size
+    and is_applicable(case, provisions[at], view, world)
+    and every higher in 0..at { not is_applicable(case, provisions[higher], view, world) }
 }
 
 // If the stated facts settle this, it's a constant, and whatever hangs on it folds away.
@@ -130,7 +145,7 @@ pub fn satisfies(case: Proposal, condition: Condition, view: View) -> Formula {
   }
 }
 
-pub fn applies(case: Proposal, provision: Provision, view: View) -> Formula {
+fn applies(case: Proposal, provision: Provision, view: View) -> Formula {
   claim every world: World {
     if fits(world, case.ranges) {
       holds(result, world) == is_applicable(case, provision, view, world)
@@ -139,4 +154,16 @@ pub fn applies(case: Proposal, provision: Provision, view: View) -> Formula {
 
   if not provision.period.includes(view.day) { return :constant(false) }
   both(meets(case, provision.area, view), satisfies(case, provision.condition, view))
+}
+
+// Whether each of a requirement's provisions applies.
+pub fn contenders(case: Proposal, requirement: Requirement, view: View) -> List<Formula> {
+  claim result.size == requirement.provisions.size
+  claim every world: World, at: Int {
+    if fits(world, case.ranges) {
+      priority.wins(result, at, world) == controls(case, requirement, at, view, world)
+    }
+  }
+
+  requirement.provisions.map(provision => applies(case, provision, view))
 }

@@ -1,0 +1,88 @@
+// What it takes to comply with a requirement, and whether a proposal does.
+import ./book { Provision, Requirement }
+import ./logic/answer { Answer, is_pair }
+import ./logic/formula { Formula, Variable, World, holds }
+import ./logic/priority
+import ./logic/region { fits }
+import ./logic/search { all_hold }
+import ./proposal { Proposal }
+import ./questions { controls, is_met, present }
+
+// Whether the provision at this position would let the proposal through, if it controlled.
+pub spec fn is_allowed(case: Proposal, requirement: Requirement, at: Int, world: [Int]) -> Bool {
+  provision = requirement.provisions.get(at) else return false
+  standard = provision.standard else return true
+  is_met(case, standard, present(case), world)
+}
+
+pub spec fn complies(case: Proposal, requirement: Requirement, world: [Int]) -> Bool {
+  every at in 0..requirement.provisions.size {
+    if controls(case, requirement, at, present(case), world) {
+      is_allowed(case, requirement, at, world)
+    }
+  }
+}
+
+pub spec fn passes(case: Proposal, requirements: [Requirement], world: [Int]) -> Bool {
+  every requirement in requirements { complies(case, requirement, world) }
+}
+
+pub spec fn always_passes(case: Proposal, requirements: [Requirement]) -> Bool {
+  every world: World {
+    if fits(world, case.ranges) { passes(case, requirements, world) }
+  }
+}
+
+pub spec fn always_fails(case: Proposal, requirements: [Requirement]) -> Bool {
+  every world: World {
+    if fits(world, case.ranges) { not passes(case, requirements, world) }
+  }
+}
+
+// Whether two ways to fill in the facts, which differ only in this one, have different results.
+pub spec fn could_change(case: Proposal, requirements: [Requirement], variable: Variable) -> Bool {
+  variable < case.ranges.size and any passing: World, failing: World {
+    is_pair(passing, failing, variable, case.ranges)
+      and passes(case, requirements, passing)
+      and not passes(case, requirements, failing)
+  }
+}
+
+fn allowance(case: Proposal, requirement: Requirement, at: Size) -> Formula {
+  claim every world: World {
+    if fits(world, case.ranges) {
+      holds(result, world) == is_allowed(case, requirement, at, world)
+    }
+  }
+
+  standard = requirement.provisions[at].standard else return :constant(true)
+  questions.meets(case, standard, present(case))
+}
+
+pub fn compliance(case: Proposal, requirement: Requirement) -> Formula {
+  claim every world: World {
+    if fits(world, case.ranges) { holds(result, world) == complies(case, requirement, world) }
+  }
+
+  contenders = questions.contenders(case, requirement, present(case))
+  allowances = List.filled_by(contenders.size, at => allowance(case, requirement, at))
+  priority.winner_has(contenders, allowances)
+}
+
+// Judges some requirements together.
+pub fn judge(case: Proposal, requirements: [Requirement]) -> Answer {
+  claim (result is :yes) == always_passes(case, requirements)
+  claim (result is :no) == always_fails(case, requirements)
+  claim if result is :depends_on(variables) {
+    every variable: Variable {
+      variables.has(variable) == could_change(case, requirements, variable)
+    }
+  }
+
+  goals = requirements.map(requirement => compliance(case, requirement))
+  prove every world: World {
+    if fits(world, case.ranges) { all_hold(goals, world) == passes(case, requirements, world) }
+  }
+
+  answer.decide(goals, case.ranges)
+}
