@@ -1,5 +1,5 @@
 // What it takes to comply with a requirement, and whether a proposal does.
-import ./book { Provision, Requirement }
+import ./book { Requirement }
 import ./logic/answer { Answer, is_pair }
 import ./logic/formula { Formula, Variable, World, holds }
 import ./logic/priority
@@ -7,6 +7,15 @@ import ./logic/region { fits }
 import ./logic/search { all_hold }
 import ./proposal { Proposal }
 import ./questions { controls, is_met, present }
+
+// Why a proposal passes or fails under a provision.
+pub table Basis | passes: Bool {
+  met           | true
+  waived        | true
+  violated      | false
+}
+
+pub data Ground { basis: Basis, when: Formula }
 
 // Whether the provision at this position would let the proposal through, if it controlled.
 pub spec fn is_allowed(case: Proposal, requirement: Requirement, at: Int, world: [Int]) -> Bool {
@@ -48,6 +57,21 @@ pub spec fn could_change(case: Proposal, requirements: [Requirement], variable: 
   }
 }
 
+// The ways to pass under a provision. The first that holds is the one that a finding gives.
+pub fn ways_to_pass(case: Proposal, requirement: Requirement, at: Size) -> List<Ground> {
+  claim every ground in result { ground.basis.passes }
+  claim every world: World {
+    if fits(world, case.ranges) {
+      (any ground in result { holds(ground.when, world) })
+        == is_allowed(case, requirement, at, world)
+    }
+  }
+
+  standard = requirement.provisions[at].standard
+    else return [Ground { basis: :waived, when: :constant(true) }]
+  [Ground { basis: :met, when: questions.meets(case, standard, present(case)) }]
+}
+
 fn allowance(case: Proposal, requirement: Requirement, at: Size) -> Formula {
   claim every world: World {
     if fits(world, case.ranges) {
@@ -55,8 +79,7 @@ fn allowance(case: Proposal, requirement: Requirement, at: Size) -> Formula {
     }
   }
 
-  standard = requirement.provisions[at].standard else return :constant(true)
-  questions.meets(case, standard, present(case))
+  formula.any_of(ways_to_pass(case, requirement, at).map(ground => ground.when))
 }
 
 pub fn compliance(case: Proposal, requirement: Requirement) -> Formula {

@@ -1,0 +1,132 @@
+// Which provision controls a requirement, and why the proposal passes or fails under it.
+import ./book { Requirement }
+import ./compliance { Basis, Ground, is_allowed }
+import ./logic/formula { Formula, World, holds }
+import ./logic/priority
+import ./logic/region { fits }
+import ./logic/search
+import ./proposal { Proposal }
+import ./questions { controls, present }
+
+// `at` is the provision's position in its requirement.
+pub data Ruling { at: Size, basis: Basis }
+
+// Whether this ruling names the provision that controls, and the result that it really gives.
+pub spec fn is_right(
+  ruling: Ruling,
+  case: Proposal,
+  requirement: Requirement,
+  world: [Int],
+) -> Bool {
+  fits(world, case.ranges)
+    and controls(case, requirement, ruling.at, present(case), world)
+    and ruling.basis.passes == is_allowed(case, requirement, ruling.at, world)
+}
+
+// Every ruling that some way to fill in the missing facts would lead to.
+pub fn possible_rulings(case: Proposal, requirement: Requirement) -> List<Ruling> {
+  // Nothing is cited that couldn't control.
+  claim every ruling in result {
+    any world: World { is_right(ruling, case, requirement, world) }
+  }
+
+  // Whatever the missing facts are, the provision that controls is cited.
+  claim every world: World, at: Size {
+    if fits(world, case.ranges) and controls(case, requirement, at, present(case), world) {
+      any ruling in result {
+        ruling.at == at and is_right(ruling, case, requirement, world)
+      }
+    }
+  }
+
+  contenders = questions.contenders(case, requirement, present(case))
+  var rulings = List<Ruling>()
+  for at in 0..contenders.size {
+    invariant every ruling in rulings {
+      any world: World { is_right(ruling, case, requirement, world) }
+    }
+
+    invariant every world: World, done: Size {
+      if done < at
+          and fits(world, case.ranges)
+          and controls(case, requirement, done, present(case), world) {
+        any ruling in rulings {
+          ruling.at == done and is_right(ruling, case, requirement, world)
+        }
+      }
+    }
+
+    rulings.append(rulings_under(case, requirement, at, priority.winner_is(contenders, at)))
+  }
+
+  rulings
+}
+
+fn rulings_under(
+  case: Proposal,
+  requirement: Requirement,
+  at: Size,
+  in_control: Formula,
+) -> List<Ruling> {
+  proved require every world: World {
+    if fits(world, case.ranges) {
+      holds(in_control, world) == controls(case, requirement, at, present(case), world)
+    }
+  }
+
+  claim every ruling in result {
+    ruling.at == at and any world: World { is_right(ruling, case, requirement, world) }
+  }
+
+  claim every world: World {
+    if fits(world, case.ranges) and holds(in_control, world) {
+      any ruling in result { is_right(ruling, case, requirement, world) }
+    }
+  }
+
+  if not search.is_possible([in_control], case.ranges) { return [] }
+  grounds = all_grounds(case, requirement, at)
+  conditions = grounds.map(ground => ground.when)
+  var rulings = List<Ruling>()
+  for position, ground in grounds {
+    invariant every ruling in rulings {
+      ruling.at == at and any world: World { is_right(ruling, case, requirement, world) }
+    }
+
+    invariant every world: World {
+      if fits(world, case.ranges) and holds(in_control, world) {
+        (every done in 0..position { not holds(conditions[done], world) })
+          or any ruling in rulings { is_right(ruling, case, requirement, world) }
+      }
+    }
+
+    if search.is_possible([in_control, priority.winner_is(conditions, position)], case.ranges) {
+      rulings.push(Ruling { at, basis: ground.basis })
+    }
+  }
+
+  rulings
+}
+
+// The first of these that holds explains the result, and the last always holds.
+fn all_grounds(case: Proposal, requirement: Requirement, at: Size) -> List<Ground> {
+  claim result.size > 0 and result[result.size - 1].when is :constant(true)
+  claim every world: World {
+    every position, ground in result {
+      if fits(world, case.ranges)
+          and holds(ground.when, world)
+          and every earlier in 0..position { not holds(result[earlier].when, world) } {
+        ground.basis.passes == is_allowed(case, requirement, at, world)
+      }
+    }
+  }
+
+  compliance.ways_to_pass(case, requirement, at)
+    + [Ground { basis: :violated, when: :constant(true) }]
+}
+
+// Whether it's possible that none of the requirement's provisions applies.
+pub fn may_not_apply(case: Proposal, requirement: Requirement) -> Bool {
+  contenders = questions.contenders(case, requirement, present(case))
+  search.is_possible([formula.negation(formula.any_of(contenders))], case.ranges)
+}
