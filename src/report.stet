@@ -1,0 +1,165 @@
+// The answer for a proposal, in the rule book's own names.
+import json { Json }
+import time
+import ./book { Provision, Requirement }
+import ./compliance { Basis, always_fails, always_passes }
+import ./logic/answer { Answer }
+import ./logic/search
+import ./proposal { Proposal }
+import ./rulings
+
+pub type Verdict = compliant | noncompliant | undetermined
+
+pub data Report {
+  parcel: Text,
+  as_of: time.Date,
+  verdict: Verdict,
+
+  // The facts that could change the verdict. It's empty unless that is undetermined.
+  missing_facts: List<Text>,
+
+  // If the proposal fails though no one requirement must, these can't all be met together.
+  conflict: List<Text>,
+
+  // One for each requirement that may apply.
+  findings: List<Finding>,
+}
+
+pub data Finding {
+  requirement: Text,
+  verdict: Verdict,
+  missing_facts: List<Text>,
+
+  // Just one, unless the missing facts leave open which provision controls, or how.
+  rulings: List<Ruling>,
+
+  // Whether the missing facts leave open that no provision applies at all.
+  may_not_apply: Bool,
+}
+
+pub data Ruling { provision: Authority, basis: Basis }
+pub data Authority { citation: Text, source: Text, wording: Text }
+
+pub Report is Json
+
+pub spec fn is_exact(verdict: Verdict, case: Proposal, requirements: [Requirement]) -> Bool {
+  (verdict is :compliant) == always_passes(case, requirements)
+    and (verdict is :noncompliant) == always_fails(case, requirements)
+}
+
+pub fn evaluate(case: Proposal) -> Report {
+  claim is_exact(result.verdict, case, case.book.requirements)
+  claim every finding in result.findings {
+    any requirement in case.book.requirements {
+      finding.requirement == requirement.name and is_exact(finding.verdict, case, [requirement])
+    }
+  }
+
+  var findings = List<Finding>()
+  for requirement in case.book.requirements {
+    if finding_for(case, requirement) is some(finding) { findings.push(finding) }
+  }
+
+  whole = compliance.judge(case, case.book.requirements)
+  is_unexplained = whole is :no and findings.all(finding => finding.verdict is not :noncompliant)
+  Report {
+    parcel: case.parcel,
+    as_of: case.as_of,
+    verdict: verdict_of(whole),
+    missing_facts: missing_facts(case, whole),
+    conflict: if is_unexplained { smallest_conflict(case) } else { [] },
+    findings,
+  }
+}
+
+// This is none if the requirement doesn't apply, whatever the missing facts are.
+fn finding_for(case: Proposal, requirement: Requirement) -> Finding? {
+  claim if result is some(finding) {
+    finding.requirement == requirement.name and is_exact(finding.verdict, case, [requirement])
+  }
+
+  possible = rulings.possible_rulings(case, requirement)
+  if possible.is_empty() { return none }
+  judged = compliance.judge(case, [requirement])
+  Finding {
+    requirement: requirement.name,
+    verdict: verdict_of(judged),
+    missing_facts: missing_facts(case, judged),
+    rulings: possible.map(ruling => Ruling {
+      provision: authority(requirement.provisions[ruling.at]),
+      basis: ruling.basis,
+    }),
+    may_not_apply: rulings.may_not_apply(case, requirement),
+  }
+}
+
+fn authority(provision: Provision) -> Authority {
+  Authority { citation: provision.citation, source: provision.source, wording: provision.wording }
+}
+
+table verdict_of(judged: Answer) -> Verdict {
+  :yes           => :compliant
+  :no            => :noncompliant
+  :depends_on(_) => :undetermined
+}
+
+fn missing_facts(case: Proposal, judged: Answer) -> List<Text> {
+  :depends_on(variables) = judged else return []
+  variables.map(variable => case.name_of(variable))
+}
+
+// Drops each requirement in turn, and puts it back if the rest could then be met.
+fn smallest_conflict(case: Proposal) -> List<Text> {
+  var goals = case.book.requirements.map(requirement => compliance.compliance(case, requirement))
+  var names = List<Text>()
+  for at, requirement in case.book.requirements {
+    dropped = replace(edit goals[at], :constant(true))
+    if search.is_possible(goals, case.ranges) {
+      goals[at] = dropped
+      names.push(requirement.name)
+    }
+  }
+
+  names
+}
+
+Report is Shown {
+  fn text(self) -> Text {
+    var out = "Parcel {@parcel}, as of {@as_of}: {headline(@verdict, @missing_facts)}\n"
+    if not @conflict.is_empty() {
+      out.add("Whatever the missing facts are, one of these fails: {@conflict.join(", ")}\n")
+    }
+
+    if @findings.is_empty() { out.add("No requirement applies.\n") }
+    for finding in @findings { out.add("\n{finding.description()}") }
+    out
+  }
+}
+
+fn headline(verdict: Verdict, missing: [Text]) -> Text {
+  if missing.is_empty() { verdict.name } else { "{verdict.name}, missing {missing.join(", ")}" }
+}
+
+fn Finding.description(self) -> Text {
+  var lines = @rulings.map(ruling => ruling.description())
+  if @may_not_apply { lines.push("no provision applies") }
+
+  var out = "{@requirement}: {headline(@verdict, @missing_facts)}\n"
+  for at, line in lines {
+    lead = if lines.size == 1 { "" } else if at == 0 { "either " } else { "or " }
+    out.add("  {lead}{line}\n")
+  }
+
+  out
+}
+
+fn Ruling.description(self) -> Text {
+  provision = @provision.description()
+  match @basis {
+    :met => "meets {provision}"
+    :waived => "is exempt under {provision}"
+    :violated => "violates {provision}"
+  }
+}
+
+fn Authority.description(self) -> Text { "{@citation} ({@source}: {@wording})" }

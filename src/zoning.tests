@@ -1,0 +1,64 @@
+import json
+
+fn judged(rules: Str, stated: Str) -> Report {
+  evaluate(read_proposal(read_rules(rules), "parcel \"7\" as of 2027-01-06 {stated}"))
+}
+
+const districts = """
+  districts R1, C1
+  parcel lot: number
+  building footprint: number
+  building use: one of house, shop
+  district R1 from 1960-01-01
+    rule "§1" sets uses: use is house
+    rule "§2" sets coverage: footprint <= 25% of lot
+    rule "§3" sets coverage: footprint <= 50% of lot when lot < 3000
+    rule "§4" sets lot_size: lot >= 2000
+  """
+
+test "a report gives each requirement's verdict, missing facts and provisions" {
+  report = judged(districts, "district = R1 lot = 2500 to 3500 proposed.footprint = 1000")
+  expect "{report}" == """
+    Parcel 7, as of 2027-01-06: undetermined, missing lot, proposed.use
+
+    uses: undetermined, missing proposed.use
+      either meets §1 (district R1: use is house)
+      or violates §1 (district R1: use is house)
+
+    coverage: undetermined, missing lot
+      either meets §3 (district R1: footprint <= 50% of lot when lot < 3000)
+      or violates §2 (district R1: footprint <= 25% of lot)
+
+    lot_size: compliant
+      meets §4 (district R1: lot >= 2000)
+
+    """
+}
+
+test "one failure settles the whole, which then needs no more facts" {
+  report = judged(districts, "district = R1 proposed.use = shop")
+  expect report.verdict == :noncompliant and report.missing_facts == [] and report.conflict == []
+}
+
+test "requirements that are each undetermined can fail together" {
+  rules = districts + `  rule "§5" sets small_lots: lot <= 3500`
+  report = judged(rules, "district = R1 proposed.footprint = 1600")
+  expect report.findings.all(finding => finding.verdict == :undetermined)
+  expect report.verdict == :noncompliant and report.conflict == ["coverage", "small_lots"]
+  expect "{report}".contains("one of these fails: coverage, small_lots\n")
+}
+
+test "a requirement of another district has no finding" {
+  expect "{judged(districts, "district = C1")}"
+    == "Parcel 7, as of 2027-01-06: compliant\nNo requirement applies.\n"
+  expect "{judged(districts, "proposed.use = house")}".contains("or no provision applies")
+}
+
+test "a caller can supply the facts that a report asks for" {
+  var case = new_proposal(read_rules(districts), "7", time.Date.of(2027, 1, 6) else panic("a date"))
+  case.state("proposed.use", "shop")
+  expect evaluate(case).missing_facts == ["district"]
+  case.state("district", "C1")
+  expect json.encode(evaluate(case))
+    == `{"parcel":"7","as_of":"2027-01-06","verdict":"compliant","missing_facts":[],"conflict":[],"findings":[]}`
+}
