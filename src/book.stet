@@ -8,7 +8,7 @@ pub data Period { start: Day, until: Day? }
 
 pub data Provision {
   citation: Text,
-  source: Text,  // Such as "district R1".
+  source: Text,  // Such as "district R1" or "overlay historic".
   area: Test,    // Which parcels it covers.
   period: Period,
   condition: Condition,
@@ -20,7 +20,12 @@ pub data Provision {
 // applies controls it, so they're in order of precedence.
 pub data Requirement { name: Text, provisions: List<Provision> }
 
-pub data Book { catalog: Catalog, district: FactId, requirements: List<Requirement> }
+pub data Book {
+  catalog: Catalog,
+  district: FactId,
+  overlays: List<FactId>,  // Each is a yes-or-no fact about the parcel.
+  requirements: List<Requirement>,
+}
 
 pub fn Period.includes(self, day: Int) -> Bool {
   @start <= day and not (@until is some(until) and until <= day)

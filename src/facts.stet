@@ -25,6 +25,9 @@ const largest_number = 1_000_000_000_000
 const reserved_names = ["not", "no", "waived"]
 const reserved_choices = ["not", "unknown", "unchanged"]
 
+pub const no = 0
+pub const yes = 1
+
 pub fn yes_or_no() -> Kind { :choice(["no", "yes"]) }
 
 pub fn Kind.range(self) -> Range {

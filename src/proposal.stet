@@ -59,6 +59,14 @@ pub fn Proposal.state(edit self, name: Str, value: Str) {
   @record(fact, stage, statement)
 }
 
+// States that the parcel is in none of the overlays, leaving alone those that are named.
+pub fn Proposal.rule_out_overlays(edit self, except: [Text] = []) {
+  for overlay in copy @book.overlays {
+    if except.has(@book.catalog.facts[overlay].name) { continue }
+    @record(overlay, :existing, :within(Range { low: facts.no, high: facts.no }))
+  }
+}
+
 type Statement = within(Range) | unchanged
 
 fn Proposal.resolve(self, input: Scanner, name: Word) -> (FactId, Stage) {
@@ -117,6 +125,12 @@ pub fn read_proposal(take book: Frozen<Book>, text: Str) -> Proposal {
 
   var seen = Set<Text>()
   while not syntax.is_finished(edit input) {
+    if syntax.eat(edit input, "no") {
+      syntax.need(edit input, "other overlays")
+      proposal.rule_out_overlays(except: seen.keys())
+      continue
+    }
+
     name = syntax.word(edit input, "the name of a fact")
     (fact, stage) = proposal.resolve(input, name)
     if seen.has(name.text) {

@@ -5,15 +5,19 @@ import ./conditions { Test }
 import ./facts { Catalog, Fact, FactId }
 import ./syntax { Day, Word }
 
-// The heading that some rules come under.
-type Section { source: Text, area: Test, start: Day }
+// The heading that some rules come under. Districts have rank 0, and a higher rank takes
+// precedence.
+type Section { source: Text, area: Test, rank: Size, start: Day }
+
+type Verb = sets | adds | replaces
 
 // A rule as it's written, before it has been put in order with the others.
-type Rule { citation: Word, requirement: Word, provision: Provision }
+type Rule { citation: Word, verb: Verb, requirement: Word, rank: Size, provision: Provision }
 
 type Draft {
   catalog: Catalog,
   district: FactId,
+  overlays: List<FactId>,  // From the highest precedence down.
   rules: List<Rule> = [],
   citations: Set<Text> = Set(),
 }
@@ -22,7 +26,12 @@ pub fn read_book(text: Str) -> Book {
   var input = syntax.scanner(text)
   var draft = read_preamble(edit input)
   while not syntax.is_finished(edit input) { draft.read_statement(edit input) }
-  Book { catalog: draft.catalog, district: draft.district, requirements: draft.requirements(input) }
+  Book {
+    catalog: draft.catalog,
+    district: draft.district,
+    overlays: draft.overlays,
+    requirements: draft.requirements(input),
+  }
 }
 
 fn read_preamble(edit input: Scanner) -> Draft {
@@ -30,7 +39,18 @@ fn read_preamble(edit input: Scanner) -> Draft {
   syntax.need(edit input, "districts")
   districts = facts.read_choices(edit input)
   district = catalog.add(Fact { name: "district", scope: :parcel, kind: districts })
-  Draft { catalog, district }
+
+  var overlays = List<FactId>()
+  if syntax.eat(edit input, "overlays") {
+    syntax.need(edit input, "highest first")
+    input.expect_token(":")
+    for name in syntax.words(edit input, "the name of an overlay") {
+      catalog.check_new_name(input, name)
+      overlays.push(catalog.add(Fact { name: name.text, scope: :parcel, kind: facts.yes_or_no() }))
+    }
+  }
+
+  Draft { catalog, district, overlays }
 }
 
 fn Draft.read_statement(edit self, edit input: Scanner) {
@@ -39,6 +59,7 @@ fn Draft.read_statement(edit self, edit input: Scanner) {
     "parcel" => @catalog.read_declaration(edit input, :parcel)
     "building" => @catalog.read_declaration(edit input, :building)
     "district" => @read_rules(edit input, @read_district_heading(edit input))
+    "overlay" => @read_rules(edit input, @read_overlay_heading(edit input))
     "rule" => fail input.error_at(keyword.at, "a rule has to come under a heading")
     else => fail input.error_at(keyword.at, "unexpected `{keyword.text}`")
   }
@@ -49,7 +70,19 @@ fn Draft.read_district_heading(self, edit input: Scanner) -> Section {
   districts = @catalog.facts[@district].read_values(edit input)
   source = "district {syntax.wording_since(input, start)}"
   area = Test { fact: @district, limit: :one_of(districts) }
-  Section { source, area, start: read_start(edit input) }
+  Section { source, area, rank: 0, start: read_start(edit input) }
+}
+
+fn Draft.read_overlay_heading(self, edit input: Scanner) -> Section {
+  name = syntax.word(edit input, "the name of an overlay")
+  position = @overlays.find_where(id => @catalog.facts[id].name == name.text)
+    else fail input.error_at(name.at, "`{name.text}` isn't listed after `overlays highest first:`")
+  Section {
+    source: "overlay {name.text}",
+    area: Test { fact: @overlays[position], limit: :one_of([facts.yes]) },
+    rank: @overlays.size - position,
+    start: read_start(edit input),
+  }
 }
 
 fn read_start(edit input: Scanner) -> Day {
@@ -91,7 +124,7 @@ fn Draft.read_rules(edit self, edit input: Scanner, section: Section) {
 
 fn Draft.read_rule(edit self, edit input: Scanner, section: Section) -> Rule {
   citation = @read_citation(edit input)
-  syntax.need(edit input, "sets")
+  verb = read_verb(edit input, section)
   requirement = syntax.word(edit input, "a name for the requirement")
   input.expect_token(":")
 
@@ -113,7 +146,19 @@ fn Draft.read_rule(edit self, edit input: Scanner, section: Section) -> Rule {
     wording,
   }
 
-  Rule { citation, requirement, provision }
+  Rule { citation, verb, requirement, rank: section.rank, provision }
+}
+
+fn read_verb(edit input: Scanner, section: Section) -> Verb {
+  word = syntax.word(edit input, "`sets`, `adds` or `replaces`")
+  if Verb.from_name(word.text) is some(verb) and (verb is :sets) == (section.rank == 0) {
+    return verb
+  }
+
+  fail input.error_at(
+    word.at,
+    "a district `sets` a requirement, and an overlay `adds` or `replaces` one",
+  )
 }
 
 fn Draft.read_condition_after(self, edit input: Scanner, keyword: Str) -> conditions.Condition {
@@ -121,16 +166,34 @@ fn Draft.read_condition_after(self, edit input: Scanner, keyword: Str) -> condit
   conditions.read_condition(edit input, @catalog)
 }
 
-// A later enactment outranks an earlier one, and within one date, so does a later line.
+// Precedence goes by rank, then by the later date, and then by the later line.
 fn Draft.requirements(self, input: Scanner) -> List<Requirement> {
   var requirements = List<Requirement>()
   for name, rules in @rules.group_by(rule => rule.requirement.text) {
-    ranked = rules.sorted_by(rule => rule.provision.period.start).reversed()
+    ranked = rules.sorted_by(rule => (rule.rank, rule.provision.period.start)).reversed()
+    check_verbs(input, ranked)
     check_none_is_hidden(input, ranked)
     requirements.push(Requirement { name, provisions: ranked.map(rule => rule.provision) })
   }
 
   requirements
+}
+
+// Without this, a misspelled name would turn a replacement into an addition, and a name that was
+// used twice by chance would turn an addition into a replacement.
+fn check_verbs(input: Scanner, rules: [Rule]) {
+  origin = rules.last_where(rule => rule.verb is not :replaces)
+  for rule in rules {
+    Word { text: name, at } = rule.requirement
+    first =
+      origin else fail input.error_at(at, "no rule sets or adds `{name}`, so it can't be replaced")
+    if rule.verb is :adds and rule.rank != first.rank {
+      fail input.error_at(
+        at,
+        "{first.provision.source} already has `{name}`, so replace it or use another name",
+      )
+    }
+  }
 }
 
 // An exception that's written above its general rule would silently never control.

@@ -1,4 +1,10 @@
-const preamble = "districts R1, R2\nparcel corner: yes or no\nbuilding height: number\n"
+const preamble = """
+  districts R1, R2
+  overlays highest first: flood, historic
+  parcel corner: yes or no
+  building height: number
+
+  """
 
 // The citations of the first requirement's provisions, from the highest precedence down.
 fn ranking(rules: Str) -> List<Text> {
@@ -46,4 +52,29 @@ test "mistakes are refused" {
   expect refusal(heading + `rule "a" sets tall: waived repealed 1960-01-01`)
     == "this has to be after the day that it took effect"
   expect refusal(heading + `rule "a" sets tall: height <= 35 ft`) == "unexpected `ft`"
+}
+
+test "overlays rank as the user lists them, and above districts, whatever their dates" {
+  rules = """
+    overlay flood from 1970-01-01 rule "flood" replaces tall: height <= 45
+    overlay historic from 1980-01-01 rule "historic" replaces tall: height <= 28
+    district R1 from 1990-01-01 rule "base" sets tall: height <= 35
+    """
+  expect ranking(rules) == ["flood", "historic", "base"]
+}
+
+test "an overlay has to add what's new, and replace what isn't" {
+  base = `district R1 from 1960-01-01 rule "a" sets tall: waived overlay flood from 1970-01-01 `
+  expect refusal(base + `rule "b" replaces tal: waived`)
+    == "no rule sets or adds `tal`, so it can't be replaced"
+  expect refusal(base + `rule "b" adds tall: waived`)
+    == "district R1 already has `tall`, so replace it or use another name"
+  expect refusal(base + `rule "b" sets tall: waived`)
+    == "a district `sets` a requirement, and an overlay `adds` or `replaces` one"
+  expect refusal("overlay coast from 1970-01-01")
+    == "`coast` isn't listed after `overlays highest first:`"
+
+  added = base + `rule "b" adds low: waived overlay historic from 1970-01-01 `
+  expect refusal(added + `rule "c" replaces low: waived`) == "accepted"
+  expect refusal(added + `rule "c" adds low: waived`).contains("already has `low`")
 }

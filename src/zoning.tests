@@ -62,3 +62,41 @@ test "a caller can supply the facts that a report asks for" {
   expect json.encode(evaluate(case))
     == `{"parcel":"7","as_of":"2027-01-06","verdict":"compliant","missing_facts":[],"conflict":[],"findings":[]}`
 }
+
+// Each ruling of the report, as its requirement, its provision and its basis.
+fn cited(rules: Str, stated: Str) -> List<Text> {
+  judged(rules, stated).findings.flat_map(
+    finding => finding.rulings.map(
+      ruling => "{finding.requirement} {ruling.provision.citation} {ruling.basis.name}"
+    )
+  )
+}
+
+const overlays = """
+  districts R1
+  overlays highest first: flood, historic
+  building height: number
+  district R1 from 1960-01-01
+    rule "base" sets tall: height <= 35
+  overlay historic from 1980-01-01
+    rule "historic" replaces tall: height <= 28
+    rule "cornice" adds low: height >= 20
+  overlay flood from 1980-01-01
+    rule "flood" replaces tall: height <= 45
+  """
+
+test "the overlay of highest precedence controls, even if it's the more lenient" {
+  stated = "proposed.height = 40 historic = yes flood = yes"
+  expect cited(overlays, stated) == ["tall flood met", "low cornice met"]
+  expect cited(overlays.replace("flood, historic", "historic, flood"), stated)
+    == ["tall historic violated", "low cornice met"]
+}
+
+test "an overlay that isn't mentioned is a missing fact, unless others are ruled out" {
+  expect judged(overlays, "proposed.height = 30").missing_facts == ["flood", "historic"]
+  expect judged(overlays, "proposed.height = 25").verdict == :compliant
+  expect cited(overlays, "proposed.height = 30 no other overlays") == ["tall base met"]
+
+  order = each("no other overlays historic = unknown", "historic = unknown no other overlays")
+  expect judged(overlays, "proposed.height = 30 {order}").missing_facts == ["historic"]
+}
