@@ -20,11 +20,23 @@ pub data Provision {
 // applies controls it, so they're in order of precedence.
 pub data Requirement { name: Text, provisions: List<Provision> }
 
+// One exception to one provision. A grant that relaxes several is held as one of these for each.
+pub data Variance {
+  citation: Text,
+  parcel: Text,
+  period: Period,
+  relaxes: Text,  // The provision's citation.
+  limit: Test,
+  condition: Condition,
+  wording: Text,
+}
+
 pub data Book {
   catalog: Catalog,
   district: FactId,
   overlays: List<FactId>,  // Each is a yes-or-no fact about the parcel.
   requirements: List<Requirement>,
+  variances: List<Variance>,
 }
 
 pub fn Period.includes(self, day: Int) -> Bool {

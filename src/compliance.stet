@@ -1,5 +1,5 @@
 // What it takes to comply with a requirement, and whether a proposal does.
-import ./book { Requirement }
+import ./book { Requirement, Variance }
 import ./logic/answer { Answer, is_pair }
 import ./logic/formula { Formula, Variable, World, holds }
 import ./logic/priority
@@ -7,21 +7,28 @@ import ./logic/region { fits }
 import ./logic/search { all_hold }
 import ./proposal { Proposal }
 import ./questions { controls, is_met, present }
+import ./variances
 
 // Why a proposal passes or fails under a provision.
-pub table Basis | passes: Bool {
-  met           | true
-  waived        | true
-  violated      | false
+pub table Basis             | passes: Bool {
+  met                       | true
+  waived                    | true
+  within_variance           | true
+  beyond_variance           | false
+  variance_conditions_unmet | false
+  violated                  | false
 }
 
-pub data Ground { basis: Basis, when: Formula }
+// `variance` is the one that the basis speaks of, if it does.
+pub data Ground { basis: Basis, when: Formula, variance: Variance? = none }
 
 // Whether the provision at this position would let the proposal through, if it controlled.
 pub spec fn is_allowed(case: Proposal, requirement: Requirement, at: Int, world: [Int]) -> Bool {
   provision = requirement.provisions.get(at) else return false
   standard = provision.standard else return true
-  is_met(case, standard, present(case), world)
+  is_met(case, standard, present(case), world) or any variance in case.variances {
+    variances.excuses(case, variance, provision, present(case), world)
+  }
 }
 
 pub spec fn complies(case: Proposal, requirement: Requirement, world: [Int]) -> Bool {
@@ -67,9 +74,16 @@ pub fn ways_to_pass(case: Proposal, requirement: Requirement, at: Size) -> List<
     }
   }
 
-  standard = requirement.provisions[at].standard
-    else return [Ground { basis: :waived, when: :constant(true) }]
-  [Ground { basis: :met, when: questions.meets(case, standard, present(case)) }]
+  provision = requirement.provisions[at]
+  standard = provision.standard else return [Ground { basis: :waived, when: :constant(true) }]
+  met = Ground { basis: :met, when: questions.meets(case, standard, present(case)) }
+  relieved = case.variances.map(variance => Ground {
+    basis: :within_variance,
+    when: variances.excuse(case, variance, provision, present(case)),
+    variance,
+  })
+
+  [met] + relieved
 }
 
 fn allowance(case: Proposal, requirement: Requirement, at: Size) -> Formula {

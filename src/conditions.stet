@@ -18,6 +18,11 @@ pub type Condition =
 
 pub fn always() -> Condition { :all_of([]) }
 
+// Whether two tests limit the same fact from the same side.
+pub fn Test.is_like(self, other: Test) -> Bool {
+  @fact == other.fact and (@limit is :at_most(_)) == (other.limit is :at_most(_))
+}
+
 // `not` binds tightest, then `and`, and then `or`.
 pub fn read_condition(edit input: Scanner, catalog: Catalog) -> Condition {
   start = syntax.next_offset(edit input)

@@ -1,7 +1,7 @@
 // What's known about one parcel, the building on it and the change that's proposed.
 import scan { Scanner }
 import time
-import ./book { Book }
+import ./book { Book, Variance }
 import ./facts { FactId }
 import ./logic/formula { Variable }
 import ./logic/region { Range }
@@ -20,7 +20,11 @@ pub type Proposal {
 
   // The building facts, except those that are known to stay as they are.
   may_change: Set<FactId>,
+
+  // The variances that were granted to this parcel.
+  pub readonly variances: List<Variance>,
 }
+  claim @variances == @book.variances.filter(variance => variance.parcel == @parcel)
 
 // A proposal of which nothing is known yet, to be judged by the rules in force on `as_of`.
 pub fn Proposal.new(take book: Frozen<Book>, parcel: Str, as_of: time.Date) -> Proposal {
@@ -30,7 +34,8 @@ pub fn Proposal.new(take book: Frozen<Book>, parcel: Str, as_of: time.Date) -> P
     if fact.scope is :building { may_change.add(id) }
   }
 
-  Proposal { book, parcel, as_of, ranges, may_change }
+  variances = book.variances.filter(variance => variance.parcel == parcel)
+  Proposal { book, parcel, as_of, ranges, may_change, variances }
 }
 
 pub fn Proposal.today(self) -> Day { syntax.day_of(@as_of) }

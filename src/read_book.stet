@@ -1,6 +1,6 @@
 // Reads a rule book. README.md describes the format.
 import scan { Scanner }
-import ./book { Book, Period, Provision, Requirement }
+import ./book { Book, Period, Provision, Requirement, Variance }
 import ./conditions { Test }
 import ./facts { Catalog, Fact, FactId }
 import ./syntax { Day, Word }
@@ -19,6 +19,7 @@ type Draft {
   district: FactId,
   overlays: List<FactId>,  // From the highest precedence down.
   rules: List<Rule> = [],
+  variances: List<Variance> = [],
   citations: Set<Text> = Set(),
 }
 
@@ -31,6 +32,7 @@ pub fn read_book(text: Str) -> Book {
     district: draft.district,
     overlays: draft.overlays,
     requirements: draft.requirements(input),
+    variances: draft.variances,
   }
 }
 
@@ -60,6 +62,7 @@ fn Draft.read_statement(edit self, edit input: Scanner) {
     "building" => @catalog.read_declaration(edit input, :building)
     "district" => @read_rules(edit input, @read_district_heading(edit input))
     "overlay" => @read_rules(edit input, @read_overlay_heading(edit input))
+    "variance" => @read_variance(edit input)
     "rule" => fail input.error_at(keyword.at, "a rule has to come under a heading")
     else => fail input.error_at(keyword.at, "unexpected `{keyword.text}`")
   }
@@ -166,6 +169,47 @@ fn Draft.read_condition_after(self, edit input: Scanner, keyword: Str) -> condit
   conditions.read_condition(edit input, @catalog)
 }
 
+fn Draft.read_variance(edit self, edit input: Scanner) {
+  citation = @read_citation(edit input).text
+  syntax.need(edit input, "for parcel")
+  parcel = syntax.quoted(edit input, "the parcel's number").text
+  period = read_period(edit input, read_start(edit input), "expires")
+
+  syntax.need(edit input, "relaxes")
+  var reliefs: List<Relief> = [@read_relief(edit input)]
+  while syntax.eat(edit input, "relaxes") { reliefs.push(@read_relief(edit input)) }
+
+  start = syntax.next_offset(edit input)
+  condition = @read_condition_after(edit input, "provided")
+  proviso = syntax.wording_since(input, start)
+  for relief in reliefs {
+    Relief { relaxes, limit, .. } = relief
+    wording = "{relief.wording} {proviso}".trim()
+    @variances.push(Variance { citation, parcel, period, relaxes, limit, condition, wording })
+  }
+}
+
+type Relief { relaxes: Text, limit: Test, wording: Text }
+
+// The new limit has to be like the old one, or meeting it would excuse something else altogether.
+fn Draft.read_relief(self, edit input: Scanner) -> Relief {
+  named = syntax.quoted(edit input, "the citation of a rule")
+  rule = @rules.first_where(rule => rule.citation.text == named.text)
+    else fail input.error_at(named.at, "no rule above has the citation \"{named.text}\"")
+  syntax.need(edit input, "to")
+
+  start = syntax.next_offset(edit input)
+  limit = conditions.read_test(edit input, @catalog)
+  if not (rule.provision.standard is some(standard) and standard.is_like(limit)) {
+    fail input.error_at(
+      start,
+      "this isn't the limit that \"{named.text}\" sets: {rule.provision.wording}",
+    )
+  }
+
+  Relief { relaxes: named.text, limit, wording: syntax.wording_since(input, start) }
+}
+
 // Precedence goes by rank, then by the later date, and then by the later line.
 fn Draft.requirements(self, input: Scanner) -> List<Requirement> {
   var requirements = List<Requirement>()
@@ -182,7 +226,7 @@ fn Draft.requirements(self, input: Scanner) -> List<Requirement> {
 // Without this, a misspelled name would turn a replacement into an addition, and a name that was
 // used twice by chance would turn an addition into a replacement.
 fn check_verbs(input: Scanner, rules: [Rule]) {
-  origin = rules.last_where(rule => rule.verb is not :replaces)
+  origin: read Rule? = rules.last_where(rule => rule.verb is not :replaces)
   for rule in rules {
     Word { text: name, at } = rule.requirement
     first =

@@ -78,3 +78,17 @@ test "an overlay has to add what's new, and replace what isn't" {
   expect refusal(added + `rule "c" replaces low: waived`) == "accepted"
   expect refusal(added + `rule "c" adds low: waived`).contains("already has `low`")
 }
+
+test "a variance has to name a rule, and relax the limit that the rule sets" {
+  grant = """
+    building depth: number
+    district R1 from 1960-01-01 rule "a" sets tall: height <= 35
+    variance "V" for parcel "7" from 2000-01-01
+
+    """
+  expect refusal(grant + `relaxes "a" to height <= 40`) == "accepted"
+  expect refusal(grant + `relaxes "b" to height <= 40`) == `no rule above has the citation "b"`
+  expect refusal(grant + `relaxes "a" to ` + each("depth <= 40", "height >= 40"))
+    == `this isn't the limit that "a" sets: height <= 35`
+  expect refusal(grant + "provided corner is yes") == "expected `relaxes`"
+}

@@ -37,7 +37,9 @@ pub data Finding {
   may_not_apply: Bool,
 }
 
-pub data Ruling { provision: Authority, basis: Basis }
+// `exception` is the variance that the basis speaks of, if it does.
+pub data Ruling { provision: Authority, basis: Basis, exception: Authority? }
+
 pub data Authority { citation: Text, source: Text, wording: Text }
 
 pub Report is Json
@@ -88,6 +90,7 @@ fn finding_for(case: Proposal, requirement: Requirement) -> Finding? {
     rulings: possible.map(ruling => Ruling {
       provision: authority(requirement.provisions[ruling.at]),
       basis: ruling.basis,
+      exception: exception(ruling),
     }),
     may_not_apply: rulings.may_not_apply(case, requirement),
   }
@@ -95,6 +98,11 @@ fn finding_for(case: Proposal, requirement: Requirement) -> Finding? {
 
 fn authority(provision: Provision) -> Authority {
   Authority { citation: provision.citation, source: provision.source, wording: provision.wording }
+}
+
+fn exception(ruling: rulings.Ruling) -> Authority? {
+  variance = try ruling.variance
+  Authority { citation: variance.citation, source: "variance", wording: variance.wording }
 }
 
 table verdict_of(judged: Answer) -> Verdict {
@@ -154,12 +162,19 @@ fn Finding.description(self) -> Text {
 }
 
 fn Ruling.description(self) -> Text {
-  provision = @provision.description()
-  match @basis {
-    :met => "meets {provision}"
-    :waived => "is exempt under {provision}"
-    :violated => "violates {provision}"
-  }
+  (opening, link) = phrases(@basis)
+  line = "{opening} {@provision.description()}"
+  if @exception is some(cited) { "{line},\n    {link} {cited.description()}" } else { line }
+}
+
+// What comes before the provision, and before the exception.
+table phrases(basis: Basis) -> (Str, Str) {
+  :met                       => ("meets", "")
+  :waived                    => ("is exempt under", "")
+  :within_variance           => ("departs from", "but is within")
+  :beyond_variance           => ("violates", "and goes beyond")
+  :variance_conditions_unmet => ("violates", "and misses the conditions of")
+  :violated                  => ("violates", "")
 }
 
 fn Authority.description(self) -> Text { "{@citation} ({@source}: {@wording})" }

@@ -1,5 +1,5 @@
 // Which provision controls a requirement, and why the proposal passes or fails under it.
-import ./book { Requirement }
+import ./book { Requirement, Variance }
 import ./compliance { Basis, Ground, is_allowed }
 import ./logic/formula { Formula, World, holds }
 import ./logic/priority
@@ -7,9 +7,10 @@ import ./logic/region { fits }
 import ./logic/search
 import ./proposal { Proposal }
 import ./questions { controls, present }
+import ./variances
 
 // `at` is the provision's position in its requirement.
-pub data Ruling { at: Size, basis: Basis }
+pub data Ruling { at: Size, basis: Basis, variance: Variance? }
 
 // Whether this ruling names the provision that controls, and the result that it really gives.
 pub spec fn is_right(
@@ -101,7 +102,7 @@ fn rulings_under(
     }
 
     if search.is_possible([in_control, priority.winner_is(conditions, position)], case.ranges) {
-      rulings.push(Ruling { at, basis: ground.basis })
+      rulings.push(Ruling { at, basis: ground.basis, variance: ground.variance })
     }
   }
 
@@ -122,7 +123,29 @@ fn all_grounds(case: Proposal, requirement: Requirement, at: Size) -> List<Groun
   }
 
   compliance.ways_to_pass(case, requirement, at)
+    + near_misses(case, requirement, at)
     + [Ground { basis: :violated, when: :constant(true) }]
+}
+
+// The exceptions that come close, so that a failure can say why they don't help.
+fn near_misses(case: Proposal, requirement: Requirement, at: Size) -> List<Ground> {
+  claim every ground in result { not ground.basis.passes }
+
+  provision = requirement.provisions[at]
+  granted = case.variances.filter(variance => variances.covers(variance, provision, case.today()))
+  exceeded = granted.map(variance => Ground {
+    basis: :beyond_variance,
+    when: questions.satisfies(case, variance.condition, present(case)),
+    variance,
+  })
+
+  unmet = granted.map(variance => Ground {
+    basis: :variance_conditions_unmet,
+    when: :constant(true),
+    variance,
+  })
+
+  exceeded + unmet
 }
 
 // Whether it's possible that none of the requirement's provisions applies.

@@ -100,3 +100,55 @@ test "an overlay that isn't mentioned is a missing fact, unless others are ruled
   order = each("no other overlays historic = unknown", "historic = unknown no other overlays")
   expect judged(overlays, "proposed.height = 30 {order}").missing_facts == ["historic"]
 }
+
+const variance = """
+  districts R1
+  overlays highest first: historic
+  building height: number
+  building setback: number
+  building sprinklers: yes or no
+  district R1 from 1960-01-01
+    rule "§1" sets tall: height <= 35
+    rule "§2" sets front: setback >= 20
+  overlay historic from 1980-01-01
+    rule "§3" replaces tall: height <= 30
+  variance "V-1" for parcel "7" from 2020-01-01 expires 2030-01-01
+    relaxes "§1" to height <= 42
+    provided sprinklers is yes
+  """
+
+const uses_variance =
+  "historic = no proposed.height = 42 proposed.setback = 20 proposed.sprinklers = yes"
+
+test "a variance is cited where it controls" {
+  expect "{judged(variance, uses_variance)}".contains("""
+    tall: compliant
+      departs from §1 (district R1: height <= 35),
+        but is within V-1 (variance: height <= 42 provided sprinklers is yes)
+    """)
+  expect cited(variance, uses_variance.replace("42", "35"))[0] == "tall §1 met"
+}
+
+test "a variance holds only within its limit and its conditions" {
+  expect cited(variance, uses_variance.replace("42", "42.01"))[0] == "tall §1 beyond_variance"
+  expect cited(variance, uses_variance.replace("yes", "no"))[0]
+    == "tall §1 variance_conditions_unmet"
+  expect judged(variance, uses_variance.replace("yes", "unknown")).missing_facts
+    == ["proposed.sprinklers"]
+}
+
+test "a variance holds only on its parcel, and between its dates" {
+  (granted, other) =
+    each((`"7"`, `"8"`), ("2020-01-01", "2027-01-07"), ("2030-01-01", "2027-01-06"))
+  expect cited(variance.replace(granted, other), uses_variance)[0] == "tall §1 violated"
+}
+
+test "a variance relaxes only the provisions that it names" {
+  close = uses_variance.replace("20", "19")
+  expect cited(variance, close) == ["tall §1 within_variance", "front §2 violated"]
+  expect cited(variance, uses_variance.replace("no", "yes"))[0] == "tall §3 violated"
+  expect judged(
+    variance.replace("provided", `relaxes "§2" to setback >= 19 provided`),
+    close,
+  ).verdict == :compliant
+}

@@ -1,0 +1,37 @@
+// When a variance excuses a building from a provision.
+import ./book { Provision, Variance }
+import ./logic/formula { Formula, World, both, holds }
+import ./logic/region { fits }
+import ./proposal { Proposal }
+import ./questions { View, is_met, is_true }
+
+pub fn covers(variance: Variance, provision: Provision, day: Int) -> Bool {
+  variance.relaxes == provision.citation and variance.period.includes(day)
+}
+
+pub spec fn excuses(
+  case: Proposal,
+  variance: Variance,
+  provision: Provision,
+  view: View,
+  world: [Int],
+) -> Bool {
+  variance.relaxes == provision.citation
+    and variance.period.includes(view.day)
+    and is_true(case, variance.condition, view, world)
+    and is_met(case, variance.limit, view, world)
+}
+
+pub fn excuse(case: Proposal, variance: Variance, provision: Provision, view: View) -> Formula {
+  claim every world: World {
+    if fits(world, case.ranges) {
+      holds(result, world) == excuses(case, variance, provision, view, world)
+    }
+  }
+
+  if not covers(variance, provision, view.day) { return :constant(false) }
+  both(
+    questions.satisfies(case, variance.condition, view),
+    questions.meets(case, variance.limit, view),
+  )
+}
