@@ -34,7 +34,9 @@ pub data Variance {
 pub data Book {
   catalog: Catalog,
   district: FactId,
-  overlays: List<FactId>,  // Each is a yes-or-no fact about the parcel.
+  overlays: List<FactId>,    // Each is a yes-or-no fact about the parcel.
+  built: FactId,             // The date since which the existing building has been as it is.
+  grandfather_clause: Text,  // Its citation.
   requirements: List<Requirement>,
   variances: List<Variance>,
 }

@@ -13,7 +13,13 @@ pub type Kind = number | count | date | choice(List<Text>)
 // A building fact has two values, the existing one and the proposed one. A parcel fact has one.
 pub type Scope = parcel | building
 
-pub data Fact { name: Text, scope: Scope, kind: Kind }
+pub data Fact {
+  name: Text,
+  scope: Scope,
+  kind: Kind,
+  is_past: Bool = false,  // Whether it's a date that can't be after the day of the review.
+}
+
 pub type Catalog { pub readonly facts: List<Fact>, ids: Map<Text, FactId> }
 
 type Hundredths = Decimal(2)

@@ -3,6 +3,7 @@ import server/scenarios { CommandResult, run_command, start_command, write_file 
 
 const rules = """
   districts R1
+  grandfathering "§9"
   building height: number
   district R1 from 1960-01-01
     rule "§1" sets tall: height <= 35

@@ -21,6 +21,9 @@ pub type Proposal {
   // The building facts, except those that are known to stay as they are.
   may_change: Set<FactId>,
 
+  // Whether it's known that there's no existing building, or that it will be torn down.
+  pub readonly is_vacant: Bool = false,
+
   // The variances that were granted to this parcel.
   pub readonly variances: List<Variance>,
 }
@@ -28,7 +31,7 @@ pub type Proposal {
 
 // A proposal of which nothing is known yet, to be judged by the rules in force on `as_of`.
 pub fn Proposal.new(take book: Frozen<Book>, parcel: Str, as_of: time.Date) -> Proposal {
-  ranges = book.catalog.facts.flat_map(fact => List.filled(2, fact.kind.range()))
+  ranges = book.catalog.facts.flat_map(fact => List.filled(2, possible_values(fact, as_of)))
   var may_change = Set<FactId>()
   for id, fact in book.catalog.facts {
     if fact.scope is :building { may_change.add(id) }
@@ -36,6 +39,10 @@ pub fn Proposal.new(take book: Frozen<Book>, parcel: Str, as_of: time.Date) -> P
 
   variances = book.variances.filter(variance => variance.parcel == parcel)
   Proposal { book, parcel, as_of, ranges, may_change, variances }
+}
+
+fn possible_values(fact: facts.Fact, as_of: time.Date) -> Range {
+  if fact.is_past { Range { low: 0, high: syntax.day_of(as_of) } } else { fact.kind.range() }
 }
 
 pub fn Proposal.today(self) -> Day { syntax.day_of(@as_of) }
@@ -72,6 +79,9 @@ pub fn Proposal.rule_out_overlays(edit self, except: [Text] = []) {
   }
 }
 
+// States that there's no existing building, so that nothing is grandfathered.
+pub fn Proposal.rule_out_existing_building(edit self) { @is_vacant = true }
+
 type Statement = within(Range) | unchanged
 
 fn Proposal.resolve(self, input: Scanner, name: Word) -> (FactId, Stage) {
@@ -91,7 +101,7 @@ fn Proposal.resolve(self, input: Scanner, name: Word) -> (FactId, Stage) {
 fn Proposal.read_statement(self, edit input: Scanner, id: FactId, stage: Stage) -> Statement {
   fact = @book.catalog.facts[id]
   at = syntax.next_offset(edit input)
-  if syntax.eat(edit input, "unknown") { return :within(fact.kind.range()) }
+  if syntax.eat(edit input, "unknown") { return :within(possible_values(fact, @as_of)) }
   if syntax.eat(edit input, "unchanged") {
     if stage is not :proposed {
       fail input.error_at(at, "only a proposed fact can be unchanged")
@@ -105,6 +115,10 @@ fn Proposal.read_statement(self, edit input: Scanner, id: FactId, stage: Stage) 
   high = if is_range { fact.read_value(edit input) } else { low }
   if high < low {
     fail input.error_at(at, "a range has to start at its low end")
+  }
+
+  if high > possible_values(fact, @as_of).high {
+    fail input.error_at(at, "`{fact.name}` can't be after the day of the review")
   }
 
   :within(Range { low, high })
@@ -128,11 +142,10 @@ pub fn read_proposal(take book: Frozen<Book>, text: Str) -> Proposal {
   syntax.need(edit input, "as of")
   var proposal = Proposal.new(book, parcel.text, syntax.date(edit input))
 
-  var seen = Set<Text>()
+  var seen = Set<Text>(), describes_building: Size? = none
   while not syntax.is_finished(edit input) {
     if syntax.eat(edit input, "no") {
-      syntax.need(edit input, "other overlays")
-      proposal.rule_out_overlays(except: seen.keys())
+      proposal.read_denial(edit input, seen.keys())
       continue
     }
 
@@ -144,8 +157,32 @@ pub fn read_proposal(take book: Frozen<Book>, text: Str) -> Proposal {
 
     seen.add(name.text)
     input.expect_token("=")
-    proposal.record(fact, stage, proposal.read_statement(edit input, fact, stage))
+    statement = proposal.read_statement(edit input, fact, stage)
+    if name.text.starts_with("existing.") or statement is :unchanged {
+      describes_building = name.at
+    }
+
+    proposal.record(fact, stage, statement)
+  }
+
+  if proposal.is_vacant and describes_building is some(at) {
+    fail input.error_at(at, "this contradicts `no existing building`")
   }
 
   proposal
+}
+
+// Reads what follows `no`.
+fn Proposal.read_denial(edit self, edit input: Scanner, stated: [Text]) {
+  if syntax.eat(edit input, "other") {
+    syntax.need(edit input, "overlays")
+    return @rule_out_overlays(except: stated)
+  }
+
+  if not syntax.eat(edit input, "existing") {
+    fail input.error("expected `other overlays` or `existing building`")
+  }
+
+  syntax.need(edit input, "building")
+  @rule_out_existing_building()
 }

@@ -1,6 +1,7 @@
 import ./read_book { read_book }
 
-const rules = "districts R1, R2\nparcel lot: number\nbuilding height: number\n"
+const rules =
+  "districts R1, R2\ngrandfathering \"§9\"\nparcel lot: number\nbuilding height: number\n"
 
 fn stating(lines: Str) -> Proposal {
   read_proposal(Frozen.of(read_book(rules)), "parcel \"7\" as of 2027-01-06\n{lines}")
@@ -39,6 +40,10 @@ test "a statement that's refused changes nothing" {
 test "mistakes are refused" {
   expect refusal("lott = 5") == "no fact is called `lott`"
   expect refusal("lot = 5\nlot = 6") == "`lot` is stated twice"
+  expect refusal("built = 2027-01-07") == "`built` can't be after the day of the review"
+  expect refusal(
+    "no existing building " + each("existing.height = 5", "proposed.height = unchanged")
+  ) == "this contradicts `no existing building`"
   expect refusal("lot = 6 to 5") == "a range has to start at its low end"
   expect refusal("height = 5") == "write `existing.height` or `proposed.height`"
   expect refusal("proposed.lot = 5") == "this is a fact about the parcel, so write `lot`"

@@ -4,8 +4,9 @@ import ./syntax
 
 // Whether a condition is true of a proposal: yes, no, or the facts that it depends on.
 fn ask(condition: Str, stated: Str) -> Text {
-  rules =
-    read_book("districts R1, R2 parcel lot: number building area: number building units: count")
+  rules = read_book(
+    `districts R1, R2 grandfathering "§9" parcel lot: number building area: number building units: count`
+  )
   case = proposal.read_proposal(Frozen.of(rules), "parcel \"7\" as of 2027-01-06 {stated}")
   var input = syntax.scanner(condition)
   question =

@@ -18,6 +18,8 @@ type Draft {
   catalog: Catalog,
   district: FactId,
   overlays: List<FactId>,  // From the highest precedence down.
+  built: FactId,
+  grandfather_clause: Text? = none,
   rules: List<Rule> = [],
   variances: List<Variance> = [],
   citations: Set<Text> = Set(),
@@ -31,6 +33,10 @@ pub fn read_book(text: Str) -> Book {
     catalog: draft.catalog,
     district: draft.district,
     overlays: draft.overlays,
+    built: draft.built,
+    grandfather_clause: draft.grandfather_clause else fail input.error(
+      "cite the clause on existing buildings, as in: grandfathering \"§9.1\""
+    ),
     requirements: draft.requirements(input),
     variances: draft.variances,
   }
@@ -41,6 +47,7 @@ fn read_preamble(edit input: Scanner) -> Draft {
   syntax.need(edit input, "districts")
   districts = facts.read_choices(edit input)
   district = catalog.add(Fact { name: "district", scope: :parcel, kind: districts })
+  built = catalog.add(Fact { name: "built", scope: :parcel, kind: :date, is_past: true })
 
   var overlays = List<FactId>()
   if syntax.eat(edit input, "overlays") {
@@ -52,7 +59,7 @@ fn read_preamble(edit input: Scanner) -> Draft {
     }
   }
 
-  Draft { catalog, district, overlays }
+  Draft { catalog, district, overlays, built }
 }
 
 fn Draft.read_statement(edit self, edit input: Scanner) {
@@ -63,6 +70,10 @@ fn Draft.read_statement(edit self, edit input: Scanner) {
     "district" => @read_rules(edit input, @read_district_heading(edit input))
     "overlay" => @read_rules(edit input, @read_overlay_heading(edit input))
     "variance" => @read_variance(edit input)
+    "grandfathering" => {
+      if @grandfather_clause is not none { fail input.error_at(keyword.at, "this is stated twice") }
+      @grandfather_clause = @read_citation(edit input).text
+    }
     "rule" => fail input.error_at(keyword.at, "a rule has to come under a heading")
     else => fail input.error_at(keyword.at, "unexpected `{keyword.text}`")
   }

@@ -1,6 +1,7 @@
 const preamble = """
   districts R1, R2
   overlays highest first: flood, historic
+  grandfathering "§9"
   parcel corner: yes or no
   building height: number
 
@@ -91,4 +92,12 @@ test "a variance has to name a rule, and relax the limit that the rule sets" {
   expect refusal(grant + `relaxes "a" to ` + each("depth <= 40", "height >= 40"))
     == `this isn't the limit that "a" sets: height <= 35`
   expect refusal(grant + "provided corner is yes") == "expected `relaxes`"
+}
+
+test "a book has to cite its grandfather clause, once" {
+  expect refusal(`grandfathering "§10"`) == "this is stated twice"
+  expect read_book("districts R1") fails scan.ParseError {
+    message: `cite the clause on existing buildings, as in: grandfathering "§9.1"`,
+    ..,
+  }
 }

@@ -2,6 +2,7 @@ import ./read_book { read_book }
 
 const rules = """
   districts R1, R2
+  grandfathering "§9"
   parcel corner: yes or no
   building height: number
   district R1 from 1960-01-01

@@ -6,6 +6,7 @@ fn judged(rules: Str, stated: Str) -> Report {
 
 const districts = """
   districts R1, C1
+  grandfathering "§9"
   parcel lot: number
   building footprint: number
   building use: one of house, shop
@@ -75,6 +76,7 @@ fn cited(rules: Str, stated: Str) -> List<Text> {
 const overlays = """
   districts R1
   overlays highest first: flood, historic
+  grandfathering "§9"
   building height: number
   district R1 from 1960-01-01
     rule "base" sets tall: height <= 35
@@ -104,6 +106,7 @@ test "an overlay that isn't mentioned is a missing fact, unless others are ruled
 const variance = """
   districts R1
   overlays highest first: historic
+  grandfathering "§9"
   building height: number
   building setback: number
   building sprinklers: yes or no

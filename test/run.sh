@@ -4,6 +4,7 @@ set -eu
 
 cat > town <<'END'
 districts R1
+grandfathering "§9"
 building height: number
 district R1 from 1960-01-01
   rule "§1" sets tall: height <= 35
