@@ -1,5 +1,6 @@
 // What it takes to comply with a requirement, and whether a proposal does.
 import ./book { Requirement, Variance }
+import ./grandfathering { has_rights, is_no_worse }
 import ./logic/answer { Answer, is_pair }
 import ./logic/formula { Formula, Variable, World, holds }
 import ./logic/priority
@@ -14,8 +15,10 @@ pub table Basis             | passes: Bool {
   met                       | true
   waived                    | true
   within_variance           | true
+  grandfathered             | true
   beyond_variance           | false
   variance_conditions_unmet | false
+  beyond_grandfathering     | false
   violated                  | false
 }
 
@@ -26,9 +29,11 @@ pub data Ground { basis: Basis, when: Formula, variance: Variance? = none }
 pub spec fn is_allowed(case: Proposal, requirement: Requirement, at: Int, world: [Int]) -> Bool {
   provision = requirement.provisions.get(at) else return false
   standard = provision.standard else return true
-  is_met(case, standard, present(case), world) or any variance in case.variances {
-    variances.excuses(case, variance, provision, present(case), world)
-  }
+  is_met(case, standard, present(case), world)
+    or (has_rights(case, requirement, at, standard, world) and is_no_worse(case, standard, world))
+    or any variance in case.variances {
+      variances.excuses(case, variance, provision, present(case), world)
+    }
 }
 
 pub spec fn complies(case: Proposal, requirement: Requirement, world: [Int]) -> Bool {
@@ -83,7 +88,9 @@ pub fn ways_to_pass(case: Proposal, requirement: Requirement, at: Size) -> List<
     variance,
   })
 
-  [met] + relieved
+  rights = grandfathering.rights(case, requirement, at, standard)
+  continues = formula.both(grandfathering.no_worse(case, standard), rights)
+  [met] + relieved + [Ground { basis: :grandfathered, when: continues }]
 }
 
 fn allowance(case: Proposal, requirement: Requirement, at: Size) -> Formula {

@@ -13,7 +13,10 @@ const rules = """
   """
 
 fn result_on(day: Str, stated: Str) -> Text {
-  case = proposal.read_proposal(Frozen.of(read_book(rules)), "parcel \"7\" as of {day} {stated}")
+  case = proposal.read_proposal(
+    Frozen.of(read_book(rules)),
+    "parcel \"7\" as of {day} no existing building {stated}",
+  )
   match judge(case, case.book.requirements) {
     :yes => "yes"
     :no => "no"

@@ -23,6 +23,17 @@ pub fn Test.is_like(self, other: Test) -> Bool {
   @fact == other.fact and (@limit is :at_most(_)) == (other.limit is :at_most(_))
 }
 
+// A share of one thing can't be ranked against a plain number, or a share of another. Two lists of
+// choices count as equally strict, since a choice that's forbidden isn't forbidden by degrees.
+pub fn Test.is_as_strict_as(self, other: Test) -> Bool {
+  @fact == other.fact and match (@limit, other.limit) {
+    (:at_most(a), :at_most(b)) => a.percent_of == b.percent_of and a.value <= b.value
+    (:at_least(a), :at_least(b)) => a.percent_of == b.percent_of and a.value >= b.value
+    (:one_of(_) | :none_of(_), :one_of(_) | :none_of(_)) => true
+    else => false
+  }
+}
+
 // `not` binds tightest, then `and`, and then `or`.
 pub fn read_condition(edit input: Scanner, catalog: Catalog) -> Condition {
   start = syntax.next_offset(edit input)

@@ -10,7 +10,7 @@ const rules = """
   """
 
 fn proposal(height: Str) -> Text {
-  "parcel \"7\" as of 2027-01-06\nproposed.height = {height}\n"
+  "parcel \"7\" as of 2027-01-06 no existing building\nproposed.height = {height}\n"
 }
 
 fn with_tool(scene: fn()) {

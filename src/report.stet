@@ -37,7 +37,7 @@ pub data Finding {
   may_not_apply: Bool,
 }
 
-// `exception` is the variance that the basis speaks of, if it does.
+// `exception` is the variance or the grandfather clause that the basis speaks of, if it does.
 pub data Ruling { provision: Authority, basis: Basis, exception: Authority? }
 
 pub data Authority { citation: Text, source: Text, wording: Text }
@@ -90,7 +90,7 @@ fn finding_for(case: Proposal, requirement: Requirement) -> Finding? {
     rulings: possible.map(ruling => Ruling {
       provision: authority(requirement.provisions[ruling.at]),
       basis: ruling.basis,
-      exception: exception(ruling),
+      exception: exception(case, ruling),
     }),
     may_not_apply: rulings.may_not_apply(case, requirement),
   }
@@ -100,7 +100,15 @@ fn authority(provision: Provision) -> Authority {
   Authority { citation: provision.citation, source: provision.source, wording: provision.wording }
 }
 
-fn exception(ruling: rulings.Ruling) -> Authority? {
+fn exception(case: Proposal, ruling: rulings.Ruling) -> Authority? {
+  if ruling.basis is :grandfathered | :beyond_grandfathering {
+    return Authority {
+      citation: case.book.grandfather_clause,
+      source: "grandfathering",
+      wording: "what was lawful may continue, but not grow worse",
+    }
+  }
+
   variance = try ruling.variance
   Authority { citation: variance.citation, source: "variance", wording: variance.wording }
 }
@@ -172,6 +180,8 @@ table phrases(basis: Basis) -> (Str, Str) {
   :met                       => ("meets", "")
   :waived                    => ("is exempt under", "")
   :within_variance           => ("departs from", "but is within")
+  :grandfathered             => ("departs from", "but is protected by")
+  :beyond_grandfathering     => ("violates", "and goes beyond")
   :beyond_variance           => ("violates", "and goes beyond")
   :variance_conditions_unmet => ("violates", "and misses the conditions of")
   :violated                  => ("violates", "")

@@ -1,6 +1,7 @@
 // Which provision controls a requirement, and why the proposal passes or fails under it.
 import ./book { Requirement, Variance }
 import ./compliance { Basis, Ground, is_allowed }
+import ./grandfathering
 import ./logic/formula { Formula, World, holds }
 import ./logic/priority
 import ./logic/region { fits }
@@ -145,7 +146,9 @@ fn near_misses(case: Proposal, requirement: Requirement, at: Size) -> List<Groun
     variance,
   })
 
-  exceeded + unmet
+  standard = provision.standard else return []
+  rights = grandfathering.rights(case, requirement, at, standard)
+  exceeded + [Ground { basis: :beyond_grandfathering, when: rights }] + unmet
 }
 
 // Whether it's possible that none of the requirement's provisions applies.

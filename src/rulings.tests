@@ -13,8 +13,10 @@ const rules = """
   """
 
 fn cited(stated: Str) -> List<Text> {
-  case =
-    proposal.read_proposal(Frozen.of(read_book(rules)), "parcel \"7\" as of 2027-01-06 {stated}")
+  case = proposal.read_proposal(
+    Frozen.of(read_book(rules)),
+    "parcel \"7\" as of 2027-01-06 no existing building {stated}",
+  )
   tall = case.book.requirements[0]
   var lines = possible_rulings(case, tall)
     .map(ruling => "{tall.provisions[ruling.at].citation} {ruling.basis.name}")

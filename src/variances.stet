@@ -3,7 +3,7 @@ import ./book { Provision, Variance }
 import ./logic/formula { Formula, World, both, holds }
 import ./logic/region { fits }
 import ./proposal { Proposal }
-import ./questions { View, is_met, is_true }
+import ./questions { View, is_met, is_true, present }
 
 pub fn covers(variance: Variance, provision: Provision, day: Int) -> Bool {
   variance.relaxes == provision.citation and variance.period.includes(day)
@@ -34,4 +34,18 @@ pub fn excuse(case: Proposal, variance: Variance, provision: Provision, view: Vi
     questions.satisfies(case, variance.condition, view),
     questions.meets(case, variance.limit, view),
   )
+}
+
+// Whether the variance hasn't expired, and the proposal keeps its conditions.
+pub spec fn is_standing(case: Proposal, variance: Variance, world: [Int]) -> Bool {
+  variance.period.includes(case.today()) and is_true(case, variance.condition, present(case), world)
+}
+
+pub fn still_stands(case: Proposal, variance: Variance) -> Formula {
+  claim every world: World {
+    if fits(world, case.ranges) { holds(result, world) == is_standing(case, variance, world) }
+  }
+
+  if not variance.period.includes(case.today()) { return :constant(false) }
+  questions.satisfies(case, variance.condition, present(case))
 }

@@ -1,7 +1,9 @@
 import json
 
 fn judged(rules: Str, stated: Str) -> Report {
-  evaluate(read_proposal(read_rules(rules), "parcel \"7\" as of 2027-01-06 {stated}"))
+  evaluate(
+    read_proposal(read_rules(rules), "parcel \"7\" as of 2027-01-06 no existing building {stated}")
+  )
 }
 
 const districts = """
@@ -57,6 +59,7 @@ test "a requirement of another district has no finding" {
 
 test "a caller can supply the facts that a report asks for" {
   var case = new_proposal(read_rules(districts), "7", time.Date.of(2027, 1, 6) else panic("a date"))
+  case.rule_out_existing_building()
   case.state("proposed.use", "shop")
   expect evaluate(case).missing_facts == ["district"]
   case.state("district", "C1")

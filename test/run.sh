@@ -13,7 +13,7 @@ END
 # Takes a height, the exit code that it should get, and a line that the report should have.
 check() {
   code=0
-  echo "parcel \"7\" as of 2027-01-06 proposed.height = $1" | "$PROGRAM" town - > out 2>&1 || code=$?
+  echo "parcel \"7\" as of 2027-01-06 no existing building proposed.height = $1" | "$PROGRAM" town - > out 2>&1 || code=$?
   if [ "$code" != "$2" ] || ! grep -qF -- "$3" out; then
     echo "height $1: expected exit code $2 and '$3', but got $code and: $(cat out)"
     exit 1

@@ -1,0 +1,148 @@
+// The right of something that was lawful before a provision controlled it to continue, but not
+// grow.
+part proofs/grandfathering
+
+import ./book { Provision, Requirement }
+import ./conditions { Test }
+import ./facts { FactId }
+import ./history { Feature, existing_on, was_lawful }
+import ./logic/formula { Formula, Link, World, both, holds, negation }
+import ./logic/priority
+import ./logic/region { fits }
+import ./proposal { Proposal, Stage }
+import ./questions { View, controls, is_met, present, value_in }
+import ./syntax { Day }
+
+// Whether the existing building has rights against the provision at `at`, which sets `standard`.
+pub spec fn has_rights(
+  case: Proposal,
+  requirement: Requirement,
+  at: Int,
+  standard: Test,
+  world: [Int],
+) -> Bool {
+  not case.is_vacant
+    and is_nonconforming(case, requirement, standard, world)
+    and any day in 0..=case.today() { predates(case, requirement, at, standard.fact, day, world) }
+}
+
+// Whether on this day the feature was there, and was lawful, and the provision didn't control.
+pub spec fn predates(
+  case: Proposal,
+  requirement: Requirement,
+  at: Int,
+  fact: FactId,
+  day: Int,
+  world: [Int],
+) -> Bool {
+  value_in(case, case.book.built, present(case), world) <= day
+    and not controls(case, requirement, at, View { stage: :proposed, day }, world)
+    and was_lawful(case, Feature { fact, requirement: requirement.name }, day, world)
+}
+
+// Whether the building as it stands already breaks a limit that's at least as strict. If it
+// doesn't, then it's the proposal, by a change of use say, that takes it further out of compliance.
+pub spec fn is_nonconforming(
+  case: Proposal,
+  requirement: Requirement,
+  standard: Test,
+  world: [Int],
+) -> Bool {
+  as_it_stands = existing_on(case.today())
+  any at, provision in requirement.provisions {
+    controls(case, requirement, at, as_it_stands, world)
+      and provision.standard is some(own)
+      and own.is_as_strict_as(standard)
+      and not is_met(case, own, as_it_stands, world)
+  }
+}
+
+pub spec fn is_no_worse(case: Proposal, standard: Test, world: [Int]) -> Bool {
+  before = value_in(case, standard.fact, existing_on(case.today()), world)
+  after = value_in(case, standard.fact, present(case), world)
+  match standard.limit {
+    :at_most(_) => after <= before
+    :at_least(_) => after >= before
+    :one_of(_) | :none_of(_) => after == before
+  }
+}
+
+pub fn rights(case: Proposal, requirement: Requirement, at: Size, standard: Test) -> Formula {
+  claim every world: World {
+    if fits(world, case.ranges) {
+      holds(result, world) == has_rights(case, requirement, at, standard, world)
+    }
+  }
+
+  if case.is_vacant { return :constant(false) }
+  days = history.last_days(
+    case,
+    Feature { fact: standard.fact, requirement: requirement.name },
+    requirement,
+  )
+  prove every world: World, day: Day {
+    if day <= case.today() and predates(case, requirement, at, standard.fact, day, world) {
+      any last in days { predates(case, requirement, at, standard.fact, last, world) }
+    }
+  } by {
+    last_days_suffice(case, requirement, at, standard.fact, days, day, world)
+  }
+
+  earlier = days.map(day => came_first(case, requirement, at, standard.fact, day))
+  both(nonconforming(case, requirement, standard), formula.any_of(earlier))
+}
+
+fn came_first(
+  case: Proposal,
+  requirement: Requirement,
+  at: Size,
+  fact: FactId,
+  day: Int,
+) -> Formula {
+  claim every world: World {
+    if fits(world, case.ranges) {
+      holds(result, world) == predates(case, requirement, at, fact, day, world)
+    }
+  }
+
+  was_there = questions.at_most(case, case.variable(case.book.built, :proposed), day)
+  contenders = questions.contenders(case, requirement, View { stage: :proposed, day })
+  was_free = both(was_there, negation(priority.winner_is(contenders, at)))
+  if was_free is :constant(false) { return was_free }
+  both(was_free, history.lawful(case, Feature { fact, requirement: requirement.name }, day))
+}
+
+fn nonconforming(case: Proposal, requirement: Requirement, standard: Test) -> Formula {
+  claim every world: World {
+    if fits(world, case.ranges) {
+      holds(result, world) == is_nonconforming(case, requirement, standard, world)
+    }
+  }
+
+  as_it_stands = existing_on(case.today())
+  conforms = requirement.provisions.map(
+    provision => if provision.standard is some(own) and own.is_as_strict_as(standard) {
+      questions.meets(case, own, as_it_stands)
+    } else {
+      Formula.constant(true)
+    }
+  )
+  negation(priority.winner_has(questions.contenders(case, requirement, as_it_stands), conforms))
+}
+
+pub fn no_worse(case: Proposal, standard: Test) -> Formula {
+  claim every world: World { holds(result, world) == is_no_worse(case, standard, world) }
+
+  no_larger = no_more(case, standard.fact, :proposed, :existing)
+  no_smaller = no_more(case, standard.fact, :existing, :proposed)
+  match standard.limit {
+    :at_most(_) => no_larger
+    :at_least(_) => no_smaller
+    :one_of(_) | :none_of(_) => both(no_larger, no_smaller)
+  }
+}
+
+fn no_more(case: Proposal, fact: FactId, lower: Stage, upper: Stage) -> Formula {
+  link = Link { left: case.variable(fact, lower), right: case.variable(fact, upper) }
+  if link.left == link.right { :constant(true) } else { :atom(:link(link)) }
+}

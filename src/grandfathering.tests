@@ -1,0 +1,102 @@
+import ./zoning
+
+const town = """
+  districts R1
+  overlays highest first: view
+  grandfathering "§9"
+  building use: one of house, shop, bar
+  building height: number
+  building setback: number
+  building sprinklers: yes or no
+  district R1 from 1960-01-01
+    rule "1960" sets tall: height <= 45
+    rule "front" sets front: setback >= 20
+    rule "uses" sets uses: use is house
+  district R1 from 1990-01-01
+    rule "1990" sets tall: height <= 35
+
+  """
+
+// One requirement's verdict, followed by its missing facts, or if there are none, by its rulings.
+fn outcome(requirement: Str, stated: Str, more_rules: Str = "") -> Text {
+  case = zoning.read_proposal(
+    zoning.read_rules(town + more_rules),
+    "parcel \"7\" as of 2027-01-06 {stated}",
+  )
+  report = zoning.evaluate(case)
+  finding =
+    report.findings.first_where(each => each.requirement == requirement) else panic("no finding")
+  bases = finding.rulings.map(ruling => "{ruling.basis.name}")
+  details = if finding.missing_facts.is_empty() { bases } else { finding.missing_facts }
+  "{finding.verdict.name}: {details.join(", ")}"
+}
+
+const protected = "compliant: grandfathered"
+const grows = "noncompliant: beyond_grandfathering"
+const unprotected = "noncompliant: violated"
+
+fn heights(built: Str, existing: Int, proposed: Int) -> Text {
+  "built = {built} existing.height = {existing} proposed.height = {proposed} "
+}
+
+test "what was lawful may continue or shrink, but not grow" {
+  expect outcome("tall", heights("1970-01-01", 40, each(40, 36))) == protected
+  expect outcome("tall", heights("1970-01-01", 40, 41)) == grows
+  expect outcome("front", "built = 1950-01-01 existing.setback = 9 proposed.setback = 10")
+    == protected
+  expect outcome("front", "built = 1950-01-01 existing.setback = 9 proposed.setback = 8") == grows
+  expect outcome("uses", "built = 1950-01-01 existing.use = shop proposed.use = shop") == protected
+  expect outcome("uses", "built = 1950-01-01 existing.use = shop proposed.use = bar") == grows
+}
+
+test "being old isn't enough: it has to have been lawful" {
+  expect outcome("tall", heights("1970-01-01", 50, 40)) == unprotected
+  expect outcome("tall", heights("1959-12-31", 50, 50)) == protected
+  expect outcome("tall", heights("1989-12-31", 40, 40)) == protected
+  expect outcome("tall", heights("1990-01-01", 40, 40)) == unprotected
+  expect outcome("tall", "built = 1950-01-01 no existing building proposed.height = 40")
+    == unprotected
+}
+
+test "an unknown construction date matters only if the building's fate hangs on it" {
+  expect outcome("tall", heights("unknown", 40, 35)) == "compliant: met"
+  expect outcome("tall", heights("unknown", 40, 40)) == "undetermined: built"
+  expect outcome("tall", heights("unknown", 40, 41)).starts_with("noncompliant")
+  expect outcome("tall", heights("1900-01-01 to 1989-12-31", 40, 40)) == protected
+}
+
+test "a height that's unknown but unchanged is fine if the building is older than every rule" {
+  expect outcome("tall", "built = 1950-01-01 proposed.height = unchanged")
+    == "compliant: met, grandfathered"
+  expect outcome("tall", "built = 1970-01-01 proposed.height = unchanged")
+    == "undetermined: existing.height"
+}
+
+test "a feature that broke one rule has no rights against another" {
+  view = `overlay view from 2000-01-01 rule "view" adds skyline: height <= 30`
+  expect outcome("skyline", heights("1995-01-01", 34, 34) + "view = yes", view) == protected
+  expect outcome("skyline", heights("1995-01-01", 50, 34) + "view = yes", view) == unprotected
+}
+
+test "a change of use can't bring a building under a stricter limit" {
+  converts = heights("1970-01-01", 40, 40) + "existing.use = house proposed.use = shop"
+  expect outcome("tall", converts, `rule "shops" sets tall: height <= 30 when use is shop`)
+    == unprotected
+  expect outcome("tall", converts, `rule "shops" sets tall: height <= 38 when use is shop`)
+    == protected
+}
+
+test "what was built under a rule that has since been repealed is protected" {
+  trial = `overlay view from 2000-01-01 rule "trial" replaces tall: waived repealed 2010-01-01`
+  expect outcome("tall", heights("2005-01-01", 90, 90) + "view = yes", trial) == protected
+  expect outcome("tall", heights("2005-01-01", 90, 90) + "view = no", trial) == unprotected
+}
+
+test "rights that rest on a variance keep its conditions, and expire with it" {
+  grant = `variance "V" for parcel "7" from 1970-01-01 relaxes "1960" to height <= 50 provided sprinklers is yes`
+  stated = heights("1971-01-01", 50, 50) + "existing.sprinklers = yes proposed.sprinklers = "
+  expect outcome("tall", stated + "yes", grant) == protected
+  expect outcome("tall", stated + "no", grant) == unprotected
+  expect outcome("tall", stated + "yes", grant.replace("relaxes", "expires 2020-01-01 relaxes"))
+    == unprotected
+}

@@ -1,0 +1,170 @@
+// Whether a feature of the existing building, such as its height, was lawful on a day in the past.
+import ./book { Period, Provision, Requirement }
+import ./facts { FactId }
+import ./logic/formula { Formula, World, both, holds }
+import ./logic/priority
+import ./logic/region { fits }
+import ./proposal { Proposal }
+import ./questions { View, controls, is_met }
+import ./syntax { Day }
+import ./variances
+
+// What's being traced: a fact, and the requirement that now objects to it.
+pub data Feature { fact: FactId, requirement: Text }
+
+pub fn existing_on(day: Int) -> View { View { stage: :existing, day } }
+
+// A building can't have been lawfully 50 feet tall under one rule while another held it to 35.
+pub fn Feature.is_governed_by(self, requirement: Requirement, provision: Provision) -> Bool {
+  requirement.name == @requirement or provision.standard?.fact == @fact
+}
+
+// A variance only counts if it's still in force and its conditions will still be met. Otherwise
+// grandfathering would make a temporary or conditional variance permanent and unconditional.
+pub spec fn was_allowed(case: Proposal, provision: Provision, day: Int, world: [Int]) -> Bool {
+  standard = provision.standard else return true
+  is_met(case, standard, existing_on(day), world) or any variance in case.variances {
+    variances.excuses(case, variance, provision, existing_on(day), world)
+      and variances.is_standing(case, variance, world)
+  }
+}
+
+pub spec fn was_lawful(case: Proposal, feature: Feature, day: Int, world: [Int]) -> Bool {
+  every requirement in case.book.requirements {
+    was_lawful_under(case, feature, requirement, day, world)
+  }
+}
+
+pub spec fn was_lawful_under(
+  case: Proposal,
+  feature: Feature,
+  requirement: Requirement,
+  day: Int,
+  world: [Int],
+) -> Bool {
+  every at, provision in requirement.provisions {
+    if controls(case, requirement, at, existing_on(day), world)
+        and feature.is_governed_by(requirement, provision) {
+      was_allowed(case, provision, day, world)
+    }
+  }
+}
+
+fn allowed(case: Proposal, provision: Provision, day: Int) -> Formula {
+  claim every world: World {
+    if fits(world, case.ranges) {
+      holds(result, world) == was_allowed(case, provision, day, world)
+    }
+  }
+
+  standard = provision.standard else return :constant(true)
+  excused = case.variances.map(
+    variance => both(
+      variances.excuse(case, variance, provision, existing_on(day)),
+      variances.still_stands(case, variance),
+    )
+  )
+  formula.either(questions.meets(case, standard, existing_on(day)), formula.any_of(excused))
+}
+
+fn lawful_under(case: Proposal, feature: Feature, requirement: Requirement, day: Int) -> Formula {
+  claim every world: World {
+    if fits(world, case.ranges) {
+      holds(result, world) == was_lawful_under(case, feature, requirement, day, world)
+    }
+  }
+
+  if not feature.concerns(requirement) { return :constant(true) }
+  outcomes = requirement.provisions.map(
+    provision => if feature.is_governed_by(requirement, provision) {
+      allowed(case, provision, day)
+    } else {
+      Formula.constant(true)
+    }
+  )
+  priority.winner_has(questions.contenders(case, requirement, existing_on(day)), outcomes)
+}
+
+pub fn Feature.concerns(self, requirement: Requirement) -> Bool {
+  requirement.provisions.any(provision => @is_governed_by(requirement, provision))
+}
+
+pub fn lawful(case: Proposal, feature: Feature, day: Int) -> Formula {
+  claim every world: World {
+    if fits(world, case.ranges) {
+      holds(result, world) == was_lawful(case, feature, day, world)
+    }
+  }
+
+  formula.all_of(
+    case.book.requirements.map(requirement => lawful_under(case, feature, requirement, day))
+  )
+}
+
+// Whether the law on this feature, and the requirement's own provisions, are the same on both days.
+pub spec fn is_same_law(
+  case: Proposal,
+  feature: Feature,
+  own: Requirement,
+  a: Int,
+  b: Int,
+) -> Bool {
+  is_steady(own, a, b)
+    and (every variance in case.variances {
+      variance.period.includes(a) == variance.period.includes(b)
+    })
+    and every requirement in case.book.requirements {
+      if feature.concerns(requirement) { is_steady(requirement, a, b) }
+    }
+}
+
+pub spec fn is_steady(requirement: Requirement, a: Int, b: Int) -> Bool {
+  every provision in requirement.provisions {
+    provision.period.includes(a) == provision.period.includes(b)
+  }
+}
+
+// The last day of each stretch in which the law stood still, up to today. The law of any past day
+// is that of the next of these, so no others need to be tried.
+pub fn last_days(case: Proposal, feature: Feature, own: Requirement) -> List<Int> {
+  claim result.has(case.today()) and every day in result { 0 <= day <= case.today() }
+  claim every day in 0..case.today() {
+    result.has(day) or is_same_law(case, feature, own, day, day + 1)
+  }
+
+  var eves = Set<Int>()
+  add_eves(edit eves, own.provisions.map(provision => provision.period))
+  add_eves(edit eves, case.variances.map(variance => variance.period))
+  for at, requirement in case.book.requirements {
+    invariant every day: Day {
+      eves.has(day)
+        or (is_steady(own, day, day + 1)
+          and (every variance in case.variances {
+            variance.period.includes(day) == variance.period.includes(day + 1)
+          })
+          and every done in case.book.requirements[..at] {
+            if feature.concerns(done) { is_steady(done, day, day + 1) }
+          })
+    }
+
+    if feature.concerns(requirement) {
+      add_eves(edit eves, requirement.provisions.map(provision => provision.period))
+    }
+  }
+
+  eves.keys().filter(day => 0 <= day < case.today()) + [case.today()]
+}
+
+// Adds the day before each period starts, and the day before it's over.
+fn add_eves(edit eves: Set<Int>, periods: [Period]) {
+  claim every day: Day {
+    eves.has(day)
+      or (not (old eves).has(day)
+        and every period in periods { period.includes(day) == period.includes(day + 1) })
+  }
+
+  for period in periods {
+    eves.add(period.start - 1)
+    if period.until is some(until) { eves.add(until - 1) }
+  }
+}
