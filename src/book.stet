@@ -41,6 +41,9 @@ pub data Book {
   variances: List<Variance>,
 }
 
+// The date since which a fact has had its existing value.
+pub fn Book.start_of(self, fact: FactId) -> FactId { @catalog.facts.get(fact)?.since else @built }
+
 pub fn Period.includes(self, day: Int) -> Bool {
   @start <= day and not (@until is some(until) and until <= day)
 }

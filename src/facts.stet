@@ -18,6 +18,12 @@ pub data Fact {
   scope: Scope,
   kind: Kind,
   is_past: Bool = false,  // Whether it's a date that can't be after the day of the review.
+
+  // The date since which this has been as it is, if that isn't when the building was built.
+  since: FactId? = none,
+
+  // The measures that mustn't grow while this is grandfathered, such as a shop's floor area.
+  sized_by: List<FactId> = [],
 }
 
 pub type Catalog { pub readonly facts: List<Fact>, ids: Map<Text, FactId> }
@@ -79,7 +85,32 @@ pub fn Catalog.read_declaration(edit self, edit input: Scanner, scope: Scope) {
   name = syntax.word(edit input, "a name for the fact")
   @check_new_name(input, name)
   input.expect_token(":")
-  _ = @add(Fact { name: name.text, scope, kind: read_kind(edit input) })
+  id = @add(Fact { name: name.text, scope, kind: read_kind(edit input) })
+  if syntax.eat(edit input, "since") {
+    since = @read_start_date(edit input)
+    @facts[id].since = since
+  }
+
+  if syntax.eat(edit input, "sized") {
+    syntax.need(edit input, "by")
+    @facts[id].sized_by = @read_measures(edit input)
+  }
+}
+
+// Several facts may share a date, and the first to name it declares it.
+fn Catalog.read_start_date(edit self, edit input: Scanner) -> FactId {
+  name = syntax.word(edit input, "a name for the date")
+  if @find(name.text) is some(id) and @facts[id].is_past { return id }
+  @check_new_name(input, name)
+  @add(Fact { name: name.text, scope: :parcel, kind: :date, is_past: true })
+}
+
+fn Catalog.read_measures(self, edit input: Scanner) -> List<FactId> {
+  syntax.words(edit input, "the name of a fact").map(name => {
+    id = @look_up(input, name)
+    if @facts[id].scope is :building and @facts[id].kind is :number | :count { return id }
+    fail input.error_at(name.at, "a size has to be a number or a count, about the building")
+  })
 }
 
 fn read_kind(edit input: Scanner) -> Kind {

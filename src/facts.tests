@@ -35,3 +35,9 @@ test "a name or a choice that would be ambiguous is refused" {
   text = each("x: date x: count", "not: date", "a.b: date", "x: one of a, a", "x: one of unknown")
   expect declared(text) fails scan.ParseError { .. }
 }
+
+test "facts can share a start date, and be sized by an earlier measure" {
+  expect declared("x: number since began y: count since began sized by x").since == 1
+  text = each("x: number since x", "x: date y: number sized by x", "x: number sized by y")
+  expect declared(text) fails scan.ParseError { .. }
+}

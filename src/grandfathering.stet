@@ -35,7 +35,7 @@ pub spec fn predates(
   day: Int,
   world: [Int],
 ) -> Bool {
-  value_in(case, case.book.built, present(case), world) <= day
+  value_in(case, case.book.start_of(fact), present(case), world) <= day
     and not controls(case, requirement, at, View { stage: :proposed, day }, world)
     and was_lawful(case, Feature { fact, requirement: requirement.name }, day, world)
 }
@@ -60,10 +60,18 @@ pub spec fn is_nonconforming(
 pub spec fn is_no_worse(case: Proposal, standard: Test, world: [Int]) -> Bool {
   before = value_in(case, standard.fact, existing_on(case.today()), world)
   after = value_in(case, standard.fact, present(case), world)
-  match standard.limit {
+  is_no_larger(case, standard.fact, world) and match standard.limit {
     :at_most(_) => after <= before
     :at_least(_) => after >= before
     :one_of(_) | :none_of(_) => after == before
+  }
+}
+
+pub spec fn is_no_larger(case: Proposal, fact: FactId, world: [Int]) -> Bool {
+  declared = case.book.catalog.facts.get(fact) else return true
+  every size in declared.sized_by {
+    value_in(case, size, present(case), world)
+      <= value_in(case, size, existing_on(case.today()), world)
   }
 }
 
@@ -105,7 +113,7 @@ fn came_first(
     }
   }
 
-  was_there = questions.at_most(case, case.variable(case.book.built, :proposed), day)
+  was_there = questions.at_most(case, case.variable(case.book.start_of(fact), :proposed), day)
   contenders = questions.contenders(case, requirement, View { stage: :proposed, day })
   was_free = both(was_there, negation(priority.winner_is(contenders, at)))
   if was_free is :constant(false) { return was_free }
@@ -135,11 +143,14 @@ pub fn no_worse(case: Proposal, standard: Test) -> Formula {
 
   no_larger = no_more(case, standard.fact, :proposed, :existing)
   no_smaller = no_more(case, standard.fact, :existing, :proposed)
-  match standard.limit {
+  no_further = match standard.limit {
     :at_most(_) => no_larger
     :at_least(_) => no_smaller
     :one_of(_) | :none_of(_) => both(no_larger, no_smaller)
   }
+
+  sizes = case.book.catalog.facts[standard.fact].sized_by
+  both(no_further, formula.all_of(sizes.map(size => no_more(case, size, :proposed, :existing))))
 }
 
 fn no_more(case: Proposal, fact: FactId, lower: Stage, upper: Stage) -> Formula {

@@ -100,3 +100,25 @@ test "rights that rest on a variance keep its conditions, and expire with it" {
   expect outcome("tall", stated + "yes", grant.replace("relaxes", "expires 2020-01-01 relaxes"))
     == unprotected
 }
+
+const trades = """
+  building floor_area: number
+  building trade: one of home, shop since opened sized by floor_area
+  district R1 from 1960-01-01 rule "trades" sets trades: trade is home
+  """
+
+fn shop(opened: Str, floor_area: Int) -> Text {
+  "built = 1920-01-01 opened = {opened} existing.trade = shop proposed.trade = unchanged "
+    + "existing.floor_area = 800 proposed.floor_area = {floor_area}"
+}
+
+test "a use is as old as its own date, and not as old as its building" {
+  expect outcome("trades", shop("1950-01-01", 800), trades) == protected
+  expect outcome("trades", shop("2010-01-01", 800), trades) == unprotected
+  expect outcome("trades", shop("unknown", 800), trades) == "undetermined: opened"
+}
+
+test "a grandfathered use can't expand" {
+  expect outcome("trades", shop("1950-01-01", 799), trades) == protected
+  expect outcome("trades", shop("1950-01-01", 801), trades) == grows
+}
