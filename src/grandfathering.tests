@@ -122,3 +122,18 @@ test "a grandfathered use can't expand" {
   expect outcome("trades", shop("1950-01-01", 799), trades) == protected
   expect outcome("trades", shop("1950-01-01", 801), trades) == grows
 }
+
+test "what was lawful before the parcel joined an overlay is protected" {
+  view = `overlay view from 1960-01-01 rule "view" adds skyline: height <= 30`
+  stated = heights("1995-01-01", 34, 34) + "view = yes "
+  expect outcome("skyline", stated, view) == unprotected
+  expect outcome("skyline", stated + "view was no before 1995-01-02", view) == protected
+  expect outcome("skyline", stated + "view was no before 1995-01-01", view) == unprotected
+
+  // It left the overlay in 1992 and came back in 2000, however those are listed.
+  twice = each(
+    "view was yes before 1992-01-01 view was no before 2000-01-01",
+    "view was no before 2000-01-01 view was yes before 1992-01-01",
+  )
+  expect outcome("skyline", stated + twice, view) == protected
+}

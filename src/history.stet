@@ -110,12 +110,17 @@ pub spec fn is_same_law(
   b: Int,
 ) -> Bool {
   is_steady(own, a, b)
+    and is_same_parcel(case, a, b)
     and (every variance in case.variances {
       variance.period.includes(a) == variance.period.includes(b)
     })
     and every requirement in case.book.requirements {
       if feature.concerns(requirement) { is_steady(requirement, a, b) }
     }
+}
+
+pub spec fn is_same_parcel(case: Proposal, a: Int, b: Int) -> Bool {
+  every former in case.formers { former.period.includes(a) == former.period.includes(b) }
 }
 
 pub spec fn is_steady(requirement: Requirement, a: Int, b: Int) -> Bool {
@@ -133,18 +138,11 @@ pub fn last_days(case: Proposal, feature: Feature, own: Requirement) -> List<Int
   }
 
   var eves = Set<Int>()
-  add_eves(edit eves, own.provisions.map(provision => provision.period))
-  add_eves(edit eves, case.variances.map(variance => variance.period))
   for at, requirement in case.book.requirements {
     invariant every day: Day {
-      eves.has(day)
-        or (is_steady(own, day, day + 1)
-          and (every variance in case.variances {
-            variance.period.includes(day) == variance.period.includes(day + 1)
-          })
-          and every done in case.book.requirements[..at] {
-            if feature.concerns(done) { is_steady(done, day, day + 1) }
-          })
+      eves.has(day) or every done in case.book.requirements[..at] {
+        if feature.concerns(done) { is_steady(done, day, day + 1) }
+      }
     }
 
     if feature.concerns(requirement) {
@@ -152,6 +150,9 @@ pub fn last_days(case: Proposal, feature: Feature, own: Requirement) -> List<Int
     }
   }
 
+  add_eves(edit eves, own.provisions.map(provision => provision.period))
+  add_eves(edit eves, case.variances.map(variance => variance.period))
+  add_eves(edit eves, case.formers.map(former => former.period))
   eves.keys().filter(day => 0 <= day < case.today()) + [case.today()]
 }
 

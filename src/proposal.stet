@@ -1,13 +1,16 @@
 // What's known about one parcel, the building on it and the change that's proposed.
 import scan { Scanner }
 import time
-import ./book { Book, Variance }
+import ./book { Book, Period, Variance }
 import ./facts { FactId }
 import ./logic/formula { Variable }
-import ./logic/region { Range }
+import ./logic/region { Range, Value }
 import ./syntax { Day, Word }
 
 pub type Stage = existing | proposed
+
+// A value that a fact about the parcel used to have, such as its district before a rezoning.
+pub data Former { fact: FactId, value: Value, period: Period }
 
 // A proposal holds its book, so it can't be judged by one whose facts are numbered another way.
 pub type Proposal {
@@ -20,6 +23,9 @@ pub type Proposal {
 
   // The building facts, except those that are known to stay as they are.
   may_change: Set<FactId>,
+
+  // In order of when they ended, so the first that includes a day is the one that held then.
+  pub readonly formers: List<Former> = [],
 
   // Whether it's known that there's no existing building, or that it will be torn down.
   pub readonly is_vacant: Bool = false,
@@ -52,6 +58,11 @@ pub fn Proposal.variable(self, fact: FactId, stage: Stage) -> Variable {
   if stage is :proposed and @may_change.has(fact) { 2 * fact + 1 } else { 2 * fact }
 }
 
+// This is none if the fact already had its present value on that day.
+pub fn Proposal.former_value(self, fact: FactId, day: Int) -> Value? {
+  @formers.first_where(former => former.fact == fact and former.period.includes(day))?.value
+}
+
 // The name under which a proposal would state this variable.
 pub fn Proposal.name_of(self, variable: Variable) -> Text {
   fact = @book.catalog.facts[variable / 2]
@@ -69,6 +80,16 @@ pub fn Proposal.state(edit self, name: Str, value: Str) {
   statement = @read_statement(edit input, fact, stage)
   input.expect_end()
   @record(fact, stage, statement)
+}
+
+// States what the parcel's district, or another of its choices, was before a date.
+pub fn Proposal.state_former(edit self, name: Str, value: Str, before: time.Date) {
+  line = "{value} before {before}"
+  var input = syntax.scanner(line)
+  (fact, _) = @resolve(input, Word { text: name, at: 0 })
+  former = @read_former(edit input, fact)
+  input.expect_end()
+  @record_former(former)
 }
 
 // States that the parcel is in none of the overlays, leaving alone those that are named.
@@ -134,6 +155,33 @@ fn Proposal.record(edit self, fact: FactId, stage: Stage, statement: Statement) 
   }
 }
 
+// Reads what follows `was`.
+fn Proposal.read_former(self, edit input: Scanner, id: FactId) -> Former {
+  fact = @book.catalog.facts[id]
+  if fact.scope is not :parcel or fact.kind is not :choice(_) {
+    fail input.error("`was` is for a choice about the parcel, such as its district or an overlay")
+  }
+
+  value = fact.read_value(edit input)
+  syntax.need(edit input, "before")
+  at = syntax.next_offset(edit input)
+  until = syntax.day_of(syntax.date(edit input))
+  if until > @today() {
+    fail input.error_at(at, "this can't be after the day of the review")
+  }
+
+  if @formers.any(former => former.fact == id and former.period.until == until) {
+    fail input.error_at(at, "`{fact.name}` already has a value before this date")
+  }
+
+  Former { fact: id, value, period: Period { start: 0, until } }
+}
+
+fn Proposal.record_former(edit self, former: Former) {
+  @formers.push(former)
+  @formers.sort_by(each => each.period.until else panic("a former value has ended"))
+}
+
 // Reads a proposal. README.md describes the format.
 pub fn read_proposal(take book: Frozen<Book>, text: Str) -> Proposal {
   var input = syntax.scanner(text)
@@ -151,6 +199,11 @@ pub fn read_proposal(take book: Frozen<Book>, text: Str) -> Proposal {
 
     name = syntax.word(edit input, "the name of a fact")
     (fact, stage) = proposal.resolve(input, name)
+    if syntax.eat(edit input, "was") {
+      proposal.record_former(proposal.read_former(edit input, fact))
+      continue
+    }
+
     if seen.has(name.text) {
       fail input.error_at(name.at, "`{name.text}` is stated twice")
     }

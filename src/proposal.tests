@@ -49,3 +49,17 @@ test "mistakes are refused" {
   expect refusal("proposed.lot = 5") == "this is a fact about the parcel, so write `lot`"
   expect refusal("existing.height = unchanged") == "only a proposed fact can be unchanged"
 }
+
+test "a rezoning gives the district on each earlier day" {
+  var proposal = stating("district was R2 before 2000-01-01")
+  date = time.Date.of(1980, 1, 1) else panic("a date")
+  proposal.state_former("district", "R1", before: date)
+  day = syntax.day_of(date)
+  expect [day - 1, day, proposal.today()].map(each => proposal.former_value(0, each))
+    == [0, 1, none]
+
+  expect refusal("district was R2 before 2027-01-07") == "this can't be after the day of the review"
+  expect refusal("lot was 5 before 2000-01-01").starts_with("`was` is for a choice")
+  expect refusal("district was R1 before 2000-01-01 district was R2 before 2000-01-01")
+    == "`district` already has a value before this date"
+}

@@ -21,11 +21,12 @@ pub spec fn value_in(case: Proposal, fact: FactId, view: View, world: [Int]) -> 
 
 pub spec fn is_met(case: Proposal, test: Test, view: View, world: [Int]) -> Bool {
   value = value_in(case, test.fact, view, world)
+  chosen = case.former_value(test.fact, view.day) else value
   match test.limit {
     :at_most(amount) => excess(case, value, amount, view, world) <= 0
     :at_least(amount) => excess(case, value, amount, view, world) >= 0
-    :one_of(choices) => any choice in choices { choice == value }
-    :none_of(choices) => every choice in choices { choice != value }
+    :one_of(choices) => any choice in choices { choice == chosen }
+    :none_of(choices) => every choice in choices { choice != chosen }
   }
 }
 
@@ -75,13 +76,17 @@ pub fn at_most(case: Proposal, variable: Variable, limit: Int) -> Formula {
   if range.low > limit { :constant(false) } else { :atom(:at_most(variable, limit)) }
 }
 
-fn is_among(case: Proposal, variable: Variable, choices: [Value]) -> Formula {
+fn is_among(case: Proposal, fact: FactId, choices: [Value], view: View) -> Formula {
   claim every world: World {
     if fits(world, case.ranges) {
-      holds(result, world) == any choice in choices { choice == value_of(world, variable) }
+      holds(result, world) == any choice in choices {
+        choice == (case.former_value(fact, view.day) else value_in(case, fact, view, world))
+      }
     }
   }
 
+  if case.former_value(fact, view.day) is some(former) { return :constant(choices.has(former)) }
+  variable = case.variable(fact, view.stage)
   formula.any_of(
     choices.map(
       choice => both(at_most(case, variable, choice), negation(at_most(case, variable, choice - 1)))
@@ -125,8 +130,8 @@ pub fn meets(case: Proposal, test: Test, view: View) -> Formula {
   match test.limit {
     :at_most(amount) => is_under(case, variable, amount, false, view)
     :at_least(amount) => negation(is_under(case, variable, amount, true, view))
-    :one_of(choices) => is_among(case, variable, choices)
-    :none_of(choices) => negation(is_among(case, variable, choices))
+    :one_of(choices) => is_among(case, test.fact, choices, view)
+    :none_of(choices) => negation(is_among(case, test.fact, choices, view))
   }
 }
 

@@ -41,6 +41,7 @@ proof fn same_lawfulness(
   require history.is_same_law(case, feature, own, a, b), was_lawful(case, feature, a, world)
   claim was_lawful(case, feature, b, world)
 
+  same_formers(case, a, b)
   prove every provision: Provision {
     history.was_allowed(case, provision, a, world) == history.was_allowed(case, provision, b, world)
   } by {
@@ -67,12 +68,13 @@ proof fn same_control(
   b: Int,
   world: [Int],
 ) {
-  require history.is_steady(requirement, a, b)
+  require history.is_steady(requirement, a, b), history.is_same_parcel(case, a, b)
   claim every at: Int {
     controls(case, requirement, at, View { stage, day: a }, world)
       == controls(case, requirement, at, View { stage, day: b }, world)
   }
 
+  same_formers(case, a, b)
   prove every provision in requirement.provisions {
     questions.is_applicable(case, provision, View { stage, day: a }, world)
       == questions.is_applicable(case, provision, View { stage, day: b }, world)
@@ -89,6 +91,12 @@ proof fn same_truth(
   b: Int,
   world: [Int],
 ) {
+  require every fact: FactId { case.former_value(fact, a) == case.former_value(fact, b) }
   claim questions.is_true(case, condition, View { stage, day: a }, world)
     == questions.is_true(case, condition, View { stage, day: b }, world)
+}
+
+proof fn same_formers(case: Proposal, a: Int, b: Int) {
+  require history.is_same_parcel(case, a, b)
+  claim every fact: FactId { case.former_value(fact, a) == case.former_value(fact, b) }
 }
