@@ -1,0 +1,211 @@
+// A slow model of the law, written from README.md. It tries every value of every missing fact and
+// every day of the past, and shares no code with the library.
+import ./towns { Check, Grant, Rule, Slot, Town, today }
+import ./zoning
+
+// A town in which every fact has a value.
+data Facts { town: read Town, values: [Int] }
+data Building { size: Int, use: Int }
+data Outcome { passes: Bool, cites: Text }
+
+fn Facts.get(self, slot: Slot) -> Int { @values[Int(slot)] }
+fn Facts.existing(self) -> Building { Building { size: @get(:old_size), use: @get(:old_use) } }
+
+fn Facts.proposed(self) -> Building {
+  Building {
+    size: @get(if @town.is_size_unchanged { :old_size } else { :new_size }),
+    use: @get(:new_use),
+  }
+}
+
+fn Facts.is_ok(self, check: Check?, building: Building) -> Bool {
+  match check else return true {
+    :size_at_most(n) => building.size <= n
+    :size_at_least(n) => building.size >= n
+    :share_at_most(n) => building.size * 100 <= n * @get(:lot)
+    :lot_at_least(n) => @get(:lot) >= n
+    :use_is(n) => building.use == n
+    :use_is_not(n) => building.use != n
+  }
+}
+
+fn Facts.is_in(self, layer: towns.Layer, day: Int) -> Bool {
+  district = if day < @town.rezoned_on { 0 } else { @get(:district) }
+  match layer {
+    :first => district == 0
+    :second => district == 1
+    :both => true
+    :lower => @get(:lower) == 1
+    :upper => @get(:upper) == 1
+  }
+}
+
+fn Facts.controlling(self, topic: Str, building: Building, day: Int) -> Rule? {
+  applying = @town.rules.filter(
+    rule => rule.topic == topic
+      and rule.start <= day < rule.end
+      and @is_in(rule.layer, day)
+      and @is_ok(rule.when, building)
+  )
+  applying.max_by(rule => (rule.layer.rank, rule.start, rule.id))
+}
+
+fn Facts.grants_for(self, rule: Rule, day: Int) -> List<Grant> {
+  @town.grants.filter(
+    grant => grant.parcel == 0 and grant.rule == rule.id and grant.start <= day < grant.end
+  )
+}
+
+table subject(check: Check) -> Str {
+  :lot_at_least(_)             => "lot"
+  :use_is(_) or :use_is_not(_) => "use"
+  else                         => "size"
+}
+
+fn Facts.was_lawful(self, topic: Str, limit: Check, day: Int) -> Bool {
+  @town.rules.all(any_rule => {
+    rule = @controlling(any_rule.topic, @existing(), day) else return true
+    own = rule.limit else return true
+    if rule.topic != topic and subject(own) != subject(limit) { return true }
+    @is_ok(own, @existing())
+      or @grants_for(rule, day).any(
+        grant => today < grant.end
+          and @is_ok(grant.limit, @existing())
+          and @is_ok(grant.provided, @existing())
+          and @is_ok(grant.provided, @proposed())
+      )
+  })
+}
+
+fn Facts.has_rights(self, rule: Rule, limit: Check) -> Bool {
+  broken = @controlling(rule.topic, @existing(), today)?.limit else return false
+  is_no_stricter = match (limit, broken) {
+    (:size_at_most(a), :size_at_most(b)) | (:share_at_most(a), :share_at_most(b)) => a >= b
+    (:size_at_least(a), :size_at_least(b)) | (:lot_at_least(a), :lot_at_least(b)) => a <= b
+    else => subject(limit) == "use" and subject(broken) == "use"
+  }
+
+  if @town.is_vacant or @is_ok(broken, @existing()) or not is_no_stricter { return false }
+  for day in @get(:built)..=today {
+    was_free = @controlling(rule.topic, @proposed(), day)?.id != rule.id
+    if was_free and @was_lawful(rule.topic, limit, day) { return true }
+  }
+
+  false
+}
+
+fn Facts.grows(self, limit: Check) -> Bool {
+  (before, after) = (@existing(), @proposed())
+  match limit {
+    :size_at_most(_) | :share_at_most(_) => after.size > before.size
+    :size_at_least(_) => after.size < before.size
+    :lot_at_least(_) => false
+    else => after.use != before.use or (@town.is_use_sized and after.size > before.size)
+  }
+}
+
+fn Facts.outcome(self, topic: Str) -> Outcome {
+  rule = @controlling(topic, @proposed(), today)
+    else return Outcome { passes: true, cites: "nothing" }
+  (passes, why) = @reasoning(rule)
+  Outcome { passes, cites: "R{rule.id} {why}" }
+}
+
+fn Facts.reasoning(self, rule: Rule) -> (Bool, Text) {
+  limit = rule.limit else return (true, "waived")
+  if @is_ok(limit, @proposed()) { return (true, "met") }
+  granted = @grants_for(rule, today)
+  usable = granted.filter(grant => @is_ok(grant.provided, @proposed()))
+  if usable.first_where(grant => @is_ok(grant.limit, @proposed())) is some(grant) {
+    return (true, "within_variance V{grant.id}")
+  }
+
+  has_rights = @has_rights(rule, limit)
+  if has_rights and not @grows(limit) { return (true, "grandfathered G") }
+  if usable.first() is some(grant) { return (false, "beyond_variance V{grant.id}") }
+  if has_rights { return (false, "beyond_grandfathering G") }
+  if granted.first() is some(grant) { return (false, "variance_conditions_unmet V{grant.id}") }
+  (false, "violated")
+}
+
+fn all_worlds(town: Town) -> List<List<Int>> {
+  var worlds: List<List<Int>> = [[]]
+  for (low, high) in town.ranges {
+    worlds = worlds.flat_map(world => List.filled_by(high - low + 1, step => world + [low + step]))
+  }
+
+  worlds
+}
+
+// The verdict, and the facts that can change it alone, given whether each world passes.
+fn summary(worlds: [List<Int>], passes: [Bool]) -> (Text, List<Text>) {
+  if not passes.has(false) { return ("compliant", []) }
+  if not passes.has(true) { return ("noncompliant", []) }
+  deciding = Slot.all.filter(slot => {
+    var results = Map<List<Int>, Bool>()
+    for at, world in worlds {
+      var others = world
+      others[Int(slot)] = 0
+      if results.get_or_insert(others, passes[at]) != passes[at] { return true }
+    }
+
+    false
+  })
+
+  ("undetermined", deciding.map(slot => "{slot.label}"))
+}
+
+fn citations(finding: zoning.Finding) -> List<Text> {
+  var lines = finding.rulings.map(
+    ruling => "{ruling.provision.citation} {ruling.basis.name} {ruling.exception?.citation else ""}".trim()
+      + ""
+  )
+  if finding.may_not_apply { lines.push("nothing") }
+  lines.sorted()
+}
+
+// Returns the library's report, or none if the random rules were rightly refused.
+fn compare(town: Town) -> zoning.Report? {
+  rules = zoning.read_rules(town.rule_book()) catch e {
+    expect e.message.contains("can never control") or e.message.contains("can't be replaced")
+    return none
+  }
+
+  report = zoning.evaluate(zoning.read_proposal(rules, town.proposal()))
+  worlds = all_worlds(town)
+  var passes_all = List.filled(worlds.size, true)
+  for topic in Set.of(town.rules.map(rule => rule.topic)) {
+    outcomes = worlds.map(values => Facts { town, values }.outcome(topic))
+    for at, outcome in outcomes {
+      if not outcome.passes { passes_all[at] = false }
+    }
+
+    cites = Set.of(outcomes.map(outcome => outcome.cites)).keys().sorted()
+    if report.findings.first_where(finding => finding.requirement == topic) is some(finding) {
+      expect citations(finding) == cites
+      expect ("{finding.verdict.name}", finding.missing_facts)
+        == summary(worlds, outcomes.map(outcome => outcome.passes))
+    } else {
+      expect cites == ["nothing"]
+    }
+  }
+
+  expect ("{report.verdict.name}", report.missing_facts) == summary(worlds, passes_all)
+  report
+}
+
+test "the library agrees with the model" (seed: u64) { _ = compare(towns.random_town(seed)) }
+
+test "they agree on 2,000 fixed towns, which reach every basis and a conflict" {
+  set_time_limit(120s)
+  var bases = Set<Text>(), conflicts = 0
+  for seed in 0..2000 {
+    report = compare(towns.random_town(u64(seed))) else continue
+    if not report.conflict.is_empty() { conflicts += 1 }
+    for finding in report.findings {
+      bases.extend(finding.rulings.map(ruling => "{ruling.basis.name}"))
+    }
+  }
+
+  expect bases.size == zoning.Basis.all.size and conflicts > 0
+}

@@ -1,0 +1,216 @@
+// Makes small random towns and proposals, for comparing the library with the model in model.tests.
+// Everything happens in the first six days of 2000, and numbers are a few hundredths.
+import random
+
+pub const today = 6
+
+// The variables, in the order in which a report names them.
+pub table Slot | label: Str      | low: Int | high: Int {
+  district     | "district"      | 0        | 1
+  built        | "built"         | 1        | 6
+  upper        | "upper"         | 0        | 1
+  lower        | "lower"         | 0        | 1
+  lot          | "lot"           | 0        | 4
+  old_size     | "existing.size" | 0        | 4
+  new_size     | "proposed.size" | 0        | 4
+  old_use      | "existing.use"  | 0        | 2
+  new_use      | "proposed.use"  | 0        | 2
+}
+
+pub type Check =
+  | size_at_most(Int)
+  | size_at_least(Int)
+  | share_at_most(Int)
+  | lot_at_least(Int)
+  | use_is(Int)
+  | use_is_not(Int)
+
+pub table Layer | heading: Str      | rank: Int {
+  first         | "district c0"     | 0
+  second        | "district c1"     | 0
+  both          | "district c0, c1" | 0
+  lower         | "overlay lower"   | 1
+  upper         | "overlay upper"   | 2
+}
+
+pub data Rule {
+  id: Int,
+  layer: Layer,
+  topic: Text,
+  start: Int,
+  end: Int,
+  limit: Check?,
+  when: Check?,
+}
+
+pub data Grant {
+  id: Int,
+  parcel: Int,
+  rule: Int,
+  start: Int,
+  end: Int,
+  limit: Check,
+  provided: Check?,
+}
+
+pub data Town {
+  rules: List<Rule>,
+  grants: List<Grant>,
+  is_use_sized: Bool,
+
+  // The proposal, which is for parcel 0.
+  ranges: List<(Int, Int)>,
+  is_vacant: Bool,
+  is_size_unchanged: Bool,
+  rezoned_on: Int,  // The district was c0 before this day.
+}
+
+fn random_check(edit rng: random.Rng) -> Check {
+  match rng.below(8) {
+    0 => :size_at_least(rng.below(5))
+    1 => :share_at_most(50 * (1 + rng.below(3)))
+    2 => :lot_at_least(rng.below(5))
+    3 => :use_is(rng.below(3))
+    4 => :use_is_not(rng.below(3))
+    else => :size_at_most(rng.below(5))
+  }
+}
+
+fn maybe_check(edit rng: random.Rng) -> Check? {
+  if rng.below(3) == 0 { random_check(edit rng) } else { none }
+}
+
+// Most things last until after today.
+fn random_end(edit rng: random.Rng, start: Int) -> Int {
+  if rng.below(3) == 0 { start + 1 + rng.below(4) } else { 20 }
+}
+
+fn random_rule(edit rng: random.Rng, id: Int) -> Rule {
+  layer = Layer.all[rng.below(5)]
+  is_added = layer.rank > 0 and rng.below(3) == 0
+  start = 1 + rng.below(7)
+  Rule {
+    id,
+    layer,
+    topic: if is_added { "{layer.name}" } else { "t{rng.below(2)}" },
+    start,
+    end: random_end(edit rng, start),
+    limit: if rng.below(10) == 0 { none } else { random_check(edit rng) },
+    when: maybe_check(edit rng),
+  }
+}
+
+fn random_grant(edit rng: random.Rng, id: Int, rule: Rule) -> Grant? {
+  limit: Check = match try rule.limit {
+    :size_at_most(_) | :share_at_most(_) => :size_at_most(rng.below(5))
+    :size_at_least(_) => :size_at_least(rng.below(5))
+    :lot_at_least(_) => :lot_at_least(rng.below(5))
+    :use_is(_) | :use_is_not(_) => :use_is(rng.below(3))
+  }
+
+  start = 1 + rng.below(7)
+  end = random_end(edit rng, start)
+  Grant {
+    id,
+    parcel: rng.below(4) / 3,
+    rule: rule.id,
+    start,
+    end,
+    limit,
+    provided: maybe_check(edit rng),
+  }
+}
+
+pub fn random_town(seed: u64) -> Town {
+  var rng = random.new(seed)
+  rules = List.filled_by(2 + rng.below(6), id => random_rule(edit rng, id))
+  var grants = List<Grant>()
+  for id in 0..rng.below(4) {
+    if random_grant(edit rng, id, rules[rng.below(rules.size)]) is some(grant) {
+      grants.push(grant)
+    }
+  }
+
+  ranges = Slot.all.map(slot => {
+    value = slot.low + rng.below(slot.high - slot.low + 1)
+    if rng.below(5) < 2 { (slot.low, slot.high) } else { (value, value) }
+  })
+
+  is_vacant = rng.below(6) == 0
+  Town {
+    rules,
+    grants,
+    is_use_sized: rng.below(2) == 0,
+    ranges,
+    is_vacant,
+    is_size_unchanged: not is_vacant and rng.below(5) == 0,
+    rezoned_on: if rng.below(4) == 0 { 2 + rng.below(5) } else { 1 },
+  }
+}
+
+fn date(day: Int) -> Text { "2000-01-{day.zero_pad(2)}" }
+
+fn Check.written(self) -> Text {
+  match self {
+    :size_at_most(n) => "size <= 0.0{n}"
+    :size_at_least(n) => "size >= 0.0{n}"
+    :share_at_most(n) => "size <= {n}% of lot"
+    :lot_at_least(n) => "lot >= 0.0{n}"
+    :use_is(n) => "use is c{n}"
+    :use_is_not(n) => "use is not c{n}"
+  }
+}
+
+fn clause(keyword: Str, check: Check?) -> Text {
+  check.map(each => "{keyword} {each.written()}") else ""
+}
+
+pub fn Town.rule_book(self) -> Text {
+  var text = "districts c0, c1 overlays highest first: upper, lower grandfathering \"G\"\n"
+  text.add("parcel lot: number building size: number building use: one of c0, c1, c2\n")
+  if @is_use_sized { text.add("sized by size\n") }
+  for rule in @rules {
+    verb = if rule.layer.rank == 0 {
+      "sets"
+    } else if rule.topic == rule.layer.name {
+      "adds"
+    } else {
+      "replaces"
+    }
+
+    limit = rule.limit.map(check => check.written()) else "waived"
+    text.add(
+      "{rule.layer.heading} from {date(rule.start)} rule \"R{rule.id}\" {verb} {rule.topic}: "
+    )
+    text.add("{limit} {clause("when", rule.when)} repealed {date(rule.end)}\n")
+  }
+
+  for grant in @grants {
+    text.add("variance \"V{grant.id}\" for parcel \"{grant.parcel}\" from {date(grant.start)} ")
+    text.add("expires {date(grant.end)} relaxes \"R{grant.rule}\" to {grant.limit.written()} ")
+    text.add("{clause("provided", grant.provided)}\n")
+  }
+
+  text
+}
+
+pub fn Town.proposal(self) -> Text {
+  var text = "parcel \"0\" as of {date(today)} district was c0 before {date(@rezoned_on)}\n"
+  if @is_vacant { text.add("no existing building\n") }
+  for slot in Slot.all {
+    if @is_vacant and slot is :old_size | :old_use { continue }
+    (low, high) = @ranges[Int(slot)]
+    value: Text = match slot {
+      :new_size if @is_size_unchanged => "unchanged"
+      :built => "{date(low)} to {date(high)}"
+      :lot | :old_size | :new_size => "0.0{low} to 0.0{high}"
+      _ if low < high => "unknown"
+      :upper | :lower => ["no", "yes"][low]
+      else => "c{low}"
+    }
+
+    text.add("{slot.label} = {value}\n")
+  }
+
+  text
+}
