@@ -123,6 +123,8 @@ pub fn judge(case: Proposal, requirements: [Requirement]) -> Answer {
     }
   }
 
+  claim if result is :depends_on(variables) { variables.size > 0 }
+
   goals = requirements.map(requirement => compliance(case, requirement))
   prove every world: World {
     if fits(world, case.ranges) { all_hold(goals, world) == passes(case, requirements, world) }

@@ -8,6 +8,7 @@ import scan
 import time
 import ./book
 import ./compliance
+import ./harms
 import ./proposal
 import ./read_book
 import ./report

@@ -34,12 +34,26 @@ pub fn decide(goals: [Formula], ranges: [Range]) -> Answer {
     }
   }
 
+  // An open answer always names something.
+  claim if result is :depends_on(variables) { variables.size > 0 }
+
   if not is_possible(goals, ranges) { return :no }
   if not goals.any(goal => is_possible([negation(goal)], ranges)) { return :yes }
 
   var variables = List<Variable>()
   for variable in 0..ranges.size {
     if can_flip(variable, goals, ranges) { variables.push(variable) }
+  }
+
+  prove every passing: World, failing: World {
+    if fits(passing, ranges)
+        and fits(failing, ranges)
+        and all_hold(goals, passing)
+        and not all_hold(goals, failing) {
+      any variable in 0..ranges.size { matters(variable, goals, ranges) }
+    }
+  } by {
+    some_variable_matters(goals, ranges, passing, failing, 0)
   }
 
   :depends_on(variables)
@@ -114,4 +128,31 @@ fn breaking_pair(
   prove is_pair(passing, failing, variable, ranges)
   prove world == passing + [failing[variable]]
   (passing, failing)
+}
+
+// Change a passing world into a failing one, a variable at a time. Some step has to break it.
+proof fn some_variable_matters(
+  goals: [Formula],
+  ranges: [Range],
+  passing: World,
+  failing: World,
+  done: Size,
+) {
+  require fits(passing, ranges), all_hold(goals, passing)
+  require fits(failing, ranges), not all_hold(goals, failing)
+  require done <= ranges.size, every i in 0..done { passing[i] == failing[i] }
+  claim any variable in 0..ranges.size { matters(variable, goals, ranges) }
+  decreases ranges.size - done
+
+  if done == ranges.size {
+    prove passing == failing
+  } else {
+    spec next = passing.with_item_at(done, failing[done])
+    prove is_pair(passing, next, done, ranges)
+    if all_hold(goals, next) {
+      some_variable_matters(goals, ranges, next, failing, done + 1)
+    } else {
+      prove matters(done, goals, ranges)
+    }
+  }
 }
