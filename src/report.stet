@@ -2,10 +2,13 @@
 import json { Json }
 import time
 import ./book { Provision, Requirement }
-import ./compliance { Basis, always_fails, always_passes }
+import ./compliance { Basis, always_fails, always_passes, could_change, is_allowed }
 import ./logic/answer { Answer }
+import ./logic/formula { Variable, World }
+import ./logic/region { fits }
 import ./logic/search
 import ./proposal { Proposal }
+import ./questions { controls, present }
 import ./rulings
 
 pub type Verdict = compliant | noncompliant | undetermined
@@ -49,12 +52,71 @@ pub spec fn is_exact(verdict: Verdict, case: Proposal, requirements: [Requiremen
     and (verdict is :noncompliant) == always_fails(case, requirements)
 }
 
+// Whether these are the names of the facts that could change the result, and of no others.
+pub spec fn names_what_matters(names: [Text], case: Proposal, requirements: [Requirement]) -> Bool {
+  (every variable: Variable {
+    if could_change(case, requirements, variable) { names.has(case.name_of(variable)) }
+  })
+    and every name in names {
+      any variable: Variable {
+        could_change(case, requirements, variable) and name == case.name_of(variable)
+      }
+    }
+}
+
+// Whether the ruling cites the provision that controls in this world, with the result that it
+// gives.
+pub spec fn cites_truly(
+  ruling: Ruling,
+  case: Proposal,
+  requirement: Requirement,
+  at: Size,
+  world: [Int],
+) -> Bool {
+  fits(world, case.ranges)
+    and controls(case, requirement, at, present(case), world)
+    and ruling.provision.citation == requirement.provisions[at].citation
+    and ruling.basis.passes == is_allowed(case, requirement, at, world)
+}
+
+pub spec fn is_finding_on(finding: Finding, case: Proposal, requirement: Requirement) -> Bool {
+  finding.requirement == requirement.name
+    and is_exact(finding.verdict, case, [requirement])
+    and names_what_matters(finding.missing_facts, case, [requirement])
+    and finding.missing_facts.is_empty() == (finding.verdict is not :undetermined)
+    and cites_exactly(finding.rulings, case, requirement)
+}
+
+// Whether every ruling could be the true one, and the true one is always among them.
+pub spec fn cites_exactly(cited: [Ruling], case: Proposal, requirement: Requirement) -> Bool {
+  cited.size > 0
+    and (every ruling in cited {
+      any world: World, at: Size { cites_truly(ruling, case, requirement, at, world) }
+    })
+    and every world: World, at: Size {
+      if fits(world, case.ranges) and controls(case, requirement, at, present(case), world) {
+        any ruling in cited { cites_truly(ruling, case, requirement, at, world) }
+      }
+    }
+}
+
+pub spec fn never_applies(case: Proposal, requirement: Requirement) -> Bool {
+  every world: World, at: Size {
+    not (fits(world, case.ranges) and controls(case, requirement, at, present(case), world))
+  }
+}
+
 pub fn evaluate(case: Proposal) -> Report {
   claim is_exact(result.verdict, case, case.book.requirements)
+  claim names_what_matters(result.missing_facts, case, case.book.requirements)
+  claim result.missing_facts.is_empty() == (result.verdict is not :undetermined)
   claim every finding in result.findings {
-    any requirement in case.book.requirements {
-      finding.requirement == requirement.name and is_exact(finding.verdict, case, [requirement])
-    }
+    any requirement in case.book.requirements { is_finding_on(finding, case, requirement) }
+  }
+
+  claim every requirement in case.book.requirements {
+    never_applies(case, requirement)
+      or any finding in result.findings { is_finding_on(finding, case, requirement) }
   }
 
   var findings = List<Finding>()
@@ -77,7 +139,9 @@ pub fn evaluate(case: Proposal) -> Report {
 // This is none if the requirement doesn't apply, whatever the missing facts are.
 fn finding_for(case: Proposal, requirement: Requirement) -> Finding? {
   claim if result is some(finding) {
-    finding.requirement == requirement.name and is_exact(finding.verdict, case, [requirement])
+    is_finding_on(finding, case, requirement)
+  } else {
+    never_applies(case, requirement)
   }
 
   possible = rulings.possible_rulings(case, requirement)
