@@ -109,7 +109,17 @@ pub fn compliance(case: Proposal, requirement: Requirement) -> Formula {
   }
 
   contenders = questions.contenders(case, requirement, present(case))
-  allowances = List.filled_by(contenders.size, at => allowance(case, requirement, at))
+
+  // Most provisions are superseded or for other districts, and tracing a history is costly.
+  allowances = List.filled_by(
+    contenders.size,
+    at => if priority.can_win(contenders, at, case.ranges) {
+      allowance(case, requirement, at)
+    } else {
+      Formula.constant(true)
+    },
+  )
+
   priority.winner_has(contenders, allowances)
 }
 

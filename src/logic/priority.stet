@@ -1,5 +1,7 @@
 // Lists of conditions in which the first one that holds wins.
 import ./formula { Formula, World, both, holds, negation }
+import ./region { Range, fits }
+import ./search
 
 pub spec fn wins(conditions: [Formula], at: Int, world: [Int]) -> Bool {
   0 <= at < conditions.size
@@ -13,6 +15,13 @@ pub fn winner_is(conditions: [Formula], at: Size) -> Formula {
 
   if conditions[at] is :constant(false) { return :constant(false) }
   both(conditions[at], negation(formula.any_of(conditions[..at])))
+}
+
+pub fn can_win(conditions: [Formula], at: Size, ranges: [Range]) -> Bool {
+  require at < conditions.size
+  claim result == any world: World { fits(world, ranges) and wins(conditions, at, world) }
+
+  search.is_possible([winner_is(conditions, at)], ranges)
 }
 
 // Whether the winner's outcome holds. If nothing wins, this holds.
