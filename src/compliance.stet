@@ -1,10 +1,14 @@
 // What it takes to comply with a requirement, and whether a proposal does.
+part proofs/compliance
+
 import ./book { Requirement, Variance }
+import ./conditions
 import ./grandfathering { has_rights, is_no_worse }
+import ./history
 import ./logic/answer { Answer, is_pair }
 import ./logic/formula { Formula, Variable, World, holds }
 import ./logic/priority
-import ./logic/region { fits }
+import ./logic/region { Range, fits }
 import ./logic/search { all_hold }
 import ./proposal { Proposal }
 import ./questions { controls, is_met, present }
@@ -69,6 +73,33 @@ pub spec fn could_change(case: Proposal, requirements: [Requirement], variable: 
   }
 }
 
+// The proposal as it is if the provision applies. When the district is unknown, this keeps every
+// other district's rules out of the provision's history, which would otherwise be most of the work.
+pub fn supposing(case: Proposal, requirement: Requirement, at: Size) -> Proposal {
+  claim every world: World {
+    if fits(world, case.ranges) and controls(case, requirement, at, present(case), world) {
+      fits(world, result.ranges)
+    }
+  }
+
+  claim every world: World {
+    is_allowed(result, requirement, at, world) == is_allowed(case, requirement, at, world)
+  }
+
+  area = requirement.provisions[at].area
+  :one_of([only]) = area.limit else return case
+  if case.former_value(area.fact, case.today()) is not none { return case }
+  range = Range { low: only, high: only }
+  narrowed = case.with_range(case.variable(area.fact, :proposed), range)
+  prove every world: World {
+    is_allowed(narrowed, requirement, at, world) == is_allowed(case, requirement, at, world)
+  } by {
+    ranges_are_not_law(case, narrowed, requirement, at, world)
+  }
+
+  narrowed
+}
+
 // The ways to pass under a provision. The first that holds is the one that a finding gives.
 pub fn ways_to_pass(case: Proposal, requirement: Requirement, at: Size) -> List<Ground> {
   claim every ground in result { ground.basis.passes }
@@ -114,7 +145,7 @@ pub fn compliance(case: Proposal, requirement: Requirement) -> Formula {
   allowances = List.filled_by(
     contenders.size,
     at => if priority.can_win(contenders, at, case.ranges) {
-      allowance(case, requirement, at)
+      allowance(supposing(case, requirement, at), requirement, at)
     } else {
       Formula.constant(true)
     },

@@ -89,7 +89,9 @@ pub fn rights(case: Proposal, requirement: Requirement, at: Size, standard: Test
     requirement,
   )
   prove every world: World, day: Day {
-    if day <= case.today() and predates(case, requirement, at, standard.fact, day, world) {
+    if fits(world, case.ranges)
+        and day <= case.today()
+        and predates(case, requirement, at, standard.fact, day, world) {
       any last in days { predates(case, requirement, at, standard.fact, last, world) }
     }
   } by {

@@ -1,5 +1,6 @@
 // Whether a feature of the existing building, such as its height, was lawful on a day in the past.
 import ./book { Period, Provision, Requirement }
+import ./conditions { Test }
 import ./facts { FactId }
 import ./logic/formula { Formula, World, both, holds }
 import ./logic/priority
@@ -109,13 +110,13 @@ pub spec fn is_same_law(
   a: Int,
   b: Int,
 ) -> Bool {
-  is_steady(own, a, b)
+  is_steady(case, own, a, b)
     and is_same_parcel(case, a, b)
     and (every variance in case.variances {
       variance.period.includes(a) == variance.period.includes(b)
     })
     and every requirement in case.book.requirements {
-      if feature.concerns(requirement) { is_steady(requirement, a, b) }
+      if feature.concerns(requirement) { is_steady(case, requirement, a, b) }
     }
 }
 
@@ -123,9 +124,9 @@ pub spec fn is_same_parcel(case: Proposal, a: Int, b: Int) -> Bool {
   every former in case.formers { former.period.includes(a) == former.period.includes(b) }
 }
 
-pub spec fn is_steady(requirement: Requirement, a: Int, b: Int) -> Bool {
+pub spec fn is_steady(case: Proposal, requirement: Requirement, a: Int, b: Int) -> Bool {
   every provision in requirement.provisions {
-    provision.period.includes(a) == provision.period.includes(b)
+    is_elsewhere(case, provision) or provision.period.includes(a) == provision.period.includes(b)
   }
 }
 
@@ -141,19 +142,44 @@ pub fn last_days(case: Proposal, feature: Feature, own: Requirement) -> List<Int
   for at, requirement in case.book.requirements {
     invariant every day: Day {
       eves.has(day) or every done in case.book.requirements[..at] {
-        if feature.concerns(done) { is_steady(done, day, day + 1) }
+        if feature.concerns(done) { is_steady(case, done, day, day + 1) }
       }
     }
 
-    if feature.concerns(requirement) {
-      add_eves(edit eves, requirement.provisions.map(provision => provision.period))
-    }
+    if feature.concerns(requirement) { add_eves(edit eves, local_periods(case, requirement)) }
   }
 
-  add_eves(edit eves, own.provisions.map(provision => provision.period))
+  add_eves(edit eves, local_periods(case, own))
   add_eves(edit eves, case.variances.map(variance => variance.period))
   add_eves(edit eves, case.formers.map(former => former.period))
   eves.keys().filter(day => 0 <= day < case.today()) + [case.today()]
+}
+
+fn local_periods(case: Proposal, requirement: Requirement) -> List<Period> {
+  claim every provision in requirement.provisions {
+    is_elsewhere(case, provision) or result.has(provision.period)
+  }
+
+  requirement.provisions.filter_map(provision => if is_elsewhere(case, provision) {
+    none
+  } else {
+    provision.period
+  })
+}
+
+// Whether the parcel is known to be outside the provision's area, and always to have been.
+pub fn is_elsewhere(case: Proposal, provision: Provision) -> Bool {
+  claim every world: World, view: View {
+    if result and fits(world, case.ranges) { not is_met(case, provision.area, view, world) }
+  }
+
+  Test { fact, limit } = provision.area
+  :one_of(places) = limit else return false
+  variable = case.variable(fact, :existing)
+  range = case.ranges.get(variable) else return false
+  variable == case.variable(fact, :proposed)
+    and places.all(place => not range.low <= place <= range.high)
+    and case.formers.all(former => former.fact != fact or not places.has(former.value))
 }
 
 // Adds the day before each period starts, and the day before it's over.

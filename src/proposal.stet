@@ -63,6 +63,24 @@ pub fn Proposal.former_value(self, fact: FactId, day: Int) -> Value? {
   @formers.first_where(former => former.fact == fact and former.period.includes(day))?.value
 }
 
+pub spec fn Proposal.is_same_but_for_ranges(self, other: Proposal) -> Bool {
+  identical(@book, other.book)
+    and @today() == other.today()
+    and @is_vacant == other.is_vacant
+    and @variances == other.variances
+    and @formers == other.formers
+    and every fact: FactId, stage: Stage { @variable(fact, stage) == other.variable(fact, stage) }
+}
+
+// The same proposal, but with a variable known to lie in another range.
+pub fn Proposal.with_range(self, variable: Variable, range: Range) -> Proposal {
+  claim result.is_same_but_for_ranges(self)
+
+  var narrowed = self
+  narrowed.ranges[variable] = range
+  narrowed
+}
+
 // The name under which a proposal would state this variable.
 pub fn Proposal.name_of(self, variable: Variable) -> Text {
   fact = @book.catalog.facts[variable / 2]

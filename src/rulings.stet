@@ -87,7 +87,7 @@ fn rulings_under(
   }
 
   if not search.is_possible([in_control], case.ranges) { return [] }
-  grounds = all_grounds(case, requirement, at)
+  grounds = all_grounds(compliance.supposing(case, requirement, at), requirement, at)
   conditions = grounds.map(ground => ground.when)
   var rulings = List<Ruling>()
   for position, ground in grounds {

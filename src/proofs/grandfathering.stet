@@ -12,7 +12,7 @@ proof fn last_days_suffice(
 ) {
   spec feature = Feature { fact, requirement: requirement.name }
 
-  require day <= case.today(), days.has(case.today())
+  require fits(world, case.ranges), day <= case.today(), days.has(case.today())
   require every each in 0..case.today() {
     days.has(each) or history.is_same_law(case, feature, requirement, each, each + 1)
   }
@@ -38,6 +38,7 @@ proof fn same_lawfulness(
   b: Int,
   world: [Int],
 ) {
+  require fits(world, case.ranges)
   require history.is_same_law(case, feature, own, a, b), was_lawful(case, feature, a, world)
   claim was_lawful(case, feature, b, world)
 
@@ -68,7 +69,8 @@ proof fn same_control(
   b: Int,
   world: [Int],
 ) {
-  require history.is_steady(requirement, a, b), history.is_same_parcel(case, a, b)
+  require fits(world, case.ranges)
+  require history.is_steady(case, requirement, a, b), history.is_same_parcel(case, a, b)
   claim every at: Int {
     controls(case, requirement, at, View { stage, day: a }, world)
       == controls(case, requirement, at, View { stage, day: b }, world)

@@ -1,0 +1,54 @@
+// Once every fact has a value, it makes no difference what ranges they were first known to lie in.
+part of compliance
+
+proof fn ranges_are_not_law(
+  a: Proposal,
+  b: Proposal,
+  requirement: Requirement,
+  at: Size,
+  world: [Int],
+) {
+  require b.is_same_but_for_ranges(a)
+  claim is_allowed(a, requirement, at, world) == is_allowed(b, requirement, at, world)
+
+  prove every test: conditions.Test, view: questions.View {
+    is_met(a, test, view, world) == is_met(b, test, view, world)
+  }
+
+  prove every condition: conditions.Condition, view: questions.View {
+    questions.is_true(a, condition, view, world) == questions.is_true(b, condition, view, world)
+  } by {
+    same_truth(a, b, condition, view, world)
+  }
+
+  prove every each: Requirement, position: Int, view: questions.View {
+    controls(a, each, position, view, world) == controls(b, each, position, view, world)
+  }
+
+  prove every provision: book.Provision, day: Int {
+    history.was_allowed(a, provision, day, world) == history.was_allowed(b, provision, day, world)
+  }
+
+  prove every feature: history.Feature, day: Int {
+    history.was_lawful(a, feature, day, world) == history.was_lawful(b, feature, day, world)
+  }
+
+  prove every standard: conditions.Test {
+    has_rights(a, requirement, at, standard, world)
+      == has_rights(b, requirement, at, standard, world)
+  }
+}
+
+proof fn same_truth(
+  a: Proposal,
+  b: Proposal,
+  condition: conditions.Condition,
+  view: questions.View,
+  world: [Int],
+) {
+  require every test: conditions.Test {
+    is_met(a, test, view, world) == is_met(b, test, view, world)
+  }
+
+  claim questions.is_true(a, condition, view, world) == questions.is_true(b, condition, view, world)
+}
