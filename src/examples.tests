@@ -1,0 +1,31 @@
+// The files in examples/, as README.md shows them, and damaged.
+import ./zoning
+
+const town: [u8] = embed "../examples/millbrook.rules"
+const addition: [u8] = embed "../examples/addition.proposal"
+
+fn judged(rules: [u8], proposal: [u8]) -> zoning.Report {
+  zoning.evaluate(
+    zoning.read_proposal(zoning.read_rules(rules.utf8_lossy()), proposal.utf8_lossy())
+  )
+}
+
+test "the addition hangs on when the house was built, and on nothing else" {
+  report = judged(town, addition)
+  expect report.verdict == :undetermined and report.missing_facts == ["built"]
+  expect judged(town, concat([addition, "built = 1987-05-31"])).verdict == :compliant
+  expect judged(town, concat([addition, "built = 1987-06-01"])).verdict == :noncompliant
+}
+
+// Changes one byte, or cuts the text off there.
+fn damaged(text: [u8], position: u16, new_byte: u8?) -> List<u8> {
+  var bytes = copy text
+  at = Int(position) % bytes.size
+  if new_byte is some(byte) { bytes[at] = byte } else { bytes.truncate(at) }
+  bytes
+}
+
+test "a damaged file is judged or refused, and never panics" (position: u16, new_byte: u8?) {
+  _ = judged(damaged(town, position, new_byte), addition) catch zoning.Mistake { .. } {}
+  _ = judged(town, damaged(addition, position, new_byte)) catch zoning.Mistake { .. } {}
+}

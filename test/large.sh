@@ -1,0 +1,36 @@
+#!/bin/sh
+# Runs the built program, $PROGRAM, on a large town: 30 districts, 15 overlays, over 2,400 rules
+# and 5,000 variances. Each run takes well under a second, so one that hits its limit has blown up.
+set -eu
+
+awk 'BEGIN {
+  printf "districts d0"; for (d = 1; d < 30; d++) printf ", d%d", d
+  printf "\noverlays highest first: o0"; for (o = 1; o < 15; o++) printf ", o%d", o
+  print "\ngrandfathering \"G\" parcel lot: number"
+  for (m = 0; m < 20; m++) print "building m" m ": number"
+
+  # Each district tightens every limit three times. One limit in five is a share of the lot.
+  for (d = 0; d < 30; d++) for (a = 0; a < 4; a++) {
+    print "district d" d " from " 1900 + 30 * a + d "-01-01"
+    for (m = 0; m < 20; m++)
+      print "rule \"" d "." a "." m "\" sets r" m ": m" m " <= " 60 - 10 * a (m % 5 ? "" : "% of lot")
+  }
+
+  for (o = 0; o < 15; o++)
+    print "overlay o" o " from " 1990 + o "-01-01 rule \"o" o "\" replaces r" o ": m" o " <= 25"
+  for (v = 0; v < 5000; v++)
+    print "variance \"V" v "\" for parcel \"" v "\" from 2020-01-01 relaxes \"7.3.19\" to m19 <= 70"
+}' > town
+
+# Takes some facts, and the verdict that they should get.
+check() {
+  echo "parcel \"1\" as of 2027-01-06 district = d7 $1" > proposal
+  code=0
+  timeout 50 "$PROGRAM" town proposal > out || code=$?
+  head -n 1 out | grep -q -- ": $2\$" || { echo "expected $2, got $code: $(head -n 1 out)"; exit 1; }
+}
+
+unchanged=$(awk 'BEGIN { for (m = 0; m < 20; m++) print "proposed.m" m " = unchanged" }')
+check "built = 1900-01-01 $unchanged" compliant
+check "no existing building proposed.m19 = 70.01" noncompliant
+check "" 'undetermined, missing built, o0, .*, lot, .*, proposed.m19'
