@@ -21,3 +21,26 @@ The spec is a short brief. These are the readings that the program takes.
 5. A variance relaxes only the provision that it names, on its own parcel, within its limit, dates
    and conditions.
 6. Grandfathered rights protect only what was lawful, and never let it grow further out of compliance.
+
+## Other rules that a user would notice
+- A rule or a variance is in force on its `from` day, and not on the day it's `repealed` or `expires`.
+  Something built on the day that a rule took effect doesn't predate it.
+- A proposal is noncompliant, with the requirements in conflict listed, if each could pass alone but
+  no values of the missing facts pass them all.
+- A requirement that can't apply has no finding. If none applies, the proposal is compliant.
+- Missing facts are independent of each other. An unknown footprint may be larger than the lot, and
+  an unknown `built` is any day up to the review.
+- The existing building is taken to have had its existing values ever since `built`, or a fact's own
+  `since` date. A lapse in use isn't modeled: give the date on which the use resumed.
+- Grandfathering needs an existing building, even for a fact about the parcel. To exempt old vacant
+  lots, write a rule with a condition on a date.
+- When a proposal moves a building from one provision to another, a percentage is never counted as
+  strict as a plain number, or the reverse, so its rights don't carry over.
+- A later rule of the same district or overlay supersedes an earlier one's exceptions too.
+- A ruling gives the first reason that holds: the provision is met, a variance, grandfathering. A
+  failure gives the first of: beyond a variance, beyond grandfathering, a variance's conditions.
+- Names, citations and parcel numbers are compared exactly as they're spelled.
+- A book is refused if an overlay replaces a requirement that nothing sets, or adds one that another
+  layer has. So is a rule that's hidden by a later line of the same date, with no condition or the
+  same one, and a variance whose limit is on another fact, or the other side, than its provision's.
+- A value with more than two decimal places is refused, and never rounded.
