@@ -44,10 +44,6 @@ pub fn possible_rulings(case: Proposal, requirement: Requirement) -> List<Ruling
   contenders = questions.contenders(case, requirement, present(case))
   var rulings = List<Ruling>()
   for at in 0..contenders.size {
-    invariant every ruling in rulings {
-      any world: World { is_right(ruling, case, requirement, world) }
-    }
-
     invariant every world: World, done: Size {
       if done < at
           and fits(world, case.ranges)

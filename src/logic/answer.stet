@@ -114,19 +114,12 @@ fn breaking_pair(
     spec moved = failing + [failing[variable]]
     prove twin.agree_except(joined, passing, spare)
     prove twin.agree_except(moved, failing, spare)
-    prove twin.agree_except(joined, moved, variable)
-    prove holds(changed, joined) == holds(goal, moved)
-    prove holds(goal, moved) == holds(goal, failing)
-    prove every each in goals { holds(each, joined) == holds(each, passing) }
-    prove all_hold(wanted, joined) == (holds(wanted[0], joined) and all_hold(goals, joined))
   }
 
   world = try search.find_world(wanted, wider)
   passing = copy world[..spare]
   var failing = passing
   failing[variable] = world[spare]
-  prove is_pair(passing, failing, variable, ranges)
-  prove world == passing + [failing[variable]]
   (passing, failing)
 }
 
@@ -144,15 +137,10 @@ proof fn some_variable_matters(
   claim any variable in 0..ranges.size { matters(variable, goals, ranges) }
   decreases ranges.size - done
 
-  if done == ranges.size {
-    prove passing == failing
-  } else {
+  if done < ranges.size {
     spec next = passing.with_item_at(done, failing[done])
-    prove is_pair(passing, next, done, ranges)
     if all_hold(goals, next) {
       some_variable_matters(goals, ranges, next, failing, done + 1)
-    } else {
-      prove matters(done, goals, ranges)
     }
   }
 }

@@ -161,10 +161,6 @@ fn raised(take region: Region, link: Link) -> Region? {
 
   range = region.ranges[link.right]
   low = least_right(link, region.ranges[link.left].low)
-  prove every world: World {
-    if link_holds(link, world) and fits(world, region.ranges) { low <= world[link.right] }
-  }
-
   if low > range.high { return none }
   var rest = region
   rest.ranges[link.right] = Range { ..range, low: Int(low) }

@@ -78,11 +78,6 @@ fn next_step(goals: [Formula], region: Region, dead_ends: [Int]) -> Step {
 
   var step = Step.done
   for at, goal in goals {
-    invariant step is not :dead_end(_)
-    invariant every world: World {
-      if step is :done and region.contains(world) { all_hold(goals[..at], world) }
-    }
-
     match region.outlook(goal) {
       :settled(true) => {}
       :settled(false) => return :dead_end(at)

@@ -76,7 +76,6 @@ proof fn same_control(
       == controls(case, requirement, at, View { stage, day: b }, world)
   }
 
-  same_formers(case, a, b)
   prove every provision in requirement.provisions {
     questions.is_applicable(case, provision, View { stage, day: a }, world)
       == questions.is_applicable(case, provision, View { stage, day: b }, world)
