@@ -158,3 +158,17 @@ test "a variance relaxes only the provisions that it names" {
     close,
   ).verdict == :compliant
 }
+
+test "the largest numbers and the farthest dates are judged exactly" {
+  rules = """
+    districts R1 grandfathering "§9" parcel lot: number building area: number
+    district R1 from 0000-01-01 rule "§1" sets share: area <= 1000000000000% of lot
+    district R1 from 2000-01-01 rule "§2" sets share: area <= 0.01% of lot repealed 9999-12-31
+    """
+  largest = "lot = 1000000000000 proposed.area = 100000000"
+  expect judged(rules, largest).verdict == :compliant
+  expect judged(rules, largest + ".01").verdict == :noncompliant
+
+  blank = read_proposal(read_rules(rules), `parcel "7" as of 9999-12-30`)
+  expect evaluate(blank).missing_facts == ["built", "lot", "existing.area", "proposed.area"]
+}
