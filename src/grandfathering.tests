@@ -137,3 +137,118 @@ test "what was lawful before the parcel joined an overlay is protected" {
   )
   expect outcome("skyline", stated + twice, view) == protected
 }
+
+const bar_rules = """
+  districts C1 grandfathering "§9"
+  parcel lot_area: number since lot_created
+  building footprint: number
+  building parking: count
+  building side: number
+  building sprinklers: yes or no
+  building use: one of house, shop, bar since use_began
+  district C1 from 1990-01-01
+    rule "§1" sets parking: parking >= 10 when use is bar
+    rule "§2" sets coverage: footprint <= 35% of lot_area
+    rule "§3" sets fire: sprinklers is yes
+    rule "§3(a)" sets fire: waived when use is house
+    rule "§4" sets yard: side >= 8
+    rule "§4(a)" sets yard: side >= 15 when use is shop
+
+  """
+
+// A house of 1940 that became a bar in 2020, on a lot that was created then.
+const bar = """
+  parcel "7" as of 2027-01-06 district = C1
+  built = 1940-01-01 use_began = 2020-01-01
+  lot_area = 4000 lot_created = 2020-01-01
+  existing.use = bar proposed.use = unchanged
+  existing.parking = 2 proposed.parking = unchanged
+  existing.footprint = 2000 proposed.footprint = unchanged
+  existing.sprinklers = no proposed.sprinklers = unchanged
+  existing.side = 3 proposed.side = unchanged
+
+  """
+
+// The verdict and then each finding, with what they cite and the facts that they miss.
+fn review(changes: [(Str, Str)], rules: Str = bar_rules, stated: Str = bar) -> List<Text> {
+  var case = zoning.read_proposal(zoning.read_rules(rules), stated)
+  for (name, value) in changes { case.state(name, value) }
+  report = zoning.evaluate(case)
+  [headline(report.verdict, report.missing_facts)] + report.findings.map(finding => {
+    rulings = finding.rulings.map(ruling => {
+      exception = ruling.exception.map(cited => " by {cited.citation}") else ""
+      "{ruling.provision.citation} {ruling.basis.name}{exception}"
+    })
+
+    "{finding.requirement} {headline(finding.verdict, finding.missing_facts)}: {rulings.join(", ")}"
+  })
+}
+
+fn headline(verdict: zoning.Verdict, missing: [Text]) -> Text {
+  if missing.is_empty() { verdict.name } else { "{verdict.name} ({missing.join(", ")})" }
+}
+
+const parking_fails = "parking noncompliant: §1 violated"
+const coverage_fails = "coverage noncompliant: §2 violated"
+const fire_fails = "fire noncompliant: §3 violated"
+const parking_stays = "parking compliant: §1 grandfathered by §9"
+const coverage_stays = "coverage compliant: §2 grandfathered by §9"
+const fire_stays = "fire compliant: §3 grandfathered by §9"
+const yard_stays = "yard compliant: §4 grandfathered by §9"
+
+test "an old building lends no rights to a use or a lot that's no older than the rule" {
+  day = each("2020-01-01", "1990-01-01", "2027-01-06", "1990-01-01 to 2020-01-01")
+  expect review([("use_began", day), ("lot_created", day)])
+    == ["noncompliant", parking_fails, coverage_fails, fire_fails, yard_stays]
+}
+
+test "a use and a lot that are older than the rule are protected" {
+  day = each("1989-12-31", "1900-01-01 to 1989-12-31")
+  expect review([("use_began", day), ("lot_created", day)])
+    == ["compliant", parking_stays, coverage_stays, fire_stays, yard_stays]
+}
+
+test "a `since` date is missing only where it could change the result" {
+  date = each("", "use_began = 1989-12-31 to 1990-01-01")
+  stated = bar.replace("use_began = 2020-01-01", date).replace("2020", "1950")
+  expect review([], stated: stated) == [
+    "undetermined (use_began)",
+    "parking undetermined (use_began): §1 grandfathered by §9, §1 violated",
+    coverage_stays,
+    "fire undetermined (use_began): §3 grandfathered by §9, §3 violated",
+    yard_stays,
+  ]
+
+  expect review([("existing.parking", "10"), ("existing.sprinklers", "yes")], stated: stated) == [
+    "compliant",
+    "parking compliant: §1 met",
+    coverage_stays,
+    "fire compliant: §3 met",
+    yard_stays,
+  ]
+}
+
+test "a new use has no rights against its own stricter limit" {
+  expect review([("existing.use", "shop")])
+    == ["noncompliant", coverage_fails, fire_fails, "yard noncompliant: §4(a) violated"]
+}
+
+test "giving up a use that has a stricter limit keeps the rights against the general one" {
+  expect review([
+    ("existing.use", "shop"),
+    ("proposed.use", "house"),
+    ("lot_created", "1950-01-01"),
+  ]) == ["compliant", coverage_stays, "fire compliant: §3(a) waived", yard_stays]
+}
+
+test "an exception that has been repealed adds no date" {
+  rules = bar_rules.replace("when use is house", "when use is house repealed 2000-01-01")
+  expect review([], rules)
+    == ["noncompliant", parking_fails, coverage_fails, fire_stays, yard_stays]
+}
+
+test "a fact without `since` adds no date" {
+  rules = bar_rules.replace("since lot_created", "")
+  expect review([], rules, bar.replace("lot_created = 2020-01-01", ""))
+    == ["noncompliant", parking_fails, coverage_stays, fire_fails, yard_stays]
+}
