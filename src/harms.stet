@@ -3,9 +3,12 @@
 import ./book { Requirement }
 import ./compliance { complies }
 import ./conditions { Test }
+import ./facts { FactId }
 import ./logic/formula { World }
+import ./logic/region { fits }
 import ./proposal { Proposal }
-import ./questions { View, controls, excess, is_met, is_true, present, value_in }
+import ./questions { View, controls, excess, is_applicable, is_met, is_true, present, value_in }
+import ./syntax { Day }
 
 // If a proposal passes though it breaks the limit that controls it, then either the town granted
 // this parcel a variance from that very provision, or the breach was there already and was as bad.
@@ -41,4 +44,54 @@ pub spec fn was_as_bad(case: Proposal, limit: Test, world: [Int]) -> Bool {
       <= excess(case, after, amount, present(case), world)
     :one_of(_) | :none_of(_) => before == after
   }
+}
+
+// An old building lends no rights to a use or a lot that brought it under a rule. Say that a
+// proposal passes, with no variance, though it breaks a provision that has controlled since
+// `start`. Then whatever its newer facts were before, as in `former`, it would be in breach with
+// those too.
+pub proof fn no_newer_fact_borrows_rights(
+  case: Proposal,
+  requirement: Requirement,
+  at: Size,
+  limit: Test,
+  start: Day,
+  world: World,
+  former: World,
+) {
+  require fits(world, case.ranges), controls(case, requirement, at, present(case), world)
+  require every day in start..=case.today() {
+    controls(case, requirement, at, View { stage: :proposed, day }, world)
+  }
+
+  require requirement.provisions[at].standard == limit,
+    not is_met(case, limit, present(case), world)
+  require every variance in case.variances {
+    variance.relaxes != requirement.provisions[at].citation
+  }
+
+  require complies(case, requirement, world)
+
+  // Only the newer facts differ, and the parcel is in the same district and overlays.
+  require every fact: FactId {
+    is_as_new_as(case, fact, start, world)
+      or value_in(case, fact, present(case), former) == value_in(case, fact, present(case), world)
+  }
+
+  require every provision in requirement.provisions {
+    is_met(case, provision.area, present(case), former)
+      == is_met(case, provision.area, present(case), world)
+  }
+
+  claim is_applicable(case, requirement.provisions[at], present(case), former)
+  claim every other, provision in requirement.provisions {
+    if controls(case, requirement, other, present(case), former) {
+      provision.standard is some(own) and not is_met(case, own, present(case), former)
+    }
+  }
+}
+
+pub spec fn is_as_new_as(case: Proposal, fact: FactId, day: Int, world: [Int]) -> Bool {
+  date = case.book.catalog.facts.get(fact)?.since else return false
+  value_in(case, date, present(case), world) >= day
 }

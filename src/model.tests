@@ -47,8 +47,10 @@ fn Facts.controlling(self, topic: Str, building: Building, day: Int) -> Rule? {
       and @is_in(rule.layer, day)
       and @is_ok(rule.when, building)
   )
-  applying.max_by(rule => (rule.layer.rank, rule.start, rule.id))
+  applying.max_by(precedence)
 }
+
+fn precedence(rule: Rule) -> (Int, Int, Int) { (rule.layer.rank, rule.start, rule.id) }
 
 fn Facts.grants_for(self, rule: Rule, day: Int) -> List<Grant> {
   @town.grants.filter(
@@ -77,16 +79,49 @@ fn Facts.was_lawful(self, topic: Str, limit: Check, day: Int) -> Bool {
   })
 }
 
-fn Facts.has_rights(self, rule: Rule, limit: Check) -> Bool {
-  broken = @controlling(rule.topic, @existing(), today)?.limit else return false
-  is_no_stricter = match (limit, broken) {
+fn is_as_tight(own: Check?, limit: Check) -> Bool {
+  match (limit, own else return false) {
     (:size_at_most(a), :size_at_most(b)) | (:share_at_most(a), :share_at_most(b)) => a >= b
     (:size_at_least(a), :size_at_least(b)) | (:lot_at_least(a), :lot_at_least(b)) => a <= b
-    else => subject(limit) == "use" and subject(broken) == "use"
+    else => false
+  }
+}
+
+fn Facts.since(self, fact: Str) -> Int? {
+  slot: Slot = match fact {
+    "lot" => :lot_created
+    "use" => :use_began
+    else => :resized
   }
 
+  if @town.dates.has(slot) { @get(slot) } else { none }
+}
+
+// The first day that could earn rights against a rule.
+fn Facts.first_day(self, rule: Rule, limit: Check) -> Int {
+  exceptions = @town.rules.filter(
+    other => other.topic == rule.topic
+      and precedence(other) > precedence(rule)
+      and other.start <= today < other.end
+      and @is_in(other.layer, today)
+      and not is_as_tight(other.limit, limit)
+  )
+  checks = (exceptions + [rule]).filter_map(each => each.when)
+  var named = checks.map(check => subject(check))
+  if (checks + [limit]).any(check => check is :share_at_most(_)) { named.push("lot") }
+
+  var first = @since(subject(limit)) else @get(:built)
+  for day in named.filter_map(fact => @since(fact)) { first = max(first, day) }
+  first
+}
+
+fn Facts.has_rights(self, rule: Rule, limit: Check) -> Bool {
+  broken = @controlling(rule.topic, @existing(), today)?.limit else return false
+  is_no_stricter =
+    is_as_tight(broken, limit) or (subject(limit) == "use" and subject(broken) == "use")
+
   if @town.is_vacant or @is_ok(broken, @existing()) or not is_no_stricter { return false }
-  for day in @get(:built)..=today {
+  for day in @first_day(rule, limit)..=today {
     was_free = @controlling(rule.topic, @proposed(), day)?.id != rule.id
     if was_free and @was_lawful(rule.topic, limit, day) { return true }
   }
@@ -208,4 +243,19 @@ test "they agree on 2,000 fixed towns, which reach every basis and a conflict" {
   }
 
   expect bases.size == zoning.Basis.all.size and conflicts > 0
+}
+
+test "they agree where facts have their own dates" (seed: u64) {
+  _ = compare(towns.dated_town(seed))
+}
+
+test "they agree on 2,000 fixed towns with dates, in which each date is sometimes missed" {
+  set_time_limit(120s)
+  var missed = Set<Text>()
+  for seed in 0..2000 {
+    report = compare(towns.dated_town(u64(seed))) else continue
+    missed.extend(report.missing_facts)
+  }
+
+  expect ["lot_created", "resized", "use_began"].all(date => missed.has(date))
 }

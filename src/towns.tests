@@ -11,11 +11,16 @@ pub table Slot | label: Str      | low: Int | high: Int {
   upper        | "upper"         | 0        | 1
   lower        | "lower"         | 0        | 1
   lot          | "lot"           | 0        | 4
+  lot_created  | "lot_created"   | 1        | 6
   old_size     | "existing.size" | 0        | 4
   new_size     | "proposed.size" | 0        | 4
+  resized      | "resized"       | 1        | 6
   old_use      | "existing.use"  | 0        | 2
   new_use      | "proposed.use"  | 0        | 2
+  use_began    | "use_began"     | 1        | 6
 }
+
+const since_dates: List<Slot> = [:lot_created, :resized, :use_began]
 
 pub type Check =
   | size_at_most(Int)
@@ -57,6 +62,7 @@ pub data Town {
   rules: List<Rule>,
   grants: List<Grant>,
   is_use_sized: Bool,
+  dates: List<Slot> = [],  // The `since` dates that its book declares.
 
   // The proposal, which is for parcel 0.
   ranges: List<(Int, Int)>,
@@ -132,6 +138,7 @@ pub fn random_town(seed: u64) -> Town {
   }
 
   ranges = Slot.all.map(slot => {
+    if since_dates.has(slot) { return (today, today) }
     value = slot.low + rng.below(slot.high - slot.low + 1)
     if rng.below(5) < 2 { (slot.low, slot.high) } else { (value, value) }
   })
@@ -146,6 +153,26 @@ pub fn random_town(seed: u64) -> Town {
     is_size_unchanged: not is_vacant and rng.below(5) == 0,
     rezoned_on: if rng.below(4) == 0 { 2 + rng.below(5) } else { 1 },
   }
+}
+
+// A town whose facts have `since` dates. Its building is old, and more of its rules have conditions
+// and compete for one requirement, so that those dates often matter.
+pub fn dated_town(seed: u64) -> Town {
+  var town = random_town(seed), rng = random.new(~seed)
+  town.ranges[Int(Slot.built)] = (1, 1 + rng.below(2))
+  for edit rule in town.rules {
+    if rule.topic == "t1" and rng.below(4) > 0 { rule.topic = "t0" }
+    if rng.below(2) == 0 { rule.when = random_check(edit rng) }
+  }
+
+  for slot in since_dates {
+    if rng.below(3) == 0 { continue }
+    town.dates.push(slot)
+    low = 1 + rng.below(today)
+    town.ranges[Int(slot)] = (low, if rng.below(3) == 0 { today } else { low })
+  }
+
+  town
 }
 
 fn date(day: Int) -> Text { "2000-01-{day.zero_pad(2)}" }
@@ -165,9 +192,14 @@ fn clause(keyword: Str, check: Check?) -> Text {
   check.map(each => "{keyword} {each.written()}") else ""
 }
 
+fn Town.since(self, slot: Slot) -> Text {
+  if @dates.has(slot) { "since {slot.label}" } else { "" }
+}
+
 pub fn Town.rule_book(self) -> Text {
   var text = "districts c0, c1 overlays highest first: upper, lower grandfathering \"G\"\n"
-  text.add("parcel lot: number building size: number building use: one of c0, c1, c2\n")
+  text.add("parcel lot: number {@since(:lot_created)} building size: number {@since(:resized)}\n")
+  text.add("building use: one of c0, c1, c2 {@since(:use_began)}\n")
   if @is_use_sized { text.add("sized by size\n") }
   for rule in @rules {
     verb = if rule.layer.rank == 0 {
@@ -199,10 +231,11 @@ pub fn Town.proposal(self) -> Text {
   if @is_vacant { text.add("no existing building\n") }
   for slot in Slot.all {
     if @is_vacant and slot is :old_size | :old_use { continue }
+    if since_dates.has(slot) and not @dates.has(slot) { continue }
     (low, high) = @ranges[Int(slot)]
     value: Text = match slot {
       :new_size if @is_size_unchanged => "unchanged"
-      :built => "{date(low)} to {date(high)}"
+      :built | :lot_created | :resized | :use_began => "{date(low)} to {date(high)}"
       :lot | :old_size | :new_size => "0.0{low} to 0.0{high}"
       _ if low < high => "unknown"
       :upper | :lower => ["no", "yes"][low]
