@@ -1,28 +1,33 @@
 # Notes
 
 ## Open questions about the spec
-The spec is a short brief. These are the readings that the program takes.
-
-- **When was something "lawful before a rule took effect"?** When, on some day since it was built,
-  the rule didn't control yet and that feature (its height, say) met every rule on it that did. A
-  violation in one feature doesn't cost another feature its rights.
-- **Does a variance outlive an amendment?** No. It names a provision, and doesn't relax the one that
-  replaces it. What was built under it is grandfathered, but only while the variance has not expired
-  and its conditions are still met.
-- **What if facts that are missing decide which provision controls?** The finding lists every
-  provision that could control, even when the verdict is the same under all of them.
+None.
 
 ## Rules that must always hold
 1. A proposal or a requirement is compliant only if it passes whatever the missing facts are, and
    noncompliant only if it fails whatever they are.
 2. Undetermined appears only when some values of the missing facts pass and others fail.
-3. An undetermined answer names exactly the facts that could change it.
+3. An undetermined answer names exactly the facts that could change it, `since` dates included.
 4. A finding cites the provision that controlled it, and never one that was outranked or not in force.
 5. A variance relaxes only the provision that it names, on its own parcel, within its limit, dates
    and conditions.
 6. Grandfathered rights protect only what was lawful, and never let it grow further out of compliance.
+7. An old building lends no rights to a use or a lot that brought it under a rule after that rule
+   took effect.
 
 ## Other rules that a user would notice
+The owner has settled these three readings of the spec:
+- Something was "lawful before a rule took effect" if, on some day, the rule didn't control yet and
+  that feature (its height, say) met every rule on it that did. That day can't be before the
+  feature's start, or the `since` dates that README.md lists. A violation in one feature doesn't
+  cost another feature its rights.
+- A variance doesn't outlive an amendment. It names a provision, and doesn't relax the one that
+  replaces it. What was built under it is grandfathered, but only while the variance has not expired
+  and its conditions are still met.
+- If missing facts decide which provision controls, the finding lists every provision that could,
+  even when the verdict is the same under all of them.
+
+The rest:
 - A rule or a variance is in force on its `from` day, and not on the day it's `repealed` or `expires`.
   Something built on the day that a rule took effect doesn't predate it.
 - A proposal is noncompliant, with the requirements in conflict listed, if each could pass alone but
@@ -32,10 +37,13 @@ The spec is a short brief. These are the readings that the program takes.
   an unknown `built` is any day up to the review.
 - The existing building is taken to have had its existing values ever since `built`, or a fact's own
   `since` date. A lapse in use isn't modeled: give the date on which the use resumed.
+- A higher provision "covers the parcel", and so adds its `since` dates, by the district and overlays
+  that the parcel is in on the day of the review.
 - Grandfathering needs an existing building, even for a fact about the parcel. To exempt old vacant
   lots, write a rule with a condition on a date.
 - When a proposal moves a building from one provision to another, a percentage is never counted as
-  strict as a plain number, or the reverse, so its rights don't carry over.
+  strict as a plain number, or the reverse, so its rights don't carry over. The same goes for
+  whether a higher provision is strict enough to add no `since` date. A limit on another fact isn't.
 - A later rule of the same district or overlay supersedes an earlier one's exceptions too.
 - A ruling gives the first reason that holds: the provision is met, a variance, grandfathering. A
   failure gives the first of: beyond a variance, beyond grandfathering, a variance's conditions.

@@ -12,6 +12,7 @@ import ./logic/region { Range, fits }
 import ./logic/search { all_hold }
 import ./proposal { Proposal }
 import ./questions { controls, is_met, present }
+import ./triggers
 import ./variances
 
 // Why a proposal passes or fails under a provision.

@@ -18,6 +18,32 @@ pub type Condition =
 
 pub fn always() -> Condition { :all_of([]) }
 
+// The fact that the limit is a percentage of, if it is one.
+pub fn Test.percent_of(self) -> FactId? {
+  match @limit {
+    :at_most(amount) | :at_least(amount) => amount.percent_of
+    :one_of(_) | :none_of(_) => none
+  }
+}
+
+pub spec fn is_named(fact: FactId, condition: Condition) -> Bool {
+  match condition {
+    :test(test) => test.fact == fact or test.percent_of() == fact
+    :opposite(inner) => is_named(fact, inner)
+    :all_of(parts) | :any_of(parts) => any part in parts { is_named(fact, part) }
+  }
+}
+
+pub fn Condition.names(self, fact: FactId) -> Bool {
+  claim result == is_named(fact, self)
+
+  match self {
+    :test(test) => test.fact == fact or test.percent_of() == fact
+    :opposite(inner) => inner.names(fact)
+    :all_of(parts) | :any_of(parts) => parts.any(part => part.names(fact))
+  }
+}
+
 // Whether two tests limit the same fact from the same side.
 pub fn Test.is_like(self, other: Test) -> Bool {
   @fact == other.fact and (@limit is :at_most(_)) == (other.limit is :at_most(_))

@@ -12,6 +12,7 @@ import ./logic/region { fits }
 import ./proposal { Proposal, Stage }
 import ./questions { View, controls, is_met, present, value_in }
 import ./syntax { Day }
+import ./triggers { were_in_place }
 
 // Whether the existing building has rights against the provision at `at`, which sets `standard`.
 pub spec fn has_rights(
@@ -23,7 +24,10 @@ pub spec fn has_rights(
 ) -> Bool {
   not case.is_vacant
     and is_nonconforming(case, requirement, standard, world)
-    and any day in 0..=case.today() { predates(case, requirement, at, standard.fact, day, world) }
+    and any day in 0..=case.today() {
+      predates(case, requirement, at, standard.fact, day, world)
+        and were_in_place(case, requirement, at, standard, day, world)
+    }
 }
 
 // Whether on this day the feature was there, and was lawful, and the provision didn't control.
@@ -92,13 +96,21 @@ pub fn rights(case: Proposal, requirement: Requirement, at: Size, standard: Test
     if fits(world, case.ranges)
         and day <= case.today()
         and predates(case, requirement, at, standard.fact, day, world) {
-      any last in days { predates(case, requirement, at, standard.fact, last, world) }
+      any last in days {
+        day <= last and predates(case, requirement, at, standard.fact, last, world)
+      }
     }
   } by {
     last_days_suffice(case, requirement, at, standard.fact, days, day, world)
   }
 
-  earlier = days.map(day => came_first(case, requirement, at, standard.fact, day))
+  dated = triggers.find(case, requirement, at, standard)
+  earlier = days.map(
+    day => both(
+      triggers.in_place(dated, case, day),
+      came_first(case, requirement, at, standard.fact, day),
+    )
+  )
   both(nonconforming(case, requirement, standard), formula.any_of(earlier))
 }
 

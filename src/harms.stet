@@ -1,14 +1,17 @@
 // What must never happen to a parcel's neighbors. These are stated without the definitions of
 // variances and grandfathering, so a mistake in those can't hide here too.
+part proofs/harms
+
 import ./book { Requirement }
 import ./compliance { complies }
-import ./conditions { Test }
+import ./conditions { Condition, Test, is_named }
 import ./facts { FactId }
 import ./logic/formula { World }
 import ./logic/region { fits }
 import ./proposal { Proposal }
 import ./questions { View, controls, excess, is_applicable, is_met, is_true, present, value_in }
 import ./syntax { Day }
+import ./triggers { is_trigger }
 
 // If a proposal passes though it breaks the limit that controls it, then either the town granted
 // this parcel a variance from that very provision, or the breach was there already and was as bad.
@@ -89,6 +92,13 @@ pub proof fn no_newer_fact_borrows_rights(
       provision.standard is some(own) and not is_met(case, own, present(case), former)
     }
   }
+
+  // The rights were earned before `start`, so no trigger is among the newer facts.
+  prove any day in 0..start {
+    triggers.were_in_place(case, requirement, at, limit, day, world)
+  }
+
+  same_triggers_same_breach(case, requirement, at, limit, world, former)
 }
 
 pub spec fn is_as_new_as(case: Proposal, fact: FactId, day: Int, world: [Int]) -> Bool {

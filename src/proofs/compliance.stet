@@ -33,6 +33,11 @@ proof fn ranges_are_not_law(
     history.was_lawful(a, feature, day, world) == history.was_lawful(b, feature, day, world)
   }
 
+  prove every standard: conditions.Test, day: Int {
+    triggers.were_in_place(a, requirement, at, standard, day, world)
+      == triggers.were_in_place(b, requirement, at, standard, day, world)
+  }
+
   prove every standard: conditions.Test {
     has_rights(a, requirement, at, standard, world)
       == has_rights(b, requirement, at, standard, world)

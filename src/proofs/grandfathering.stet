@@ -19,7 +19,9 @@ proof fn last_days_suffice(
 
   require predates(case, requirement, at, fact, day, world)
 
-  claim any last in days { predates(case, requirement, at, fact, last, world) }
+  claim any last in days {
+    day <= last and predates(case, requirement, at, fact, last, world)
+  }
 
   decreases case.today() - day
 

@@ -1,0 +1,138 @@
+// The facts that could have brought a building under a provision, such as its use or its lot's
+// area. A proposal doesn't say what they were before their `since` dates, so no earlier day earns
+// rights.
+import ./book { Provision, Requirement }
+import ./conditions { Test, is_named }
+import ./facts { FactId }
+import ./logic/formula { Formula, World, holds, negation }
+import ./logic/region { fits }
+import ./proposal { Proposal }
+import ./questions { is_met, present, value_in }
+
+// A fact's `since` date, and when that fact is a trigger.
+pub data Trigger { since: FactId, when: Formula }
+
+// Whether this fact is a trigger of the provision at `at`, which sets `standard`.
+pub spec fn is_trigger(
+  case: Proposal,
+  requirement: Requirement,
+  at: Int,
+  standard: Test,
+  fact: FactId,
+  world: [Int],
+) -> Bool {
+  standard.percent_of() == fact or any position, provision in requirement.provisions {
+    is_named(fact, provision.condition)
+      and (position == at
+        or (position < at
+          and could_relieve(provision, standard, case.today())
+          and is_met(case, provision.area, present(case), world)))
+  }
+}
+
+// Whether every trigger already had its value on this day.
+pub spec fn were_in_place(
+  case: Proposal,
+  requirement: Requirement,
+  at: Int,
+  standard: Test,
+  day: Int,
+  world: [Int],
+) -> Bool {
+  every fact: FactId {
+    if case.book.catalog.facts.get(fact)?.since is some(since)
+        and is_trigger(case, requirement, at, standard, fact, world) {
+      value_in(case, since, present(case), world) <= day
+    }
+  }
+}
+
+// Whether a higher provision could spare a building from `standard`. One list of choices may allow
+// what another forbids, so only a bound can be ruled out as being at least as strict.
+pub fn could_relieve(higher: Provision, standard: Test, day: Int) -> Bool {
+  higher.period.includes(day)
+    and not (higher.standard is some(own)
+      and own.limit is :at_most(_) | :at_least(_)
+      and own.is_as_strict_as(standard))
+}
+
+pub spec fn all_began(triggers: [Trigger], case: Proposal, day: Int, world: [Int]) -> Bool {
+  every trigger in triggers {
+    if holds(trigger.when, world) { value_in(case, trigger.since, present(case), world) <= day }
+  }
+}
+
+// These are the same for every past day, so they're found once.
+pub fn find(case: Proposal, requirement: Requirement, at: Size, standard: Test) -> List<Trigger> {
+  claim every world: World, day: Int {
+    if fits(world, case.ranges) {
+      all_began(result, case, day, world)
+        == were_in_place(case, requirement, at, standard, day, world)
+    }
+  }
+
+  var triggers = List<Trigger>()
+  for id, fact in case.book.catalog.facts {
+    invariant every world: World, day: Int {
+      if fits(world, case.ranges) {
+        all_began(triggers, case, day, world) == every done: FactId {
+          if done < id
+              and case.book.catalog.facts[done].since is some(since)
+              and is_trigger(case, requirement, at, standard, done, world) {
+            value_in(case, since, present(case), world) <= day
+          }
+        }
+      }
+    }
+
+    since = fact.since else continue
+    triggers.push(Trigger { since, when: triggered_by(case, requirement, at, standard, id) })
+  }
+
+  triggers
+}
+
+fn triggered_by(
+  case: Proposal,
+  requirement: Requirement,
+  at: Size,
+  standard: Test,
+  fact: FactId,
+) -> Formula {
+  claim every world: World {
+    if fits(world, case.ranges) {
+      holds(result, world) == is_trigger(case, requirement, at, standard, fact, world)
+    }
+  }
+
+  if requirement.provisions[at].condition.names(fact) or standard.percent_of() == fact {
+    return :constant(true)
+  }
+
+  formula.any_of(
+    requirement.provisions[..at].map(
+      higher => if higher.condition.names(fact) and could_relieve(higher, standard, case.today()) {
+        questions.meets(case, higher.area, present(case))
+      } else {
+        Formula.constant(false)
+      }
+    )
+  )
+}
+
+pub fn in_place(triggers: [Trigger], case: Proposal, day: Int) -> Formula {
+  claim every world: World {
+    if fits(world, case.ranges) {
+      holds(result, world) == all_began(triggers, case, day, world)
+    }
+  }
+
+  formula.all_of(
+    triggers.map(
+      trigger => formula.either(
+        questions.at_most(case, case.variable(trigger.since, :proposed), day),
+        negation(trigger.when),
+      )
+    )
+  )
+}
