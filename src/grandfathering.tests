@@ -252,3 +252,55 @@ test "a fact without `since` adds no date" {
   expect review([], rules, bar.replace("lot_created = 2020-01-01", ""))
     == ["noncompliant", parking_fails, coverage_stays, fire_fails, yard_stays]
 }
+
+// The bar's finding on one more requirement, `extra`, in a town that has an overlay too.
+fn extra(rules: Str, stated: Str = "") -> Text {
+  book = bar_rules.replace("districts C1", "districts C1, C2 overlays highest first: view")
+  review([], book + rules, bar + stated).last() else panic("no verdict")
+}
+
+const extra_stays = "extra compliant: E grandfathered by §9"
+const extra_fails = "extra noncompliant: E violated"
+const wide_side = `rule "E" sets extra: side >= 8 `
+
+test "a fact adds its date wherever a condition names it, even if its change was harmless" {
+  condition = each(
+    "use is house, shop, bar",
+    "side < 5 or not (parking > 1 and use is shop)",
+    "footprint > 10% of lot_area",
+  )
+  expect extra(wide_side + "when {condition}") == extra_fails
+  expect extra(wide_side + "when footprint > 10") == extra_stays
+}
+
+test "a higher provision adds its dates unless its bound is at least as strict" {
+  strict = each("side >= 8", "side >= 8.01")
+  expect extra(wide_side + "rule \"F\" sets extra: {strict} when use is shop") == extra_stays
+  other = each("side >= 7.99", "side <= 8", "parking >= 900", "side >= 90% of lot_area", "waived")
+  expect extra(wide_side + "rule \"F\" sets extra: {other} when use is shop") == extra_fails
+
+  // A list of choices isn't a bound, even if it's the same list.
+  sprinklers = `rule "E" sets extra: sprinklers is yes rule "F" sets extra: sprinklers is yes`
+  expect extra(sprinklers + " when use is shop") == extra_fails
+}
+
+test "a higher provision's percentage adds no date, and nor does a lower provision" {
+  expect extra(wide_side + `rule "F" sets extra: side >= 1% of lot_area when parking > 5`)
+    == extra_stays
+  expect extra(
+    `rule "F" sets extra: waived when use is shop district C1 from 2000-01-01 ` + wide_side
+  ) == extra_stays
+}
+
+test "an exception adds its dates only where and while it's in force" {
+  houses = ` rule "F" sets extra: waived when use is house`
+  expect extra(wide_side + "district C1 from 2027-01-06" + houses) == extra_fails
+  expect extra(wide_side + "district C1 from 2027-01-07" + houses) == extra_stays
+  expect extra(wide_side + houses + " repealed 2027-01-06") == extra_stays
+  expect extra(wide_side + "district C2 from 1990-01-01" + houses) == extra_stays
+
+  view = wide_side + "overlay view from 1990-01-01" + houses.replace("sets", "replaces")
+  expect extra(view, "view = yes") == extra_fails
+  expect extra(view, each("view = no", "view = no view was yes before 2025-01-01")) == extra_stays
+  expect extra(view) == "extra undetermined (view): E grandfathered by §9, E violated"
+}

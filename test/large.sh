@@ -34,3 +34,13 @@ unchanged=$(awk 'BEGIN { for (m = 0; m < 20; m++) print "proposed.m" m " = uncha
 check "built = 1900-01-01 $unchanged" compliant
 check "no existing building proposed.m19 = 70.01" noncompliant
 check "" 'undetermined, missing built, o0, .*, lot, .*, proposed.m19'
+
+# The same town, but the lot and the use have dates, and in one overlay a house is exempt from r1.
+sed 's/parcel lot: number/& since lot_created/' town > dated
+echo 'building use: one of house, bar since use_began
+  overlay o0 from 1990-01-01 rule "houses" replaces r1: waived when use is house' >> dated
+mv dated town
+bar="built = 1900-01-01 $unchanged existing.use = bar proposed.use = unchanged"
+check "$bar lot_created = 1900-01-01 use_began = 1900-01-01" compliant
+check "$bar use_began = 2020-01-01 o0 = yes existing.m1 = 61" noncompliant
+check "" 'undetermined, missing built, o0, .*, lot, lot_created, .*, use_began'
