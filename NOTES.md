@@ -44,6 +44,7 @@ The rest:
 - When a proposal moves a building from one provision to another, a percentage is never counted as
   strict as a plain number, or the reverse, so its rights don't carry over. The same goes for
   whether a higher provision is strict enough to add no `since` date. A limit on another fact isn't.
+- 0% of a fact ranks as a plain 0, but still names that fact, and so adds its `since` date.
 - A later rule of the same district or overlay supersedes an earlier one's exceptions too.
 - A ruling gives the first reason that holds: the provision is met, a variance, grandfathering. A
   failure gives the first of: beyond a variance, beyond grandfathering, a variance's conditions.

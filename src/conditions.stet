@@ -4,7 +4,7 @@ import ./facts { Catalog, FactId }
 import ./logic/region { Value }
 import ./syntax
 
-// With `percent_of`, the value is in hundredths of a percent of that fact, and isn't 0.
+// With `percent_of`, the value is in hundredths of a percent of that fact.
 pub data Amount { value: Value, percent_of: FactId? = none }
 
 pub type Limit = at_most(Amount) | at_least(Amount) | one_of(List<Value>) | none_of(List<Value>)
@@ -15,6 +15,11 @@ pub type Condition =
   | opposite(Condition)
   | all_of(List<Condition>)
   | any_of(List<Condition>)
+
+// The fact that the amount varies with. 0% of anything is a plain 0.
+pub fn Amount.base(self) -> FactId? {
+  if @value == 0 { none } else { @percent_of }
+}
 
 pub fn always() -> Condition { :all_of([]) }
 
@@ -53,8 +58,8 @@ pub fn Test.is_like(self, other: Test) -> Bool {
 // choices count as equally strict, since a choice that's forbidden isn't forbidden by degrees.
 pub fn Test.is_as_strict_as(self, other: Test) -> Bool {
   @fact == other.fact and match (@limit, other.limit) {
-    (:at_most(a), :at_most(b)) => a.percent_of == b.percent_of and a.value <= b.value
-    (:at_least(a), :at_least(b)) => a.percent_of == b.percent_of and a.value >= b.value
+    (:at_most(a), :at_most(b)) => a.base() == b.base() and a.value <= b.value
+    (:at_least(a), :at_least(b)) => a.base() == b.base() and a.value >= b.value
     (:one_of(_) | :none_of(_), :one_of(_) | :none_of(_)) => true
     else => false
   }
@@ -147,5 +152,5 @@ fn read_amount(edit input: Scanner, catalog: Catalog, fact: FactId) -> Amount {
     fail input.error_at(name.at, "a percentage must be of another fact, about the parcel")
   }
 
-  Amount { value, percent_of: if value == 0 { none } else { base } }
+  Amount { value, percent_of: base }
 }

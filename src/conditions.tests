@@ -19,7 +19,7 @@ fn condition(text: Str) -> Condition {
 test "each form of limit is read" {
   expect limit("area >= 2.5") == :at_least(Amount { value: 250 })
   expect limit("area<=40% of lot") == :at_most(Amount { value: 4000, percent_of: 0 })
-  expect limit("area <= 0% of lot") == :at_most(Amount { value: 0 })
+  expect limit("area <= 0% of lot") == :at_most(Amount { value: 0, percent_of: 0 })
   expect limit("use is shop, house") == :one_of([1, 0])
   expect limit("use is not shop") == :none_of([1])
 }

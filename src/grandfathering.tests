@@ -304,3 +304,11 @@ test "an exception adds its dates only where and while it's in force" {
   expect extra(view, each("view = no", "view = no view was yes before 2025-01-01")) == extra_stays
   expect extra(view) == "extra undetermined (view): E grandfathered by §9, E violated"
 }
+
+test "0% of the lot names the lot, but is as strict as a plain 0" {
+  expect extra(`rule "E" sets extra: footprint <= 0% of lot_area`) == extra_fails
+  expect extra(wide_side + "when footprint > 0% of lot_area") == extra_fails
+
+  shops = `rule "F" sets extra: footprint <= 0% of lot_area when use is shop`
+  expect extra(`rule "E" sets extra: footprint <= 100 ` + shops) == extra_stays
+}

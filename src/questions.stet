@@ -32,7 +32,7 @@ pub spec fn is_met(case: Proposal, test: Test, view: View, world: [Int]) -> Bool
 
 // Has the sign of `value` less `amount`.
 pub spec fn excess(case: Proposal, value: Int, amount: Amount, view: View, world: [Int]) -> Int {
-  base = amount.percent_of else return value - amount.value
+  base = amount.base() else return value - amount.value
   value * hundred_percent - amount.value * value_in(case, base, view, world)
 }
 
@@ -110,7 +110,7 @@ fn is_under(
     }
   }
 
-  base = amount.percent_of
+  base = amount.base()
     else return at_most(case, variable, if is_strict { amount.value - 1 } else { amount.value })
   :atom(:link(Link {
     left: variable,
