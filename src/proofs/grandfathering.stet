@@ -44,7 +44,6 @@ proof fn same_lawfulness(
   require history.is_same_law(case, feature, own, a, b), was_lawful(case, feature, a, world)
   claim was_lawful(case, feature, b, world)
 
-  same_formers(case, a, b)
   prove every provision: Provision {
     history.was_allowed(case, provision, a, world) == history.was_allowed(case, provision, b, world)
   } by {
@@ -97,9 +96,4 @@ proof fn same_truth(
   require every fact: FactId { case.former_value(fact, a) == case.former_value(fact, b) }
   claim questions.is_true(case, condition, View { stage, day: a }, world)
     == questions.is_true(case, condition, View { stage, day: b }, world)
-}
-
-proof fn same_formers(case: Proposal, a: Int, b: Int) {
-  require history.is_same_parcel(case, a, b)
-  claim every fact: FactId { case.former_value(fact, a) == case.former_value(fact, b) }
 }
