@@ -1,7 +1,11 @@
 # Notes
 
 ## Open questions about the spec
-None.
+- **Should an exception that was repealed after a use began still add that use's date?** Say that
+  houses were exempt from a rule of 1990 until 2000, and a house of 1940 became a bar in 1995. The
+  owner's rule counts only provisions in force on the day of the review, so the bar fails a review
+  in 1999 and is protected in one from 2000 on. The program follows that, and so reads rule 7 as
+  being about the law on the day of the review.
 
 ## Rules that must always hold
 1. A proposal or a requirement is compliant only if it passes whatever the missing facts are, and

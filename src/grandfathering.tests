@@ -247,6 +247,13 @@ test "an exception that has been repealed adds no date" {
     == ["noncompliant", parking_fails, coverage_fails, fire_stays, yard_stays]
 }
 
+test "a use that began before an exception was repealed has rights only once it has been" {
+  rules = bar_rules.replace("when use is house", "when use is house repealed 2000-01-01")
+  stated = bar.replace("2020", "1995")
+  expect review([], rules, stated.replace("2027-01-06", "1999-12-31")).has(fire_fails)
+  expect review([], rules, stated.replace("2027-01-06", "2000-01-01")).has(fire_stays)
+}
+
 test "a fact without `since` adds no date" {
   rules = bar_rules.replace("since lot_created", "")
   expect review([], rules, bar.replace("lot_created = 2020-01-01", ""))

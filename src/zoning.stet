@@ -8,7 +8,7 @@ import scan
 import time
 import ./book
 import ./compliance
-import ./harms  // Only for its proof, which a build of the library should include.
+import ./harms  // Only for its proofs, which a build of the library should include.
 import ./proposal
 import ./read_book
 import ./report
