@@ -138,6 +138,29 @@ test "what was lawful before the parcel joined an overlay is protected" {
   expect outcome("skyline", stated + twice, view) == protected
 }
 
+test "a parcel that was rezoned and joined an overlay on one day has rights from both" {
+  rules = """
+    districts R1, C1 overlays highest first: view grandfathering "§9"
+    building height: number
+    building use: one of house, shop
+    district R1 from 1960-01-01 rule "§1" sets uses: use is house
+    overlay view from 1960-01-01 rule "§2" adds skyline: height <= 30
+    """
+  stated = """
+    parcel "7" as of 2027-01-06 district = R1 view = yes
+    district was C1 before 2000-01-01 view was no before 2000-01-01
+    existing.height = 40 proposed.height = unchanged existing.use = shop proposed.use = unchanged
+    """
+  expect review([("built", "1999-12-31")], rules, stated) == [
+    "compliant",
+    "uses compliant: §1 grandfathered by §9",
+    "skyline compliant: §2 grandfathered by §9",
+  ]
+
+  expect review([("built", "2000-01-01")], rules, stated)
+    == ["noncompliant", "uses noncompliant: §1 violated", "skyline noncompliant: §2 violated"]
+}
+
 const bar_rules = """
   districts C1 grandfathering "§9"
   parcel lot_area: number since lot_created

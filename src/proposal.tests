@@ -1,7 +1,12 @@
 import ./read_book { read_book }
 
-const rules =
-  "districts R1, R2\ngrandfathering \"§9\"\nparcel lot: number\nbuilding height: number\n"
+const rules = """
+  districts R1, R2
+  overlays highest first: historic
+  grandfathering "§9"
+  parcel lot: number
+  building height: number
+  """
 
 fn stating(lines: Str) -> Proposal {
   read_proposal(Frozen.of(read_book(rules)), "parcel \"7\" as of 2027-01-06\n{lines}")
@@ -62,4 +67,23 @@ test "a rezoning gives the district on each earlier day" {
   expect refusal("lot was 5 before 2000-01-01").starts_with("`was` is for a choice")
   expect refusal("district was R1 before 2000-01-01 district was R2 before 2000-01-01")
     == "`district` already has a value before this date"
+}
+
+test "two facts can change on the same day, and each keeps its own past" {
+  lines = each(
+    "district was R2 before 2000-01-01 historic was no before 2000-01-01",
+    "historic was no before 2000-01-01 district was R2 before 2000-01-01",
+  )
+  date = time.Date.of(2000, 1, 1) else panic("a date")
+  var stated = stating("")
+  stated.state_former("district", "R2", before: date)
+  stated.state_former("historic", "no", before: date)
+  expect stated.state_former("historic", "yes", before: date) fails scan.ParseError { .. }
+
+  day = syntax.day_of(date)
+  for proposal in [stating(lines), stated] {
+    changed = [proposal.book.district, proposal.book.overlays[0]]
+    expect changed.map(fact => proposal.former_value(fact, day - 1)) == [1, facts.no]
+    expect changed.map(fact => proposal.former_value(fact, day)) == [none, none]
+  }
 }
