@@ -234,6 +234,9 @@ fn Finding.description(self) -> Text {
 }
 
 fn Ruling.description(self) -> Text {
+  // A failure is never worded as a pass, or a pass as a failure.
+  claim result.starts_with("violates ") == not @basis.passes
+
   (opening, link) = phrases(@basis)
   line = "{opening} {@provision.description()}"
   if @exception is some(cited) { "{line},\n    {link} {cited.description()}" } else { line }
@@ -249,6 +252,11 @@ table phrases(basis: Basis) -> (Str, Str) {
   :beyond_variance           => ("violates", "and goes beyond")
   :variance_conditions_unmet => ("violates", "and misses the conditions of")
   :violated                  => ("violates", "")
+}
+
+// After "but" comes an exception that saves the proposal, and after "and" one that doesn't.
+claim every basis: Basis {
+  phrases(basis).1.starts_with("but ") == (basis is :within_variance | :grandfathered)
 }
 
 fn Authority.description(self) -> Text { "{@citation} ({@source}: {@wording})" }
