@@ -42,8 +42,17 @@ pub data Book {
 }
 
 // The date since which a fact has had its existing value.
-pub fn Book.start_of(self, fact: FactId) -> FactId { @catalog.facts.get(fact)?.since else @built }
+pub fn Book.start_of(self, fact: FactId) -> FactId {
+  claim if fact < @catalog.facts.size {
+    if @catalog.facts[fact].since is some(own) { result == own } else { result == @built }
+  }
+
+  @catalog.facts.get(fact)?.since else @built
+}
 
 pub fn Period.includes(self, day: Int) -> Bool {
+  // It's in force on its first day, and not on the day that it's repealed or expires.
+  claim result == if @until is some(end) { @start <= day <= end - 1 } else { day >= @start }
+
   @start <= day and not (@until is some(until) and until <= day)
 }

@@ -18,6 +18,8 @@ pub type Condition =
 
 // The fact that the amount varies with. 0% of anything is a plain 0.
 pub fn Amount.base(self) -> FactId? {
+  claim every fact: FactId { (result == fact) == (@percent_of == fact and @value > 0) }
+
   if @value == 0 { none } else { @percent_of }
 }
 
@@ -25,9 +27,38 @@ pub fn always() -> Condition { :all_of([]) }
 
 // The fact that the limit is a percentage of, if it is one.
 pub fn Test.percent_of(self) -> FactId? {
+  claim result == amount_of(@limit)?.percent_of
+
   match @limit {
     :at_most(amount) | :at_least(amount) => amount.percent_of
     :one_of(_) | :none_of(_) => none
+  }
+}
+
+pub spec fn amount_of(limit: Limit) -> Amount? {
+  if limit is :at_most(amount) { return amount }
+  if limit is :at_least(amount) { amount } else { none }
+}
+
+// Whether a value keeps within a bound that's counted in the same units.
+pub spec fn admits(limit: Limit, value: Int) -> Bool {
+  (limit is :at_most(most) and value <= most.value)
+    or (limit is :at_least(least) and value >= least.value)
+}
+
+// Whether two bounds are on one side of one fact, and are plain numbers or shares of one thing.
+pub spec fn are_comparable(a: Test, b: Test) -> Bool {
+  a.fact == b.fact
+    and amount_of(a.limit) is some(first)
+    and amount_of(b.limit) is some(second)
+    and first.base() == second.base()
+    and (a.limit is :at_most(_)) == (b.limit is :at_most(_))
+}
+
+// Whether `a` is a bound that lets nothing through which `b` would stop.
+pub spec fn is_tighter(a: Test, b: Test) -> Bool {
+  are_comparable(a, b) and every value: Int {
+    if admits(a.limit, value) { admits(b.limit, value) }
   }
 }
 
@@ -57,6 +88,18 @@ pub fn Test.is_like(self, other: Test) -> Bool {
 // A share of one thing can't be ranked against a plain number, or a share of another. Two lists of
 // choices count as equally strict, since a choice that's forbidden isn't forbidden by degrees.
 pub fn Test.is_as_strict_as(self, other: Test) -> Bool {
+  claim result
+    == if amount_of(@limit) is none and amount_of(other.limit) is none {
+      @fact == other.fact
+    } else {
+      is_tighter(self, other)
+    }
+
+  // If a bound is the looser, its own amount shows that.
+  prove if amount_of(@limit) is some(own) and is_tighter(self, other) {
+    admits(@limit, own.value) and admits(other.limit, own.value)
+  }
+
   @fact == other.fact and match (@limit, other.limit) {
     (:at_most(a), :at_most(b)) => a.base() == b.base() and a.value <= b.value
     (:at_least(a), :at_least(b)) => a.base() == b.base() and a.value >= b.value

@@ -17,6 +17,14 @@ pub fn existing_on(day: Int) -> View { View { stage: :existing, day } }
 
 // A building can't have been lawfully 50 feet tall under one rule while another held it to 35.
 pub fn Feature.is_governed_by(self, requirement: Requirement, provision: Provision) -> Bool {
+  // Every rule of its own requirement counts, and so does every other limit on its fact. But a
+  // violation in another feature doesn't cost this one its rights.
+  claim if requirement.name == @requirement {
+    result
+  } else {
+    result == (provision.standard is some(limit) and limit.fact == @fact)
+  }
+
   requirement.name == @requirement or provision.standard?.fact == @fact
 }
 

@@ -2,7 +2,7 @@
 // area. A proposal doesn't say what they were before their `since` dates, so no earlier day earns
 // rights.
 import ./book { Provision, Requirement }
-import ./conditions { Test, is_named }
+import ./conditions { Test, is_named, is_tighter }
 import ./facts { FactId }
 import ./logic/formula { Formula, World, holds, negation }
 import ./logic/region { fits }
@@ -50,6 +50,11 @@ pub spec fn were_in_place(
 // Whether a higher provision could spare a building from `standard`. One list of choices may allow
 // what another forbids, so only a bound can be ruled out as being at least as strict.
 pub fn could_relieve(higher: Provision, standard: Test, day: Int) -> Bool {
+  claim result
+    == (higher.period.includes(day)
+      and (higher.standard is none
+        or (higher.standard is some(own) and not is_tighter(own, standard))))
+
   higher.period.includes(day)
     and not (higher.standard is some(own)
       and own.limit is :at_most(_) | :at_least(_)
