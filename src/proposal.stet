@@ -34,6 +34,13 @@ pub type Proposal {
   pub readonly variances: List<Variance>,
 }
   claim @variances == @book.variances.filter(variance => variance.parcel == @parcel)
+  claim every former in @formers { former.period.start == 0 and former.period.until is not none }
+  claim every at in 0..@formers.size {
+    every earlier in 0..at { last_day(@formers[earlier]) <= last_day(@formers[at]) }
+  }
+
+// The last day on which the fact had this value.
+pub spec fn last_day(former: Former) -> Int { (former.period.until else 0) - 1 }
 
 // A proposal of which nothing is known yet, to be judged by the rules in force on `as_of`.
 pub fn Proposal.new(take book: Frozen<Book>, parcel: Str, as_of: time.Date) -> Proposal {
@@ -55,11 +62,30 @@ pub fn Proposal.today(self) -> Day { syntax.day_of(@as_of) }
 
 // Where the two stages can't differ, they share one variable.
 pub fn Proposal.variable(self, fact: FactId, stage: Stage) -> Variable {
+  claim result / 2 == fact
+  claim (result % 2 == 1) == (stage is :proposed and @may_change.has(fact))
+
   if stage is :proposed and @may_change.has(fact) { 2 * fact + 1 } else { 2 * fact }
 }
 
 // This is none if the fact already had its present value on that day.
 pub fn Proposal.former_value(self, fact: FactId, day: Int) -> Value? {
+  claim if day >= 0 {
+    (result is none) == every former in @formers { former.fact != fact or last_day(former) < day }
+  }
+
+  // It's the value that the fact had until its next change.
+  claim if result is some(value) {
+    any former in @formers {
+      former.fact == fact
+        and former.value == value
+        and day <= last_day(former)
+        and every other in @formers {
+          other.fact != fact or not day <= last_day(other) < last_day(former)
+        }
+    }
+  }
+
   @formers.first_where(former => former.fact == fact and former.period.includes(day))?.value
 }
 
@@ -83,6 +109,16 @@ pub fn Proposal.with_range(self, variable: Variable, range: Range) -> Proposal {
 
 // The name under which a proposal would state this variable.
 pub fn Proposal.name_of(self, variable: Variable) -> Text {
+  claim if @book.catalog.facts.get(variable / 2) is some(named) {
+    if named.scope is :parcel {
+      result == named.name
+    } else if variable % 2 == 0 {
+      result == "existing.{named.name}"
+    } else {
+      result == "proposed.{named.name}"
+    }
+  }
+
   fact = @book.catalog.facts[variable / 2]
   match fact.scope {
     :parcel => fact.name
@@ -175,6 +211,10 @@ fn Proposal.record(edit self, fact: FactId, stage: Stage, statement: Statement) 
 
 // Reads what follows `was`.
 fn Proposal.read_former(self, edit input: Scanner, id: FactId) -> Former {
+  claim if succeeds {
+    result.fact == id and result.period.start == 0 and result.period.until is not none
+  }
+
   fact = @book.catalog.facts[id]
   if fact.scope is not :parcel or fact.kind is not :choice(_) {
     fail input.error("`was` is for a choice about the parcel, such as its district or an overlay")
@@ -196,6 +236,9 @@ fn Proposal.read_former(self, edit input: Scanner, id: FactId) -> Former {
 }
 
 fn Proposal.record_former(edit self, former: Former) {
+  proved require former.period.start == 0 and former.period.until is not none
+  claim is_permutation(@formers, old @formers + [former])
+
   @formers.push(former)
   @formers.sort_by(each => each.period.until else panic("a former value has ended"))
 }
