@@ -1,6 +1,7 @@
 // A town's zoning rules, once they have been read and checked.
 import ./conditions { Condition, Test }
 import ./facts { Catalog, FactId }
+import ./ranking
 import ./syntax { Day }
 
 // `until` is the first day on which it's no longer in force.
@@ -8,6 +9,7 @@ pub data Period { start: Day, until: Day? }
 
 pub data Provision {
   citation: Text,
+  at: Size,      // Where it's written in the book's text.
   source: Text,  // Such as "district R1" or "overlay historic".
   area: Test,    // Which parcels it covers.
   period: Period,
@@ -31,14 +33,41 @@ pub data Variance {
   wording: Text,
 }
 
-pub data Book {
-  catalog: Catalog,
+pub type Book {
+  pub readonly catalog: Catalog,
+  pub readonly district: FactId,
+
+  // Each is a yes-or-no fact about the parcel. They're listed from the highest precedence down.
+  pub readonly overlays: List<FactId>,
+
+  // The date since which the existing building has been as it is.
+  pub readonly built: FactId,
+  pub readonly grandfather_clause: Text,  // Its citation.
+  pub readonly requirements: List<Requirement>,
+  pub readonly variances: List<Variance>,
+}
+  claim are_in_order(@requirements, @overlays)
+
+// Whether each requirement is listed once, with its provisions in order of precedence.
+pub spec fn are_in_order(requirements: [Requirement], overlays: [FactId]) -> Bool {
+  every at, requirement in requirements {
+    ranking.is_ranked(requirement.provisions, overlays)
+      and every earlier in 0..at { requirements[earlier].name != requirement.name }
+  }
+}
+
+pub fn Book.new(
+  take catalog: Catalog,
   district: FactId,
-  overlays: List<FactId>,    // Each is a yes-or-no fact about the parcel.
-  built: FactId,             // The date since which the existing building has been as it is.
-  grandfather_clause: Text,  // Its citation.
-  requirements: List<Requirement>,
-  variances: List<Variance>,
+  take overlays: List<FactId>,
+  built: FactId,
+  take grandfather_clause: Text,
+  take requirements: List<Requirement>,
+  take variances: List<Variance>,
+) -> Book {
+  proved require are_in_order(requirements, overlays)
+
+  Book { catalog, district, overlays, built, grandfather_clause, requirements, variances }
 }
 
 // The date since which a fact has had its existing value.

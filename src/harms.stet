@@ -10,8 +10,27 @@ import ./logic/formula { World }
 import ./logic/region { fits }
 import ./proposal { Proposal }
 import ./questions { View, controls, excess, is_applicable, is_met, is_true, present, value_in }
+import ./ranking
 import ./syntax { Day }
 import ./triggers { is_trigger }
+
+// The provision that controls is in force and applies, and no other that does takes precedence.
+pub proof fn nothing_outranked_controls(
+  case: Proposal,
+  requirement: Requirement,
+  at: Size,
+  view: View,
+  world: World,
+) {
+  require case.book.requirements.has(requirement), controls(case, requirement, at, view, world)
+
+  claim is_applicable(case, requirement.provisions[at], view, world)
+  claim every other in requirement.provisions {
+    if is_applicable(case, other, view, world) {
+      not ranking.outranks(other, requirement.provisions[at], case.book.overlays)
+    }
+  }
+}
 
 // If a proposal passes though it breaks the limit that controls it, then either the town granted
 // this parcel a variance from that very provision, or the breach was there already and was as bad.

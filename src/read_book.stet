@@ -3,16 +3,16 @@ import scan { Scanner }
 import ./book { Book, Period, Provision, Requirement, Variance }
 import ./conditions { Test }
 import ./facts { Catalog, Fact, FactId }
+import ./ranking
 import ./syntax { Day, Word }
 
-// The heading that some rules come under. Districts have rank 0, and a higher rank takes
-// precedence.
-type Section { source: Text, area: Test, rank: Size, start: Day }
+// The heading that some rules come under.
+type Section { source: Text, area: Test, is_overlay: Bool, start: Day }
 
 type Verb = sets | adds | replaces
 
 // A rule as it's written, before it has been put in order with the others.
-type Rule { citation: Word, verb: Verb, requirement: Word, rank: Size, provision: Provision }
+type Rule { citation: Word, verb: Verb, requirement: Word, provision: Provision }
 
 type Draft {
   catalog: Catalog,
@@ -29,7 +29,7 @@ pub fn read_book(text: Str) -> Book {
   var input = syntax.scanner(text)
   var draft = read_preamble(edit input)
   while not syntax.is_finished(edit input) { draft.read_statement(edit input) }
-  Book {
+  Book.new(
     catalog: draft.catalog,
     district: draft.district,
     overlays: draft.overlays,
@@ -39,7 +39,7 @@ pub fn read_book(text: Str) -> Book {
     ),
     requirements: draft.requirements(input),
     variances: draft.variances,
-  }
+  )
 }
 
 fn read_preamble(edit input: Scanner) -> Draft {
@@ -84,17 +84,17 @@ fn Draft.read_district_heading(self, edit input: Scanner) -> Section {
   districts = @catalog.facts[@district].read_values(edit input)
   source = "district {syntax.wording_since(input, start)}"
   area = Test { fact: @district, limit: :one_of(districts) }
-  Section { source, area, rank: 0, start: read_start(edit input) }
+  Section { source, area, is_overlay: false, start: read_start(edit input) }
 }
 
 fn Draft.read_overlay_heading(self, edit input: Scanner) -> Section {
   name = syntax.word(edit input, "the name of an overlay")
-  position = @overlays.find_where(id => @catalog.facts[id].name == name.text)
+  overlay = @overlays.first_where(id => @catalog.facts[id].name == name.text)
     else fail input.error_at(name.at, "`{name.text}` isn't listed after `overlays highest first:`")
   Section {
     source: "overlay {name.text}",
-    area: Test { fact: @overlays[position], limit: :one_of([facts.yes]) },
-    rank: @overlays.size - position,
+    area: Test { fact: overlay, limit: :one_of([facts.yes]) },
+    is_overlay: true,
     start: read_start(edit input),
   }
 }
@@ -152,6 +152,7 @@ fn Draft.read_rule(edit self, edit input: Scanner, section: Section) -> Rule {
   Section { source, area, .. } = section
   provision = Provision {
     citation: citation.text,
+    at: citation.at,
     source,
     area,
     period,
@@ -160,12 +161,12 @@ fn Draft.read_rule(edit self, edit input: Scanner, section: Section) -> Rule {
     wording,
   }
 
-  Rule { citation, verb, requirement, rank: section.rank, provision }
+  Rule { citation, verb, requirement, provision }
 }
 
 fn read_verb(edit input: Scanner, section: Section) -> Verb {
   word = syntax.word(edit input, "`sets`, `adds` or `replaces`")
-  if Verb.from_name(word.text) is some(verb) and (verb is :sets) == (section.rank == 0) {
+  if Verb.from_name(word.text) is some(verb) and (verb is :sets) != section.is_overlay {
     return verb
   }
 
@@ -221,17 +222,51 @@ fn Draft.read_relief(self, edit input: Scanner) -> Relief {
   Relief { relaxes: named.text, limit, wording: syntax.wording_since(input, start) }
 }
 
-// Precedence goes by rank, then by the later date, and then by the later line.
 fn Draft.requirements(self, input: Scanner) -> List<Requirement> {
-  var requirements = List<Requirement>()
-  for name, rules in @rules.group_by(rule => rule.requirement.text) {
-    ranked = rules.sorted_by(rule => (rule.rank, rule.provision.period.start)).reversed()
-    check_verbs(input, ranked)
-    check_none_is_hidden(input, ranked)
-    requirements.push(Requirement { name, provisions: ranked.map(rule => rule.provision) })
+  claim if succeeds { book.are_in_order(result, @overlays) }
+
+  // Each rule goes to the requirement that it names, and nothing else does.
+  claim if succeeds {
+    every rule in @rules {
+      any requirement in result {
+        requirement.name == rule.requirement.text and requirement.provisions.has(rule.provision)
+      }
+    }
   }
 
-  requirements
+  claim if succeeds {
+    every requirement in result {
+      every provision in requirement.provisions {
+        any rule in @rules {
+          rule.requirement.text == requirement.name and rule.provision == provision
+        }
+      }
+    }
+  }
+
+  groups = @rules.group_by(rule => rule.requirement.text).entry_list()
+  groups.map(group => Requirement {
+    name: group.key,
+    provisions: ranked_provisions(input, group.value, @overlays),
+  })
+}
+
+fn ranked_provisions(input: Scanner, rules: [Rule], overlays: [FactId]) -> List<Provision> {
+  claim if succeeds { ranking.is_ranked(result, overlays) }
+  claim if succeeds {
+    every rule in rules { result.has(rule.provision) }
+  }
+
+  claim if succeeds {
+    every provision in result {
+      any rule in rules { rule.provision == provision }
+    }
+  }
+
+  ranked = rules.sorted_by(rule => ranking.sort_key(rule.provision, overlays))
+  check_verbs(input, ranked)
+  check_none_is_hidden(input, ranked)
+  ranked.map(rule => rule.provision)
 }
 
 // Without this, a misspelled name would turn a replacement into an addition, and a name that was
@@ -242,7 +277,7 @@ fn check_verbs(input: Scanner, rules: [Rule]) {
     Word { text: name, at } = rule.requirement
     first =
       origin else fail input.error_at(at, "no rule sets or adds `{name}`, so it can't be replaced")
-    if rule.verb is :adds and rule.rank != first.rank {
+    if rule.verb is :adds and rule.provision.area.fact != first.provision.area.fact {
       fail input.error_at(
         at,
         "{first.provision.source} already has `{name}`, so replace it or use another name",
