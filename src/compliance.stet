@@ -12,6 +12,7 @@ import ./logic/region { Range, fits }
 import ./logic/search { all_hold }
 import ./proposal { Proposal }
 import ./questions { controls, is_met, present }
+import ./reasons { is_reason }
 import ./triggers
 import ./variances
 
@@ -77,6 +78,7 @@ pub spec fn could_change(case: Proposal, requirements: [Requirement], variable: 
 // The proposal as it is if the provision applies. When the district is unknown, this keeps every
 // other district's rules out of the provision's history, which would otherwise be most of the work.
 pub fn supposing(case: Proposal, requirement: Requirement, at: Size) -> Proposal {
+  claim result.is_same_but_for_ranges(case)
   claim every world: World {
     if fits(world, case.ranges) and controls(case, requirement, at, present(case), world) {
       fits(world, result.ranges)
@@ -101,9 +103,29 @@ pub fn supposing(case: Proposal, requirement: Requirement, at: Size) -> Proposal
   narrowed
 }
 
+// Whether the first of these grounds that holds, if any does, is the true reason.
+pub spec fn gives_reason(
+  grounds: [Ground],
+  case: Proposal,
+  requirement: Requirement,
+  at: Int,
+  world: [Int],
+) -> Bool {
+  every position, ground in grounds {
+    if holds(ground.when, world)
+        and every earlier in 0..position { not holds(grounds[earlier].when, world) } {
+      is_reason(ground.basis, ground.variance, case, requirement, at, world)
+    }
+  }
+}
+
 // The ways to pass under a provision. The first that holds is the one that a finding gives.
 pub fn ways_to_pass(case: Proposal, requirement: Requirement, at: Size) -> List<Ground> {
   claim every ground in result { ground.basis.passes }
+  claim every world: World {
+    if fits(world, case.ranges) { gives_reason(result, case, requirement, at, world) }
+  }
+
   claim every world: World {
     if fits(world, case.ranges) {
       (any ground in result { holds(ground.when, world) })

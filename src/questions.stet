@@ -164,6 +164,14 @@ fn applies(case: Proposal, provision: Provision, view: View) -> Formula {
 // Whether each of a requirement's provisions applies.
 pub fn contenders(case: Proposal, requirement: Requirement, view: View) -> List<Formula> {
   claim result.size == requirement.provisions.size
+  claim every world: World {
+    every at, provision in requirement.provisions {
+      if fits(world, case.ranges) {
+        holds(result[at], world) == is_applicable(case, provision, view, world)
+      }
+    }
+  }
+
   claim every world: World, at: Int {
     if fits(world, case.ranges) {
       priority.wins(result, at, world) == controls(case, requirement, at, view, world)

@@ -1,7 +1,7 @@
 // The answer for a proposal, in the rule book's own names.
 import json { Json }
 import time
-import ./book { Provision, Requirement }
+import ./book { Provision, Requirement, Variance }
 import ./compliance { Basis, always_fails, always_passes, could_change, is_allowed }
 import ./logic/answer { Answer }
 import ./logic/formula { Variable, World }
@@ -9,6 +9,7 @@ import ./logic/region { fits }
 import ./logic/search
 import ./proposal { Proposal }
 import ./questions { controls, present }
+import ./reasons { is_reason }
 import ./rulings
 
 pub type Verdict = compliant | noncompliant | undetermined
@@ -65,7 +66,7 @@ pub spec fn names_what_matters(names: [Text], case: Proposal, requirements: [Req
 }
 
 // Whether the ruling cites the provision that controls in this world, with the result that it
-// gives.
+// gives, the true reason, and the exception that the reason speaks of.
 pub spec fn cites_truly(
   ruling: Ruling,
   case: Proposal,
@@ -75,8 +76,31 @@ pub spec fn cites_truly(
 ) -> Bool {
   fits(world, case.ranges)
     and controls(case, requirement, at, present(case), world)
-    and ruling.provision.citation == requirement.provisions[at].citation
+    and quotes(ruling.provision, requirement.provisions[at])
     and ruling.basis.passes == is_allowed(case, requirement, at, world)
+    and any variance: Variance? {
+      is_reason(ruling.basis, variance, case, requirement, at, world)
+        and cites_exception(ruling, variance, case)
+    }
+}
+
+pub spec fn quotes(cited: Authority, provision: Provision) -> Bool {
+  cited.citation == provision.citation
+    and cited.source == provision.source
+    and cited.wording == provision.wording
+}
+
+pub spec fn cites_exception(ruling: Ruling, variance: Variance?, case: Proposal) -> Bool {
+  match ruling.basis {
+    :met | :waived | :violated => ruling.exception is none
+    :grandfathered | :beyond_grandfathering =>
+      ruling.exception is some(cited) and cited.citation == case.book.grandfather_clause
+    :within_variance | :beyond_variance | :variance_conditions_unmet => ruling.exception
+        is some(cited)
+      and variance is some(granted)
+      and cited.citation == granted.citation
+      and cited.wording == granted.wording
+  }
 }
 
 pub spec fn is_finding_on(finding: Finding, case: Proposal, requirement: Requirement) -> Bool {
@@ -85,6 +109,7 @@ pub spec fn is_finding_on(finding: Finding, case: Proposal, requirement: Require
     and names_what_matters(finding.missing_facts, case, [requirement])
     and finding.missing_facts.is_empty() == (finding.verdict is not :undetermined)
     and cites_exactly(finding.rulings, case, requirement)
+    and finding.may_not_apply == rulings.could_lack_provision(case, requirement)
 }
 
 // Whether every ruling could be the true one, and the true one is always among them.

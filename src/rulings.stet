@@ -1,19 +1,21 @@
 // Which provision controls a requirement, and why the proposal passes or fails under it.
 import ./book { Requirement, Variance }
-import ./compliance { Basis, Ground, is_allowed }
+import ./compliance { Basis, Ground, gives_reason, is_allowed }
 import ./grandfathering
 import ./logic/formula { Formula, World, holds }
 import ./logic/priority
 import ./logic/region { fits }
 import ./logic/search
 import ./proposal { Proposal }
-import ./questions { controls, present }
+import ./questions { controls, is_applicable, present }
+import ./reasons { is_reason }
 import ./variances
 
 // `at` is the provision's position in its requirement.
 pub data Ruling { at: Size, basis: Basis, variance: Variance? }
 
-// Whether this ruling names the provision that controls, and the result that it really gives.
+// Whether this ruling names the provision that controls, and the result that it really gives, and
+// the reason.
 pub spec fn is_right(
   ruling: Ruling,
   case: Proposal,
@@ -23,6 +25,7 @@ pub spec fn is_right(
   fits(world, case.ranges)
     and controls(case, requirement, ruling.at, present(case), world)
     and ruling.basis.passes == is_allowed(case, requirement, ruling.at, world)
+    and is_reason(ruling.basis, ruling.variance, case, requirement, ruling.at, world)
 }
 
 // Every ruling that some way to fill in the missing facts would lead to.
@@ -83,7 +86,15 @@ fn rulings_under(
   }
 
   if not search.is_possible([in_control], case.ranges) { return [] }
-  grounds = all_grounds(compliance.supposing(case, requirement, at), requirement, at)
+  supposed = compliance.supposing(case, requirement, at)
+  prove every world: World, basis: Basis, variance: Variance? {
+    is_reason(basis, variance, supposed, requirement, at, world)
+      == is_reason(basis, variance, case, requirement, at, world)
+  } by {
+    compliance.ranges_are_not_law(case, supposed, requirement, at, world)
+  }
+
+  grounds = all_grounds(supposed, requirement, at)
   conditions = grounds.map(ground => ground.when)
   var rulings = List<Ruling>()
   for position, ground in grounds {
@@ -110,6 +121,10 @@ fn rulings_under(
 fn all_grounds(case: Proposal, requirement: Requirement, at: Size) -> List<Ground> {
   claim result.size > 0 and result[result.size - 1].when is :constant(true)
   claim every world: World {
+    if fits(world, case.ranges) { gives_reason(result, case, requirement, at, world) }
+  }
+
+  claim every world: World {
     every position, ground in result {
       if fits(world, case.ranges)
           and holds(ground.when, world)
@@ -127,6 +142,18 @@ fn all_grounds(case: Proposal, requirement: Requirement, at: Size) -> List<Groun
 // The exceptions that come close, so that a failure can say why they don't help.
 fn near_misses(case: Proposal, requirement: Requirement, at: Size) -> List<Ground> {
   claim every ground in result { not ground.basis.passes }
+  claim every world: World {
+    if fits(world, case.ranges) and not is_allowed(case, requirement, at, world) {
+      gives_reason(result, case, requirement, at, world)
+    }
+  }
+
+  claim every world: World {
+    if fits(world, case.ranges) and not is_allowed(case, requirement, at, world) {
+      (any ground in result { holds(ground.when, world) })
+        or is_reason(:violated, none, case, requirement, at, world)
+    }
+  }
 
   provision = requirement.provisions[at]
   granted = case.variances.filter(variance => variances.covers(variance, provision, case.today()))
@@ -148,7 +175,17 @@ fn near_misses(case: Proposal, requirement: Requirement, at: Size) -> List<Groun
 }
 
 // Whether it's possible that none of the requirement's provisions applies.
+pub spec fn could_lack_provision(case: Proposal, requirement: Requirement) -> Bool {
+  any world: World {
+    fits(world, case.ranges) and every provision in requirement.provisions {
+      not is_applicable(case, provision, present(case), world)
+    }
+  }
+}
+
 pub fn may_not_apply(case: Proposal, requirement: Requirement) -> Bool {
+  claim result == could_lack_provision(case, requirement)
+
   contenders = questions.contenders(case, requirement, present(case))
   search.is_possible([formula.negation(formula.any_of(contenders))], case.ranges)
 }

@@ -1,7 +1,7 @@
 // Once every fact has a value, it makes no difference what ranges they were first known to lie in.
 part of compliance
 
-proof fn ranges_are_not_law(
+pub proof fn ranges_are_not_law(
   a: Proposal,
   b: Proposal,
   requirement: Requirement,
@@ -10,6 +10,10 @@ proof fn ranges_are_not_law(
 ) {
   require b.is_same_but_for_ranges(a)
   claim is_allowed(a, requirement, at, world) == is_allowed(b, requirement, at, world)
+  claim every basis: Basis, variance: Variance? {
+    is_reason(basis, variance, a, requirement, at, world)
+      == is_reason(basis, variance, b, requirement, at, world)
+  }
 
   prove every test: conditions.Test, view: questions.View {
     is_met(a, test, view, world) == is_met(b, test, view, world)
