@@ -3,10 +3,10 @@ import json { Json }
 import time
 import ./book { Provision, Requirement, Variance }
 import ./compliance { Basis, always_fails, always_passes, could_change, is_allowed }
+import ./conflicts
 import ./logic/answer { Answer }
 import ./logic/formula { Variable, World }
 import ./logic/region { fits }
-import ./logic/search
 import ./proposal { Proposal }
 import ./questions { controls, present }
 import ./reasons { is_reason }
@@ -144,6 +144,12 @@ pub fn evaluate(case: Proposal) -> Report {
       or any finding in result.findings { is_finding_on(finding, case, requirement) }
   }
 
+  // A failure is always explained, by a requirement that fails alone or else by a conflict.
+  claim result.conflict.is_empty()
+    == (result.verdict is not :noncompliant
+      or any finding in result.findings { finding.verdict is :noncompliant })
+  claim result.conflict.is_empty() or conflicts.is_conflict(result.conflict, case)
+
   var findings = List<Finding>()
   for requirement in case.book.requirements {
     if finding_for(case, requirement) is some(finding) { findings.push(finding) }
@@ -156,7 +162,7 @@ pub fn evaluate(case: Proposal) -> Report {
     as_of: case.as_of,
     verdict: verdict_of(whole),
     missing_facts: missing_facts(case, whole),
-    conflict: if is_unexplained { smallest_conflict(case) } else { [] },
+    conflict: if is_unexplained { conflicts.smallest(case) } else { [] },
     findings,
   }
 }
@@ -211,21 +217,6 @@ table verdict_of(judged: Answer) -> Verdict {
 fn missing_facts(case: Proposal, judged: Answer) -> List<Text> {
   :depends_on(variables) = judged else return []
   variables.map(variable => case.name_of(variable))
-}
-
-// Drops each requirement in turn, and puts it back if the rest could then be met.
-fn smallest_conflict(case: Proposal) -> List<Text> {
-  var goals = case.book.requirements.map(requirement => compliance.compliance(case, requirement))
-  var names = List<Text>()
-  for at, requirement in case.book.requirements {
-    dropped = replace(edit goals[at], :constant(true))
-    if search.is_possible(goals, case.ranges) {
-      goals[at] = dropped
-      names.push(requirement.name)
-    }
-  }
-
-  names
 }
 
 Report is Shown {
