@@ -1,6 +1,6 @@
 // A slow model of the law, written from README.md. It tries every value of every missing fact and
 // every day of the past, and shares no code with the library.
-import ./towns { Check, Grant, Rule, Slot, Town, today }
+import ./towns { Check, Condition, Grant, Rule, Slot, Town, today }
 import ./zoning
 
 // A town in which every fact has a value.
@@ -18,14 +18,36 @@ fn Facts.proposed(self) -> Building {
   }
 }
 
-fn Facts.is_ok(self, check: Check?, building: Building) -> Bool {
-  match check else return true {
+fn Facts.is_ok(self, check: Check, building: Building) -> Bool {
+  match check {
     :size_at_most(n) => building.size <= n
     :size_at_least(n) => building.size >= n
     :share_at_most(n) => building.size * 100 <= n * @get(:lot)
+    :share_at_least(n) => building.size * 100 >= n * @get(:lot)
     :lot_at_least(n) => @get(:lot) >= n
     :use_is(n) => building.use == n
     :use_is_not(n) => building.use != n
+  }
+}
+
+fn Facts.is_on_boundary(self, check: Check, building: Building) -> Bool {
+  match check {
+    :size_at_most(n) | :size_at_least(n) => building.size == n
+    :share_at_most(n) | :share_at_least(n) => building.size * 100 == n * @get(:lot)
+    :lot_at_least(n) => @get(:lot) == n
+    :use_is(_) | :use_is_not(_) => false
+  }
+}
+
+fn Facts.holds(self, condition: Condition?, building: Building, day: Int) -> Bool {
+  match condition else return true {
+    :meets(check) => @is_ok(check, building)
+    :strictly(check) => @is_ok(check, building) and not @is_on_boundary(check, building)
+    :is_in(layer) => @is_in(layer, day)
+    :built_before(date) => @get(:built) < date
+    :opposite(inner) => not @holds(inner, building, day)
+    :both(a, b) => @holds(a, building, day) and @holds(b, building, day)
+    :either(a, b) => @holds(a, building, day) or @holds(b, building, day)
   }
 }
 
@@ -45,7 +67,7 @@ fn Facts.controlling(self, topic: Str, building: Building, day: Int) -> Rule? {
     rule => rule.topic == topic
       and rule.start <= day < rule.end
       and @is_in(rule.layer, day)
-      and @is_ok(rule.when, building)
+      and @holds(rule.when, building, day)
   )
   applying.max_by(precedence)
 }
@@ -64,6 +86,15 @@ table subject(check: Check) -> Str {
   else                         => "size"
 }
 
+fn checks_in(condition: Condition) -> List<Check> {
+  match condition {
+    :meets(check) | :strictly(check) => [check]
+    :is_in(_) | :built_before(_) => []
+    :opposite(inner) => checks_in(inner)
+    :both(a, b) | :either(a, b) => checks_in(a) + checks_in(b)
+  }
+}
+
 fn Facts.was_lawful(self, topic: Str, limit: Check, day: Int) -> Bool {
   @town.rules.all(any_rule => {
     rule = @controlling(any_rule.topic, @existing(), day) else return true
@@ -73,8 +104,8 @@ fn Facts.was_lawful(self, topic: Str, limit: Check, day: Int) -> Bool {
       or @grants_for(rule, day).any(
         grant => today < grant.end
           and @is_ok(grant.limit, @existing())
-          and @is_ok(grant.provided, @existing())
-          and @is_ok(grant.provided, @proposed())
+          and @holds(grant.provided, @existing(), day)
+          and @holds(grant.provided, @proposed(), today)
       )
   })
 }
@@ -83,6 +114,7 @@ fn is_as_tight(own: Check?, limit: Check) -> Bool {
   match (limit, own else return false) {
     (:size_at_most(a), :size_at_most(b)) | (:share_at_most(a), :share_at_most(b)) => a >= b
     (:size_at_least(a), :size_at_least(b)) | (:lot_at_least(a), :lot_at_least(b)) => a <= b
+    (:share_at_least(a), :share_at_least(b)) => a <= b
     else => false
   }
 }
@@ -106,9 +138,11 @@ fn Facts.first_day(self, rule: Rule, limit: Check) -> Int {
       and @is_in(other.layer, today)
       and not is_as_tight(other.limit, limit)
   )
-  checks = (exceptions + [rule]).filter_map(each => each.when)
+  checks = (exceptions + [rule]).filter_map(each => each.when).flat_map(when => checks_in(when))
   var named = checks.map(check => subject(check))
-  if (checks + [limit]).any(check => check is :share_at_most(_)) { named.push("lot") }
+  if (checks + [limit]).any(check => check is :share_at_most(_) | :share_at_least(_)) {
+    named.push("lot")
+  }
 
   var first = @since(subject(limit)) else @get(:built)
   for day in named.filter_map(fact => @since(fact)) { first = max(first, day) }
@@ -133,7 +167,7 @@ fn Facts.grows(self, limit: Check) -> Bool {
   (before, after) = (@existing(), @proposed())
   match limit {
     :size_at_most(_) | :share_at_most(_) => after.size > before.size
-    :size_at_least(_) => after.size < before.size
+    :size_at_least(_) | :share_at_least(_) => after.size < before.size
     :lot_at_least(_) => false
     else => after.use != before.use or (@town.is_use_sized and after.size > before.size)
   }
@@ -150,7 +184,7 @@ fn Facts.reasoning(self, rule: Rule) -> (Bool, Text) {
   limit = rule.limit else return (true, "waived")
   if @is_ok(limit, @proposed()) { return (true, "met") }
   granted = @grants_for(rule, today)
-  usable = granted.filter(grant => @is_ok(grant.provided, @proposed()))
+  usable = granted.filter(grant => @holds(grant.provided, @proposed(), today))
   if usable.first_where(grant => @is_ok(grant.limit, @proposed())) is some(grant) {
     return (true, "within_variance V{grant.id}")
   }
@@ -258,4 +292,21 @@ test "they agree on 2,000 fixed towns with dates, in which each date is sometime
   }
 
   expect ["lot_created", "resized", "use_began"].all(date => missed.has(date))
+}
+
+test "they agree on towns that use the whole format" (seed: u64) {
+  _ = compare(towns.tangled_town(seed))
+}
+
+test "they agree on 2,000 fixed towns that use the whole format, and reach every basis" {
+  set_time_limit(120s)
+  var bases = Set<Text>()
+  for seed in 0..2000 {
+    report = compare(towns.tangled_town(u64(seed))) else continue
+    for finding in report.findings {
+      bases.extend(finding.rulings.map(ruling => "{ruling.basis.name}"))
+    }
+  }
+
+  expect bases.size == zoning.Basis.all.size
 }

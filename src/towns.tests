@@ -26,9 +26,19 @@ pub type Check =
   | size_at_most(Int)
   | size_at_least(Int)
   | share_at_most(Int)
+  | share_at_least(Int)
   | lot_at_least(Int)
   | use_is(Int)
   | use_is_not(Int)
+
+pub type Condition =
+  | meets(Check)
+  | strictly(Check)  // The same, but a bound is written with < or >.
+  | is_in(Layer)
+  | built_before(Int)
+  | opposite(Condition)
+  | both(Condition, Condition)
+  | either(Condition, Condition)
 
 pub table Layer | heading: Str      | rank: Int {
   first         | "district c0"     | 0
@@ -45,7 +55,7 @@ pub data Rule {
   start: Int,
   end: Int,
   limit: Check?,
-  when: Check?,
+  when: Condition?,
 }
 
 pub data Grant {
@@ -55,7 +65,7 @@ pub data Grant {
   start: Int,
   end: Int,
   limit: Check,
-  provided: Check?,
+  provided: Condition?,
 }
 
 pub data Town {
@@ -82,8 +92,24 @@ fn random_check(edit rng: random.Rng) -> Check {
   }
 }
 
-fn maybe_check(edit rng: random.Rng) -> Check? {
-  if rng.below(3) == 0 { random_check(edit rng) } else { none }
+fn maybe_check(edit rng: random.Rng) -> Condition? {
+  if rng.below(3) == 0 { :meets(random_check(edit rng)) } else { none }
+}
+
+fn random_condition(edit rng: random.Rng, depth: Int) -> Condition {
+  match rng.below(if depth == 0 { 6 } else { 12 }) {
+    0 | 1 => :meets(random_check(edit rng))
+    2 | 3 => :strictly(random_check(edit rng))
+    4 => :is_in(Layer.all[rng.below(5)])
+    5 => if rng.below(2) == 0 {
+      :built_before(1 + rng.below(today))
+    } else {
+      :strictly(:share_at_least(50 * rng.below(3)))
+    }
+    6 | 7 => :opposite(random_condition(edit rng, depth - 1))
+    8 | 9 => :both(random_condition(edit rng, depth - 1), random_condition(edit rng, depth - 1))
+    else => :either(random_condition(edit rng, depth - 1), random_condition(edit rng, depth - 1))
+  }
 }
 
 // Most things last until after today.
@@ -109,7 +135,7 @@ fn random_rule(edit rng: random.Rng, id: Int) -> Rule {
 fn random_grant(edit rng: random.Rng, id: Int, rule: Rule) -> Grant? {
   limit: Check = match try rule.limit {
     :size_at_most(_) | :share_at_most(_) => :size_at_most(rng.below(5))
-    :size_at_least(_) => :size_at_least(rng.below(5))
+    :size_at_least(_) | :share_at_least(_) => :size_at_least(rng.below(5))
     :lot_at_least(_) => :lot_at_least(rng.below(5))
     :use_is(_) | :use_is_not(_) => :use_is(rng.below(3))
   }
@@ -162,7 +188,7 @@ pub fn dated_town(seed: u64) -> Town {
   town.ranges[Int(Slot.built)] = (1, 1 + rng.below(2))
   for edit rule in town.rules {
     if rule.topic == "t1" and rng.below(4) > 0 { rule.topic = "t0" }
-    if rng.below(2) == 0 { rule.when = random_check(edit rng) }
+    if rng.below(2) == 0 { rule.when = :meets(random_check(edit rng)) }
   }
 
   for slot in since_dates {
@@ -175,6 +201,24 @@ pub fn dated_town(seed: u64) -> Town {
   town
 }
 
+// A town that uses the rest of the format: compound and strict conditions, and least shares.
+pub fn tangled_town(seed: u64) -> Town {
+  var town = if seed % 2 == 0 { random_town(seed) } else { dated_town(seed) }
+  var rng = random.new(seed ^ 0x5555_5555)
+  for edit rule in town.rules {
+    if rng.below(2) == 0 { rule.when = random_condition(edit rng, 2) }
+    if rule.limit is :size_at_least(_) and rng.below(2) == 0 {
+      rule.limit = :share_at_least(50 * (1 + rng.below(3)))
+    }
+  }
+
+  for edit grant in town.grants {
+    if rng.below(2) == 0 { grant.provided = random_condition(edit rng, 2) }
+  }
+
+  town
+}
+
 fn date(day: Int) -> Text { "2000-01-{day.zero_pad(2)}" }
 
 fn Check.written(self) -> Text {
@@ -182,14 +226,33 @@ fn Check.written(self) -> Text {
     :size_at_most(n) => "size <= 0.0{n}"
     :size_at_least(n) => "size >= 0.0{n}"
     :share_at_most(n) => "size <= {n}% of lot"
+    :share_at_least(n) => "size >= {n}% of lot"
     :lot_at_least(n) => "lot >= 0.0{n}"
     :use_is(n) => "use is c{n}"
     :use_is_not(n) => "use is not c{n}"
   }
 }
 
-fn clause(keyword: Str, check: Check?) -> Text {
-  check.map(each => "{keyword} {each.written()}") else ""
+// It has no more parentheses than it needs, so that the reader has to know what binds tighter.
+fn Condition.written(self) -> Text {
+  match self {
+    :meets(check) => check.written()
+    :strictly(check) => check.written().replace("=", "")
+    :is_in(layer) if layer.rank > 0 => "{layer.name} is yes"
+    :is_in(layer) => layer.heading.replace("district", "district is")
+    :built_before(day) => "built < {date(day)}"
+    :opposite(inner) => "not {inner.enclosed_if(inner is :both(_, _) | :either(_, _))}"
+    :both(a, b) => "{a.enclosed_if(a is :either(_, _))} and {b.enclosed_if(b is :either(_, _))}"
+    :either(a, b) => "{a.written()} or {b.written()}"
+  }
+}
+
+fn Condition.enclosed_if(self, is_loose: Bool) -> Text {
+  if is_loose { "({@written()})" } else { @written() }
+}
+
+fn clause(keyword: Str, condition: Condition?) -> Text {
+  condition.map(each => "{keyword} {each.written()}") else ""
 }
 
 fn Town.since(self, slot: Slot) -> Text {
