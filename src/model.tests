@@ -1,11 +1,15 @@
 // A slow model of the law, written from README.md. It tries every value of every missing fact and
 // every day of the past, and shares no code with the library.
-import ./towns { Check, Condition, Grant, Rule, Slot, Town, today }
+import ./towns { Check, Condition, Rule, Slot, Town, today }
 import ./zoning
 
 // A town in which every fact has a value.
 data Facts { town: read Town, values: [Int] }
 data Building { size: Int, use: Int }
+
+// What one variance grants against one rule.
+data Grant { id: Int, end: Int, limit: Check, provided: Condition? }
+
 data Outcome { passes: Bool, cites: Text }
 
 fn Facts.get(self, slot: Slot) -> Int { @values[Int(slot)] }
@@ -51,14 +55,23 @@ fn Facts.holds(self, condition: Condition?, building: Building, day: Int) -> Boo
   }
 }
 
+fn Facts.get_on(self, slot: Slot, day: Int) -> Int {
+  for later in day + 1..=today {
+    for former in @town.formers {
+      if former.slot == slot and former.before == later { return former.value }
+    }
+  }
+
+  @get(slot)
+}
+
 fn Facts.is_in(self, layer: towns.Layer, day: Int) -> Bool {
-  district = if day < @town.rezoned_on { 0 } else { @get(:district) }
   match layer {
-    :first => district == 0
-    :second => district == 1
+    :first => @get_on(:district, day) == 0
+    :second => @get_on(:district, day) == 1
     :both => true
-    :lower => @get(:lower) == 1
-    :upper => @get(:upper) == 1
+    :lower => @get_on(:lower, day) == 1
+    :upper => @get_on(:upper, day) == 1
   }
 }
 
@@ -75,9 +88,25 @@ fn Facts.controlling(self, topic: Str, building: Building, day: Int) -> Rule? {
 fn precedence(rule: Rule) -> (Int, Int, Int) { (rule.layer.rank, rule.start, rule.id) }
 
 fn Facts.grants_for(self, rule: Rule, day: Int) -> List<Grant> {
-  @town.grants.filter(
-    grant => grant.parcel == 0 and grant.rule == rule.id and grant.start <= day < grant.end
-  )
+  var found = List<Grant>()
+  for grant in @town.grants {
+    if grant.parcel != 0 or not grant.start <= day < grant.end { continue }
+    for relief in grant.reliefs {
+      if relief.rule != rule.id { continue }
+      found.push(Grant {
+        id: grant.id,
+        end: grant.end,
+        limit: relief.limit,
+        provided: grant.provided,
+      })
+    }
+  }
+
+  found
+}
+
+fn Grant.cited(self) -> Text {
+  "V{@id} {@limit.written()} {towns.clause("provided", @provided)}".trim()
 }
 
 table subject(check: Check) -> Str {
@@ -186,14 +215,14 @@ fn Facts.reasoning(self, rule: Rule) -> (Bool, Text) {
   granted = @grants_for(rule, today)
   usable = granted.filter(grant => @holds(grant.provided, @proposed(), today))
   if usable.first_where(grant => @is_ok(grant.limit, @proposed())) is some(grant) {
-    return (true, "within_variance V{grant.id}")
+    return (true, "within_variance {grant.cited()}")
   }
 
   has_rights = @has_rights(rule, limit)
   if has_rights and not @grows(limit) { return (true, "grandfathered G") }
-  if usable.first() is some(grant) { return (false, "beyond_variance V{grant.id}") }
+  if usable.first() is some(grant) { return (false, "beyond_variance {grant.cited()}") }
   if has_rights { return (false, "beyond_grandfathering G") }
-  if granted.first() is some(grant) { return (false, "variance_conditions_unmet V{grant.id}") }
+  if granted.first() is some(grant) { return (false, "variance_conditions_unmet {grant.cited()}") }
   (false, "violated")
 }
 
@@ -225,10 +254,16 @@ fn summary(worlds: [List<Int>], passes: [Bool]) -> (Text, List<Text>) {
 }
 
 fn citations(finding: zoning.Finding) -> List<Text> {
-  var lines = finding.rulings.map(
-    ruling => "{ruling.provision.citation} {ruling.basis.name} {ruling.exception?.citation else ""}".trim()
-      + ""
-  )
+  var lines = finding.rulings.map(ruling => {
+    line = "{ruling.provision.citation} {ruling.basis.name}"
+    cited = ruling.exception else return line
+    if cited.source == "variance" {
+      "{line} {cited.citation} {cited.wording}"
+    } else {
+      "{line} {cited.citation}"
+    }
+  })
+
   if finding.may_not_apply { lines.push("nothing") }
   lines.sorted()
 }
@@ -242,11 +277,11 @@ fn compare(town: Town) -> zoning.Report? {
 
   report = zoning.evaluate(zoning.read_proposal(rules, town.proposal()))
   worlds = all_worlds(town)
-  var passes_all = List.filled(worlds.size, true)
+  var failed = List.filled(worlds.size, List<Text>())
   for topic in Set.of(town.rules.map(rule => rule.topic)) {
     outcomes = worlds.map(values => Facts { town, values }.outcome(topic))
     for at, outcome in outcomes {
-      if not outcome.passes { passes_all[at] = false }
+      if not outcome.passes { failed[at].push(topic) }
     }
 
     cites = Set.of(outcomes.map(outcome => outcome.cites)).keys().sorted()
@@ -259,8 +294,23 @@ fn compare(town: Town) -> zoning.Report? {
     }
   }
 
-  expect ("{report.verdict.name}", report.missing_facts) == summary(worlds, passes_all)
+  expect ("{report.verdict.name}", report.missing_facts)
+    == summary(worlds, failed.map(topics => topics.is_empty()))
+  check_conflict(report, failed)
   report
+}
+
+// `failed` has the requirements that fail in each world.
+fn check_conflict(report: zoning.Report, failed: [List<Text>]) {
+  has_culprit = failed[0].any(topic => failed.all(topics => topics.has(topic)))
+  if has_culprit or failed.any(topics => topics.is_empty()) {
+    expect report.conflict == []
+    return
+  }
+
+  blamed = failed.map(topics => topics.filter(topic => report.conflict.has(topic)))
+  expect blamed.all(topics => not topics.is_empty())
+  expect report.conflict.all(topic => blamed.any(topics => topics == [topic]))
 }
 
 test "the library agrees with the model" (seed: u64) { _ = compare(towns.random_town(seed)) }
@@ -294,19 +344,36 @@ test "they agree on 2,000 fixed towns with dates, in which each date is sometime
   expect ["lot_created", "resized", "use_began"].all(date => missed.has(date))
 }
 
+fn report_on(town: Town) -> zoning.Report {
+  zoning.evaluate(zoning.read_proposal(zoning.read_rules(town.rule_book()), town.proposal()))
+}
+
+fn verdicts(report: zoning.Report) -> List<zoning.Verdict> {
+  report.findings.map(finding => finding.verdict)
+}
+
 test "they agree on towns that use the whole format" (seed: u64) {
   _ = compare(towns.tangled_town(seed))
 }
 
-test "they agree on 2,000 fixed towns that use the whole format, and reach every basis" {
+test "they agree on 2,000 fixed towns that use the whole format, where each part sometimes matters" {
   set_time_limit(120s)
-  var bases = Set<Text>()
+  var bases = Set<Text>(), second_reliefs = 0, past_overlays = 0
   for seed in 0..2000 {
-    report = compare(towns.tangled_town(u64(seed))) else continue
+    town = towns.tangled_town(u64(seed))
+    report = compare(town) else continue
     for finding in report.findings {
       bases.extend(finding.rulings.map(ruling => "{ruling.basis.name}"))
     }
+
+    var plain = copy town
+    for edit grant in plain.grants { grant.reliefs.truncate(1) }
+    if verdicts(report_on(plain)) != verdicts(report) { second_reliefs += 1 }
+    plain.grants = town.grants
+    plain.formers.retain(former => former.slot is :district)
+    if verdicts(report_on(plain)) != verdicts(report) { past_overlays += 1 }
   }
 
   expect bases.size == zoning.Basis.all.size
+  expect second_reliefs >= 10 and past_overlays >= 10
 }

@@ -58,13 +58,17 @@ pub data Rule {
   when: Condition?,
 }
 
+pub data Relief { rule: Int, limit: Check }
+
+// The value that the district or an overlay had before a day.
+pub data Former { slot: Slot, value: Int, before: Int }
+
 pub data Grant {
   id: Int,
   parcel: Int,
-  rule: Int,
   start: Int,
   end: Int,
-  limit: Check,
+  reliefs: List<Relief>,
   provided: Condition?,
 }
 
@@ -78,7 +82,7 @@ pub data Town {
   ranges: List<(Int, Int)>,
   is_vacant: Bool,
   is_size_unchanged: Bool,
-  rezoned_on: Int,  // The district was c0 before this day.
+  formers: List<Former>,
 }
 
 fn random_check(edit rng: random.Rng) -> Check {
@@ -132,7 +136,7 @@ fn random_rule(edit rng: random.Rng, id: Int) -> Rule {
   }
 }
 
-fn random_grant(edit rng: random.Rng, id: Int, rule: Rule) -> Grant? {
+fn random_relief(edit rng: random.Rng, rule: Rule) -> Relief? {
   limit: Check = match try rule.limit {
     :size_at_most(_) | :share_at_most(_) => :size_at_most(rng.below(5))
     :size_at_least(_) | :share_at_least(_) => :size_at_least(rng.below(5))
@@ -140,15 +144,19 @@ fn random_grant(edit rng: random.Rng, id: Int, rule: Rule) -> Grant? {
     :use_is(_) | :use_is_not(_) => :use_is(rng.below(3))
   }
 
+  Relief { rule: rule.id, limit }
+}
+
+fn random_grant(edit rng: random.Rng, id: Int, rule: Rule) -> Grant? {
+  relief = try random_relief(edit rng, rule)
   start = 1 + rng.below(7)
   end = random_end(edit rng, start)
   Grant {
     id,
     parcel: rng.below(4) / 3,
-    rule: rule.id,
     start,
     end,
-    limit,
+    reliefs: [relief],
     provided: maybe_check(edit rng),
   }
 }
@@ -177,7 +185,13 @@ pub fn random_town(seed: u64) -> Town {
     ranges,
     is_vacant,
     is_size_unchanged: not is_vacant and rng.below(5) == 0,
-    rezoned_on: if rng.below(4) == 0 { 2 + rng.below(5) } else { 1 },
+    formers: [
+      Former {
+        slot: :district,
+        value: 0,
+        before: if rng.below(4) == 0 { 2 + rng.below(5) } else { 1 },
+      },
+    ],
   }
 }
 
@@ -201,7 +215,8 @@ pub fn dated_town(seed: u64) -> Town {
   town
 }
 
-// A town that uses the rest of the format: compound and strict conditions, and least shares.
+// A town that uses the rest of the format: compound and strict conditions, least shares, variances
+// from several provisions, and a parcel that has moved in and out of districts and overlays.
 pub fn tangled_town(seed: u64) -> Town {
   var town = if seed % 2 == 0 { random_town(seed) } else { dated_town(seed) }
   var rng = random.new(seed ^ 0x5555_5555)
@@ -214,6 +229,27 @@ pub fn tangled_town(seed: u64) -> Town {
 
   for edit grant in town.grants {
     if rng.below(2) == 0 { grant.provided = random_condition(edit rng, 2) }
+    for _ in 0..rng.below(4) {
+      rule = town.rules[rng.below(town.rules.size)]
+      if random_relief(edit rng, rule) is some(relief) { grant.reliefs.push(relief) }
+    }
+  }
+
+  for _ in 0..rng.below(6) {
+    slot = [Slot.district, :upper, :lower][rng.below(3)]
+    before = 2 + rng.below(today - 1)
+    if town.formers.any(former => former.slot == slot and former.before == before) { continue }
+    value = rng.below(2)
+    town.formers.push(Former { slot, value, before })
+    if rng.below(2) == 0 { town.ranges[Int(slot)] = (1 - value, 1 - value) }
+  }
+
+  // The past matters most to an old building that stays as it is.
+  if not town.is_vacant and rng.below(3) > 0 {
+    town.ranges[Int(Slot.built)] = (1 + rng.below(3), 3)
+    town.ranges[Int(Slot.new_use)] = town.ranges[Int(Slot.old_use)]
+    town.ranges[Int(Slot.new_size)] = (0, 0)
+    town.is_size_unchanged = true
   }
 
   town
@@ -221,7 +257,7 @@ pub fn tangled_town(seed: u64) -> Town {
 
 fn date(day: Int) -> Text { "2000-01-{day.zero_pad(2)}" }
 
-fn Check.written(self) -> Text {
+pub fn Check.written(self) -> Text {
   match self {
     :size_at_most(n) => "size <= 0.0{n}"
     :size_at_least(n) => "size >= 0.0{n}"
@@ -251,7 +287,7 @@ fn Condition.enclosed_if(self, is_loose: Bool) -> Text {
   if is_loose { "({@written()})" } else { @written() }
 }
 
-fn clause(keyword: Str, condition: Condition?) -> Text {
+pub fn clause(keyword: Str, condition: Condition?) -> Text {
   condition.map(each => "{keyword} {each.written()}") else ""
 }
 
@@ -282,15 +318,28 @@ pub fn Town.rule_book(self) -> Text {
 
   for grant in @grants {
     text.add("variance \"V{grant.id}\" for parcel \"{grant.parcel}\" from {date(grant.start)} ")
-    text.add("expires {date(grant.end)} relaxes \"R{grant.rule}\" to {grant.limit.written()} ")
+    text.add("expires {date(grant.end)} ")
+    for relief in grant.reliefs {
+      text.add("relaxes \"R{relief.rule}\" to {relief.limit.written()} ")
+    }
+
     text.add("{clause("provided", grant.provided)}\n")
   }
 
   text
 }
 
+fn Slot.choice(self, value: Int) -> Text {
+  if self is :upper | :lower { ["no", "yes"][value] } else { "c{value}" }
+}
+
 pub fn Town.proposal(self) -> Text {
-  var text = "parcel \"0\" as of {date(today)} district was c0 before {date(@rezoned_on)}\n"
+  var text = "parcel \"0\" as of {date(today)}\n"
+  for former in @formers {
+    Former { slot, value, before } = former
+    text.add("{slot.label} was {slot.choice(value)} before {date(before)}\n")
+  }
+
   if @is_vacant { text.add("no existing building\n") }
   for slot in Slot.all {
     if @is_vacant and slot is :old_size | :old_use { continue }
@@ -301,8 +350,7 @@ pub fn Town.proposal(self) -> Text {
       :built | :lot_created | :resized | :use_began => "{date(low)} to {date(high)}"
       :lot | :old_size | :new_size => "0.0{low} to 0.0{high}"
       _ if low < high => "unknown"
-      :upper | :lower => ["no", "yes"][low]
-      else => "c{low}"
+      else => slot.choice(low)
     }
 
     text.add("{slot.label} = {value}\n")
