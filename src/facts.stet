@@ -42,7 +42,19 @@ pub const yes = 1
 
 pub fn yes_or_no() -> Kind { :choice(["no", "yes"]) }
 
+// Whether a fact of this kind can have this value.
+pub spec fn Kind.allows(self, value: Int) -> Bool {
+  value >= 0 and match self {
+    :number => value <= 100_000_000_000_000  // A trillion, in hundredths.
+    :count => value <= 1_000_000_000_000
+    :date => value <= syntax.last_day
+    :choice(names) => value < names.size
+  }
+}
+
 pub fn Kind.range(self) -> Range {
+  claim every value: Int { (result.low <= value <= result.high) == @allows(value) }
+
   high = match self {
     :number => largest_number * 100
     :count => largest_number

@@ -12,7 +12,9 @@ fn value(kind: Str, text: Str) -> Int {
 test "each kind of value is read as a whole number" {
   expect value("number", "35") == 3500 and value("number", "0.5") == 50
   expect value("number", "1000000000000") == 100_000_000_000_000
-  expect value("count", "3") == 3
+  expect value("count", "3") == 3 and value("count", "0") == 0
+  expect value("count", "1000000000000") == 1_000_000_000_000
+  expect value("date", "9999-12-31") == syntax.last_day
   expect value("date", "0000-01-02") == 1
   expect value("yes or no", "yes") == 1
   expect value("one of house, shop", "shop") == 1
@@ -23,7 +25,7 @@ test "a value that doesn't fit its fact is refused, and never rounded" {
     "number",
     each("35.001", "-1", "1000000000000.01", "tall", "35ft", ""),
   ) fails scan.ParseError { .. }
-  expect value("count", "2.5") fails scan.ParseError { .. }
+  expect value("count", each("2.5", "-1", "1000000000001")) fails scan.ParseError { .. }
   expect value("date", "2023-02-29") fails scan.ParseError { .. }
   expect value("one of house, shop", "barn") fails scan.ParseError {
     message: "`x` must be one of house, shop",

@@ -44,7 +44,15 @@ pub spec fn last_day(former: Former) -> Int { (former.period.until else 0) - 1 }
 
 // A proposal of which nothing is known yet, to be judged by the rules in force on `as_of`.
 pub fn Proposal.new(take book: Frozen<Book>, parcel: Str, as_of: time.Date) -> Proposal {
-  ranges = book.catalog.facts.flat_map(fact => List.filled(2, possible_values(fact, as_of)))
+  claim result.ranges.size == 2 * result.book.catalog.facts.size
+  claim every variable, range in result.ranges {
+    is_wide_open(range, result.book.catalog.facts[variable / 2], as_of)
+  }
+
+  ranges = List.filled_by(
+    2 * book.catalog.facts.size,
+    variable => possible_values(book.catalog.facts[variable / 2], as_of),
+  )
   var may_change = Set<FactId>()
   for id, fact in book.catalog.facts {
     if fact.scope is :building { may_change.add(id) }
@@ -54,7 +62,17 @@ pub fn Proposal.new(take book: Frozen<Book>, parcel: Str, as_of: time.Date) -> P
   Proposal { book, parcel, as_of, ranges, may_change, variances }
 }
 
+// Whether a range has every value that the fact could have, and no other.
+pub spec fn is_wide_open(range: Range, fact: facts.Fact, as_of: time.Date) -> Bool {
+  every value: Int {
+    (range.low <= value <= range.high)
+      == if fact.is_past { 0 <= value <= syntax.day_of(as_of) } else { fact.kind.allows(value) }
+  }
+}
+
 fn possible_values(fact: facts.Fact, as_of: time.Date) -> Range {
+  claim is_wide_open(result, fact, as_of)
+
   if fact.is_past { Range { low: 0, high: syntax.day_of(as_of) } } else { fact.kind.range() }
 }
 

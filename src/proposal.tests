@@ -2,10 +2,11 @@ import ./read_book { read_book }
 
 const rules = """
   districts R1, R2
-  overlays highest first: historic
+  overlays highest first: historic, flood
   grandfathering "§9"
   parcel lot: number
   building height: number
+  building use: one of house, shop
   """
 
 fn stating(lines: Str) -> Proposal {
@@ -28,6 +29,21 @@ test "a fact can be exact, a range, unknown or left out" {
   expect proposal.range_of("height", each(Stage.all)) == facts.Kind.number.range()
 }
 
+test "`unknown` is the same as leaving a fact out, even a date that can't be in the future" {
+  name = each("district", "built", "historic", "lot", "existing.height", "proposed.use")
+  expect stating("{name} = unknown") == stating("")
+
+  var proposal = stating("built = 1950-01-01")
+  proposal.state("built", "unknown")
+  expect proposal.range_of("built", :existing) == Range { low: 0, high: proposal.today() }
+}
+
+test "`no other overlays` rules out each one that isn't stated, wherever it's listed" {
+  (named, other) = each(("historic", "flood"), ("flood", "historic"))
+  lines = each("{named} = yes no other overlays", "no other overlays {named} = yes")
+  expect stating(lines) == stating("{named} = yes {other} = no")
+}
+
 test "an unchanged fact follows the existing one, until it's stated again" {
   var proposal = stating("proposed.height = unchanged\nexisting.height = 30")
   expect proposal.range_of("height", :proposed) == Range { low: 3000, high: 3000 }
@@ -39,12 +55,21 @@ test "an unchanged fact follows the existing one, until it's stated again" {
 test "a statement that's refused changes nothing" {
   var proposal = stating("lot = 5")
   expect proposal.state("lot", "6 acres") fails scan.ParseError { .. }
+  date = time.Date.of(1980, 1, 1) else panic("a date")
+  expect proposal.state_former(
+    "district",
+    "R1 before 1970-01-01",
+    before: date,
+  ) fails scan.ParseError { .. }
   expect proposal == stating("lot = 5")
 }
 
 test "mistakes are refused" {
   expect refusal("lott = 5") == "no fact is called `lott`"
   expect refusal("lot = 5\nlot = 6") == "`lot` is stated twice"
+  expect refusal("proposed.height = 5 proposed.height = 6") == "`proposed.height` is stated twice"
+  expect refusal("district = R1 to R2") == "no fact is called `to`"
+  expect refusal("no other districts") == "expected `overlays`"
   expect refusal("built = 2027-01-07") == "`built` can't be after the day of the review"
   expect refusal(
     "no existing building " + each("existing.height = 5", "proposed.height = unchanged")
@@ -64,7 +89,8 @@ test "a rezoning gives the district on each earlier day" {
     == [0, 1, none]
 
   expect refusal("district was R2 before 2027-01-07") == "this can't be after the day of the review"
-  expect refusal("lot was 5 before 2000-01-01").starts_with("`was` is for a choice")
+  expect refusal(each("lot was 5", "existing.use was shop") + " before 2000-01-01")
+    .starts_with("`was` is for a choice")
   expect refusal("district was R1 before 2000-01-01 district was R2 before 2000-01-01")
     == "`district` already has a value before this date"
 }
