@@ -47,12 +47,31 @@ pub type Book {
   pub readonly variances: List<Variance>,
 }
   claim are_in_order(@requirements, @overlays)
+  claim every variance in @variances { names_one_provision(variance, @requirements) }
 
 // Whether each requirement is listed once, with its provisions in order of precedence.
 pub spec fn are_in_order(requirements: [Requirement], overlays: [FactId]) -> Bool {
   every at, requirement in requirements {
     ranking.is_ranked(requirement.provisions, overlays)
       and every earlier in 0..at { requirements[earlier].name != requirement.name }
+  }
+}
+
+// Whether just one provision has the citation that a variance names, and its limit is like the
+// variance's.
+pub spec fn names_one_provision(variance: Variance, requirements: [Requirement]) -> Bool {
+  any requirement in requirements {
+    any provision in requirement.provisions {
+      provision.citation == variance.relaxes
+        and provision.standard is some(standard)
+        and standard.is_like(variance.limit)
+        and every each in requirements {
+          every other in each.provisions {
+            other.citation != variance.relaxes
+              or (each.name == requirement.name and other == provision)
+          }
+        }
+    }
   }
 }
 
@@ -66,6 +85,7 @@ pub fn Book.new(
   take variances: List<Variance>,
 ) -> Book {
   proved require are_in_order(requirements, overlays)
+  proved require every variance in variances { names_one_provision(variance, requirements) }
 
   Book { catalog, district, overlays, built, grandfather_clause, requirements, variances }
 }

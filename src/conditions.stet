@@ -82,6 +82,13 @@ pub fn Condition.names(self, fact: FactId) -> Bool {
 
 // Whether two tests limit the same fact from the same side.
 pub fn Test.is_like(self, other: Test) -> Bool {
+  claim if result { @fact == other.fact }
+  claim if amount_of(@limit) is not none
+      and amount_of(other.limit) is not none
+      and @fact == other.fact {
+    result == ((@limit is :at_least(_)) == (other.limit is :at_least(_)))
+  }
+
   @fact == other.fact and (@limit is :at_most(_)) == (other.limit is :at_most(_))
 }
 

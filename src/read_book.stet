@@ -24,6 +24,23 @@ type Draft {
   variances: List<Variance> = [],
   citations: Set<Text> = Set(),
 }
+  claim every rule in @rules {
+    rule.citation.text == rule.provision.citation and @citations.has(rule.provision.citation)
+  }
+  claim every rule in @rules {
+    every other in @rules {
+      rule.provision.citation != other.provision.citation or rule == other
+    }
+  }
+  claim every variance in @variances { can_relax(@rules, variance.relaxes, variance.limit) }
+
+spec fn can_relax(rules: [Rule], citation: Text, limit: Test) -> Bool {
+  any rule in rules {
+    rule.provision.citation == citation
+      and rule.provision.standard is some(standard)
+      and standard.is_like(limit)
+  }
+}
 
 pub fn read_book(text: Str) -> Book {
   var input = syntax.scanner(text)
@@ -205,6 +222,8 @@ type Relief { relaxes: Text, limit: Test, wording: Text }
 
 // The new limit has to be like the old one, or meeting it would excuse something else altogether.
 fn Draft.read_relief(self, edit input: Scanner) -> Relief {
+  claim if succeeds { can_relax(@rules, result.relaxes, result.limit) }
+
   named = syntax.quoted(edit input, "the citation of a rule")
   rule = @rules.first_where(rule => rule.citation.text == named.text)
     else fail input.error_at(named.at, "no rule above has the citation \"{named.text}\"")
