@@ -105,3 +105,17 @@ pub fn Period.includes(self, day: Int) -> Bool {
 
   @start <= day and not (@until is some(until) and until <= day)
 }
+
+pub fn Period.lasts_as_long_as(self, other: Period) -> Bool {
+  claim if @start == other.start and other.includes(other.start) {
+    result == every day: Int {
+      if other.includes(day) { @includes(day) }
+    }
+  }
+
+  until = @until else return true
+
+  // If this one is the shorter, the day that it ends shows that.
+  prove not @includes(max(until, @start))
+  other.until is some(end) and end <= until
+}

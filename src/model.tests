@@ -268,13 +268,46 @@ fn citations(finding: zoning.Finding) -> List<Text> {
   lines.sorted()
 }
 
+// Whether a later line of the same date and requirement covers all the places and days that a rule
+// does. It hides the rule if it has no condition, or the same one.
+fn shadows(later: Rule, rule: Rule) -> Bool {
+  later.id > rule.id
+    and later.topic == rule.topic
+    and later.start == rule.start
+    and later.end >= rule.end
+    and (later.layer == rule.layer or (later.layer is :both and rule.layer.rank == 0))
+}
+
+// `is_same` compares two conditions, since some have more than one spelling.
+fn should_refuse(town: Town, is_same: fn(Condition?, Condition?) -> Bool) -> Bool {
+  town.rules.any(rule => {
+    is_set = town.rules.any(
+      other => other.topic == rule.topic
+        and (other.layer.rank == 0 or other.topic == other.layer.name)
+    )
+    not is_set
+      or town.rules.any(
+        later => shadows(later, rule) and (later.when is none or is_same(later.when, rule.when))
+      )
+  })
+}
+
+fn mean_the_same(a: Condition?, b: Condition?, town: Town) -> Bool {
+  b is not none and all_worlds(town).all(values => {
+    facts = Facts { town, values }
+    facts.holds(a, facts.proposed(), today) == facts.holds(b, facts.proposed(), today)
+  })
+}
+
 // Returns the library's report, or none if the random rules were rightly refused.
 fn compare(town: Town) -> zoning.Report? {
   rules = zoning.read_rules(town.rule_book()) catch e {
     expect e.message.contains("can never control") or e.message.contains("can't be replaced")
+    expect should_refuse(town, (a, b) => mean_the_same(a, b, town))
     return none
   }
 
+  expect not should_refuse(town, (a, b) => a == b)
   report = zoning.evaluate(zoning.read_proposal(rules, town.proposal()))
   worlds = all_worlds(town)
   var failed = List.filled(worlds.size, List<Text>())

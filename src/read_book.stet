@@ -318,7 +318,7 @@ fn check_none_is_hidden(input: Scanner, ranked: [Rule]) {
 
 fn hides(later: Provision, earlier: Provision) -> Bool {
   later.period.start == earlier.period.start
-    and (later.period.until is none or later.period.until == earlier.period.until)
+    and later.period.lasts_as_long_as(earlier.period)
     and (later.condition == conditions.always() or later.condition == earlier.condition)
     and later.area.fact == earlier.area.fact
     and later.area.limit is :one_of(wide)

@@ -43,6 +43,27 @@ test "an exception above its general rule is refused" {
   expect refusal(exception + `rule "b" sets tall: waived repealed 1970-01-01`) == "accepted"
 }
 
+// Whether a book is refused because its second rule hides its first.
+fn is_hidden(first: Str, second: Str, areas: (Str, Str) = ("R1", "R1")) -> Bool {
+  message = refusal(
+    "district {areas.0} from 1960-01-01 rule \"a\" sets tall: waived {first} "
+      + "district {areas.1} from 1960-01-01 rule \"b\" sets tall: height <= 35 {second}"
+  )
+  expect message == "accepted" or message.starts_with("this rule can never control")
+  message != "accepted"
+}
+
+test "a rule is hidden by a later line that lasts at least as long" {
+  expect is_hidden("repealed 1970-01-01", each("", "repealed 1970-01-01", "repealed 1970-01-02"))
+  expect not is_hidden(each("", "repealed 1970-01-01"), "repealed 1969-12-31")
+}
+
+test "a rule is hidden only by a line that covers its condition and all of its districts" {
+  expect is_hidden("when corner is yes", "when corner is yes")
+  expect not is_hidden(each("", "when corner is yes"), "when corner is no")
+  expect not is_hidden("", "", areas: ("R1, R2", each("R1", "R2")))
+}
+
 test "mistakes are refused" {
   heading = "district R1 from 1960-01-01 "
   expect refusal(`rule "a" sets tall: waived`) == "a rule has to come under a heading"
@@ -91,7 +112,25 @@ test "a variance has to name a rule, and relax the limit that the rule sets" {
   expect refusal(grant + `relaxes "b" to height <= 40`) == `no rule above has the citation "b"`
   expect refusal(grant + `relaxes "a" to ` + each("depth <= 40", "height >= 40"))
     == `this isn't the limit that "a" sets: height <= 35`
+  expect refusal(grant + `relaxes "a" to height <= 40 variance "a"`)
+    == `"a" is already the citation of something else`
   expect refusal(grant + "provided corner is yes") == "expected `relaxes`"
+}
+
+test "a variance names a citation exactly, and can't turn a least value or a waiver around" {
+  rules = """
+    district R1 from 1960-01-01
+      rule "§10" sets tall: waived
+      rule "§1" sets low: height >= 20
+    variance "V" for parcel "7" from 2000-01-01
+
+    """
+  expect refusal(rules + `relaxes "§1" to height >= 10`) == "accepted"
+  expect refusal(rules + `relaxes "§" to height >= 10`) == `no rule above has the citation "§"`
+  expect refusal(rules + `relaxes "§1" to height <= 10`)
+    == `this isn't the limit that "§1" sets: height >= 20`
+  expect refusal(rules + `relaxes "§10" to height <= 10`)
+    == `this isn't the limit that "§10" sets: waived`
 }
 
 test "a book has to cite its grandfather clause, once" {
