@@ -3,6 +3,8 @@ fn catalog() -> Catalog {
   _ = made.add(facts.Fact { name: "lot", scope: :parcel, kind: :number })
   _ = made.add(facts.Fact { name: "area", scope: :building, kind: :number })
   _ = made.add(facts.Fact { name: "use", scope: :building, kind: :choice(["house", "shop"]) })
+  _ = made.add(facts.Fact { name: "units", scope: :building, kind: :count })
+  _ = made.add(facts.Fact { name: "wells", scope: :parcel, kind: :count })
   made
 }
 
@@ -22,12 +24,19 @@ test "each form of limit is read" {
   expect limit("area <= 0% of lot") == :at_most(Amount { value: 0, percent_of: 0 })
   expect limit("use is shop, house") == :one_of([1, 0])
   expect limit("use is not shop") == :none_of([1])
+  expect limit("use is not shop, house") == :none_of([1, 0])
 }
 
 test "a limit that doesn't suit its fact is refused" {
   text = each("area < 3", "area is 3", "use <= shop", "size <= 3", "lot <= 5% of area")
   expect limit(text) fails scan.ParseError { .. }
   expect limit(each("area <= 5% of use", "lot <= 5% of lot")) fails scan.ParseError { .. }
+
+  // A count isn't held in hundredths, so a percentage would be wrong by a factor of 100.
+  expect limit(each("units <= 5% of lot", "area <= 5% of wells")) fails scan.ParseError {
+    message: "a percentage compares two facts that are numbers",
+    ..,
+  }
 }
 
 test "`and` binds tighter than `or`" {

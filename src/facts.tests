@@ -43,3 +43,17 @@ test "facts can share a start date, and be sized by an earlier measure" {
   text = each("x: number since x", "x: date y: number sized by x", "x: number sized by y")
   expect declared(text) fails scan.ParseError { .. }
 }
+
+test "a start date can't be an ordinary date, and a size can't be about the parcel" {
+  expect declared("x: date y: number since x") fails scan.ParseError {
+    message: "the name `x` is taken",
+    ..,
+  }
+
+  var catalog = Catalog.new(), input = syntax.scanner("lot: number use: yes or no sized by lot")
+  catalog.read_declaration(edit input, :parcel)
+  expect catalog.read_declaration(edit input, :building) fails scan.ParseError {
+    message: "a size has to be a number or a count, about the building",
+    ..,
+  }
+}

@@ -123,6 +123,14 @@ test "a grandfathered use can't expand" {
   expect outcome("trades", shop("1950-01-01", 801), trades) == grows
 }
 
+test "a use that has several sizes can't grow in any of them" {
+  rules = "building seats: count " + trades.replace("by floor_area", "by floor_area, seats")
+  seats = " existing.seats = 20 proposed.seats = "
+  expect outcome("trades", shop("1950-01-01", 800) + seats + "20", rules) == protected
+  expect outcome("trades", shop("1950-01-01", 799) + seats + "21", rules) == grows
+  expect outcome("trades", shop("1950-01-01", 801) + seats + "19", rules) == grows
+}
+
 test "what was lawful before the parcel joined an overlay is protected" {
   view = `overlay view from 1960-01-01 rule "view" adds skyline: height <= 30`
   stated = heights("1995-01-01", 34, 34) + "view = yes "

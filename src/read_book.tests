@@ -22,6 +22,9 @@ test "a rule keeps its source and its wording" {
   provision = read_book(preamble + rules).requirements[0].provisions[0]
   expect provision.source == "district R1, R2"
   expect provision.wording == "height <= 35 when corner is yes"
+
+  overlaid = read_book(preamble + `overlay flood from 1970-01-01 rule "§2" adds low: waived`)
+  expect overlaid.requirements[0].provisions[0].source == "overlay flood"
 }
 
 test "a later date outranks an earlier one, and then a later line does" {
@@ -93,6 +96,12 @@ test "an overlay has to add what's new, and replace what isn't" {
     == "district R1 already has `tall`, so replace it or use another name"
   expect refusal(base + `rule "b" sets tall: waived`)
     == "a district `sets` a requirement, and an overlay `adds` or `replaces` one"
+  expect refusal(
+    `district R1 from 1960-01-01 rule "a" ` + each("adds", "replaces") + " tall: waived"
+  ) == "a district `sets` a requirement, and an overlay `adds` or `replaces` one"
+  expect read_book(
+    "districts R1 overlays highest first: " + each("built", "district")
+  ) fails scan.ParseError { .. }
   expect refusal("overlay coast from 1970-01-01")
     == "`coast` isn't listed after `overlays highest first:`"
 
