@@ -24,8 +24,10 @@ test "each verdict has its exit code" with scenarios {
         + "  meets §1 (district R1: height <= 35)\n",
     }
 
-    expect run_command("town -", input: proposal("36")).exit_code == 1
-    expect run_command("town -", input: proposal("unknown")).exit_code == 3
+    command = each("town -", "town - --json")
+    expect run_command(command, input: proposal("35")).exit_code == 0
+    expect run_command(command, input: proposal("36")).exit_code == 1
+    expect run_command(command, input: proposal("unknown")).exit_code == 3
   })
 }
 
@@ -51,6 +53,13 @@ test "bad input is located, and gets no verdict" with scenarios {
     expect run_command("low town") == refused("low:1:1: expected `districts`")
     expect run_command("town -", input: proposal("9 to 8"))
       == refused("standard input:2:19: a range has to start at its low end")
+  })
+}
+
+test "a wrong command line isn't taken for a verdict" with scenarios {
+  with_tool(() => {
+    ran = run_command(each("town", "town low --jsn", "town low low"))
+    expect ran.exit_code == 2 and ran.stdout == ""
   })
 }
 

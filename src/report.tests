@@ -1,3 +1,4 @@
+import ./towns
 import ./zoning
 
 const town = """
@@ -81,4 +82,66 @@ test "the JSON has every field of a report, and reads back as it" {
 
   report = report_on(each(Basis.all))
   expect json.decode<Report>(json.encode(report)) == report
+}
+
+fn read_headline(line: Str) -> (Text, Verdict?, List<Text>) {
+  (subject, rest) = line.cut_text(": ")
+  (verdict, missing) = (rest else "").cut_text(", missing ")
+  (
+    subject,
+    Verdict.from_name(verdict),
+    missing.map(names => names.split_text(", ").map(name => "{name}")) else [],
+  )
+}
+
+fn check_paragraph(paragraph: Str, finding: Finding) {
+  joined = paragraph.replace(",\n    ", " ")
+  lines = joined.lines()
+  expect read_headline(lines[0]) == (finding.requirement, finding.verdict, finding.missing_facts)
+  count = finding.rulings.size + if finding.may_not_apply { 1 } else { 0 }
+  expect lines.size == 1 + count
+  for at, line in lines[1..] {
+    lead = if count == 1 { "  " } else if at == 0 { "  either " } else { "  or " }
+    expect line.starts_with(lead)
+    words = line.trim_prefix(lead)
+    if finding.rulings.get(at) is some(ruling) {
+      expect words.starts_with("violates ") == not ruling.basis.passes
+      expect words.contains(" {ruling.provision.citation} ({ruling.provision.source}: ")
+      last = ruling.exception else ruling.provision
+      expect words.ends_with(" {last.citation} ({last.source}: {last.wording})")
+    } else {
+      expect words == "no provision applies"
+    }
+  }
+}
+
+test "the text says all that the report does, and no more, on 1,000 random towns" {
+  var most_findings = 0, most_rulings = 0
+  for seed in 0..1000 {
+    random = towns.tangled_town(u64(seed))
+    rules = zoning.read_rules(random.rule_book()) catch _ { continue }
+    report = evaluate(zoning.read_proposal(rules, random.proposal()))
+    text = "{report}"
+    paragraphs = text.split_text("\n\n").map(paragraph => "{paragraph}")
+    expect paragraphs.size == 1 + report.findings.size
+    for at, finding in report.findings {
+      check_paragraph(paragraphs[at + 1], finding)
+      most_rulings = max(most_rulings, finding.rulings.size)
+    }
+
+    top = paragraphs[0].lines()
+    expect read_headline(top[0])
+      == ("Parcel 0, as of 2000-01-06", report.verdict, report.missing_facts)
+    if report.findings.is_empty() {
+      expect top[1..] == ["No requirement applies."]
+    } else if report.conflict.is_empty() {
+      expect top.size == 1
+    } else {
+      expect top.size == 2 and top[1].ends_with("fails: {report.conflict.join(", ")}")
+    }
+
+    most_findings = max(most_findings, report.findings.size)
+  }
+
+  expect most_findings >= 4 and most_rulings >= 4
 }
