@@ -252,6 +252,9 @@ fn Finding.description(self) -> Text {
 fn Ruling.description(self) -> Text {
   // A failure is never worded as a pass, or a pass as a failure.
   claim result.starts_with("violates ") == not @basis.passes
+  claim if @exception is some(cited) {
+    result.ends_with(" {phrases(@basis).1} {cited.description()}")
+  }
 
   (opening, link) = phrases(@basis)
   line = "{opening} {@provision.description()}"
