@@ -54,6 +54,7 @@ The rest:
   failure gives the first of: beyond a variance, beyond grandfathering, a variance's conditions.
 - Names, citations and parcel numbers are compared exactly as they're spelled.
 - A book is refused if an overlay replaces a requirement that nothing sets, or adds one that another
-  layer has. So is a rule that's hidden by a later line of the same date, with no condition or the
-  same one, and a variance whose limit is on another fact, or the other side, than its provision's.
+  layer has. So is a rule that's hidden by a later line of the same date, which covers its districts,
+  lasts at least as long, and has no condition or the same one. So is a variance whose limit is on
+  another fact, or the other side, than its provision's.
 - A value with more than two decimal places is refused, and never rounded.
