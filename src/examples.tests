@@ -29,3 +29,13 @@ test "a damaged file is judged or refused, and never panics" (position: u16, new
   _ = judged(damaged(town, position, new_byte), addition) catch zoning.Mistake { .. } {}
   _ = judged(town, damaged(addition, position, new_byte)) catch zoning.Mistake { .. } {}
 }
+
+test "a comment that ends with a lone CR doesn't hide the rules after it" {
+  rules = "districts R1 grandfathering \"§9\" building height: number\r# Heights\r"
+    + "district R1 from 1960-01-01 rule \"§1\" sets tall: height <= 35\r"
+  tall = `parcel "7" as of 2027-01-06 no existing building proposed.height = 45`
+  expect judged(rules, tall) fails zoning.Mistake {
+    message: "a comment's line has to end with LF or CR LF",
+    ..,
+  }
+}
