@@ -39,3 +39,31 @@ test "a comment that ends with a lone CR doesn't hide the rules after it" {
     ..,
   }
 }
+
+// Everything that Unicode counts as the end of a line, other than LF and CR LF.
+const rare_line_ends = ["\r", "\u{b}", "\u{c}", "\u{85}", "\u{2028}", "\u{2029}"]
+
+// Puts a comment on one line, and ends that line in another way.
+fn commented(text: [u8], line: Size, ending: Str) -> Text {
+  lines = text.utf8_lossy().lines()
+  lines[..=line].join("\n") + " # a note{ending}" + lines[line + 1..].join("\n")
+}
+
+test "however a comment's line ends, the next line is read or the file is refused" {
+  ending = each(rare_line_ends)
+  right = judged(town, addition)
+  for line in 0..town.utf8_lossy().lines().size {
+    expect (judged(commented(town, line, ending), addition) catch _ { right }) == right
+  }
+
+  for line in 0..addition.utf8_lossy().lines().size {
+    expect (judged(town, commented(addition, line, ending)) catch _ { right }) == right
+  }
+}
+
+test "a comment may end with LF or CR LF, even after a page break" {
+  ending = each("\n", "\r\n", "\u{c}\n", "\r\r\n")
+  line = each(0..addition.utf8_lossy().lines().size)
+  expect judged(commented(town, line, ending), commented(addition, line, ending))
+    == judged(town, addition)
+}
