@@ -58,3 +58,5 @@ The rest:
   lasts at least as long, and has no condition or the same one. So is a variance whose limit is on
   another fact, or the other side, than its provision's.
 - A value with more than two decimal places is refused, and never rounded.
+- A file is refused if a comment's line ends with anything but LF or CR LF, such as a lone CR, and
+  more text follows before the next LF.

@@ -18,8 +18,26 @@ pub fn day_of(date: time.Date) -> Day { date.day_number() + day_of_epoch }
 pub data Word { text: Text, at: Size }
 
 pub fn scanner(text: Str) -> Scanner {
-  scan.new(text.trim_prefix("\u{feff}"), scan.Comments { line: "#" })
+  content = text.trim_prefix("\u{feff}")
+  check_comments(content)
+  scan.new(content, scan.Comments { line: "#" })
 }
+
+// A comment runs to the next LF. Editors disagree about the other line ends, so there's no telling
+// whether what follows one was meant as a rule or as more of the comment.
+fn check_comments(text: Str) {
+  var input = scan.new(text)
+  while not input.is_at_end() {
+    _ = input.eat_until('#')
+    _ = input.eat_chars_while(c => not is_line_end(c))
+    end = input.offset()
+    if not input.eat_until('\n').chars.all(c => c.is_space()) {
+      fail input.error_at(end, "a comment's line has to end with LF or CR LF")
+    }
+  }
+}
+
+fn is_line_end(c: Char) -> Bool { c is '\n'..='\r' | '\u{85}' | '\u{2028}' | '\u{2029}' }
 
 pub fn next_offset(edit input: Scanner) -> Size {
   _ = input.skip_to_token()
