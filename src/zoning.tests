@@ -172,3 +172,30 @@ test "the largest numbers and the farthest dates are judged exactly" {
   blank = read_proposal(read_rules(rules), `parcel "7" as of 9999-12-30`)
   expect evaluate(blank).missing_facts == ["built", "lot", "existing.area", "proposed.area"]
 }
+
+const allowances = """
+  districts R1 grandfathering "§9"
+  building height: number
+  building use: one of house, shop since use_began
+  district R1 from 1960-01-01
+    rule "§1" sets tall: height <= 35
+    rule "§1(a)" sets tall: height <= 50 when built < 1950-01-01
+    rule "§2" sets uses: use is house
+    rule "§2(a)" sets uses: waived when use_began < 1950-01-01
+  """
+
+test "a new building gets no allowance for being old, on a vacant lot or after a teardown" {
+  dates = each("built = 1920-01-01 use_began = 1920-01-01", "")
+  stated = "proposed.height = 45 proposed.use = shop {dates}"
+  expect cited(allowances, stated) == ["tall §1 violated", "uses §2 violated"]
+}
+
+test "a caller can't describe a building that it has ruled out" {
+  var case = read_proposal(read_rules(allowances), `parcel "7" as of 2027-01-06`)
+  case.rule_out_existing_building()
+  (name, value) = each(("proposed.height", "unchanged"), ("existing.height", "30"))
+  expect case.state(name, value) fails Mistake {
+    message: "this contradicts `no existing building`",
+    ..,
+  }
+}
