@@ -48,7 +48,7 @@ fn Facts.holds(self, condition: Condition?, building: Building, day: Int) -> Boo
     :meets(check) => @is_ok(check, building)
     :strictly(check) => @is_ok(check, building) and not @is_on_boundary(check, building)
     :is_in(layer) => @is_in(layer, day)
-    :built_before(date) => @get(:built) < date
+    :built_before(date) => (if @town.is_vacant { today } else { @get(:built) }) < date
     :opposite(inner) => not @holds(inner, building, day)
     :both(a, b) => @holds(a, building, day) and @holds(b, building, day)
     :either(a, b) => @holds(a, building, day) or @holds(b, building, day)

@@ -199,3 +199,56 @@ test "a caller can't describe a building that it has ruled out" {
     ..,
   }
 }
+
+table Step       | fact: Str         | value: Str {
+  old_building   | "built"           | "1920-01-01"
+  undated        | "built"           | "unknown"
+  old_use        | "use_began"       | "1900-01-01 to 1960-01-01"
+  was_tall       | "existing.height" | "45"
+  was_a_shop     | "existing.use"    | "shop"
+  same_height    | "proposed.height" | "unchanged"
+  same_use       | "proposed.use"    | "unchanged"
+  will_be_tall   | "proposed.height" | "30 to 45"
+  will_be_a_shop | "proposed.use"    | "shop"
+}
+
+// Rules out the existing building between two runs of steps. Some of the later ones are refused.
+fn torn_down(before: [Step], after: [Step]) -> Report {
+  var case = read_proposal(read_rules(allowances), `parcel "7" as of 2027-01-06`)
+  for step in before { case.state(step.fact, step.value) }
+  case.rule_out_existing_building()
+  for step in after {
+    case.state(step.fact, step.value) catch e { expect e.message.contains("contradicts") }
+  }
+
+  evaluate(case)
+}
+
+fn without_dates(steps: [Step]) -> List<Step> { steps.filter(step => step.fact.has('.')) }
+
+test "a building that's gone is never asked about, and its age doesn't count" (
+  before: List<Step>,
+  after: List<Step>,
+) {
+  report = torn_down(before, after)
+  missing = report.missing_facts + report.findings.flat_map(finding => finding.missing_facts)
+  expect missing.all(name => name.starts_with("proposed."))
+  expect report == torn_down(without_dates(before), without_dates(after))
+}
+
+test "what was unchanged keeps its value when the building is torn down" {
+  expect torn_down([:was_tall, :same_height], []).findings[0].verdict == :noncompliant
+}
+
+test "a vacant lot keeps its own date, even if the building's facts share it" {
+  rules = """
+    districts R1 grandfathering "§9"
+    parcel lot: number since platted
+    building setback: number {each("", "since platted")}
+    district R1 from 1960-01-01
+      rule "§1" sets lot_size: lot >= 5000
+      rule "§1(a)" sets lot_size: waived when platted < 1960-01-01
+    """
+  expect judged(rules, "lot = 4000").missing_facts == ["platted"]
+  expect judged(rules, "lot = 4000 platted = 1950-01-01").verdict == :compliant
+}
