@@ -44,7 +44,10 @@ The rest:
 - A higher provision "covers the parcel", and so adds its `since` dates, by the district and overlays
   that the parcel is in on the day of the review.
 - Grandfathering needs an existing building, even for a fact about the parcel. To exempt old vacant
-  lots, write a rule with a condition on a date.
+  lots, write a rule with a condition on a date of the parcel's. A `since` date that a parcel fact
+  shares with a building fact is the parcel's.
+- Once the existing building is ruled out, the library refuses an `existing.` fact or `unchanged`, as
+  a file does. A fact that was already `unchanged` keeps its value.
 - When a proposal moves a building from one provision to another, a percentage is never counted as
   strict as a plain number, or the reverse, so its rights don't carry over. The same goes for
   whether a higher provision is strict enough to add no `since` date. A limit on another fact isn't.

@@ -99,6 +99,13 @@ pub fn Book.start_of(self, fact: FactId) -> FactId {
   @catalog.facts.get(fact)?.since else @built
 }
 
+// Whether this is `built`, or a `since` date that belongs only to facts about the building.
+pub fn Book.is_building_date(self, date: FactId) -> Bool {
+  date == @built
+    or (@catalog.facts[date].is_past
+      and @catalog.facts.all(fact => fact.since != date or fact.scope is :building))
+}
+
 pub fn Period.includes(self, day: Int) -> Bool {
   // It's in force on its first day, and not on the day that it's repealed or expires.
   claim result == if @until is some(end) { @start <= day <= end - 1 } else { day >= @start }

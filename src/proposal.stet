@@ -151,6 +151,7 @@ pub fn Proposal.state(edit self, name: Str, value: Str) {
   (fact, stage) = @resolve(input, Word { text: name, at: 0 })
   statement = @read_statement(edit input, fact, stage)
   input.expect_end()
+  if @is_vacant and needs_building(name, statement) { fail contradiction(input, 0) }
   @record(fact, stage, statement)
 }
 
@@ -172,10 +173,29 @@ pub fn Proposal.rule_out_overlays(edit self, except: [Text] = []) {
   }
 }
 
-// States that there's no existing building, so that nothing is grandfathered.
-pub fn Proposal.rule_out_existing_building(edit self) { @is_vacant = true }
+// States that there's no existing building, so that nothing is grandfathered. What's proposed is
+// then new, and its dates are the day of the review. A fact that was `unchanged` keeps its value.
+pub fn Proposal.rule_out_existing_building(edit self) {
+  for id, fact in copy @book.catalog.facts {
+    if fact.scope is :building {
+      @record(id, :proposed, :within(@ranges[@variable(id, :proposed)]))
+    } else if @book.is_building_date(id) {
+      @record(id, :existing, :within(Range { low: @today(), high: @today() }))
+    }
+  }
+
+  @is_vacant = true
+}
 
 type Statement = within(Range) | unchanged
+
+fn needs_building(name: Str, statement: Statement) -> Bool {
+  name.starts_with("existing.") or statement is :unchanged
+}
+
+fn contradiction(input: Scanner, at: Size) -> scan.ParseError {
+  input.error_at(at, "this contradicts `no existing building`")
+}
 
 fn Proposal.resolve(self, input: Scanner, name: Word) -> (FactId, Stage) {
   (prefix, rest) = name.text.cut('.')
@@ -218,6 +238,9 @@ fn Proposal.read_statement(self, edit input: Scanner, id: FactId, stage: Stage) 
 }
 
 fn Proposal.record(edit self, fact: FactId, stage: Stage, statement: Statement) {
+  // A building that will be torn down has dates, but they aren't those of what replaces it.
+  if @is_vacant and @book.is_building_date(fact) { return }
+
   match statement {
     :unchanged => _ = @may_change.swap_remove(fact)
     :within(range) => {
@@ -290,16 +313,11 @@ pub fn read_proposal(take book: Frozen<Book>, text: Str) -> Proposal {
     seen.add(name.text)
     input.expect_token("=")
     statement = proposal.read_statement(edit input, fact, stage)
-    if name.text.starts_with("existing.") or statement is :unchanged {
-      describes_building = name.at
-    }
-
+    if needs_building(name.text, statement) { describes_building = name.at }
     proposal.record(fact, stage, statement)
   }
 
-  if proposal.is_vacant and describes_building is some(at) {
-    fail input.error_at(at, "this contradicts `no existing building`")
-  }
+  if proposal.is_vacant and describes_building is some(at) { fail contradiction(input, at) }
 
   proposal
 }

@@ -115,9 +115,10 @@ fn check_paragraph(paragraph: Str, finding: Finding) {
   }
 }
 
-test "the text says all that the report does, and no more, on 1,000 random towns" {
-  var most_findings = 0, most_rulings = 0
-  for seed in 0..1000 {
+test "the text says all that the report does, and no more, on 4,000 random towns" {
+  set_time_limit(120s)
+  var most_findings = 0, most_rulings = 0, conflicts = 0
+  for seed in 0..4000 {
     random = towns.tangled_town(u64(seed))
     rules = zoning.read_rules(random.rule_book()) catch _ { continue }
     report = evaluate(zoning.read_proposal(rules, random.proposal()))
@@ -138,10 +139,11 @@ test "the text says all that the report does, and no more, on 1,000 random towns
       expect top.size == 1
     } else {
       expect top.size == 2 and top[1].ends_with("fails: {report.conflict.join(", ")}")
+      conflicts += 1
     }
 
     most_findings = max(most_findings, report.findings.size)
   }
 
-  expect most_findings >= 4 and most_rulings >= 4
+  expect most_findings >= 4 and most_rulings >= 4 and conflicts > 0
 }
