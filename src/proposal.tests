@@ -113,3 +113,17 @@ test "two facts can change on the same day, and each keeps its own past" {
     expect changed.map(fact => proposal.former_value(fact, day)) == [none, none]
   }
 }
+
+fn historic_except(names: [Text]) -> Proposal {
+  var proposal = stating("historic = yes")
+  proposal.rule_out_overlays(except: names)
+  proposal
+}
+
+test "a misspelled exception doesn't take a parcel out of its overlay" {
+  expect historic_except(["historic"]) == stating("historic = yes flood = no")
+  expect historic_except(["Historic"]) fails scan.ParseError {
+    message: "no overlay is called `Historic`",
+    ..,
+  }
+}
