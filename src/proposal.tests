@@ -127,3 +127,22 @@ test "a misspelled exception doesn't take a parcel out of its overlay" {
     ..,
   }
 }
+
+// The library's calls that take the name of an overlay.
+type Call = state | state_former | rule_out_overlays
+
+fn Proposal.call(edit self, call: Call, name: Str) {
+  match call {
+    :state => @state(name, "yes")
+    :state_former => @state_former(name, "yes", before: @as_of)
+    :rule_out_overlays => @rule_out_overlays(except: ["flood", name])
+  }
+}
+
+test "every call refuses a name that isn't an overlay's, and changes nothing" (other: Text) {
+  name = each(other, "", "Historic", "historic ", "existing.historic", "district", "lot")
+  var proposal = stating("historic = yes")
+  if name == "historic" or name == "flood" { return }
+  expect proposal.call(each(Call.all), name) fails scan.ParseError { .. }
+  expect proposal == stating("historic = yes")
+}
