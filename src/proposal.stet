@@ -165,10 +165,20 @@ pub fn Proposal.state_former(edit self, name: Str, value: Str, before: time.Date
   @record_former(former)
 }
 
-// States that the parcel is in none of the overlays, leaving alone those that are named.
+// States that the parcel is in none of the overlays, whatever was stated before, except that those
+// named are left alone. If this fails, the proposal is as it was.
 pub fn Proposal.rule_out_overlays(edit self, except: [Text] = []) {
+  overlays = @book.overlays.map(overlay => @book.catalog.facts[overlay].name)
+  if except.first_where(name => not overlays.has(name)) is some(name) {
+    fail scan.new(name).error("no overlay is called `{name}`")
+  }
+
+  @rule_out_other_overlays(except)
+}
+
+fn Proposal.rule_out_other_overlays(edit self, stated: [Text]) {
   for overlay in copy @book.overlays {
-    if except.has(@book.catalog.facts[overlay].name) { continue }
+    if stated.has(@book.catalog.facts[overlay].name) { continue }
     @record(overlay, :existing, :within(Range { low: facts.no, high: facts.no }))
   }
 }
@@ -326,7 +336,7 @@ pub fn read_proposal(take book: Frozen<Book>, text: Str) -> Proposal {
 fn Proposal.read_denial(edit self, edit input: Scanner, stated: [Text]) {
   if syntax.eat(edit input, "other") {
     syntax.need(edit input, "overlays")
-    return @rule_out_overlays(except: stated)
+    return @rule_out_other_overlays(stated)
   }
 
   if not syntax.eat(edit input, "existing") {
