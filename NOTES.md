@@ -6,6 +6,26 @@
   owner's rule counts only provisions in force on the day of the review, so the bar fails a review
   in 1999 and is protected in one from 2000 on. The program follows that, and so reads rule 7 as
   being about the law on the day of the review.
+- **Can a newer use make an old violation lawful?** Say that from 1960 the limit was 35 feet, or 50
+  for a church, and from 1990 it's 30 for all. A house of 45 feet was built in 1970, and became a
+  church in 2020. It's protected, since its past is judged as if it had always been a church. That
+  follows the owner's list of dates, but strains rule 6. The list could also take in the `since`
+  dates of the facts that made the feature lawful.
+- **Should a `sized by` fact add its `since` date?** A shop of 1950, banned in 1960 and enlarged in
+  2020, is protected at its new size, even if the proposal gives the date of that enlargement.
+- **Should a parcel's past be a missing fact?** With no `was` line, it has always been in today's
+  district and overlays. So in a district whose rules begin in 2000, anything older is protected,
+  whatever its earlier district forbade. The program could ask for the earlier district.
+- **Should a short gap in the law earn rights?** If a limit is `repealed` on 1989-12-31 and the next
+  is `from` 1990-01-01, no rule holds for a day, and every older violation is protected. That's an
+  easy slip, and such a book could be refused.
+- **Does a new use keep the old one's date in a condition?** Under `waived when use_began <
+  1950-01-01`, a house of 1940 may become a shop today. The date could be the day of the review
+  whenever its fact changes, as it is when there's no existing building.
+- **Should more hidden rules be refused?** One `when lot_area < 2000` never controls if a later line
+  is `when lot_area < 4000`. The book is accepted, since the conditions aren't the same.
+- **Is a slow, exact answer acceptable when the district is missing?** README.md has the times. The
+  alternative is a time limit, with an exit code of its own.
 
 ## Rules that must always hold
 1. A proposal or a requirement is compliant only if it passes whatever the missing facts are, and
