@@ -350,3 +350,62 @@ test "0% of the lot names the lot, but is as strict as a plain 0" {
   shops = `rule "F" sets extra: footprint <= 0% of lot_area when use is shop`
   expect extra(`rule "E" sets extra: footprint <= 100 ` + shops) == extra_stays
 }
+
+const church_rules = """
+  districts R1 grandfathering "§9"
+  building height: number
+  building floor_area: number since enlarged
+  building use: one of house, church, shop since use_began sized by floor_area
+  district R1 from 1960-01-01
+    rule "§1" sets max_height: height <= 35
+    rule "§1(a)" sets max_height: height <= 50 when use is church
+    rule "§2" sets permitted_use: use is house, church
+
+  """
+
+const amendment = `district R1 from 1990-01-01 rule "§3" sets max_height: height <= 30 `
+
+// A building of 1970, too tall for a house, that became a church in 2020.
+const church = """
+  parcel "7" as of 2027-01-06 district = R1
+  built = 1970-01-01 use_began = 2020-01-01 enlarged = 1970-01-01
+  existing.use = church proposed.use = unchanged
+  existing.height = 45 proposed.height = unchanged
+  existing.floor_area = 2000 proposed.floor_area = unchanged
+
+  """
+
+fn max_height(
+  changes: [(Str, Str)],
+  rules: Str = church_rules + amendment,
+  stated: Str = church,
+) -> Text {
+  review(changes, rules, stated)[1].trim_prefix("max_height ")
+}
+
+const height_stays = "compliant: §3 grandfathered by §9"
+const height_fails = "noncompliant: §3 violated"
+
+test "a newer use doesn't make an old violation lawful" {
+  rules =
+    church_rules.replace("height <= 35", each("height <= 35", "height <= 35 when use is house"))
+  expect max_height([], rules + amendment) == height_fails
+  expect max_height([("use_began", "1990-01-01")], rules + amendment) == height_fails
+  expect max_height([("use_began", "1989-12-31")], rules + amendment) == height_stays
+}
+
+test "what was lawful for any use is protected, whenever its use began" {
+  undated = church.replace("use_began = 2020-01-01", "")
+  expect max_height([("existing.height", "33")], stated: each(church, undated)) == height_stays
+  expect max_height([], stated: undated)
+    == "undetermined (use_began): §3 grandfathered by §9, §3 violated"
+}
+
+test "a newer use gets nothing from an exception that was repealed before it began" {
+  rules = church_rules.replace(
+    "height <= 50 when use is church",
+    "waived when use is church repealed 1980-01-01",
+  )
+  expect max_height([], rules) == "noncompliant: §1 violated"
+  expect max_height([("use_began", "1979-12-31")], rules) == "compliant: §1 grandfathered by §9"
+}
