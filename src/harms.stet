@@ -8,7 +8,7 @@ import ./conditions { Condition, Test, is_named }
 import ./facts { FactId }
 import ./logic/formula { World }
 import ./logic/region { fits }
-import ./proposal { Proposal }
+import ./proposal { Proposal, Stage }
 import ./questions { View, controls, excess, is_applicable, is_met, is_true, present, value_in }
 import ./ranking
 import ./syntax { Day }
@@ -123,4 +123,88 @@ pub proof fn no_newer_fact_borrows_rights(
 pub spec fn is_as_new_as(case: Proposal, fact: FactId, day: Int, world: [Int]) -> Bool {
   date = case.book.catalog.facts.get(fact)?.since else return false
   value_in(case, date, present(case), world) >= day
+}
+
+// No rights rest on a use, a lot or a size that came only after the day that earns them. If a
+// breach passes with no variance, then on some day the feature was there, the provision didn't
+// control, and the feature was lawful, whatever the newer facts were then.
+pub proof fn no_rights_rest_on_newer_facts(
+  case: Proposal,
+  requirement: Requirement,
+  at: Size,
+  limit: Test,
+  world: World,
+) {
+  require case.book.requirements.has(requirement)
+  require controls(case, requirement, at, present(case), world)
+  require requirement.provisions[at].standard == limit,
+    not is_met(case, limit, present(case), world)
+  require every variance in case.variances {
+    variance.relaxes != requirement.provisions[at].citation
+  }
+
+  require complies(case, requirement, world)
+
+  claim any day in 0..=case.today() {
+    value_in(case, case.book.start_of(limit.fact), View { stage: :existing, day }, world) <= day
+      and every former: World {
+        if could_have_been(case, day, world, former) {
+          not controls(case, requirement, at, View { stage: :proposed, day }, former)
+            and kept_the_law(case, requirement, limit.fact, day, former)
+        }
+      }
+  }
+}
+
+// Whether things could have been as in `former` on that day. Only the facts that came after it
+// differ, and the parcel is in the same district and overlays.
+pub spec fn could_have_been(case: Proposal, day: Int, world: [Int], former: [Int]) -> Bool {
+  (every fact: FactId, stage: Stage {
+    came_after(case, fact, day, world)
+      or value_in(case, fact, View { stage, day }, former)
+        == value_in(case, fact, View { stage, day }, world)
+  })
+    and every requirement in case.book.requirements {
+      every provision in requirement.provisions {
+        every stage: Stage {
+          is_met(case, provision.area, View { stage, day }, former)
+            == is_met(case, provision.area, View { stage, day }, world)
+        }
+      }
+    }
+}
+
+// Whether this fact's `since` date is after the day, or it's such a date, and no `was` line says
+// what it was then.
+pub spec fn came_after(case: Proposal, fact: FactId, day: Int, world: [Int]) -> Bool {
+  declared = case.book.catalog.facts.get(fact) else return false
+  (declared.since is not none or (declared.is_past and fact != case.book.built))
+    and value_in(case, declared.since else fact, View { stage: :existing, day }, world) > day
+    and case.former_value(fact, day) is none
+}
+
+// Whether the existing building met each limit that controlled this requirement or this fact, or
+// else a variance from it.
+pub spec fn kept_the_law(
+  case: Proposal,
+  own: Requirement,
+  fact: FactId,
+  day: Int,
+  world: [Int],
+) -> Bool {
+  then = View { stage: :existing, day }
+  every requirement in case.book.requirements {
+    every at, provision in requirement.provisions {
+      if controls(case, requirement, at, then, world)
+          and provision.standard is some(limit)
+          and (requirement.name == own.name or limit.fact == fact) {
+        is_met(case, limit, then, world) or any variance in case.variances {
+          variance.relaxes == provision.citation
+            and variance.period.includes(day)
+            and is_true(case, variance.condition, then, world)
+            and is_met(case, variance.limit, then, world)
+        }
+      }
+    }
+  }
 }

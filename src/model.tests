@@ -124,16 +124,48 @@ fn checks_in(condition: Condition) -> List<Check> {
   }
 }
 
+fn named_in(check: Check) -> List<Text> {
+  if check is :share_at_most(_) | :share_at_least(_) { ["size", "lot"] } else { [subject(check)] }
+}
+
+// Whether a condition names a fact whose `since` date is after this day.
+fn Facts.is_doubtful(self, condition: Condition?, day: Int) -> Bool {
+  named = checks_in(condition else return false).flat_map(check => named_in(check))
+  named.any(fact => (@since(fact) else day) > day)
+}
+
+fn Facts.surely_held(self, condition: Condition?, day: Int) -> Bool {
+  not @is_doubtful(condition, day) and @holds(condition, @existing(), day)
+}
+
+// Each rule that controls under some guess at which of the doubtful ones applied.
+fn Facts.could_control(self, topic: Str, building: Building, day: Int) -> List<Rule> {
+  var guesses: List<List<Rule>> = [[]]
+  for rule in @town.rules {
+    if rule.topic != topic or not rule.start <= day < rule.end or not @is_in(rule.layer, day) {
+      continue
+    }
+
+    if @is_doubtful(rule.when, day) {
+      guesses = guesses + guesses.map(guess => guess + [rule])
+    } else if @holds(rule.when, building, day) {
+      for edit guess in guesses { guess.push(rule) }
+    }
+  }
+
+  guesses.filter_map(guess => guess.max_by(precedence))
+}
+
 fn Facts.was_lawful(self, topic: Str, limit: Check, day: Int) -> Bool {
-  @town.rules.all(any_rule => {
-    rule = @controlling(any_rule.topic, @existing(), day) else return true
+  topics = Set.of(@town.rules.map(rule => rule.topic)).keys()
+  topics.flat_map(each => @could_control(each, @existing(), day)).all(rule => {
     own = rule.limit else return true
     if rule.topic != topic and subject(own) != subject(limit) { return true }
-    @is_ok(own, @existing())
+    @surely_held(:meets(own), day)
       or @grants_for(rule, day).any(
         grant => today < grant.end
-          and @is_ok(grant.limit, @existing())
-          and @holds(grant.provided, @existing(), day)
+          and @surely_held(:meets(grant.limit), day)
+          and @surely_held(grant.provided, day)
           and @holds(grant.provided, @proposed(), today)
       )
   })
@@ -185,7 +217,7 @@ fn Facts.has_rights(self, rule: Rule, limit: Check) -> Bool {
 
   if @town.is_vacant or @is_ok(broken, @existing()) or not is_no_stricter { return false }
   for day in @first_day(rule, limit)..=today {
-    was_free = @controlling(rule.topic, @proposed(), day)?.id != rule.id
+    was_free = @could_control(rule.topic, @proposed(), day).all(other => other.id != rule.id)
     if was_free and @was_lawful(rule.topic, limit, day) { return true }
   }
 
