@@ -6,11 +6,10 @@
   owner's rule counts only provisions in force on the day of the review, so the bar fails a review
   in 1999 and is protected in one from 2000 on. The program follows that, and so reads rule 7 as
   being about the law on the day of the review.
-- **Can a newer use make an old violation lawful?** Say that from 1960 the limit was 35 feet, or 50
-  for a church, and from 1990 it's 30 for all. A house of 45 feet was built in 1970, and became a
-  church in 2020. It's protected, since its past is judged as if it had always been a church. That
-  follows the owner's list of dates, but strains rule 6. The list could also take in the `since`
-  dates of the facts that made the feature lawful.
+- **Is a `since` date itself known before that date?** It isn't declared with a `since` of its own,
+  so the ticket could mean that it's known on every day. But then, under `height <= 50 when use_began
+  >= 1980-01-01`, a use of 2020 would make a building lawful in 1989, against rule 8. So the program
+  takes it as unknown until that date, like its fact. `built` is known on every day.
 - **Should a `sized by` fact add its `since` date?** A shop of 1950, banned in 1960 and enlarged in
   2020, is protected at its new size, even if the proposal gives the date of that enlargement.
 - **Should a parcel's past be a missing fact?** With no `was` line, it has always been in today's
@@ -38,6 +37,7 @@
 6. Grandfathered rights protect only what was lawful, and never let it grow further out of compliance.
 7. An old building lends no rights to a use or a lot that brought it under a rule after that rule
    took effect.
+8. No rights rest on a use, lot or size that came only after the day that earns them.
 
 ## Other rules that a user would notice
 The owner has settled these three readings of the spec:
@@ -61,6 +61,9 @@ The rest:
   an unknown `built` is any day up to the review.
 - The existing building is taken to have had its existing values ever since `built`, or a fact's own
   `since` date. A lapse in use isn't modeled: give the date on which the use resumed.
+- By rule 8, a day earns rights only if the provision can't have controlled on it, whichever of the
+  doubtful provisions applied. Each is doubtful on its own, even if two have opposite conditions, and
+  even if the known facts would settle its condition.
 - A higher provision "covers the parcel", and so adds its `since` dates, by the district and overlays
   that the parcel is in on the day of the review.
 - Grandfathering needs an existing building, even for a fact about the parcel. To exempt old vacant

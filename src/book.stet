@@ -99,6 +99,13 @@ pub fn Book.start_of(self, fact: FactId) -> FactId {
   @catalog.facts.get(fact)?.since else @built
 }
 
+// The date before which a fact isn't known, if there is one. A `since` date tells of the value that
+// began then, so it isn't known any earlier than that value is.
+pub fn Book.known_from(self, fact: FactId) -> FactId? {
+  declared = try @catalog.facts.get(fact)
+  declared.since else if declared.is_past and fact != @built { fact } else { none }
+}
+
 // Whether this is `built`, or a `since` date that belongs only to facts about the building.
 pub fn Book.is_building_date(self, date: FactId) -> Bool {
   date == @built

@@ -9,6 +9,7 @@ import ./history { Feature, existing_on, was_lawful }
 import ./logic/formula { Formula, Link, World, both, holds, negation }
 import ./logic/priority
 import ./logic/region { fits }
+import ./past { may_control }
 import ./proposal { Proposal, Stage }
 import ./questions { View, controls, is_met, present, value_in }
 import ./syntax { Day }
@@ -30,7 +31,8 @@ pub spec fn has_rights(
     }
 }
 
-// Whether on this day the feature was there, and was lawful, and the provision didn't control.
+// Whether on this day the feature was there, and was lawful, and the provision can't have
+// controlled.
 pub spec fn predates(
   case: Proposal,
   requirement: Requirement,
@@ -40,7 +42,7 @@ pub spec fn predates(
   world: [Int],
 ) -> Bool {
   value_in(case, case.book.start_of(fact), present(case), world) <= day
-    and not controls(case, requirement, at, View { stage: :proposed, day }, world)
+    and not may_control(case, requirement, at, View { stage: :proposed, day }, world)
     and was_lawful(case, Feature { fact, requirement: requirement.name }, day, world)
 }
 
@@ -128,8 +130,8 @@ fn came_first(
   }
 
   was_there = questions.at_most(case, case.variable(case.book.start_of(fact), :proposed), day)
-  contenders = questions.contenders(case, requirement, View { stage: :proposed, day })
-  was_free = both(was_there, negation(priority.winner_is(contenders, at)))
+  in_control = past.could_control(case, requirement, at, View { stage: :proposed, day })
+  was_free = both(was_there, negation(in_control))
   if was_free is :constant(false) { return was_free }
   both(was_free, history.lawful(case, Feature { fact, requirement: requirement.name }, day))
 }

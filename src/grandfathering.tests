@@ -409,3 +409,57 @@ test "a newer use gets nothing from an exception that was repealed before it beg
   expect max_height([], rules) == "noncompliant: §1 violated"
   expect max_height([("use_began", "1979-12-31")], rules) == "compliant: §1 grandfathered by §9"
 }
+
+test "a limit that names a newer fact wasn't met, even in a percentage" {
+  limit = each("height <= 50% of lot", "lot >= 100", "use is church")
+  rules =
+    church_rules.replace("height <= 35", limit).replace("when use is church", "when height < 9")
+  book = rules.replace("building height", "parcel lot: number since platted building height")
+  stated = church + "lot = 100 platted = 1990-01-01"
+  expect max_height([], book + amendment, stated) == height_fails
+  older = [("platted", "1989-12-31"), ("use_began", "1989-12-31")]
+  expect max_height(older, book + amendment, stated) == height_stays
+}
+
+test "a variance whose condition names a newer fact made nothing lawful" {
+  grant = `variance "V" for parcel "7" from 1970-01-01 relaxes "§1" to height <= 50 provided `
+  rules = church_rules + amendment + grant
+  expect max_height([], rules + "use is house, church, shop") == height_fails
+  expect max_height([], rules + "floor_area <= 2000") == height_stays
+}
+
+test "a `was` line says what a fact was before its date, and a fact without `since` never changed" {
+  rules = church_rules.replace("use is church", "corner is yes") + amendment
+  plain = rules.replace("building height", "parcel corner: yes or no building height")
+  expect max_height([("corner", "yes")], plain) == height_stays
+
+  dated = plain.replace("yes or no", "yes or no since platted")
+  stated = church + "corner = {each("yes", "no")} platted = 2020-01-01 "
+  expect max_height([], dated, stated) == height_fails
+  expect max_height([], dated, stated + "corner was yes before 1970-01-02") == height_stays
+  expect max_height([], dated, stated + "corner was yes before 1970-01-01") == height_fails
+  expect max_height([], dated, stated + "corner was no before 2020-01-01") == height_fails
+}
+
+test "a newer use's own date doesn't make an old violation lawful" {
+  rules = church_rules.replace("use is church", "use_began >= 1980-01-01") + amendment
+  expect max_height([], rules) == height_fails
+  expect max_height([("use_began", "1985-01-01")], rules) == height_stays
+}
+
+test "a newer fact doesn't show that a provision once didn't control" {
+  rules = """
+    districts R1 grandfathering "§9"
+    building height: number
+    building floor_area: number since enlarged
+    building use: one of house, church, shop since use_began
+    district R1 from 1960-01-01
+      rule "§1" sets max_height: height <= 35 when use is shop
+      rule "§1(a)" sets max_height: waived when floor_area > 1000 repealed 1980-01-01
+    district R1 from 1990-01-01
+      rule "§3" sets max_height: height <= 30 when use is church
+    """
+  converts = [("use_began", "1970-01-01"), ("proposed.use", "shop")]
+  expect max_height(converts, rules) == "compliant: §1 grandfathered by §9"
+  expect max_height(converts + [("enlarged", "2020-01-01")], rules) == "noncompliant: §1 violated"
+}

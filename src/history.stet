@@ -3,10 +3,10 @@ import ./book { Period, Provision, Requirement }
 import ./conditions { Test }
 import ./facts { FactId }
 import ./logic/formula { Formula, World, both, holds }
-import ./logic/priority
 import ./logic/region { fits }
+import ./past { is_all_known, is_sure, may_control }
 import ./proposal { Proposal }
-import ./questions { View, controls, is_met }
+import ./questions { View, is_met }
 import ./syntax { Day }
 import ./variances
 
@@ -32,8 +32,10 @@ pub fn Feature.is_governed_by(self, requirement: Requirement, provision: Provisi
 // grandfathering would make a temporary or conditional variance permanent and unconditional.
 pub spec fn was_allowed(case: Proposal, provision: Provision, day: Int, world: [Int]) -> Bool {
   standard = provision.standard else return true
-  is_met(case, standard, existing_on(day), world) or any variance in case.variances {
+  is_sure(case, :test(standard), existing_on(day), world) or any variance in case.variances {
     variances.excuses(case, variance, provision, existing_on(day), world)
+      and is_all_known(case, variance.condition, day, world)
+      and is_all_known(case, :test(variance.limit), day, world)
       and variances.is_standing(case, variance, world)
   }
 }
@@ -52,7 +54,7 @@ pub spec fn was_lawful_under(
   world: [Int],
 ) -> Bool {
   every at, provision in requirement.provisions {
-    if controls(case, requirement, at, existing_on(day), world)
+    if may_control(case, requirement, at, existing_on(day), world)
         and feature.is_governed_by(requirement, provision) {
       was_allowed(case, provision, day, world)
     }
@@ -67,13 +69,17 @@ fn allowed(case: Proposal, provision: Provision, day: Int) -> Formula {
   }
 
   standard = provision.standard else return :constant(true)
-  excused = case.variances.map(
-    variance => both(
-      variances.excuse(case, variance, provision, existing_on(day)),
-      variances.still_stands(case, variance),
-    )
+  excused = case.variances.map(variance => formula.all_of([
+    variances.excuse(case, variance, provision, existing_on(day)),
+    past.all_known(case, variance.condition, day),
+    past.all_known(case, :test(variance.limit), day),
+    variances.still_stands(case, variance),
+  ]))
+  met = both(
+    questions.meets(case, standard, existing_on(day)),
+    past.all_known(case, :test(standard), day),
   )
-  formula.either(questions.meets(case, standard, existing_on(day)), formula.any_of(excused))
+  formula.either(met, formula.any_of(excused))
 }
 
 fn lawful_under(case: Proposal, feature: Feature, requirement: Requirement, day: Int) -> Formula {
@@ -91,7 +97,7 @@ fn lawful_under(case: Proposal, feature: Feature, requirement: Requirement, day:
       Formula.constant(true)
     }
   )
-  priority.winner_has(questions.contenders(case, requirement, existing_on(day)), outcomes)
+  past.either_way(case, requirement, existing_on(day), outcomes)
 }
 
 pub fn Feature.concerns(self, requirement: Requirement) -> Bool {
