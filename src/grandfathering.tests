@@ -463,3 +463,30 @@ test "a newer fact doesn't show that a provision once didn't control" {
   expect max_height(converts, rules) == "compliant: §1 grandfathered by §9"
   expect max_height(converts + [("enlarged", "2020-01-01")], rules) == "noncompliant: §1 violated"
 }
+
+fn permitted_use(
+  changes: [(Str, Str)],
+  rules: Str = church_rules + amendment,
+  stated: Str = church,
+) -> Text {
+  review(changes, rules, stated)[2].trim_prefix("permitted_use ")
+}
+
+// The finding on a shop of 1950, which was banned in 1960.
+fn old_shop(enlarged: Str, rules: Str = church_rules + amendment) -> Text {
+  stated = church.replace("church", "shop").replace("enlarged = 1970-01-01", enlarged)
+  permitted_use(
+    [("existing.height", "30"), ("built", "1950-01-01"), ("use_began", "1950-01-01")],
+    rules,
+    stated,
+  )
+}
+
+const shop_stays = "compliant: §2 grandfathered by §9"
+const shop_fails = "noncompliant: §2 violated"
+
+test "a banned shop that was enlarged after the ban has no rights" {
+  expect old_shop("enlarged = " + each("2020-01-01", "1960-01-01")) == shop_fails
+  expect old_shop("enlarged = 1959-12-31") == shop_stays
+  expect old_shop("") == "undetermined (enlarged): §2 grandfathered by §9, §2 violated"
+}
