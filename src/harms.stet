@@ -126,8 +126,8 @@ pub spec fn is_as_new_as(case: Proposal, fact: FactId, day: Int, world: [Int]) -
 }
 
 // No rights rest on a use, a lot or a size that came only after the day that earns them. If a
-// breach passes with no variance, then on some day the feature was there, the provision didn't
-// control, and the feature was lawful, whatever the newer facts were then.
+// breach passes with no variance, then on some day the feature was there at its present size, the
+// provision didn't control, and the feature was lawful, whatever the newer facts were then.
 pub proof fn no_rights_rest_on_newer_facts(
   case: Proposal,
   requirement: Requirement,
@@ -147,11 +147,25 @@ pub proof fn no_rights_rest_on_newer_facts(
 
   claim any day in 0..=case.today() {
     value_in(case, case.book.start_of(limit.fact), View { stage: :existing, day }, world) <= day
+      and had_its_sizes(case, limit.fact, day, world)
       and every former: World {
         if could_have_been(case, day, world, former) {
           not controls(case, requirement, at, View { stage: :proposed, day }, former)
             and kept_the_law(case, requirement, limit.fact, day, former)
         }
+      }
+  }
+}
+
+// Whether each measure that a fact is `sized by` already had its value, and the proposal adds
+// nothing.
+pub spec fn had_its_sizes(case: Proposal, fact: FactId, day: Int, world: [Int]) -> Bool {
+  declared = case.book.catalog.facts.get(fact) else return true
+  then = View { stage: :existing, day }
+  every size in declared.sized_by {
+    value_in(case, size, present(case), world) <= value_in(case, size, then, world)
+      and if case.book.catalog.facts.get(size)?.since is some(date) {
+        value_in(case, date, then, world) <= day
       }
   }
 }

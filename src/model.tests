@@ -205,6 +205,8 @@ fn Facts.first_day(self, rule: Rule, limit: Check) -> Int {
     named.push("lot")
   }
 
+  if subject(limit) == "use" and @town.is_use_sized { named.push("size") }
+
   var first = @since(subject(limit)) else @get(:built)
   for day in named.filter_map(fact => @since(fact)) { first = max(first, day) }
   first
