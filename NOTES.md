@@ -10,8 +10,6 @@
   so the ticket could mean that it's known on every day. But then, under `height <= 50 when use_began
   >= 1980-01-01`, a use of 2020 would make a building lawful in 1989, against rule 8. So the program
   takes it as unknown until that date, like its fact. `built` is known on every day.
-- **Should a `sized by` fact add its `since` date?** A shop of 1950, banned in 1960 and enlarged in
-  2020, is protected at its new size, even if the proposal gives the date of that enlargement.
 - **Should a parcel's past be a missing fact?** With no `was` line, it has always been in today's
   district and overlays. So in a district whose rules begin in 2000, anything older is protected,
   whatever its earlier district forbade. The program could ask for the earlier district.

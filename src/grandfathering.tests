@@ -490,3 +490,20 @@ test "a banned shop that was enlarged after the ban has no rights" {
   expect old_shop("enlarged = 1959-12-31") == shop_stays
   expect old_shop("") == "undetermined (enlarged): §2 grandfathered by §9, §2 violated"
 }
+
+test "each size of a use adds its date, and one without `since` adds none" {
+  seats = "building seats: count since reseated building use"
+  rules =
+    church_rules.replace("building use", seats).replace("by floor_area", "by floor_area, seats")
+  stated = "enlarged = 1950-01-01 existing.seats = 9 proposed.seats = 9 reseated = "
+  expect old_shop(stated + "1959-12-31", rules) == shop_stays
+  expect old_shop(stated + "1960-01-01", rules) == shop_fails
+
+  shop = church.replace("church", "shop").replace("enlarged = 1970-01-01", "")
+  undated = church_rules.replace("since enlarged", "")
+  expect permitted_use([("use_began", "1950-01-01")], undated, shop) == shop_stays
+}
+
+test "an enlargement costs no rights to a feature that isn't sized by it" {
+  expect max_height([("use_began", "1970-01-01"), ("enlarged", "2020-01-01")]) == height_stays
+}

@@ -1,6 +1,6 @@
 // The facts that could have brought a building under a provision, such as its use or its lot's
-// area. A proposal doesn't say what they were before their `since` dates, so no earlier day earns
-// rights.
+// area, or further into breach of it, such as a banned shop's size. A proposal doesn't say what
+// they were before their `since` dates, so no earlier day earns rights.
 import ./book { Provision, Requirement }
 import ./conditions { Test, is_named, is_tighter }
 import ./facts { FactId }
@@ -21,13 +21,15 @@ pub spec fn is_trigger(
   fact: FactId,
   world: [Int],
 ) -> Bool {
-  standard.percent_of() == fact or any position, provision in requirement.provisions {
-    is_named(fact, provision.condition)
-      and (position == at
-        or (position < at
-          and could_relieve(provision, standard, case.today())
-          and is_met(case, provision.area, present(case), world)))
-  }
+  standard.percent_of() == fact
+    or (case.book.catalog.facts.get(standard.fact) is some(feature) and feature.sized_by.has(fact))
+    or any position, provision in requirement.provisions {
+      is_named(fact, provision.condition)
+        and (position == at
+          or (position < at
+            and could_relieve(provision, standard, case.today())
+            and is_met(case, provision.area, present(case), world)))
+    }
 }
 
 // Whether every trigger already had its value on this day.
@@ -110,7 +112,9 @@ fn triggered_by(
     }
   }
 
-  if requirement.provisions[at].condition.names(fact) or standard.percent_of() == fact {
+  if requirement.provisions[at].condition.names(fact)
+      or standard.percent_of() == fact
+      or case.book.catalog.facts[standard.fact].sized_by.has(fact) {
     return :constant(true)
   }
 
