@@ -507,3 +507,35 @@ test "each size of a use adds its date, and one without `since` adds none" {
 test "an enlargement costs no rights to a feature that isn't sized by it" {
   expect max_height([("use_began", "1970-01-01"), ("enlarged", "2020-01-01")]) == height_stays
 }
+
+const old_uses = `rule "§2(a)" sets permitted_use: waived when use_began < 1950-01-01 `
+
+// A house of 1940. What its use and its size will be is left out.
+const house = """
+  parcel "7" as of 2027-01-06 district = R1
+  built = 1940-01-01 use_began = 1940-01-01 enlarged = 1940-01-01
+  existing.use = house existing.floor_area = 2000
+  existing.height = 30 proposed.height = unchanged
+
+  """
+
+fn converted(
+  use: Str,
+  rules: Str = church_rules + old_uses,
+  floor_area: Str = "unchanged",
+) -> Text {
+  permitted_use(
+    [("proposed.use", use), ("proposed.floor_area", floor_area)],
+    rules + amendment,
+    house,
+  )
+}
+
+const exempt = "compliant: §2(a) waived"
+
+test "a proposed new use doesn't take the old use's date" {
+  expect converted("shop") == shop_fails
+  expect converted(each("house", "unchanged")) == exempt
+  expect converted("church") == "compliant: §2 met"
+  expect converted("unknown") == "undetermined (proposed.use): §2(a) waived, §2 met, §2 violated"
+}
