@@ -4,9 +4,9 @@ part proofs/harms
 
 import ./book { Requirement }
 import ./compliance { complies }
-import ./conditions { Condition, Test, is_named }
+import ./conditions { Amount, Condition, Test, is_named }
 import ./facts { FactId }
-import ./logic/formula { World }
+import ./logic/formula { World, value_of }
 import ./logic/region { fits }
 import ./proposal { Proposal, Stage }
 import ./questions { View, controls, excess, is_applicable, is_met, is_true, present, value_in }
@@ -221,4 +221,29 @@ pub spec fn kept_the_law(
       }
     }
   }
+}
+
+// A use that's only proposed never counts as an old one. If the proposal changes a fact whose date
+// belongs only to the building, then every test of that date judges the proposed building as if it
+// began on the day of the review.
+pub proof fn no_proposed_use_is_old(case: Proposal, use: FactId, date: FactId, world: World) {
+  spec facts = case.book.catalog.facts
+
+  require facts.get(use)?.since == date, facts.get(date)?.is_past == true, date != case.book.built
+  require every fact in facts { fact.since != date or fact.scope is :building }
+  require value_of(world, case.variable(use, :proposed))
+    != value_of(world, case.variable(use, :existing))
+
+  claim every day: Int, cutoff: Day {
+    is_met(case, no_later_than(date, cutoff), View { stage: :proposed, day }, world)
+      == (case.today() <= cutoff)
+  }
+
+  claim every day: Int {
+    value_in(case, date, View { stage: :proposed, day }, world) == case.today()
+  }
+}
+
+pub spec fn no_later_than(date: FactId, cutoff: Day) -> Test {
+  Test { fact: date, limit: :at_most(Amount { value: cutoff }) }
 }

@@ -43,12 +43,21 @@ fn Facts.is_on_boundary(self, check: Check, building: Building) -> Bool {
   }
 }
 
+// A `since` date is today for a building that's new, or that differs in a fact with that date.
+fn Facts.began(self, date: Slot, building: Building) -> Int {
+  is_new = @town.is_vacant
+    or (@town.date_of("size") == date and building.size != @existing().size)
+    or (@town.date_of("use") == date and building.use != @existing().use)
+  if is_new and date is not :lot_created { today } else { @get(date) }
+}
+
 fn Facts.holds(self, condition: Condition?, building: Building, day: Int) -> Bool {
   match condition else return true {
     :meets(check) => @is_ok(check, building)
     :strictly(check) => @is_ok(check, building) and not @is_on_boundary(check, building)
     :is_in(layer) => @is_in(layer, day)
     :built_before(date) => (if @town.is_vacant { today } else { @get(:built) }) < date
+    :began_before(slot, date) => @began(slot, building) < date
     :opposite(inner) => not @holds(inner, building, day)
     :both(a, b) => @holds(a, building, day) and @holds(b, building, day)
     :either(a, b) => @holds(a, building, day) or @holds(b, building, day)
@@ -118,7 +127,7 @@ table subject(check: Check) -> Str {
 fn checks_in(condition: Condition) -> List<Check> {
   match condition {
     :meets(check) | :strictly(check) => [check]
-    :is_in(_) | :built_before(_) => []
+    :is_in(_) | :built_before(_) | :began_before(_, _) => []
     :opposite(inner) => checks_in(inner)
     :both(a, b) | :either(a, b) => checks_in(a) + checks_in(b)
   }
@@ -128,10 +137,15 @@ fn named_in(check: Check) -> List<Text> {
   if check is :share_at_most(_) | :share_at_least(_) { ["size", "lot"] } else { [subject(check)] }
 }
 
-// Whether a condition names a fact whose `since` date is after this day.
+// Whether a condition names a `since` date that's after this day, or a fact that has such a date.
 fn Facts.is_doubtful(self, condition: Condition?, day: Int) -> Bool {
-  named = checks_in(condition else return false).flat_map(check => named_in(check))
-  named.any(fact => (@since(fact) else day) > day)
+  match condition else return false {
+    :meets(check) | :strictly(check) => named_in(check).any(fact => (@since(fact) else day) > day)
+    :is_in(_) | :built_before(_) => false
+    :began_before(slot, _) => @get(slot) > day
+    :opposite(inner) => @is_doubtful(inner, day)
+    :both(a, b) | :either(a, b) => @is_doubtful(a, day) or @is_doubtful(b, day)
+  }
 }
 
 fn Facts.surely_held(self, condition: Condition?, day: Int) -> Bool {
@@ -180,15 +194,7 @@ fn is_as_tight(own: Check?, limit: Check) -> Bool {
   }
 }
 
-fn Facts.since(self, fact: Str) -> Int? {
-  slot: Slot = match fact {
-    "lot" => :lot_created
-    "use" => :use_began
-    else => :resized
-  }
-
-  if @town.dates.has(slot) { @get(slot) } else { none }
-}
+fn Facts.since(self, fact: Str) -> Int? { @town.date_of(fact).map(slot => @get(slot)) }
 
 // The first day that could earn rights against a rule.
 fn Facts.first_day(self, rule: Rule, limit: Check) -> Int {
@@ -443,4 +449,13 @@ test "they agree on 2,000 fixed towns that use the whole format, where each part
 
   expect bases.size == zoning.Basis.all.size
   expect second_reliefs >= 10 and past_overlays >= 10
+}
+
+test "they agree where conditions ask about `since` dates" (seed: u64) {
+  _ = compare(towns.converted_town(seed))
+}
+
+test "they agree on 1,500 fixed towns whose conditions ask about `since` dates" {
+  set_time_limit(120s)
+  for seed in 0..1500 { _ = compare(towns.converted_town(u64(seed))) }
 }

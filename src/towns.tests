@@ -36,6 +36,7 @@ pub type Condition =
   | strictly(Check)  // The same, but a bound is written with < or >.
   | is_in(Layer)
   | built_before(Int)
+  | began_before(Slot, Int)  // This is about one of the `since` dates.
   | opposite(Condition)
   | both(Condition, Condition)
   | either(Condition, Condition)
@@ -76,7 +77,8 @@ pub data Town {
   rules: List<Rule>,
   grants: List<Grant>,
   is_use_sized: Bool,
-  dates: List<Slot> = [],  // The `since` dates that its book declares.
+  dates: List<Slot> = [],    // The `since` dates that its book declares.
+  use_shares: Slot? = none,  // A date that the use has in place of its own.
 
   // The proposal, which is for parcel 0.
   ranges: List<(Int, Int)>,
@@ -255,6 +257,34 @@ pub fn tangled_town(seed: u64) -> Town {
   town
 }
 
+// A town whose conditions ask about `since` dates, which the use may share with another fact.
+pub fn converted_town(seed: u64) -> Town {
+  var town = dated_town(seed), rng = random.new(seed ^ 0x3333_3333)
+  if rng.below(2) == 0 {
+    town.dates.retain(slot => slot is not :use_began)
+    town.ranges[Int(Slot.use_began)] = (today, today)
+    town.use_shares = rng.choice(town.dates + [Slot.built])
+  }
+
+  dates = town.dates + [Slot.built]
+  for edit rule in town.rules {
+    if rng.below(2) == 0 { rule.when = random_age(edit rng, dates) }
+  }
+
+  for edit grant in town.grants {
+    if rng.below(2) == 0 { grant.provided = random_age(edit rng, dates) }
+  }
+
+  town
+}
+
+fn random_age(edit rng: random.Rng, dates: [Slot]) -> Condition {
+  slot = dates[rng.below(dates.size)]
+  day = 2 + rng.below(today)
+  is_old: Condition = if slot is :built { :built_before(day) } else { :began_before(slot, day) }
+  if rng.below(3) == 0 { :opposite(is_old) } else { is_old }
+}
+
 fn date(day: Int) -> Text { "2000-01-{day.zero_pad(2)}" }
 
 pub fn Check.written(self) -> Text {
@@ -277,6 +307,7 @@ fn Condition.written(self) -> Text {
     :is_in(layer) if layer.rank > 0 => "{layer.name} is yes"
     :is_in(layer) => layer.heading.replace("district", "district is")
     :built_before(day) => "built < {date(day)}"
+    :began_before(slot, day) => "{slot.label} < {date(day)}"
     :opposite(inner) => "not {inner.enclosed_if(inner is :both(_, _) | :either(_, _))}"
     :both(a, b) => "{a.enclosed_if(a is :either(_, _))} and {b.enclosed_if(b is :either(_, _))}"
     :either(a, b) => "{a.written()} or {b.written()}"
@@ -291,14 +322,23 @@ pub fn clause(keyword: Str, condition: Condition?) -> Text {
   condition.map(each => "{keyword} {each.written()}") else ""
 }
 
-fn Town.since(self, slot: Slot) -> Text {
-  if @dates.has(slot) { "since {slot.label}" } else { "" }
+// The `since` date of the lot, the size or the use, if it's declared with one.
+pub fn Town.date_of(self, fact: Str) -> Slot? {
+  own: Slot = match fact {
+    "lot" => :lot_created
+    "use" => @use_shares else :use_began
+    else => :resized
+  }
+
+  if own is :built or @dates.has(own) { own } else { none }
 }
+
+fn Town.since(self, fact: Str) -> Text { @date_of(fact).map(slot => "since {slot.label}") else "" }
 
 pub fn Town.rule_book(self) -> Text {
   var text = "districts c0, c1 overlays highest first: upper, lower grandfathering \"G\"\n"
-  text.add("parcel lot: number {@since(:lot_created)} building size: number {@since(:resized)}\n")
-  text.add("building use: one of c0, c1, c2 {@since(:use_began)}\n")
+  text.add("parcel lot: number {@since("lot")} building size: number {@since("size")}\n")
+  text.add("building use: one of c0, c1, c2 {@since("use")}\n")
   if @is_use_sized { text.add("sized by size\n") }
   for rule in @rules {
     verb = if rule.layer.rank == 0 {
