@@ -16,9 +16,6 @@
 - **Should a short gap in the law earn rights?** If a limit is `repealed` on 1989-12-31 and the next
   is `from` 1990-01-01, no rule holds for a day, and every older violation is protected. That's an
   easy slip, and such a book could be refused.
-- **Does a new use keep the old one's date in a condition?** Under `waived when use_began <
-  1950-01-01`, a house of 1940 may become a shop today. The date could be the day of the review
-  whenever its fact changes, as it is when there's no existing building.
 - **Should more hidden rules be refused?** One `when lot_area < 2000` never controls if a later line
   is `when lot_area < 4000`. The book is accepted, since the conditions aren't the same.
 - **Is a slow, exact answer acceptable when the district is missing?** README.md has the times. The
@@ -36,6 +33,7 @@
 7. An old building lends no rights to a use or a lot that brought it under a rule after that rule
    took effect.
 8. No rights rest on a use, lot or size that came only after the day that earns them.
+9. A use that's only proposed never counts as an old one.
 
 ## Other rules that a user would notice
 The owner has settled these three readings of the spec:

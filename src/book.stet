@@ -113,6 +113,11 @@ pub fn Book.is_building_date(self, date: FactId) -> Bool {
       and @catalog.facts.all(fact => fact.since != date or fact.scope is :building))
 }
 
+// Whether this date starts again when a proposal changes a fact that has it.
+pub fn Book.is_renewable(self, date: FactId) -> Bool {
+  date != @built and date < @catalog.facts.size and @is_building_date(date)
+}
+
 pub fn Period.includes(self, day: Int) -> Bool {
   // It's in force on its first day, and not on the day that it's repealed or expires.
   claim result == if @until is some(end) { @start <= day <= end - 1 } else { day >= @start }

@@ -6,12 +6,13 @@ import ./book { Provision, Requirement }
 import ./conditions { Test }
 import ./facts { FactId }
 import ./history { Feature, existing_on, was_lawful }
-import ./logic/formula { Formula, Link, World, both, holds, negation }
+import ./logic/formula { Formula, World, both, holds, negation }
 import ./logic/priority
 import ./logic/region { fits }
 import ./past { may_control }
 import ./proposal { Proposal, Stage }
-import ./questions { View, controls, is_met, present, value_in }
+import ./questions { View, controls, is_met, present, stated_date, value_in }
+import ./renewals
 import ./syntax { Day }
 import ./triggers { were_in_place }
 
@@ -41,7 +42,7 @@ pub spec fn predates(
   day: Int,
   world: [Int],
 ) -> Bool {
-  value_in(case, case.book.start_of(fact), present(case), world) <= day
+  stated_date(case, case.book.start_of(fact), world) <= day
     and not may_control(case, requirement, at, View { stage: :proposed, day }, world)
     and was_lawful(case, Feature { fact, requirement: requirement.name }, day, world)
 }
@@ -129,7 +130,7 @@ fn came_first(
     }
   }
 
-  was_there = questions.at_most(case, case.variable(case.book.start_of(fact), :proposed), day)
+  was_there = questions.at_most(case, case.variable(case.book.start_of(fact), :existing), day)
   in_control = past.could_control(case, requirement, at, View { stage: :proposed, day })
   was_free = both(was_there, negation(in_control))
   if was_free is :constant(false) { return was_free }
@@ -155,21 +156,36 @@ fn nonconforming(case: Proposal, requirement: Requirement, standard: Test) -> Fo
 }
 
 pub fn no_worse(case: Proposal, standard: Test) -> Formula {
-  claim every world: World { holds(result, world) == is_no_worse(case, standard, world) }
+  claim every world: World {
+    if fits(world, case.ranges) { holds(result, world) == is_no_worse(case, standard, world) }
+  }
 
-  no_larger = no_more(case, standard.fact, :proposed, :existing)
-  no_smaller = no_more(case, standard.fact, :existing, :proposed)
   no_further = match standard.limit {
-    :at_most(_) => no_larger
-    :at_least(_) => no_smaller
-    :one_of(_) | :none_of(_) => both(no_larger, no_smaller)
+    :at_most(_) => no_larger(case, standard.fact)
+    :at_least(_) => no_smaller(case, standard.fact)
+    :one_of(_) | :none_of(_) =>
+      both(no_larger(case, standard.fact), no_smaller(case, standard.fact))
   }
 
   sizes = case.book.catalog.facts[standard.fact].sized_by
-  both(no_further, formula.all_of(sizes.map(size => no_more(case, size, :proposed, :existing))))
+  both(no_further, formula.all_of(sizes.map(size => no_larger(case, size))))
 }
 
-fn no_more(case: Proposal, fact: FactId, lower: Stage, upper: Stage) -> Formula {
-  link = Link { left: case.variable(fact, lower), right: case.variable(fact, upper) }
-  if link.left == link.right { :constant(true) } else { :atom(:link(link)) }
+// A rule may limit a `since` date, which grows to the day of the review if it's renewed.
+fn no_larger(case: Proposal, fact: FactId) -> Formula {
+  before = case.variable(fact, :existing)
+  formula.choose(
+    renewals.renewal(case, fact),
+    negation(questions.at_most(case, before, case.today() - 1)),
+    formula.no_more(case.variable(fact, :proposed), before),
+  )
+}
+
+fn no_smaller(case: Proposal, fact: FactId) -> Formula {
+  before = case.variable(fact, :existing)
+  formula.choose(
+    renewals.renewal(case, fact),
+    questions.at_most(case, before, case.today()),
+    formula.no_more(before, case.variable(fact, :proposed)),
+  )
 }

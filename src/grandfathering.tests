@@ -526,7 +526,7 @@ fn converted(
 ) -> Text {
   permitted_use(
     [("proposed.use", use), ("proposed.floor_area", floor_area)],
-    rules + amendment,
+    "{rules} {amendment}",
     house,
   )
 }
@@ -538,4 +538,48 @@ test "a proposed new use doesn't take the old use's date" {
   expect converted(each("house", "unchanged")) == exempt
   expect converted("church") == "compliant: §2 met"
   expect converted("unknown") == "undetermined (proposed.use): §2(a) waived, §2 met, §2 violated"
+}
+
+test "a date starts again if any building fact that shares it changes" {
+  rules = church_rules.replace("since enlarged", "since use_began") + old_uses
+  stated = house.replace("enlarged = 1940-01-01", "").replace("= house", "= shop")
+  shop = stated + "proposed.use = shop proposed.floor_area = "
+  expect permitted_use([], rules, shop + "2000") == exempt
+  expect permitted_use([], rules, shop + each("1999", "2001")) == shop_fails
+
+  // Here the size has a date of its own.
+  expect converted("house", floor_area: "2001") == exempt
+}
+
+test "`built` never starts again, and nor does a date that a parcel fact shares" {
+  lot = "parcel lot: number since use_began building height"
+  expect converted("shop", church_rules.replace("building height", lot) + old_uses) == exempt
+
+  rules = (church_rules + old_uses).replace("use_began", "built")
+  stated = house.replace("use_began = 1940-01-01", "") + "proposed.use = shop"
+  expect permitted_use([], rules, stated) == exempt
+}
+
+test "a variance judges a proposed use as new" {
+  grant = `variance "V" for parcel "7" from 1970-01-01 relaxes "§2" to use is shop provided `
+  expect converted("shop", church_rules + grant + "use_began < 2027-01-06")
+    == "noncompliant: §2 variance_conditions_unmet by V"
+  expect converted("shop", church_rules + grant + "use_began >= 2027-01-06")
+    == "compliant: §2 within_variance by V"
+}
+
+test "a limit on a date judges a proposed use as new, and so as worse than an old one" {
+  rules = church_rules.replace("use is house, church", "use_began <= {each("1930", "1950")}-01-01")
+  expect converted("unchanged", rules).starts_with("compliant")
+  expect converted("shop", rules).starts_with("noncompliant")
+}
+
+test "grandfathering counts from the existing use's date, even if the use changes" {
+  changes = [("use_began", "1970-01-01"), ("proposed.use", "house")]
+  expect max_height(changes) == height_stays
+}
+
+test "the old use's date isn't asked for when the use changes" {
+  stated = house.replace("use_began = 1940-01-01", "") + "proposed.use = shop"
+  expect permitted_use([], church_rules + old_uses, stated).starts_with("noncompliant")
 }

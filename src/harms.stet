@@ -122,7 +122,7 @@ pub proof fn no_newer_fact_borrows_rights(
 
 pub spec fn is_as_new_as(case: Proposal, fact: FactId, day: Int, world: [Int]) -> Bool {
   date = case.book.catalog.facts.get(fact)?.since else return false
-  value_in(case, date, present(case), world) >= day
+  value_in(case, date, View { stage: :existing, day }, world) >= day
 }
 
 // No rights rest on a use, a lot or a size that came only after the day that earns them. If a

@@ -7,12 +7,11 @@ import ./logic/formula { Formula, World, both, holds, negation }
 import ./logic/priority
 import ./logic/region { fits }
 import ./proposal { Proposal }
-import ./questions { View, is_met, is_true, value_in }
+import ./questions { View, is_met, is_true, stated_date }
 
 pub spec fn is_known(case: Proposal, fact: FactId, day: Int, world: [Int]) -> Bool {
   date = case.book.known_from(fact) else return true
-  case.former_value(fact, day) is not none
-    or value_in(case, date, View { stage: :existing, day }, world) <= day
+  case.former_value(fact, day) is not none or stated_date(case, date, world) <= day
 }
 
 pub spec fn is_all_known(case: Proposal, condition: Condition, day: Int, world: [Int]) -> Bool {

@@ -7,6 +7,7 @@ import ./logic/formula { Formula, Link, Variable, World, both, holds, negation, 
 import ./logic/priority
 import ./logic/region { Value, fits }
 import ./proposal { Proposal, Stage }
+import ./renewals { is_renewed }
 
 // Which building is being asked about, and under the law of which day.
 pub data View { stage: Stage, day: Int }
@@ -16,7 +17,13 @@ const hundred_percent = 10_000
 pub fn present(case: Proposal) -> View { View { stage: :proposed, day: case.today() } }
 
 pub spec fn value_in(case: Proposal, fact: FactId, view: View, world: [Int]) -> Int {
+  if view.stage is :proposed and is_renewed(case, fact, world) { return case.today() }
   value_of(world, case.variable(fact, view.stage))
+}
+
+// A date as it's stated, which is the existing building's or the parcel's.
+pub spec fn stated_date(case: Proposal, date: FactId, world: [Int]) -> Int {
+  value_of(world, case.variable(date, :existing))
 }
 
 pub spec fn is_met(case: Proposal, test: Test, view: View, world: [Int]) -> Bool {
@@ -76,6 +83,18 @@ pub fn at_most(case: Proposal, variable: Variable, limit: Int) -> Formula {
   if range.low > limit { :constant(false) } else { :atom(:at_most(variable, limit)) }
 }
 
+fn is_up_to(case: Proposal, fact: FactId, limit: Int, view: View) -> Formula {
+  claim every world: World {
+    if fits(world, case.ranges) {
+      holds(result, world) == (value_in(case, fact, view, world) <= limit)
+    }
+  }
+
+  as_stated = at_most(case, case.variable(fact, view.stage), limit)
+  if view.stage is :existing { return as_stated }
+  formula.choose(renewals.renewal(case, fact), :constant(case.today() <= limit), as_stated)
+}
+
 fn is_among(case: Proposal, fact: FactId, choices: [Value], view: View) -> Formula {
   claim every world: World {
     if fits(world, case.ranges) {
@@ -86,34 +105,34 @@ fn is_among(case: Proposal, fact: FactId, choices: [Value], view: View) -> Formu
   }
 
   if case.former_value(fact, view.day) is some(former) { return :constant(choices.has(former)) }
-  variable = case.variable(fact, view.stage)
   formula.any_of(
     choices.map(
-      choice => both(at_most(case, variable, choice), negation(at_most(case, variable, choice - 1)))
+      choice => both(
+        is_up_to(case, fact, choice, view),
+        negation(is_up_to(case, fact, choice - 1, view)),
+      )
     )
   )
 }
 
-// Whether a variable is under an amount, or if this isn't strict, no more than it.
-fn is_under(
-  case: Proposal,
-  variable: Variable,
-  amount: Amount,
-  is_strict: Bool,
-  view: View,
-) -> Formula {
+// Whether a fact is under an amount, or if this isn't strict, no more than it.
+fn is_under(case: Proposal, fact: FactId, amount: Amount, is_strict: Bool, view: View) -> Formula {
   claim every world: World {
     if fits(world, case.ranges) {
       holds(result, world)
-        == (excess(case, value_of(world, variable), amount, view, world)
+        == (excess(case, value_in(case, fact, view, world), amount, view, world)
           < if is_strict { 0 } else { 1 })
     }
   }
 
   base = amount.base()
-    else return at_most(case, variable, if is_strict { amount.value - 1 } else { amount.value })
+    else return is_up_to(case, fact, if is_strict { amount.value - 1 } else { amount.value }, view)
+  if case.book.is_renewable(fact) or case.book.is_renewable(base) {
+    panic("a percentage compares two numbers")
+  }
+
   :atom(:link(Link {
-    left: variable,
+    left: case.variable(fact, view.stage),
     left_scale: hundred_percent,
     right: case.variable(base, view.stage),
     right_scale: amount.value,
@@ -126,10 +145,9 @@ pub fn meets(case: Proposal, test: Test, view: View) -> Formula {
     if fits(world, case.ranges) { holds(result, world) == is_met(case, test, view, world) }
   }
 
-  variable = case.variable(test.fact, view.stage)
   match test.limit {
-    :at_most(amount) => is_under(case, variable, amount, false, view)
-    :at_least(amount) => negation(is_under(case, variable, amount, true, view))
+    :at_most(amount) => is_under(case, test.fact, amount, false, view)
+    :at_least(amount) => negation(is_under(case, test.fact, amount, true, view))
     :one_of(choices) => is_among(case, test.fact, choices, view)
     :none_of(choices) => negation(is_among(case, test.fact, choices, view))
   }

@@ -7,7 +7,7 @@ import ./facts { FactId }
 import ./logic/formula { Formula, World, holds, negation }
 import ./logic/region { fits }
 import ./proposal { Proposal }
-import ./questions { is_met, present, value_in }
+import ./questions { is_met, present, stated_date }
 
 // A fact's `since` date, and when that fact is a trigger.
 pub data Trigger { since: FactId, when: Formula }
@@ -44,7 +44,7 @@ pub spec fn were_in_place(
   every fact: FactId {
     if case.book.catalog.facts.get(fact)?.since is some(since)
         and is_trigger(case, requirement, at, standard, fact, world) {
-      value_in(case, since, present(case), world) <= day
+      stated_date(case, since, world) <= day
     }
   }
 }
@@ -65,7 +65,7 @@ pub fn could_relieve(higher: Provision, standard: Test, day: Int) -> Bool {
 
 pub spec fn all_began(triggers: [Trigger], case: Proposal, day: Int, world: [Int]) -> Bool {
   every trigger in triggers {
-    if holds(trigger.when, world) { value_in(case, trigger.since, present(case), world) <= day }
+    if holds(trigger.when, world) { stated_date(case, trigger.since, world) <= day }
   }
 }
 
@@ -86,7 +86,7 @@ pub fn find(case: Proposal, requirement: Requirement, at: Size, standard: Test) 
           if done < id
               and case.book.catalog.facts[done].since is some(since)
               and is_trigger(case, requirement, at, standard, done, world) {
-            value_in(case, since, present(case), world) <= day
+            stated_date(case, since, world) <= day
           }
         }
       }
@@ -139,7 +139,7 @@ pub fn in_place(triggers: [Trigger], case: Proposal, day: Int) -> Formula {
   formula.all_of(
     triggers.map(
       trigger => formula.either(
-        questions.at_most(case, case.variable(trigger.since, :proposed), day),
+        questions.at_most(case, case.variable(trigger.since, :existing), day),
         negation(trigger.when),
       )
     )

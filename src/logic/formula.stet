@@ -62,6 +62,14 @@ pub fn Link.opposite(self) -> Link {
   }
 }
 
+pub fn no_more(left: Variable, right: Variable) -> Formula {
+  claim every world: World {
+    holds(result, world) == (value_of(world, left) <= value_of(world, right))
+  }
+
+  if left == right { :constant(true) } else { :atom(:link(Link { left, right })) }
+}
+
 // Constants are folded away, so that rules which the known facts rule out cost nothing later.
 pub fn choose(condition: Formula, then: Formula, otherwise: Formula) -> Formula {
   claim every world: World {
