@@ -583,3 +583,17 @@ test "the old use's date isn't asked for when the use changes" {
   stated = house.replace("use_began = 1940-01-01", "") + "proposed.use = shop"
   expect permitted_use([], church_rules + old_uses, stated).starts_with("noncompliant")
 }
+
+fn repealed_on(day: Str) -> Text {
+  rules = church_rules.replace("height <= 35", "height <= 35 repealed {day}") + amendment
+  max_height([("existing.use", "house"), ("use_began", "1970-01-01")], rules)
+}
+
+test "a slip of one day is refused, and a longer gap in the law earns rights" {
+  expect repealed_on("1990-01-01") == height_fails
+  expect repealed_on("1989-12-30") == height_stays
+  expect repealed_on("1989-12-31") fails zoning.Mistake {
+    message: `"§1" is repealed one day before "§3" takes effect, and a rule isn't in force on the day that it's repealed`,
+    ..,
+  }
+}
