@@ -339,8 +339,27 @@ fn mean_the_same(a: Condition?, b: Condition?, town: Town) -> Bool {
   })
 }
 
+// A book with a gap of one day is refused, by a message that names one, or for some other fault.
+fn check_slips(town: Town) {
+  slips = town.rules.flat_map(
+    ended => town.rules
+      .filter(next => towns.is_slip(ended, next))
+      .map(next => "\"R{ended.id}\" is repealed one day before \"R{next.id}\"")
+  )
+  if slips.is_empty() { return }
+  _ = zoning.read_rules(town.rule_book()) catch e {
+    expect slips.any(slip => e.message.starts_with(slip))
+      or should_refuse(town, (a, b) => mean_the_same(a, b, town))
+    return
+  }
+
+  expect slips == []
+}
+
 // Returns the library's report, or none if the random rules were rightly refused.
-fn compare(town: Town) -> zoning.Report? {
+fn compare(drawn: Town) -> zoning.Report? {
+  check_slips(drawn)
+  town = drawn.without_slips()
   rules = zoning.read_rules(town.rule_book()) catch e {
     expect e.message.contains("can never control") or e.message.contains("can't be replaced")
     expect should_refuse(town, (a, b) => mean_the_same(a, b, town))
@@ -418,7 +437,8 @@ test "they agree on 2,000 fixed towns with dates, in which each date is sometime
 }
 
 fn report_on(town: Town) -> zoning.Report {
-  zoning.evaluate(zoning.read_proposal(zoning.read_rules(town.rule_book()), town.proposal()))
+  rules = zoning.read_rules(town.without_slips().rule_book())
+  zoning.evaluate(zoning.read_proposal(rules, town.proposal()))
 }
 
 fn verdicts(report: zoning.Report) -> List<zoning.Verdict> {

@@ -119,7 +119,7 @@ test "the text says all that the report does, and no more, on 4,000 random towns
   set_time_limit(120s)
   var most_findings = 0, most_rulings = 0, conflicts = 0
   for seed in 0..4000 {
-    random = towns.tangled_town(u64(seed))
+    random = towns.tangled_town(u64(seed)).without_slips()
     rules = zoning.read_rules(random.rule_book()) catch _ { continue }
     report = evaluate(zoning.read_proposal(rules, random.proposal()))
     text = "{report}"

@@ -285,6 +285,26 @@ fn random_age(edit rng: random.Rng, dates: [Slot]) -> Condition {
   if rng.below(3) == 0 { :opposite(is_old) } else { is_old }
 }
 
+// Whether one rule is repealed the day before another of its topic starts, somewhere that both
+// cover.
+pub fn is_slip(ended: Rule, next: Rule) -> Bool {
+  layers = [ended.layer, next.layer]
+  ended.topic == next.topic
+    and next.start - ended.end == 1
+    and (ended.layer == next.layer
+      or (layers.has(Layer.both) and layers.all(layer => layer.rank == 0)))
+}
+
+// The town as its clerk meant it, with each gap of one day closed.
+pub fn Town.without_slips(self) -> Town {
+  var town = self
+  for edit rule in town.rules {
+    while @rules.any(next => is_slip(rule, next)) { rule.end += 1 }
+  }
+
+  town
+}
+
 fn date(day: Int) -> Text { "2000-01-{day.zero_pad(2)}" }
 
 pub fn Check.written(self) -> Text {
