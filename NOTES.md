@@ -13,9 +13,6 @@
 - **Should a parcel's past be a missing fact?** With no `was` line, it has always been in today's
   district and overlays. So in a district whose rules begin in 2000, anything older is protected,
   whatever its earlier district forbade. The program could ask for the earlier district.
-- **Should a short gap in the law earn rights?** If a limit is `repealed` on 1989-12-31 and the next
-  is `from` 1990-01-01, no rule holds for a day, and every older violation is protected. That's an
-  easy slip, and such a book could be refused.
 - **Should more hidden rules be refused?** One `when lot_area < 2000` never controls if a later line
   is `when lot_area < 4000`. The book is accepted, since the conditions aren't the same.
 - **Is a slow, exact answer acceptable when the district is missing?** README.md has the times. The
@@ -79,6 +76,8 @@ The rest:
   layer has. So is a rule that's hidden by a later line of the same date, which covers its districts,
   lasts at least as long, and has no condition or the same one. So is a variance whose limit is on
   another fact, or the other side, than its provision's.
+- A gap of one day is refused whatever the two rules' conditions are, and even if a third rule is in
+  force on that day.
 - A value with more than two decimal places is refused, and never rounded.
 - A file is refused if a comment's line ends with anything but LF or CR LF, such as a lone CR, and
   more text follows before the next LF.

@@ -285,6 +285,7 @@ fn ranked_provisions(input: Scanner, rules: [Rule], overlays: [FactId]) -> List<
   ranked = rules.sorted_by(rule => ranking.sort_key(rule.provision, overlays))
   check_verbs(input, ranked)
   check_none_is_hidden(input, ranked)
+  check_no_day_is_skipped(input, rules)
   ranked.map(rule => rule.provision)
 }
 
@@ -324,4 +325,28 @@ fn hides(later: Provision, earlier: Provision) -> Bool {
     and later.area.limit is :one_of(wide)
     and earlier.area.limit is :one_of(narrow)
     and narrow.all(value => wide.has(value))
+}
+
+// A clerk who takes `repealed` for a rule's last day leaves a day with no law, on which every older
+// violation would be lawful.
+fn check_no_day_is_skipped(input: Scanner, rules: [Rule]) {
+  for rule in rules {
+    until = rule.provision.period.until else continue
+    next = rules.first_where(
+      other => other.provision.period.start == until + 1
+        and overlap(other.provision.area, rule.provision.area)
+    ) else continue
+    fail input.error_at(
+      rule.citation.at,
+      "\"{rule.citation.text}\" is repealed one day before \"{next.citation.text}\" takes effect, and a rule isn't in force on the day that it's repealed",
+    )
+  }
+}
+
+// Whether two areas are the same overlay, or share a district.
+fn overlap(a: Test, b: Test) -> Bool {
+  a.fact == b.fact
+    and a.limit is :one_of(first)
+    and b.limit is :one_of(second)
+    and first.any(value => second.has(value))
 }

@@ -149,3 +149,35 @@ test "a book has to cite its grandfather clause, once" {
     ..,
   }
 }
+
+// Whether a book is refused because "a" ends the day before "b" starts.
+fn skips_a_day(first: Str, second: Str, between: Str = "") -> Bool {
+  message = refusal(
+    `district R1, R2 from 1950-01-01 rule "base" sets tall: height <= 99 `
+      + "{first} from 1960-01-01 rule \"a\" {verb(first)} tall: waived repealed 1989-12-31 {between} "
+      + "{second} from 1990-01-01 rule \"b\" {verb(second)} tall: waived when corner is yes"
+  )
+  expect message == "accepted" or message.starts_with(`"a" is repealed one day before "b" takes`)
+  message != "accepted"
+}
+
+fn verb(heading: Str) -> Str {
+  if heading.starts_with("overlay") { "replaces" } else { "sets" }
+}
+
+test "a gap of one day is refused in the same overlay or a shared district, and nowhere else" {
+  expect skips_a_day("overlay flood", "overlay flood")
+  expect skips_a_day(each("district R2", "district R1, R2"), each("district R2", "district R2, R1"))
+  expect not skips_a_day("district R2", each("district R1", "overlay flood"))
+  expect not skips_a_day("overlay flood", each("district R2", "overlay historic"))
+}
+
+test "a gap of one day is refused even if a third rule fills it, but not between requirements" {
+  filler = `district R1 from 1989-12-31 rule "c" sets tall: height <= 40`
+  expect skips_a_day("district R1", "district R1", between: filler)
+  expect refusal("""
+    district R1 from 1960-01-01 rule "a" sets tall: waived repealed 1989-12-31
+    district R1 from 1990-01-01 rule "b" sets low: waived
+    """)
+    == "accepted"
+}
