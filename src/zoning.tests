@@ -252,3 +252,19 @@ test "a vacant lot keeps its own date, even if the building's facts share it" {
   expect judged(rules, "lot = 4000").missing_facts == ["platted"]
   expect judged(rules, "lot = 4000 platted = 1950-01-01").verdict == :compliant
 }
+
+test "`state_former` can't be made to ignore its date" {
+  rules = """
+    districts R1, C1 grandfathering "§9" building height: number
+    district R1 from 1960-01-01 rule "§1" sets tall: height <= 35
+    """
+  stated = "district = R1 built = 1970-01-01 existing.height = 45 proposed.height = unchanged"
+  var case = read_proposal(read_rules(rules), "parcel \"7\" as of 2027-01-06 {stated}")
+  report = evaluate(case)
+  date = time.Date.of(1995, 1, 1) else panic("a date")
+  expect case.state_former("district", "C1 before 1965-01-01 #", before: date) fails Mistake { .. }
+  expect evaluate(case) == report and report.verdict == :noncompliant
+
+  case.state_former("district", "C1", before: date)
+  expect evaluate(case).verdict == :compliant
+}
