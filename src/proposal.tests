@@ -146,3 +146,30 @@ test "every call refuses a name that isn't an overlay's, and changes nothing" (o
   expect proposal.call(each(Call.all), name) fails scan.ParseError { .. }
   expect proposal == stating("historic = yes")
 }
+
+table Piece  | written: Str {
+  choice     | "R2"
+  space      | " "
+  line_end   | "\n"
+  comment    | "#"
+  other_date | " before 1965-01-01"
+  comma      | ","
+  mark       | "\u{feff}"
+}
+
+test "a former value is just a choice, or else it's refused and changes nothing" (
+  pieces: List<Piece>,
+  other: Text,
+) {
+  after = pieces.map(piece => piece.written).join("")
+  value = each("R2{after}", "{after}R2", after, other)
+  date = time.Date.of(1995, 1, 1) else panic("a date")
+  var proposal = stating("")
+  if value == "R1" or value == "R2" {
+    proposal.state_former("district", value, before: date)
+    expect proposal == stating("district was {value} before 1995-01-01")
+  } else {
+    expect proposal.state_former("district", value, before: date) fails scan.ParseError { .. }
+    expect proposal == stating("")
+  }
+}
