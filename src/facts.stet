@@ -153,6 +153,10 @@ pub fn read_choices(edit input: Scanner) -> Kind {
 
 pub fn Fact.read_value(self, edit input: Scanner) -> Value {
   word = syntax.word(edit input, "a value for `{@name}`")
+  @parse_value(input, word)
+}
+
+pub fn Fact.parse_value(self, input: Scanner, word: Word) -> Value {
   if @kind.parse(word.text) is some(value) and 0 <= value <= @kind.range().high { return value }
   fail input.error_at(word.at, "`{@name}` must be {@kind.description()}")
 }

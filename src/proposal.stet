@@ -155,14 +155,14 @@ pub fn Proposal.state(edit self, name: Str, value: Str) {
   @record(fact, stage, statement)
 }
 
-// States what the parcel's district, or another of its choices, was before a date.
+// States what the parcel's district, or another of its choices, was before a date. The value has to
+// be just one of the fact's choices. If this fails, the proposal is as it was.
 pub fn Proposal.state_former(edit self, name: Str, value: Str, before: time.Date) {
-  line = "{value} before {before}"
-  var input = syntax.scanner(line)
+  input = scan.new(value)
   (fact, _) = @resolve(input, Word { text: name, at: 0 })
-  former = @read_former(edit input, fact)
-  input.expect_end()
-  @record_former(former)
+  @check_can_have_past(input, fact)
+  choice = @book.catalog.facts[fact].parse_value(input, Word { text: value, at: 0 })
+  @record_former(@new_former(input, 0, fact, choice, before))
 }
 
 // States that the parcel is in none of the overlays, whatever was stated before, except that those
@@ -266,15 +266,32 @@ fn Proposal.read_former(self, edit input: Scanner, id: FactId) -> Former {
     result.fact == id and result.period.start == 0 and result.period.until is not none
   }
 
+  @check_can_have_past(input, id)
+  value = @book.catalog.facts[id].read_value(edit input)
+  syntax.need(edit input, "before")
+  at = syntax.next_offset(edit input)
+  before = syntax.date(edit input)
+  @new_former(input, at, id, value, before)
+}
+
+fn Proposal.check_can_have_past(self, input: Scanner, id: FactId) {
   fact = @book.catalog.facts[id]
   if fact.scope is not :parcel or fact.kind is not :choice(_) {
     fail input.error("`was` is for a choice about the parcel, such as its district or an overlay")
   }
+}
 
-  value = fact.read_value(edit input)
-  syntax.need(edit input, "before")
-  at = syntax.next_offset(edit input)
-  until = syntax.day_of(syntax.date(edit input))
+// `at` is where to report a mistake in the date.
+fn Proposal.new_former(
+  self,
+  input: Scanner,
+  at: Size,
+  id: FactId,
+  value: Value,
+  before: time.Date,
+) -> Former {
+  fact = @book.catalog.facts[id]
+  until = syntax.day_of(before)
   if until > @today() {
     fail input.error_at(at, "this can't be after the day of the review")
   }
