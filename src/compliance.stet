@@ -3,6 +3,7 @@ part proofs/compliance
 
 import ./book { Requirement, Variance }
 import ./conditions
+import ./facts
 import ./grandfathering { has_rights, is_no_worse }
 import ./history
 import ./logic/answer { Answer, is_pair }
@@ -10,6 +11,7 @@ import ./logic/formula { Formula, Variable, World, holds }
 import ./logic/priority
 import ./logic/region { Range, fits }
 import ./logic/search { all_hold }
+import ./past
 import ./proposal { Proposal }
 import ./questions { controls, is_met, present }
 import ./reasons { is_reason }
@@ -92,6 +94,7 @@ pub fn supposing(case: Proposal, requirement: Requirement, at: Size) -> Proposal
   area = requirement.provisions[at].area
   :one_of([only]) = area.limit else return case
   if case.former_value(area.fact, case.today()) is not none { return case }
+  if case.book.is_renewable(area.fact) { return case }
   range = Range { low: only, high: only }
   narrowed = case.with_range(case.variable(area.fact, :proposed), range)
   prove every world: World {

@@ -6,8 +6,11 @@ import ./book { Requirement }
 import ./compliance { complies }
 import ./conditions { Amount, Condition, Test, is_named }
 import ./facts { FactId }
+import ./grandfathering
+import ./history
 import ./logic/formula { World, value_of }
 import ./logic/region { fits }
+import ./past
 import ./proposal { Proposal, Stage }
 import ./questions { View, controls, excess, is_applicable, is_met, is_true, present, value_in }
 import ./ranking
@@ -154,6 +157,24 @@ pub proof fn no_rights_rest_on_newer_facts(
             and kept_the_law(case, requirement, limit.fact, day, former)
         }
       }
+  }
+
+  prove grandfathering.has_rights(case, requirement, at, limit, world)
+  prove every day: Int {
+    if triggers.were_in_place(case, requirement, at, limit, day, world) {
+      had_its_sizes(case, limit.fact, day, world)
+    }
+  }
+
+  prove every day: Int, former: World {
+    if grandfathering.predates(case, requirement, at, limit.fact, day, world)
+        and could_have_been(case, day, world, former) {
+      not controls(case, requirement, at, View { stage: :proposed, day }, former)
+        and kept_the_law(case, requirement, limit.fact, day, former)
+    }
+  } by {
+    doubt_covers_every_past(case, requirement, View { stage: :proposed, day }, world, former)
+    lawful_in_every_past(case, requirement, limit.fact, day, world, former)
   }
 }
 

@@ -192,6 +192,7 @@ pub fn is_elsewhere(case: Proposal, provision: Provision) -> Bool {
   variable = case.variable(fact, :existing)
   range = case.ranges.get(variable) else return false
   variable == case.variable(fact, :proposed)
+    and not case.book.is_renewable(fact)
     and places.all(place => not range.low <= place <= range.high)
     and case.formers.all(former => former.fact != fact or not places.has(former.value))
 }

@@ -15,6 +15,10 @@ pub proof fn ranges_are_not_law(
       == is_reason(basis, variance, b, requirement, at, world)
   }
 
+  prove every fact: facts.FactId, view: questions.View {
+    questions.value_in(a, fact, view, world) == questions.value_in(b, fact, view, world)
+  }
+
   prove every test: conditions.Test, view: questions.View {
     is_met(a, test, view, world) == is_met(b, test, view, world)
   }
@@ -27,6 +31,15 @@ pub proof fn ranges_are_not_law(
 
   prove every each: Requirement, position: Int, view: questions.View {
     controls(a, each, position, view, world) == controls(b, each, position, view, world)
+  }
+
+  prove every condition: conditions.Condition, day: Int {
+    past.is_all_known(a, condition, day, world) == past.is_all_known(b, condition, day, world)
+  }
+
+  prove every each: Requirement, position: Int, view: questions.View {
+    past.may_control(a, each, position, view, world)
+      == past.may_control(b, each, position, view, world)
   }
 
   prove every provision: book.Provision, day: Int {

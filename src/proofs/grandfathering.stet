@@ -1,4 +1,5 @@
-// Why it's enough to try the last day of each stretch in which the law stood still.
+// Why it's enough to try the last day of each stretch in which the law stood still. A later
+// day of a stretch is as good as an earlier one, since no less is known about it.
 part of grandfathering
 
 proof fn last_days_suffice(
@@ -26,13 +27,13 @@ proof fn last_days_suffice(
   decreases case.today() - day
 
   if not days.has(day) {
-    same_control(case, requirement, :proposed, day, day + 1, world)
-    same_lawfulness(case, feature, requirement, day, day + 1, world)
+    no_more_doubt(case, requirement, :proposed, day, day + 1, world)
+    still_lawful(case, feature, requirement, day, day + 1, world)
     last_days_suffice(case, requirement, at, fact, days, day + 1, world)
   }
 }
 
-proof fn same_lawfulness(
+proof fn still_lawful(
   case: Proposal,
   feature: Feature,
   own: Requirement,
@@ -40,12 +41,15 @@ proof fn same_lawfulness(
   b: Int,
   world: [Int],
 ) {
-  require fits(world, case.ranges)
+  require fits(world, case.ranges), a <= b
   require history.is_same_law(case, feature, own, a, b), was_lawful(case, feature, a, world)
   claim was_lawful(case, feature, b, world)
 
+  still_known(case, a, b, world)
   prove every provision: Provision {
-    history.was_allowed(case, provision, a, world) == history.was_allowed(case, provision, b, world)
+    if history.was_allowed(case, provision, a, world) {
+      history.was_allowed(case, provision, b, world)
+    }
   } by {
     prove every variance in case.variances {
       questions.is_true(case, variance.condition, existing_on(a), world)
@@ -58,11 +62,11 @@ proof fn same_lawfulness(
   prove every requirement in case.book.requirements {
     history.was_lawful_under(case, feature, requirement, b, world)
   } by {
-    if feature.concerns(requirement) { same_control(case, requirement, :existing, a, b, world) }
+    if feature.concerns(requirement) { no_more_doubt(case, requirement, :existing, a, b, world) }
   }
 }
 
-proof fn same_control(
+proof fn no_more_doubt(
   case: Proposal,
   requirement: Requirement,
   stage: Stage,
@@ -70,18 +74,29 @@ proof fn same_control(
   b: Int,
   world: [Int],
 ) {
-  require fits(world, case.ranges)
+  require fits(world, case.ranges), a <= b
   require history.is_steady(case, requirement, a, b), history.is_same_parcel(case, a, b)
   claim every at: Int {
-    controls(case, requirement, at, View { stage, day: a }, world)
-      == controls(case, requirement, at, View { stage, day: b }, world)
+    if may_control(case, requirement, at, View { stage, day: b }, world) {
+      may_control(case, requirement, at, View { stage, day: a }, world)
+    }
   }
 
+  still_known(case, a, b, world)
   prove every provision in requirement.provisions {
-    questions.is_applicable(case, provision, View { stage, day: a }, world)
-      == questions.is_applicable(case, provision, View { stage, day: b }, world)
+    (not past.may_apply(case, provision, View { stage, day: b }, world)
+        or past.may_apply(case, provision, View { stage, day: a }, world))
+      and (not past.must_apply(case, provision, View { stage, day: a }, world)
+        or past.must_apply(case, provision, View { stage, day: b }, world))
   } by {
     same_truth(case, provision.condition, stage, a, b, world)
+  }
+}
+
+proof fn still_known(case: Proposal, a: Int, b: Int, world: [Int]) {
+  require history.is_same_parcel(case, a, b), a <= b
+  claim every condition: conditions.Condition {
+    if past.is_all_known(case, condition, a, world) { past.is_all_known(case, condition, b, world) }
   }
 }
 

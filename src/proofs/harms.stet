@@ -1,4 +1,5 @@
-// Why only a change in a trigger, or in the feature itself, can have put a building in breach.
+// Why only a change in a trigger, or in the feature itself, can have put a building in breach, and
+// why what's unknown on a past day can't have changed whether it was lawful.
 part of harms
 
 proof fn same_triggers_same_breach(
@@ -30,7 +31,7 @@ proof fn same_triggers_same_breach(
     }
   }
 
-  same_truth(case, requirement.provisions[at].condition, world, former)
+  same_truth(case, requirement.provisions[at].condition, now, world, former)
   prove is_applicable(case, requirement.provisions[at], now, former)
   prove not is_met(case, limit, now, former)
   prove every other, provision in requirement.provisions {
@@ -42,17 +43,84 @@ proof fn same_triggers_same_breach(
       is_named(fact, provision.condition)
         and not is_trigger(case, requirement, at, limit, fact, world)
     }) {
-      same_truth(case, provision.condition, world, former)
+      same_truth(case, provision.condition, now, world, former)
     }
   }
 }
 
-proof fn same_truth(case: Proposal, condition: Condition, a: [Int], b: [Int]) {
+proof fn same_truth(case: Proposal, condition: Condition, view: View, a: [Int], b: [Int]) {
   require every fact: FactId {
     if is_named(fact, condition) {
-      value_in(case, fact, present(case), a) == value_in(case, fact, present(case), b)
+      value_in(case, fact, view, a) == value_in(case, fact, view, b)
     }
   }
 
-  claim is_true(case, condition, present(case), a) == is_true(case, condition, present(case), b)
+  claim is_true(case, condition, view, a) == is_true(case, condition, view, b)
+}
+
+proof fn doubt_covers_every_past(
+  case: Proposal,
+  requirement: Requirement,
+  view: View,
+  world: [Int],
+  former: [Int],
+) {
+  require could_have_been(case, view.day, world, former), case.book.requirements.has(requirement)
+  claim every at: Int {
+    if controls(case, requirement, at, view, former) {
+      past.may_control(case, requirement, at, view, world)
+    }
+  }
+
+  known_is_settled(case, view, world, former)
+}
+
+proof fn known_is_settled(case: Proposal, view: View, world: [Int], former: [Int]) {
+  require could_have_been(case, view.day, world, former)
+  claim every condition: Condition {
+    if past.is_all_known(case, condition, view.day, world) {
+      is_true(case, condition, view, former) == is_true(case, condition, view, world)
+    }
+  } by {
+    if past.is_all_known(case, condition, view.day, world) {
+      same_truth(case, condition, view, former, world)
+    }
+  }
+
+  prove every fact: FactId {
+    if past.is_known(case, fact, view.day, world) { not came_after(case, fact, view.day, world) }
+  }
+}
+
+proof fn lawful_in_every_past(
+  case: Proposal,
+  own: Requirement,
+  fact: FactId,
+  day: Int,
+  world: [Int],
+  former: [Int],
+) {
+  spec then = View { stage: :existing, day }
+
+  require could_have_been(case, day, world, former)
+  require history.was_lawful(case, history.Feature { fact, requirement: own.name }, day, world)
+
+  claim kept_the_law(case, own, fact, day, former)
+
+  known_is_settled(case, then, world, former)
+  prove every limit: Test {
+    if past.is_all_known(case, :test(limit), day, world) {
+      is_met(case, limit, then, former) == is_met(case, limit, then, world)
+    }
+  }
+
+  prove every requirement in case.book.requirements {
+    every at: Int {
+      if controls(case, requirement, at, then, former) {
+        past.may_control(case, requirement, at, then, world)
+      }
+    }
+  } by {
+    doubt_covers_every_past(case, requirement, then, world, former)
+  }
 }
