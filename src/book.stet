@@ -102,6 +102,14 @@ pub fn Book.start_of(self, fact: FactId) -> FactId {
 // The date before which a fact isn't known, if there is one. A `since` date tells of the value that
 // began then, so it isn't known any earlier than that value is.
 pub fn Book.known_from(self, fact: FactId) -> FactId? {
+  claim if @catalog.facts.get(fact) is some(named) {
+    if named.since is not none {
+      result == named.since
+    } else if not named.is_past or fact == @built {
+      result is none
+    }
+  }
+
   declared = try @catalog.facts.get(fact)
   declared.since else if declared.is_past and fact != @built { fact } else { none }
 }
@@ -115,6 +123,13 @@ pub fn Book.is_building_date(self, date: FactId) -> Bool {
 
 // Whether this date starts again when a proposal changes a fact that has it.
 pub fn Book.is_renewable(self, date: FactId) -> Bool {
+  // `built` never does, and nor does a date that a parcel fact shares, or anything but a `since`
+  // date.
+  claim if result { date != @built and @catalog.facts.get(date)?.is_past == true }
+  claim every fact in @catalog.facts {
+    if fact.since == date and fact.scope is :parcel { not result }
+  }
+
   date != @built and date < @catalog.facts.size and @is_building_date(date)
 }
 
