@@ -44,3 +44,15 @@ bar="built = 1900-01-01 $unchanged existing.use = bar proposed.use = unchanged"
 check "$bar lot_created = 1900-01-01 use_began = 1900-01-01" compliant
 check "$bar use_began = 2020-01-01 o0 = yes existing.m1 = 61" noncompliant
 check "" 'undetermined, missing built, o0, .*, lot, lot_created, .*, use_began'
+
+# The use is sized too, one exception asks when it began, and only a bar could once exceed m2.
+sed 's/^building m3: number/& since enlarged/; s/since use_began/& sized by m3/' town > sized
+echo 'district d7 from 1907-01-01 rule "bars" sets r2: m2 <= 90 when use is bar
+  district d7 from 1997-01-01 rule "old" sets r4: waived when use_began < 1950-01-01
+  rule "uses" sets uses: use is house' >> sized
+mv sized town
+bar="$unchanged existing.use = bar proposed.use = unchanged lot_created = 1900-01-01"
+check "$bar built = 1900-01-01 use_began = 1900-01-01 enlarged = 1900-01-01" compliant
+check "$bar built = 1900-01-01 use_began = 1900-01-01 enlarged = 2020-01-01" noncompliant
+check "$bar built = 1910-01-01 use_began = 1990-01-01 existing.m2 = 80" noncompliant
+check "" 'undetermined, missing built, o0, .*, enlarged, .*, use_began'
