@@ -1,39 +1,33 @@
 # Notes
 
 ## Open questions about the spec
-- **Should an exception that was repealed after a use began still add that use's date?** Say that
-  houses were exempt from a rule of 1990 until 2000, and a house of 1940 became a bar in 1995. The
-  owner's rule counts only provisions in force on the day of the review, so the bar fails a review
-  in 1999 and is protected in one from 2000 on. The program follows that, and so reads rule 7 as
-  being about the law on the day of the review.
 - **Is a `since` date itself known before that date?** It isn't declared with a `since` of its own,
   so the ticket could mean that it's known on every day. But then, under `height <= 50 when use_began
   >= 1980-01-01`, a use of 2020 would make a building lawful in 1989, against rule 8. So the program
   takes it as unknown until that date, like its fact. `built` is known on every day.
-- **Should a parcel's past be a missing fact?** With no `was` line, it has always been in today's
-  district and overlays. So in a district whose rules begin in 2000, anything older is protected,
-  whatever its earlier district forbade. The program could ask for the earlier district.
-- **Should more hidden rules be refused?** One `when lot_area < 2000` never controls if a later line
-  is `when lot_area < 4000`. The book is accepted, since the conditions aren't the same.
-- **Is a slow, exact answer acceptable when the district is missing?** README.md has the times. The
-  alternative is a time limit, with an exit code of its own.
+- **Should a condition that names a `since` date add that date to grandfathering?** Under `parking >=
+  10 when use_began >= 1990-01-01`, a rule of 1990, a house of 1940 that became a bar in 2020 is
+  protected. It wouldn't be under `when use is bar`. That follows the owner's list of dates, which
+  has only the dates of the facts that are named, but strains rule 7. The list could take in the dates
+  that are named too.
 
 ## Rules that must always hold
 1. A proposal or a requirement is compliant only if it passes whatever the missing facts are, and
    noncompliant only if it fails whatever they are.
 2. Undetermined appears only when some values of the missing facts pass and others fail.
-3. An undetermined answer names exactly the facts that could change it, `since` dates included.
+3. An undetermined answer names exactly the facts that could change it. So a `since` date is
+   named as missing only when it could change the result.
 4. A finding cites the provision that controlled it, and never one that was outranked or not in force.
 5. A variance relaxes only the provision that it names, on its own parcel, within its limit, dates
    and conditions.
 6. Grandfathered rights protect only what was lawful, and never let it grow further out of compliance.
 7. An old building lends no rights to a use or a lot that brought it under a rule after that rule
-   took effect.
+   took effect. This is about the law on the day of the review.
 8. No rights rest on a use, lot or size that came only after the day that earns them.
 9. A use that's only proposed never counts as an old one.
 
 ## Other rules that a user would notice
-The owner has settled these three readings of the spec:
+The owner has settled these readings of the spec:
 - Something was "lawful before a rule took effect" if, on some day, the rule didn't control yet and
   that feature (its height, say) met every rule on it that did. That day can't be before the
   feature's start, or the `since` dates that README.md lists. A violation in one feature doesn't
@@ -43,6 +37,14 @@ The owner has settled these three readings of the spec:
   and its conditions are still met.
 - If missing facts decide which provision controls, the finding lists every provision that could,
   even when the verdict is the same under all of them.
+- A repealed exception adds no `since` date. Say that houses were exempt from a rule of 1990 until
+  2000, and a house of 1940 became a bar in 1995. It fails a review in 1999, and is protected in one
+  from 2000 on.
+- With no `was` line, a parcel has always been zoned as it is now. So in a district whose rules begin
+  in 2000, anything older is protected.
+- A rule that's hidden by a later, broader condition is accepted, such as one `when lot_area < 2000`
+  above one `when lot_area < 4000`.
+- A slow, exact answer is right, and there's no time limit.
 
 The rest:
 - A rule or a variance is in force on its `from` day, and not on the day it's `repealed` or `expires`.
@@ -54,9 +56,10 @@ The rest:
   an unknown `built` is any day up to the review.
 - The existing building is taken to have had its existing values ever since `built`, or a fact's own
   `since` date. A lapse in use isn't modeled: give the date on which the use resumed.
-- By rule 8, a day earns rights only if the provision can't have controlled on it, whichever of the
-  doubtful provisions applied. Each is doubtful on its own, even if two have opposite conditions, and
-  even if the known facts would settle its condition.
+- A proposal "changes" a fact whenever the two values differ, so shrinking moves its date too.
+- Each provision whose condition names an unknown fact may or may not have applied, even if two have
+  opposite conditions, or the known facts would settle one. By rule 8, a day earns rights only if
+  today's provision didn't control on it either way.
 - A higher provision "covers the parcel", and so adds its `since` dates, by the district and overlays
   that the parcel is in on the day of the review.
 - Grandfathering needs an existing building, even for a fact about the parcel. To exempt old vacant
