@@ -159,6 +159,8 @@ pub proof fn no_rights_rest_on_newer_facts(
       }
   }
 
+  // The breach can only have passed by rights, and the day that earned them is the one that's
+  // wanted.
   prove grandfathering.has_rights(case, requirement, at, limit, world)
   prove every day: Int {
     if triggers.were_in_place(case, requirement, at, limit, day, world) {

@@ -27,12 +27,6 @@ pub fn renewal(case: Proposal, date: FactId) -> Formula {
   if not case.book.is_renewable(date) { return :constant(false) }
   var any_change = Formula.constant(false)
   for id, fact in case.book.catalog.facts {
-    invariant every world: World {
-      holds(any_change, world) == any done: FactId {
-        done < id and case.book.catalog.facts[done].since == date and is_changed(case, done, world)
-      }
-    }
-
     if fact.since == date { any_change = formula.either(change(case, id), any_change) }
   }
 

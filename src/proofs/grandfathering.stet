@@ -82,7 +82,6 @@ proof fn no_more_doubt(
     }
   }
 
-  still_known(case, a, b, world)
   prove every provision in requirement.provisions {
     (not past.may_apply(case, provision, View { stage, day: b }, world)
         or past.may_apply(case, provision, View { stage, day: a }, world))

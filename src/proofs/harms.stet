@@ -32,18 +32,10 @@ proof fn same_triggers_same_breach(
   }
 
   same_truth(case, requirement.provisions[at].condition, now, world, former)
-  prove is_applicable(case, requirement.provisions[at], now, former)
   prove not is_met(case, limit, now, former)
   prove every other, provision in requirement.provisions {
     if other < at and is_applicable(case, provision, now, former) {
       not triggers.could_relieve(provision, limit, case.today())
-    }
-  } by {
-    if not (any fact: FactId {
-      is_named(fact, provision.condition)
-        and not is_trigger(case, requirement, at, limit, fact, world)
-    }) {
-      same_truth(case, provision.condition, now, world, former)
     }
   }
 }
@@ -86,10 +78,6 @@ proof fn known_is_settled(case: Proposal, view: View, world: [Int], former: [Int
       same_truth(case, condition, view, former, world)
     }
   }
-
-  prove every fact: FactId {
-    if past.is_known(case, fact, view.day, world) { not came_after(case, fact, view.day, world) }
-  }
 }
 
 proof fn lawful_in_every_past(
@@ -120,7 +108,5 @@ proof fn lawful_in_every_past(
         past.may_control(case, requirement, at, then, world)
       }
     }
-  } by {
-    doubt_covers_every_past(case, requirement, then, world, former)
   }
 }
