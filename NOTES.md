@@ -1,15 +1,12 @@
 # Notes
 
 ## Open questions about the spec
-- **Is a `since` date itself known before that date?** It isn't declared with a `since` of its own,
-  so the ticket could mean that it's known on every day. But then, under `height <= 50 when use_began
-  >= 1980-01-01`, a use of 2020 would make a building lawful in 1989, against rule 8. So the program
-  takes it as unknown until that date, like its fact. `built` is known on every day.
-- **Should a condition that names a `since` date add that date to grandfathering?** Under `parking >=
-  10 when use_began >= 1990-01-01`, a rule of 1990, a house of 1940 that became a bar in 2020 is
-  protected. It wouldn't be under `when use is bar`. That follows the owner's list of dates, which
-  has only the dates of the facts that are named, but strains rule 7. The list could take in the dates
-  that are named too.
+- **Does a condition that names `built` add that date to grandfathering?** The program adds it only if
+  some fact is declared `since built`, which makes it a `since` date. Otherwise, under `lot_area >=
+  5000 when built >= 1990-01-01`, a rule of 1990, a lot of 1920 that was built on in 2000 is protected.
+- **Should a limit on a `since` date add that date, as a condition does?** Under `use_began <=
+  1950-01-01`, a rule of 1990, a house of 1940 whose use began in 2020 is protected. The owner's answer
+  speaks only of conditions, but this strains rule 7.
 
 ## Rules that must always hold
 1. A proposal or a requirement is compliant only if it passes whatever the missing facts are, and
@@ -21,10 +18,12 @@
 5. A variance relaxes only the provision that it names, on its own parcel, within its limit, dates
    and conditions.
 6. Grandfathered rights protect only what was lawful, and never let it grow further out of compliance.
+   So a shortfall never grows, whether the proposal changes the limited fact or a rate's base.
 7. An old building lends no rights to a use or a lot that brought it under a rule after that rule
    took effect. This is about the law on the day of the review.
 8. No rights rest on a use, lot or size that came only after the day that earns them.
 9. A use that's only proposed never counts as an old one.
+10. A value meets a limit exactly when it's at the printed figure or on its permitted side.
 
 ## Other rules that a user would notice
 The owner has settled these readings of the spec:
@@ -45,6 +44,9 @@ The owner has settled these readings of the spec:
 - A rule that's hidden by a later, broader condition is accepted, such as one `when lot_area < 2000`
   above one `when lot_area < 4000`.
 - A slow, exact answer is right, and there's no time limit.
+- A `since` date isn't known before that date. `built` is known on every day.
+- Wherever naming a fact in a condition adds its `since` date to grandfathering, naming that date
+  itself adds it too.
 
 The rest:
 - A rule or a variance is in force on its `from` day, and not on the day it's `repealed` or `expires`.
@@ -67,10 +69,17 @@ The rest:
   shares with a building fact is the parcel's.
 - Once the existing building is ruled out, the library refuses an `existing.` fact or `unchanged`, as
   a file does. A fact that was already `unchanged` keeps its value.
-- When a proposal moves a building from one provision to another, a percentage is never counted as
-  strict as a plain number, or the reverse, so its rights don't carry over. The same goes for
-  whether a higher provision is strict enough to add no `since` date. A limit on another fact isn't.
-- 0% of a fact ranks as a plain 0, but still names that fact, and so adds its `since` date.
+- When a proposal moves a building from one provision to another, a rate is never counted as strict
+  as a plain number or a rate on another base, or the reverse, so its rights don't carry over. The
+  same goes for whether a higher provision is strict enough to add no `since` date. A limit on another
+  fact isn't.
+- A rate of 0 ranks as a plain 0, but still names its base. So it adds that base's `since` date, or
+  `built`, and has a figure only if the base is known.
+- Only the base of the controlling provision's limit can add `built`. A rate in a condition doesn't.
+- A base has "just one possible value", and so gives a figure, only if the proposal states it so. A
+  range that a provision's condition narrows to one value gives none.
+- A number after `per` is always the rate's M, even if a fact has that number as its name.
+- Two conditions that differ only in how they write a rate are the same condition.
 - A later rule of the same district or overlay supersedes an earlier one's exceptions too.
 - A ruling gives the first reason that holds: the provision is met, a variance, grandfathering. A
   failure gives the first of: beyond a variance, beyond grandfathering, a variance's conditions.
