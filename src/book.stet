@@ -114,6 +114,24 @@ pub fn Book.known_from(self, fact: FactId) -> FactId? {
   declared.since else if declared.is_past and fact != @built { fact } else { none }
 }
 
+// The date that naming a fact adds to grandfathering: its `since` date, or itself if it is one.
+pub fn Book.date_added_by(self, fact: FactId) -> FactId? {
+  claim if @catalog.facts.get(fact) is some(named) {
+    if named.since is not none {
+      result == named.since
+    } else if any other in @catalog.facts { other.since == fact } {
+      result == fact
+    } else {
+      result is none
+    }
+  } else {
+    result is none
+  }
+
+  declared = try @catalog.facts.get(fact)
+  declared.since else if @catalog.facts.any(other => other.since == fact) { fact } else { none }
+}
+
 // Whether this is `built`, or a `since` date that belongs only to facts about the building.
 pub fn Book.is_building_date(self, date: FactId) -> Bool {
   date == @built

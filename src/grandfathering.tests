@@ -311,6 +311,21 @@ test "a fact adds its date wherever a condition names it, even if its change was
   expect extra(wide_side + "when footprint > 10") == extra_stays
 }
 
+test "a condition that names a `since` date adds it, as one that names its fact does" {
+  date = each("use_began", "lot_created")
+  expect extra(wide_side + "when {date} >= 1990-01-01") == extra_fails
+  expect extra(wide_side + "rule \"F\" sets extra: waived when {date} < 1990-01-01") == extra_fails
+  expect extra(wide_side + "rule \"F\" sets extra: side >= 9 when {date} < 1990-01-01")
+    == extra_stays
+}
+
+test "a condition that names `built` adds it only if it's some fact's `since` date" {
+  rules = bar_rules + `rule "E" sets extra: lot_area >= 5000 when built >= 1990-01-01`
+  dates = [("lot_created", "1920-01-01"), ("built", "2000-01-01")]
+  expect review(dates, rules).has(extra_stays)
+  expect review(dates, rules.replace("side: number", "side: number since built")).has(extra_fails)
+}
+
 test "a higher provision adds its dates unless its bound is at least as strict" {
   strict = each("side >= 8", "side >= 8.01")
   expect extra(wide_side + "rule \"F\" sets extra: {strict} when use is shop") == extra_stays

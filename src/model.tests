@@ -133,6 +133,16 @@ fn checks_in(condition: Condition) -> List<Check> {
   }
 }
 
+fn dates_in(condition: Condition) -> List<Slot> {
+  match condition {
+    :meets(_) | :strictly(_) | :is_in(_) => []
+    :built_before(_) => [:built]
+    :began_before(slot, _) => [slot]
+    :opposite(inner) => dates_in(inner)
+    :both(a, b) | :either(a, b) => dates_in(a) + dates_in(b)
+  }
+}
+
 fn named_in(check: Check) -> List<Text> {
   if check is :share_at_most(_) | :share_at_least(_) { ["size", "lot"] } else { [subject(check)] }
 }
@@ -205,7 +215,8 @@ fn Facts.first_day(self, rule: Rule, limit: Check) -> Int {
       and @is_in(other.layer, today)
       and not is_as_tight(other.limit, limit)
   )
-  checks = (exceptions + [rule]).filter_map(each => each.when).flat_map(when => checks_in(when))
+  conditions = (exceptions + [rule]).filter_map(each => each.when)
+  checks = conditions.flat_map(when => checks_in(when))
   var named = checks.map(check => subject(check))
   if (checks + [limit]).any(check => check is :share_at_most(_) | :share_at_least(_)) {
     named.push("lot")
@@ -215,6 +226,12 @@ fn Facts.first_day(self, rule: Rule, limit: Check) -> Int {
 
   var first = @since(subject(limit)) else @get(:built)
   for day in named.filter_map(fact => @since(fact)) { first = max(first, day) }
+  for date in conditions.flat_map(when => dates_in(when)) {
+    if ["lot", "size", "use"].any(fact => @town.date_of(fact) == date) {
+      first = max(first, @get(date))
+    }
+  }
+
   first
 }
 

@@ -42,7 +42,7 @@ pub spec fn were_in_place(
   world: [Int],
 ) -> Bool {
   every fact: FactId {
-    if case.book.catalog.facts.get(fact)?.since is some(since)
+    if case.book.date_added_by(fact) is some(since)
         and is_trigger(case, requirement, at, standard, fact, world) {
       stated_date(case, since, world) <= day
     }
@@ -79,12 +79,12 @@ pub fn find(case: Proposal, requirement: Requirement, at: Size, standard: Test) 
   }
 
   var triggers = List<Trigger>()
-  for id, fact in case.book.catalog.facts {
+  for id in 0..case.book.catalog.facts.size {
     invariant every world: World, day: Int {
       if fits(world, case.ranges) {
         all_began(triggers, case, day, world) == every done: FactId {
           if done < id
-              and case.book.catalog.facts[done].since is some(since)
+              and case.book.date_added_by(done) is some(since)
               and is_trigger(case, requirement, at, standard, done, world) {
             stated_date(case, since, world) <= day
           }
@@ -92,7 +92,7 @@ pub fn find(case: Proposal, requirement: Requirement, at: Size, standard: Test) 
       }
     }
 
-    since = fact.since else continue
+    since = case.book.date_added_by(id) else continue
     triggers.push(Trigger { since, when: triggered_by(case, requirement, at, standard, id) })
   }
 
