@@ -1,11 +1,14 @@
 // The limits that rules set, such as `height <= 35`, and the conditions that are made of them.
 import scan { Scanner }
 import ./facts { Catalog, FactId }
+import ./logic/formula { Scale }
 import ./logic/region { Value }
-import ./syntax
+import ./syntax { Word }
 
-// With `percent_of`, the value is in hundredths of a percent of that fact.
-pub data Amount { value: Value, percent_of: FactId? = none }
+// With `rate_of`, it's `value` for every `per` of that fact. Each is in the units that its own fact
+// is held in, and the fraction is in its lowest terms.
+pub data Amount { value: Value, per: Scale = 1, rate_of: FactId? = none }
+  where per == 1 or (rate_of is not none and value > 0)
 
 pub type Limit = at_most(Amount) | at_least(Amount) | one_of(List<Value>) | none_of(List<Value>)
 pub data Test { fact: FactId, limit: Limit }
@@ -16,21 +19,21 @@ pub type Condition =
   | all_of(List<Condition>)
   | any_of(List<Condition>)
 
-// The fact that the amount varies with. 0% of anything is a plain 0.
+// The fact that the amount varies with. A rate of 0 is a plain 0.
 pub fn Amount.base(self) -> FactId? {
-  claim every fact: FactId { (result == fact) == (@percent_of == fact and @value > 0) }
+  claim every fact: FactId { (result == fact) == (@rate_of == fact and @value > 0) }
 
-  if @value == 0 { none } else { @percent_of }
+  if @value == 0 { none } else { @rate_of }
 }
 
 pub fn always() -> Condition { :all_of([]) }
 
-// The fact that the limit is a percentage of, if it is one.
-pub fn Test.percent_of(self) -> FactId? {
-  claim result == amount_of(@limit)?.percent_of
+// The base that the limit names, if it's a rate or a percentage.
+pub fn Test.rate_of(self) -> FactId? {
+  claim result == amount_of(@limit)?.rate_of
 
   match @limit {
-    :at_most(amount) | :at_least(amount) => amount.percent_of
+    :at_most(amount) | :at_least(amount) => amount.rate_of
     :one_of(_) | :none_of(_) => none
   }
 }
@@ -40,13 +43,13 @@ pub spec fn amount_of(limit: Limit) -> Amount? {
   if limit is :at_least(amount) { amount } else { none }
 }
 
-// Whether a value keeps within a bound that's counted in the same units.
-pub spec fn admits(limit: Limit, value: Int) -> Bool {
-  (limit is :at_most(most) and value <= most.value)
-    or (limit is :at_least(least) and value >= least.value)
+// Whether a value keeps within a bound, if its base has this value. A plain number's base is 1.
+pub spec fn admits(limit: Limit, value: Int, base: Int) -> Bool {
+  (limit is :at_most(most) and value * most.per <= most.value * base)
+    or (limit is :at_least(least) and value * least.per >= least.value * base)
 }
 
-// Whether two bounds are on one side of one fact, and are plain numbers or shares of one thing.
+// Whether two bounds are on one side of one fact, and are plain numbers or rates on one thing.
 pub spec fn are_comparable(a: Test, b: Test) -> Bool {
   a.fact == b.fact
     and amount_of(a.limit) is some(first)
@@ -57,14 +60,14 @@ pub spec fn are_comparable(a: Test, b: Test) -> Bool {
 
 // Whether `a` is a bound that lets nothing through which `b` would stop.
 pub spec fn is_tighter(a: Test, b: Test) -> Bool {
-  are_comparable(a, b) and every value: Int {
-    if admits(a.limit, value) { admits(b.limit, value) }
+  are_comparable(a, b) and every value: Int, base: Int {
+    if base >= 0 and admits(a.limit, value, base) { admits(b.limit, value, base) }
   }
 }
 
 pub spec fn is_named(fact: FactId, condition: Condition) -> Bool {
   match condition {
-    :test(test) => test.fact == fact or test.percent_of() == fact
+    :test(test) => test.fact == fact or test.rate_of() == fact
     :opposite(inner) => is_named(fact, inner)
     :all_of(parts) | :any_of(parts) => any part in parts { is_named(fact, part) }
   }
@@ -74,7 +77,7 @@ pub fn Condition.names(self, fact: FactId) -> Bool {
   claim result == is_named(fact, self)
 
   match self {
-    :test(test) => test.fact == fact or test.percent_of() == fact
+    :test(test) => test.fact == fact or test.rate_of() == fact
     :opposite(inner) => inner.names(fact)
     :all_of(parts) | :any_of(parts) => parts.any(part => part.names(fact))
   }
@@ -92,7 +95,7 @@ pub fn Test.is_like(self, other: Test) -> Bool {
   @fact == other.fact and (@limit is :at_most(_)) == (other.limit is :at_most(_))
 }
 
-// A share of one thing can't be ranked against a plain number, or a share of another. Two lists of
+// A rate on one thing can't be ranked against a plain number, or a rate on another. Two lists of
 // choices count as equally strict, since a choice that's forbidden isn't forbidden by degrees.
 pub fn Test.is_as_strict_as(self, other: Test) -> Bool {
   claim result
@@ -104,15 +107,19 @@ pub fn Test.is_as_strict_as(self, other: Test) -> Bool {
 
   // If a bound is the looser, its own amount shows that.
   prove if amount_of(@limit) is some(own) and is_tighter(self, other) {
-    admits(@limit, own.value) and admits(other.limit, own.value)
+    admits(@limit, own.value, own.per) and admits(other.limit, own.value, own.per)
   }
 
   @fact == other.fact and match (@limit, other.limit) {
-    (:at_most(a), :at_most(b)) => a.base() == b.base() and a.value <= b.value
-    (:at_least(a), :at_least(b)) => a.base() == b.base() and a.value >= b.value
+    (:at_most(a), :at_most(b)) => a.is_no_more_than(b)
+    (:at_least(a), :at_least(b)) => b.is_no_more_than(a)
     (:one_of(_) | :none_of(_), :one_of(_) | :none_of(_)) => true
     else => false
   }
+}
+
+fn Amount.is_no_more_than(self, other: Amount) -> Bool {
+  @base() == other.base() and i128(@value) * other.per <= i128(other.value) * @per
 }
 
 // `not` binds tightest, then `and`, and then `or`.
@@ -186,21 +193,39 @@ fn read_selection(edit input: Scanner, fact: facts.Fact) -> Limit {
   if is_excluded { :none_of(values) } else { :one_of(values) }
 }
 
-fn read_amount(edit input: Scanner, catalog: Catalog, fact: FactId) -> Amount {
-  value = catalog.facts[fact].read_value(edit input)
-  if not input.eat_token("%") { return Amount { value } }
-
-  syntax.need(edit input, "of")
-  name = syntax.word(edit input, "the name of a fact")
+fn read_amount(edit input: Scanner, catalog: Catalog, id: FactId) -> Amount {
+  fact = catalog.facts[id]
+  first = syntax.word(edit input, "a value for `{fact.name}`")
+  (divisor, name) = read_per(edit input)
+    else return Amount { value: fact.parse_value(input, first) }
   base = catalog.look_up(input, name)
-  if catalog.facts[fact].kind is not :number or catalog.facts[base].kind is not :number {
-    fail input.error_at(name.at, "a percentage compares two facts that are numbers")
+  (some(fact_unit), some(base_unit)) = (fact.kind.unit(), catalog.facts[base].kind.unit())
+    else fail input.error_at(name.at, "a rate compares two facts that are numbers or counts")
+  if base == id {
+    fail input.error_at(name.at, "a fact can't be the base of its own rate")
   }
 
   // If a proposal could change the base, a share could grow worse while its own fact stood still.
-  if catalog.facts[base].scope is :building or base == fact {
-    fail input.error_at(name.at, "a percentage must be of another fact, about the parcel")
+  if catalog.facts[base].scope is :building {
+    fail input.error_at(name.at, "a rate's base must be about the parcel")
   }
 
-  Amount { value, percent_of: base }
+  (value, per) = (facts.parse_number(input, first) * fact_unit, divisor * base_unit)
+  common = value.gcd(per)
+  Amount { value: value / common, per: per / common, rate_of: base }
+}
+
+// Reads `per M base` or `% of base`, if one is next. Returns M in hundredths, and the base's name.
+fn read_per(edit input: Scanner) -> (Scale, Word)? {
+  if input.eat_token("%") {
+    syntax.need(edit input, "of")
+    return (100 * facts.hundredths, syntax.word(edit input, "the name of a fact"))
+  }
+
+  if not syntax.eat(edit input, "per") { return none }
+  next = syntax.word(edit input, "a number, or the name of a fact")
+  if not next.text.bytes.all(c => c is '0'..='9' | '.' | '-') { return (facts.hundredths, next) }
+  divisor = facts.parse_number(input, next)
+  if divisor == 0 { fail input.error_at(next.at, "a rate can't be per 0") }
+  (divisor, syntax.word(edit input, "the name of a fact"))
 }

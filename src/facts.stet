@@ -30,6 +30,9 @@ pub type Catalog { pub readonly facts: List<Fact>, ids: Map<Text, FactId> }
 
 type Hundredths = Decimal(2)
 
+// How a number holds 1.
+pub const hundredths = 100
+
 // An unknown number needs a largest value. This one is far beyond any measure of land.
 const largest_number = 1_000_000_000_000
 
@@ -56,13 +59,22 @@ pub fn Kind.range(self) -> Range {
   claim every value: Int { (result.low <= value <= result.high) == @allows(value) }
 
   high = match self {
-    :number => largest_number * 100
+    :number => largest_number * hundredths
     :count => largest_number
     :date => syntax.last_day
     :choice(names) => names.size - 1
   }
 
   Range { low: 0, high }
+}
+
+// How 1 is held, if this is a kind that a rate can compare.
+pub fn Kind.unit(self) -> Int? {
+  match self {
+    :number => hundredths
+    :count => 1
+    :date | :choice(_) => none
+  }
 }
 
 pub fn Catalog.new() -> Catalog { Catalog { facts: [], ids: Map() } }
@@ -157,8 +169,17 @@ pub fn Fact.read_value(self, edit input: Scanner) -> Value {
 }
 
 pub fn Fact.parse_value(self, input: Scanner, word: Word) -> Value {
-  if @kind.parse(word.text) is some(value) and 0 <= value <= @kind.range().high { return value }
-  fail input.error_at(word.at, "`{@name}` must be {@kind.description()}")
+  @kind.value_of(input, word, "`{@name}`")
+}
+
+// One of the two numbers of a rate, in hundredths.
+pub fn parse_number(input: Scanner, word: Word) -> Value {
+  Kind.number.value_of(input, word, "this")
+}
+
+fn Kind.value_of(self, input: Scanner, word: Word, subject: Str) -> Value {
+  if @parse(word.text) is some(value) and 0 <= value <= @range().high { return value }
+  fail input.error_at(word.at, "{subject} must be {@description()}")
 }
 
 pub fn Fact.read_values(self, edit input: Scanner) -> List<Value> {

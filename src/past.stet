@@ -69,7 +69,7 @@ pub fn all_known(case: Proposal, condition: Condition, day: Int) -> Formula {
 
   match condition {
     :test(test) => {
-      base = test.percent_of() else return known(case, test.fact, day)
+      base = test.rate_of() else return known(case, test.fact, day)
       both(known(case, test.fact, day), known(case, base, day))
     }
     :opposite(inner) => all_known(case, inner, day)

@@ -12,8 +12,6 @@ import ./renewals { is_renewed }
 // Which building is being asked about, and under the law of which day.
 pub data View { stage: Stage, day: Int }
 
-const hundred_percent = 10_000
-
 pub fn present(case: Proposal) -> View { View { stage: :proposed, day: case.today() } }
 
 pub spec fn value_in(case: Proposal, fact: FactId, view: View, world: [Int]) -> Int {
@@ -40,7 +38,7 @@ pub spec fn is_met(case: Proposal, test: Test, view: View, world: [Int]) -> Bool
 // Has the sign of `value` less `amount`.
 pub spec fn excess(case: Proposal, value: Int, amount: Amount, view: View, world: [Int]) -> Int {
   base = amount.base() else return value - amount.value
-  value * hundred_percent - amount.value * value_in(case, base, view, world)
+  value * amount.per - amount.value * value_in(case, base, view, world)
 }
 
 pub spec fn is_true(case: Proposal, condition: Condition, view: View, world: [Int]) -> Bool {
@@ -128,12 +126,12 @@ fn is_under(case: Proposal, fact: FactId, amount: Amount, is_strict: Bool, view:
   base = amount.base()
     else return is_up_to(case, fact, if is_strict { amount.value - 1 } else { amount.value }, view)
   if case.book.is_renewable(fact) or case.book.is_renewable(base) {
-    panic("a percentage compares two numbers")
+    panic("a rate compares two numbers or counts")
   }
 
   :atom(:link(Link {
     left: case.variable(fact, view.stage),
-    left_scale: hundred_percent,
+    left_scale: amount.per,
     right: case.variable(base, view.stage),
     right_scale: amount.value,
     is_strict,

@@ -21,7 +21,7 @@ pub spec fn is_trigger(
   fact: FactId,
   world: [Int],
 ) -> Bool {
-  standard.percent_of() == fact
+  standard.rate_of() == fact
     or (case.book.catalog.facts.get(standard.fact) is some(feature) and feature.sized_by.has(fact))
     or any position, provision in requirement.provisions {
       is_named(fact, provision.condition)
@@ -113,7 +113,7 @@ fn triggered_by(
   }
 
   if requirement.provisions[at].condition.names(fact)
-      or standard.percent_of() == fact
+      or standard.rate_of() == fact
       or case.book.catalog.facts[standard.fact].sized_by.has(fact) {
     return :constant(true)
   }
