@@ -113,6 +113,17 @@ fn is_among(case: Proposal, fact: FactId, choices: [Value], view: View) -> Formu
   )
 }
 
+// The variable that holds one of a rate's two facts. Those aren't dates, so they're never renewed.
+pub fn measure(case: Proposal, fact: FactId, stage: Stage) -> Variable {
+  claim result == case.variable(fact, stage)
+  claim every world: World, day: Int {
+    value_of(world, result) == value_in(case, fact, View { stage, day }, world)
+  }
+
+  if case.book.is_renewable(fact) { panic("a rate compares two numbers or counts") }
+  case.variable(fact, stage)
+}
+
 // Whether a fact is under an amount, or if this isn't strict, no more than it.
 fn is_under(case: Proposal, fact: FactId, amount: Amount, is_strict: Bool, view: View) -> Formula {
   claim every world: World {
@@ -125,14 +136,10 @@ fn is_under(case: Proposal, fact: FactId, amount: Amount, is_strict: Bool, view:
 
   base = amount.base()
     else return is_up_to(case, fact, if is_strict { amount.value - 1 } else { amount.value }, view)
-  if case.book.is_renewable(fact) or case.book.is_renewable(base) {
-    panic("a rate compares two numbers or counts")
-  }
-
   :atom(:link(Link {
-    left: case.variable(fact, view.stage),
+    left: measure(case, fact, view.stage),
     left_scale: amount.per,
-    right: case.variable(base, view.stage),
+    right: measure(case, base, view.stage),
     right_scale: amount.value,
     is_strict,
   }))

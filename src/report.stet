@@ -4,6 +4,7 @@ import time
 import ./book { Provision, Requirement, Variance }
 import ./compliance { Basis, always_fails, always_passes, could_change, is_allowed }
 import ./conflicts
+import ./figures
 import ./logic/answer { Answer }
 import ./logic/formula { Variable, World }
 import ./logic/region { fits }
@@ -44,7 +45,9 @@ pub data Finding {
 // `exception` is the variance or the grandfather clause that the basis speaks of, if it does.
 pub data Ruling { provision: Authority, basis: Basis, exception: Authority? }
 
-pub data Authority { citation: Text, source: Text, wording: Text }
+// `figure` is what its limit comes to for the proposed building, if that's a rate whose base is
+// known.
+pub data Authority { citation: Text, source: Text, wording: Text, figure: Text? = none }
 
 pub Report is Json
 
@@ -183,7 +186,7 @@ fn finding_for(case: Proposal, requirement: Requirement) -> Finding? {
     verdict: verdict_of(judged),
     missing_facts: missing_facts(case, judged),
     rulings: possible.map(ruling => Ruling {
-      provision: authority(requirement.provisions[ruling.at]),
+      provision: authority(case, requirement.provisions[ruling.at]),
       basis: ruling.basis,
       exception: exception(case, ruling),
     }),
@@ -191,8 +194,13 @@ fn finding_for(case: Proposal, requirement: Requirement) -> Finding? {
   }
 }
 
-fn authority(provision: Provision) -> Authority {
-  Authority { citation: provision.citation, source: provision.source, wording: provision.wording }
+fn authority(case: Proposal, provision: Provision) -> Authority {
+  Authority {
+    citation: provision.citation,
+    source: provision.source,
+    wording: provision.wording,
+    figure: figures.written(case, provision.standard),
+  }
 }
 
 fn exception(case: Proposal, ruling: rulings.Ruling) -> Authority? {
@@ -205,7 +213,12 @@ fn exception(case: Proposal, ruling: rulings.Ruling) -> Authority? {
   }
 
   variance = try ruling.variance
-  Authority { citation: variance.citation, source: "variance", wording: variance.wording }
+  Authority {
+    citation: variance.citation,
+    source: "variance",
+    wording: variance.wording,
+    figure: figures.written(case, variance.limit),
+  }
 }
 
 table verdict_of(judged: Answer) -> Verdict {
@@ -278,4 +291,7 @@ claim every basis: Basis {
   phrases(basis).1.starts_with("but ") == (basis is :within_variance | :grandfathered)
 }
 
-fn Authority.description(self) -> Text { "{@citation} ({@source}: {@wording})" }
+fn Authority.description(self) -> Text {
+  here = @figure.map(figure => "; here {figure}") else ""
+  "{@citation} ({@source}: {@wording}{here})"
+}

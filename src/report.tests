@@ -108,7 +108,8 @@ fn check_paragraph(paragraph: Str, finding: Finding) {
       expect words.starts_with("violates ") == not ruling.basis.passes
       expect words.contains(" {ruling.provision.citation} ({ruling.provision.source}: ")
       last = ruling.exception else ruling.provision
-      expect words.ends_with(" {last.citation} ({last.source}: {last.wording})")
+      here = if last.figure is some(figure) { "; here {figure}" } else { "" }
+      expect words.ends_with(" {last.citation} ({last.source}: {last.wording}{here})")
     } else {
       expect words == "no provision applies"
     }
