@@ -80,7 +80,7 @@ fn Basis.swap_with_previous(edit self, k: Size) {
   @leans.swap(k, k - 1)
   @axes.swap(k, k - 1)
   for i in k + 1..@axes.size {
-    later = @leans[i][k]
+    later = copy @leans[i][k]
     @leans[i][k] = quotient(@volumes[k + 1].mul(@leans[i][k - 1]).sub(lean.mul(later)), @volumes[k])
     @leans[i][k - 1] = quotient(volume.mul(later).add(lean.mul(@leans[i][k])), @volumes[k + 1])
   }
