@@ -1,4 +1,4 @@
-import ./formula { Link, both, choose, either }
+import ./formula { Link, Shift, both, choose, either }
 
 const digits = [Range { low: 0, high: 9 }; 3]
 
@@ -24,4 +24,9 @@ test "both sides of a link matter, unless their ranges settle it" {
   link = Formula.atom(:link(Link { left: 0, right: 1 }))
   expect decide([both(link, at_most(2, 9))], digits) == :depends_on([0, 1])
   expect decide([link], [Range { low: 0, high: 5 }, Range { low: 5, high: 9 }]) == :yes
+}
+
+test "all four variables of a shift matter" {
+  shift = Shift { link: Link { left: 0, right: 1 }, left_from: 3, right_from: 4 }
+  expect decide([:atom(:shift(shift))], [digits[0]; 5]) == :depends_on([0, 1, 3, 4])
 }

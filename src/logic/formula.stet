@@ -14,7 +14,10 @@ pub data Link {
   is_strict: Bool = false,
 }
 
-pub type Atom = at_most(Variable, Int) | link(Link)
+// Says what its link does, but of how much each side has risen from another variable.
+pub data Shift { link: Link, left_from: Variable, right_from: Variable }
+
+pub type Atom = at_most(Variable, Int) | link(Link) | shift(Shift)
 
 // "And", "or" and "not" are all made of if-then-else. Parts are shared, so copies are cheap.
 pub type Formula =
@@ -30,10 +33,18 @@ pub spec fn link_holds(link: Link, world: [Int]) -> Bool {
   if link.is_strict { left < right } else { left <= right }
 }
 
+pub spec fn shift_holds(shift: Shift, world: [Int]) -> Bool {
+  link = shift.link
+  left = link.left_scale * (value_of(world, link.left) - value_of(world, shift.left_from))
+  right = link.right_scale * (value_of(world, link.right) - value_of(world, shift.right_from))
+  if link.is_strict { left < right } else { left <= right }
+}
+
 pub spec fn atom_holds(atom: Atom, world: [Int]) -> Bool {
   match atom {
     :at_most(variable, limit) => value_of(world, variable) <= limit
     :link(link) => link_holds(link, world)
+    :shift(shift) => shift_holds(shift, world)
   }
 }
 
@@ -60,6 +71,18 @@ pub fn Link.opposite(self) -> Link {
     right_scale: @left_scale,
     is_strict: not @is_strict,
   }
+}
+
+pub fn Shift.opposite(self) -> Shift {
+  claim every world: World { shift_holds(result, world) != shift_holds(self, world) }
+
+  Shift { link: @link.opposite(), left_from: @right_from, right_from: @left_from }
+}
+
+// Whether the link holds when its two sides have these values.
+pub fn Link.relates(self, left: Int, right: Int) -> Bool {
+  (scaled_left, scaled_right) = (i128(@left_scale) * left, i128(@right_scale) * right)
+  if @is_strict { scaled_left < scaled_right } else { scaled_left <= scaled_right }
 }
 
 pub fn no_more(left: Variable, right: Variable) -> Formula {

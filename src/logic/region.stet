@@ -1,13 +1,23 @@
 // A set of worlds, which a search narrows by assuming one atom at a time.
-import ./formula { Atom, Formula, Link, Variable, World }
-import ./formula { atom_holds, holds, link_holds, value_of }
+import ./formula { Atom, Formula, Link, Shift, Variable, World }
+import ./formula { atom_holds, holds, link_holds, shift_holds, value_of }
+import ./linear/inequality
+import ./linear/solver
 import ./loops
 
 // Values are never negative, which is what lets a loop of links be refuted.
 pub type Value = Int where it >= 0
 pub data Range { low: Value, high: Value } where low <= high
 
-pub type Region { ranges: List<Range>, links: List<Link> }
+pub type Region {
+  ranges: List<Range>,
+  links: List<Link> = [],
+  shifts: List<Shift> = [],
+  guess: World = [],  // What the solver last found, if it has been needed.
+}
+
+// A loop of links can creep up through a whole range, so after this the solver takes over.
+const most_raises = 1000
 
 // What a region says about a formula. If that's open, the atom is one that's worth splitting on.
 pub type Outlook = settled(Bool) | open(Atom)
@@ -19,21 +29,31 @@ pub spec fn fits(world: [Int], ranges: [Range]) -> Bool {
 }
 
 pub spec fn Region.contains(self, world: [Int]) -> Bool {
-  fits(world, @ranges) and every link in @links { link_holds(link, world) }
+  fits(world, @ranges)
+    and (every link in @links { link_holds(link, world) })
+    and every shift in @shifts { shift_holds(shift, world) }
 }
 
-// The operations that make a region keep its lowest corner inside it. So it's never empty, and a
-// search always has an example at hand.
-pub spec fn Region.holds_its_corner(self) -> Bool { @contains(@corner()) }
+// The operations that make a region keep its example inside it. So it's never empty, and a search
+// always has an answer at hand.
+pub spec fn Region.holds_its_example(self) -> Bool { @contains(@example()) }
 
 pub fn Region.new(ranges: [Range]) -> Region {
   claim every world: World { result.contains(world) == fits(world, ranges) }
-  claim result.holds_its_corner()
+  claim result.holds_its_example()
 
-  Region { ranges, links: [] }
+  Region { ranges }
 }
 
-pub fn Region.corner(self) -> World { @ranges.map(range => range.low) }
+// The world in the ranges that's nearest to the guess. With no guess, that's their lowest corner.
+pub fn Region.example(self) -> World {
+  List.filled_by(@ranges.size, variable => @example_of(variable))
+}
+
+fn Region.example_of(self, variable: Variable) -> Value {
+  Range { low, high } = @ranges[variable]
+  if @guess.get(variable) is some(guessed) { guessed.clamp(low, high) } else { low }
+}
 
 fn Region.link_answer(self, link: Link) -> Bool? {
   claim every world: World {
@@ -49,6 +69,18 @@ fn Region.implies(self, link: Link) -> Bool {
   }
 
   @links.has(link) or least_right(link, @ranges[link.left].high) <= @ranges[link.right].low
+}
+
+fn Region.implies_shift(self, shift: Shift) -> Bool {
+  claim every world: World {
+    if result and @contains(world) { shift_holds(shift, world) }
+  }
+
+  @shifts.has(shift)
+    or shift.link.relates(
+      @ranges[shift.link.left].high - @ranges[shift.left_from].low,
+      @ranges[shift.link.right].low - @ranges[shift.right_from].high,
+    )
 }
 
 // The least value of a link's right variable that satisfies it, given the left one.
@@ -75,6 +107,8 @@ fn Region.answer(self, atom: Atom) -> Bool? {
     :at_most(variable, limit) if @ranges[variable].high <= limit => true
     :at_most(variable, limit) => if @ranges[variable].low > limit { false } else { none }
     :link(link) => @link_answer(link)
+    :shift(shift) if @implies_shift(shift) => true
+    :shift(shift) => if @implies_shift(shift.opposite()) { false } else { none }
   }
 }
 
@@ -106,7 +140,7 @@ pub fn Region.assuming(self, atom: Atom, answer: Bool) -> Region? {
       == (@contains(world) and atom_holds(atom, world) == answer)
   }
 
-  claim if result is some(part) { part.holds_its_corner() }
+  claim if result is some(part) { part.holds_its_example() }
 
   var part = self
   match atom {
@@ -125,24 +159,51 @@ pub fn Region.assuming(self, atom: Atom, answer: Bool) -> Region? {
       if loops.closes_impossible_loop(assumed, @links) { return none }
       part.links.push(assumed)
     }
+    :shift(shift) => part.shifts.push(if answer { shift } else { shift.opposite() })
   }
 
-  tightened(part)
+  with_example(try tightened(part))
+}
+
+// The same region, with an example that's inside it, or none if it's empty.
+fn with_example(take region: Region) -> Region? {
+  claim every world: World {
+    (result is some(same) and same.contains(world)) == region.contains(world)
+  }
+
+  claim if result is some(same) { same.holds_its_example() }
+
+  if region.is_example_inside() { return region }
+  system = region.links.map(link => inequality.of_link(link))
+    + region.shifts.map(shift => inequality.of_shift(shift))
+  guess = try solver.solve(system, region.ranges, region.example())
+  Region { ..region, guess }
+}
+
+fn Region.is_example_inside(self) -> Bool {
+  claim if result { @holds_its_example() }
+
+  @links.all(link => link.relates(@example_of(link.left), @example_of(link.right)))
+    and @shifts.all(
+      shift => shift.link.relates(
+        @example_of(shift.link.left) - @example_of(shift.left_from),
+        @example_of(shift.link.right) - @example_of(shift.right_from),
+      )
+    )
 }
 
 // Raises low ends until the lowest corner satisfies every link. A link only ever asks for its right
-// side to be larger, so this finds the least world in the region, or shows that there is none.
+// side to be larger, so with no shifts this nearly always leaves the solver nothing to do.
 fn tightened(take region: Region) -> Region? {
   claim every world: World {
     (result is some(tight) and tight.contains(world)) == region.contains(world)
   }
 
-  claim if result is some(tight) { tight.holds_its_corner() }
-
   var tight = region
-  while tight.links.first_where(link => is_unmet(link, tight.ranges)) is some(link) {
+  for _ in 0..most_raises {
     invariant every world: World { tight.contains(world) == (old region).contains(world) }
 
+    link = tight.links.first_where(each => is_unmet(each, tight.ranges)) else break
     tight = try raised(tight, link)
   }
 

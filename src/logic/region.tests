@@ -14,8 +14,8 @@ test "an assumption settles what follows from it, and nothing else" {
 test "a link raises the corner to whole numbers" {
   link = Link { left: 0, right: 1, left_scale: 10, right_scale: 3 }
   region = two_variables(100).given(:link(link))
-  expect region.assuming(:at_most(0, 0), false)?.corner() == [1, 4]
-  expect region.assuming(:at_most(0, 29), false)?.corner() == [30, 100]
+  expect region.assuming(:at_most(0, 0), false)?.example() == [1, 4]
+  expect region.assuming(:at_most(0, 29), false)?.example() == [30, 100]
   expect region.assuming(:at_most(0, 30), false) is none
 }
 

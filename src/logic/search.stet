@@ -26,14 +26,14 @@ pub fn is_possible(goals: [Formula], ranges: [Range]) -> Bool {
 // Such goals go first, or a clash between two of them would be found again for every way to satisfy
 // the goals that have nothing to do with it.
 fn search(goals: [Formula], region: Region, edit dead_ends: List<Int>) -> World? {
-  proved require region.holds_its_corner()
+  proved require region.holds_its_example()
   claim if result is some(world) { region.contains(world) and all_hold(goals, world) }
   claim if result is none {
     every world: World { not (region.contains(world) and all_hold(goals, world)) }
   }
 
   match next_step(goals, region, dead_ends) {
-    :done => return region.corner()
+    :done => return region.example()
     :dead_end(goal) => dead_ends[goal] += 1
     :split(goal, atom) => {
       if search_part(goals, region.assuming(atom, true), goal, edit dead_ends) is some(world) {
@@ -48,7 +48,7 @@ fn search(goals: [Formula], region: Region, edit dead_ends: List<Int>) -> World?
 }
 
 fn search_part(goals: [Formula], part: Region?, goal: Size, edit dead_ends: List<Int>) -> World? {
-  proved require if part is some(region) { region.holds_its_corner() }
+  proved require if part is some(region) { region.holds_its_example() }
   claim if result is some(world) {
     part is some(region) and region.contains(world) and all_hold(goals, world)
   }

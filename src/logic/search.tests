@@ -1,4 +1,4 @@
-import ./formula { Link, both, either, negation }
+import ./formula { Link, Shift, both, either, negation }
 
 fn at_most(variable: Size, limit: Int) -> Formula { :atom(:at_most(variable, limit)) }
 
@@ -35,4 +35,31 @@ test "a loop of links is refuted without counting through the range" {
     expect is_possible([no_more_than(0, 1), y_within, negation(x_within)], wide_ranges(3))
       == is_room
   }
+}
+
+test "a loop that gains very little each time around isn't followed through the range" {
+  nearly_equal = Link {
+    left: 1,
+    right: 0,
+    left_scale: 99_999_999_999_999,
+    right_scale: 99_999_999_999_998,
+  }
+
+  goals = [no_more_than(0, 1), :atom(:link(nearly_equal))]
+  expect find_world(goals, wide_ranges(2)) == [0, 0]
+  expect not is_possible([formula.all_of(goals), negation(at_most(0, 0))], wide_ranges(2))
+}
+
+test "shifts are solved in whole numbers" {
+  // Variable 0 rises from 1 by exactly two thirds of what 2 rises from 3.
+  link = Link { left: 0, right: 2, left_scale: 3, right_scale: 2 }
+  no_more = Shift { link, left_from: 1, right_from: 3 }
+  less = Shift { ..no_more, link: Link { ..link, is_strict: true } }
+  rises = formula.all_of([
+    :atom(:shift(no_more)),
+    negation(:atom(:shift(less))),
+    negation(no_more_than(0, 1)),
+  ])
+  expect find_world([rises, at_most(2, 3), at_most(1, 0)], wide_ranges(4)) == [2, 0, 3, 0]
+  expect not is_possible([rises, at_most(2, 2)], wide_ranges(4))
 }

@@ -1,6 +1,6 @@
 // To ask whether a variable matters, a search needs two values of it at once. The second is held by
 // a spare variable, its twin, in a copy of the formula.
-import ./formula { Atom, Formula, Link, Variable, World, atom_holds, holds, value_of }
+import ./formula { Atom, Formula, Link, Shift, Variable, World, atom_holds, holds, value_of }
 
 pub spec fn agree_except(a: [Int], b: [Int], variable: Variable) -> Bool {
   every other: Variable {
@@ -17,6 +17,10 @@ pub fn mentions(question: Formula, variable: Variable) -> Bool {
     :constant(_) => false
     :atom(:at_most(subject, _)) => subject == variable
     :atom(:link(link)) => link.left == variable or link.right == variable
+    :atom(:shift(shift)) => shift.link.left == variable
+      or shift.link.right == variable
+      or shift.left_from == variable
+      or shift.right_from == variable
     :branch(condition, then, otherwise) => mentions(condition.value, variable)
       or mentions(then.value, variable)
       or mentions(otherwise.value, variable)
@@ -50,11 +54,24 @@ fn renamed_atom(atom: Atom, variable: Variable, twin: Variable) -> Atom {
   }
 
   match atom {
-    :at_most(subject, limit) => :at_most(if subject == variable { twin } else { subject }, limit)
-    :link(link) => :link(Link {
-      ..link,
-      left: if link.left == variable { twin } else { link.left },
-      right: if link.right == variable { twin } else { link.right },
+    :at_most(subject, limit) => :at_most(swapped(subject, variable, twin), limit)
+    :link(link) => :link(renamed_link(link, variable, twin))
+    :shift(shift) => :shift(Shift {
+      link: renamed_link(shift.link, variable, twin),
+      left_from: swapped(shift.left_from, variable, twin),
+      right_from: swapped(shift.right_from, variable, twin),
     })
   }
+}
+
+fn renamed_link(link: Link, variable: Variable, twin: Variable) -> Link {
+  Link {
+    ..link,
+    left: swapped(link.left, variable, twin),
+    right: swapped(link.right, variable, twin),
+  }
+}
+
+fn swapped(subject: Variable, variable: Variable, twin: Variable) -> Variable {
+  if subject == variable { twin } else { subject }
 }

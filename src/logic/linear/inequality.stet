@@ -1,6 +1,6 @@
 // Linear inequalities over a world's variables, and the checks on a solver's answers.
 import big { Integer }
-import ../formula { Variable, World, value_of }
+import ../formula { Link, Shift, Variable, World, link_holds, shift_holds, value_of }
 import ../region { Range, fits }
 
 pub data Term { variable: Variable, weight: Integer }
@@ -22,6 +22,24 @@ pub fn constant(slack: Int) -> Inequality {
   claim every world: World { result.slack(world) == slack }
 
   Inequality { terms: [], constant: Integer.from_int(slack) }
+}
+
+pub fn of_link(link: Link) -> Inequality {
+  claim every world: World { (result.slack(world) >= 0) == link_holds(link, world) }
+
+  var made = constant(if link.is_strict { -1 } else { 0 })
+  made.add_term(Integer.from_int(link.right_scale), link.right)
+  made.add_term(Integer.from_int(-link.left_scale), link.left)
+  made
+}
+
+pub fn of_shift(shift: Shift) -> Inequality {
+  claim every world: World { (result.slack(world) >= 0) == shift_holds(shift, world) }
+
+  var made = of_link(shift.link)
+  made.add_term(Integer.from_int(-shift.link.right_scale), shift.right_from)
+  made.add_term(Integer.from_int(shift.link.left_scale), shift.left_from)
+  made
 }
 
 // Like terms are merged, so that they can cancel.
