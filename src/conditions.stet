@@ -205,11 +205,6 @@ fn read_amount(edit input: Scanner, catalog: Catalog, id: FactId) -> Amount {
     fail input.error_at(name.at, "a fact can't be the base of its own rate")
   }
 
-  // If a proposal could change the base, a share could grow worse while its own fact stood still.
-  if catalog.facts[base].scope is :building {
-    fail input.error_at(name.at, "a rate's base must be about the parcel")
-  }
-
   (value, per) = (facts.parse_number(input, first) * fact_unit, divisor * base_unit)
   common = value.gcd(per)
   Amount { value: value / common, per: per / common, rate_of: base }

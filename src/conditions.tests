@@ -29,7 +29,7 @@ test "each form of limit is read" {
 }
 
 test "a limit that doesn't suit its fact is refused" {
-  text = each("area < 3", "area is 3", "use <= shop", "size <= 3", "lot <= 5% of area")
+  text = each("area < 3", "area is 3", "use <= shop", "size <= 3")
   expect limit(text) fails scan.ParseError { .. }
   expect limit(each("area <= 5% of use", "lot <= 5% of lot")) fails scan.ParseError { .. }
 }
@@ -40,6 +40,7 @@ test "a rate is held in the units of its two facts" {
   expect limit("units <= 1 per 300 lot") == :at_most(Amount { value: 1, per: 30_000, rate_of: 0 })
   expect limit("units <= 5% of lot") == :at_most(Amount { value: 1, per: 2000, rate_of: 0 })
   expect limit("area <= 5% of wells") == :at_most(Amount { value: 5, rate_of: 4 })
+  expect limit("lot <= 5% of area") == :at_most(Amount { value: 1, per: 20, rate_of: 1 })
 }
 
 test "a rate is the same however it's written" {

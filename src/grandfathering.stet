@@ -6,12 +6,12 @@ import ./book { Provision, Requirement }
 import ./conditions { Test }
 import ./facts { FactId }
 import ./history { Feature, existing_on, was_lawful }
-import ./logic/formula { Formula, World, both, holds, negation }
+import ./logic/formula { Formula, Link, Scale, Shift, World, both, holds, negation }
 import ./logic/priority
 import ./logic/region { fits }
 import ./past { may_control }
 import ./proposal { Proposal, Stage }
-import ./questions { View, controls, is_met, present, stated_date, value_in }
+import ./questions { View, controls, excess, is_met, measure, present, stated_date, value_in }
 import ./renewals
 import ./syntax { Day }
 import ./triggers { were_in_place }
@@ -64,12 +64,16 @@ pub spec fn is_nonconforming(
   }
 }
 
+// Both buildings are measured by this standard, each with its own base.
 pub spec fn is_no_worse(case: Proposal, standard: Test, world: [Int]) -> Bool {
-  before = value_in(case, standard.fact, existing_on(case.today()), world)
-  after = value_in(case, standard.fact, present(case), world)
+  (as_it_stands, as_proposed) = (existing_on(case.today()), present(case))
+  before = value_in(case, standard.fact, as_it_stands, world)
+  after = value_in(case, standard.fact, as_proposed, world)
   is_no_larger(case, standard.fact, world) and match standard.limit {
-    :at_most(_) => after <= before
-    :at_least(_) => after >= before
+    :at_most(amount) => excess(case, after, amount, as_proposed, world)
+      <= excess(case, before, amount, as_it_stands, world)
+    :at_least(amount) => excess(case, after, amount, as_proposed, world)
+      >= excess(case, before, amount, as_it_stands, world)
     :one_of(_) | :none_of(_) => after == before
   }
 }
@@ -161,6 +165,10 @@ pub fn no_worse(case: Proposal, standard: Test) -> Formula {
   }
 
   no_further = match standard.limit {
+    :at_most(rate) if rate.base() is some(base) =>
+      rises_no_more(case, standard.fact, rate.per, base, rate.value)
+    :at_least(rate) if rate.base() is some(base) =>
+      rises_no_more(case, base, rate.value, standard.fact, rate.per)
     :at_most(_) => no_larger(case, standard.fact)
     :at_least(_) => no_smaller(case, standard.fact)
     :one_of(_) | :none_of(_) =>
@@ -169,6 +177,27 @@ pub fn no_worse(case: Proposal, standard: Test) -> Formula {
 
   sizes = case.book.catalog.facts[standard.fact].sized_by
   both(no_further, formula.all_of(sizes.map(size => no_larger(case, size))))
+}
+
+// Whether the proposal adds no more to one fact than to another, once each is scaled.
+fn rises_no_more(
+  case: Proposal,
+  first: FactId,
+  left_scale: Scale,
+  second: FactId,
+  right_scale: Scale,
+) -> Formula {
+  (left_from, left) = (measure(case, first, :existing), measure(case, first, :proposed))
+  (right_from, right) = (measure(case, second, :existing), measure(case, second, :proposed))
+
+  // A link is much cheaper to search than a shift.
+  if right == right_from { return formula.no_more(left, left_from) }
+  if left == left_from { return formula.no_more(right_from, right) }
+  :atom(:shift(Shift {
+    link: Link { left, right, left_scale, right_scale },
+    left_from,
+    right_from,
+  }))
 }
 
 // A rule may limit a `since` date, which grows to the day of the review if it's renewed.

@@ -1,7 +1,7 @@
 // The facts that could have brought a building under a provision, such as its use or its lot's
 // area, or further into breach of it, such as a banned shop's size. A proposal doesn't say what
 // they were before their `since` dates, so no earlier day earns rights.
-import ./book { Provision, Requirement }
+import ./book { Book, Provision, Requirement }
 import ./conditions { Test, is_named, is_tighter }
 import ./facts { FactId }
 import ./logic/formula { Formula, World, holds, negation }
@@ -9,7 +9,7 @@ import ./logic/region { fits }
 import ./proposal { Proposal }
 import ./questions { is_met, present, stated_date }
 
-// A fact's `since` date, and when that fact is a trigger.
+// A fact's date, and when that fact is a trigger.
 pub data Trigger { since: FactId, when: Formula }
 
 // Whether this fact is a trigger of the provision at `at`, which sets `standard`.
@@ -32,6 +32,22 @@ pub spec fn is_trigger(
     }
 }
 
+// The date that a fact adds, if it's a trigger of a provision that sets `standard`.
+pub fn date_of(rules: Book, standard: Test, fact: FactId) -> FactId? {
+  claim if standard.rate_of() == fact
+      and rules.catalog.facts.get(fact) is some(base)
+      and base.scope is :building
+      and base.since is none {
+    result == rules.built
+  } else {
+    result == rules.date_added_by(fact)
+  }
+
+  is_building_base =
+    standard.rate_of() == fact and rules.catalog.facts.get(fact)?.scope == :building
+  if is_building_base { rules.start_of(fact) } else { rules.date_added_by(fact) }
+}
+
 // Whether every trigger already had its value on this day.
 pub spec fn were_in_place(
   case: Proposal,
@@ -42,7 +58,7 @@ pub spec fn were_in_place(
   world: [Int],
 ) -> Bool {
   every fact: FactId {
-    if case.book.date_added_by(fact) is some(since)
+    if date_of(case.book, standard, fact) is some(since)
         and is_trigger(case, requirement, at, standard, fact, world) {
       stated_date(case, since, world) <= day
     }
@@ -84,7 +100,7 @@ pub fn find(case: Proposal, requirement: Requirement, at: Size, standard: Test) 
       if fits(world, case.ranges) {
         all_began(triggers, case, day, world) == every done: FactId {
           if done < id
-              and case.book.date_added_by(done) is some(since)
+              and date_of(case.book, standard, done) is some(since)
               and is_trigger(case, requirement, at, standard, done, world) {
             stated_date(case, since, world) <= day
           }
@@ -92,7 +108,7 @@ pub fn find(case: Proposal, requirement: Requirement, at: Size, standard: Test) 
       }
     }
 
-    since = case.book.date_added_by(id) else continue
+    since = date_of(case.book, standard, id) else continue
     triggers.push(Trigger { since, when: triggered_by(case, requirement, at, standard, id) })
   }
 
