@@ -50,9 +50,26 @@ sed 's/^building m3: number/& since enlarged/; s/since use_began/& sized by m3/'
 echo 'district d7 from 1907-01-01 rule "bars" sets r2: m2 <= 90 when use is bar
   district d7 from 1997-01-01 rule "old" sets r4: waived when use_began < 1950-01-01
   rule "uses" sets uses: use is house' >> sized
-mv sized town
+cp sized town
 bar="$unchanged existing.use = bar proposed.use = unchanged lot_created = 1900-01-01"
 check "$bar built = 1900-01-01 use_began = 1900-01-01 enlarged = 1900-01-01" compliant
 check "$bar built = 1900-01-01 use_began = 1900-01-01 enlarged = 2020-01-01" noncompliant
 check "$bar built = 1910-01-01 use_began = 1990-01-01 existing.m2 = 80" noncompliant
 check "" 'undetermined, missing built, o0, .*, enlarged, .*, use_began'
+
+# The town has rates, and each m is a count. First every rate is per dwelling, and then each is per
+# the m before it, in a chain and in a ring.
+for shape in star chain ring; do
+  awk -v shape=$shape '
+    /^building m0/ { print "building units: count" }
+    /^building m/ { sub(/number/, "count") }
+    /^rule "[0-9]/ {
+      split($2, cited, /[."]/); m = cited[4]
+      base = shape == "ring" ? "m" (m + 19) % 20 : shape == "chain" && m > 0 ? "m" (m - 1) : "units"
+      sub(/<=.*/, "<= 1." (4 - cited[3]) " per " base)
+    }
+    { print }' sized > town
+  check "$bar built = 1900-01-01 use_began = 1900-01-01 enlarged = 1900-01-01 proposed.units = unchanged" compliant
+  check "no existing building no other overlays proposed.units = 9 proposed.m0 = 9 proposed.m1 = 10" noncompliant
+  check "" 'undetermined, missing built, o0, .*, proposed.m19, .*, use_began'
+done

@@ -1,8 +1,11 @@
-// Refutes links that go round in a loop, such as x <= y and y < x. Raising bounds would show the
-// same thing in the end, but only after counting up through a whole range.
+// Refutes links that go round in a loop, such as x <= y and y < x. The solver in linear/ would
+// show the same thing, but at far more cost.
 import ./formula { Link, Variable, World, link_holds, value_of }
 
 type WideScale = i128 where it >= 1
+
+// Paths multiply with their length, so a loop of more links than this is left to the solver.
+const longest_loop = 4
 
 // What a path of links says about its two ends. It reads as a Link does.
 type Path {
@@ -43,6 +46,7 @@ fn leads_to_contradiction(path: Path, links: [Link], visited: [Variable]) -> Boo
     return path.is_strict and path.left_scale >= path.right_scale
   }
 
+  if visited.size >= longest_loop { return false }
   for link in links {
     if link.left != path.right or visited.has(link.right) { continue }
 
