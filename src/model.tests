@@ -1,11 +1,11 @@
 // A slow model of the law, written from README.md. It tries every value of every missing fact and
 // every day of the past, and shares no code with the library.
-import ./towns { Check, Condition, Rule, Slot, Town, today }
+import ./towns { Check, Condition, Rate, Rule, Slot, Town, today }
 import ./zoning
 
 // A town in which every fact has a value.
 data Facts { town: read Town, values: [Int] }
-data Building { size: Int, use: Int }
+data Building { size: Int, use: Int, units: Int }
 
 // What one variance grants against one rule.
 data Grant { id: Int, end: Int, limit: Check, provided: Condition? }
@@ -13,17 +13,36 @@ data Grant { id: Int, end: Int, limit: Check, provided: Condition? }
 data Outcome { passes: Bool, cites: Text }
 
 fn Facts.get(self, slot: Slot) -> Int { @values[Int(slot)] }
-fn Facts.existing(self) -> Building { Building { size: @get(:old_size), use: @get(:old_use) } }
+
+fn Facts.existing(self) -> Building {
+  Building { size: @get(:old_size), use: @get(:old_use), units: @get(:old_units) }
+}
 
 fn Facts.proposed(self) -> Building {
   Building {
     size: @get(if @town.is_size_unchanged { :old_size } else { :new_size }),
     use: @get(:new_use),
+    units: @get(if @town.are_units_unchanged { :old_units } else { :new_units }),
   }
+}
+
+fn Facts.hundredths(self, fact: Str, building: Building) -> Int {
+  match fact {
+    "lot" => @get(:lot)
+    "size" => building.size
+    else => building.units * 100
+  }
+}
+
+// How far the fact is on the wrong side of a rate, times M. It's negative on the right side.
+fn Facts.shortfall(self, rate: Rate, building: Building) -> Int {
+  over = @hundredths(rate.fact, building) * rate.m - rate.n * @hundredths(rate.base, building)
+  if rate.is_most { over } else { -over }
 }
 
 fn Facts.is_ok(self, check: Check, building: Building) -> Bool {
   match check {
+    :rate(rate) => @shortfall(rate, building) <= 0
     :size_at_most(n) => building.size <= n
     :size_at_least(n) => building.size >= n
     :share_at_most(n) => building.size * 100 <= n * @get(:lot)
@@ -36,6 +55,7 @@ fn Facts.is_ok(self, check: Check, building: Building) -> Bool {
 
 fn Facts.is_on_boundary(self, check: Check, building: Building) -> Bool {
   match check {
+    :rate(rate) => @shortfall(rate, building) == 0
     :size_at_most(n) | :size_at_least(n) => building.size == n
     :share_at_most(n) | :share_at_least(n) => building.size * 100 == n * @get(:lot)
     :lot_at_least(n) => @get(:lot) == n
@@ -48,6 +68,7 @@ fn Facts.began(self, date: Slot, building: Building) -> Int {
   is_new = @town.is_vacant
     or (@town.date_of("size") == date and building.size != @existing().size)
     or (@town.date_of("use") == date and building.use != @existing().use)
+    or (@town.date_of("units") == date and building.units != @existing().units)
   if is_new and date is not :lot_created { today } else { @get(date) }
 }
 
@@ -119,6 +140,7 @@ fn Grant.cited(self) -> Text {
 }
 
 table subject(check: Check) -> Str {
+  :rate(rate)                  => rate.fact
   :lot_at_least(_)             => "lot"
   :use_is(_) or :use_is_not(_) => "use"
   else                         => "size"
@@ -144,6 +166,7 @@ fn dates_in(condition: Condition) -> List<Slot> {
 }
 
 fn named_in(check: Check) -> List<Text> {
+  if check is :rate(rate) { return [rate.fact, rate.base] }
   if check is :share_at_most(_) | :share_at_least(_) { ["size", "lot"] } else { [subject(check)] }
 }
 
@@ -195,13 +218,32 @@ fn Facts.was_lawful(self, topic: Str, limit: Check, day: Int) -> Bool {
   })
 }
 
-fn is_as_tight(own: Check?, limit: Check) -> Bool {
-  match (limit, own else return false) {
-    (:size_at_most(a), :size_at_most(b)) | (:share_at_most(a), :share_at_most(b)) => a >= b
-    (:size_at_least(a), :size_at_least(b)) | (:lot_at_least(a), :lot_at_least(b)) => a <= b
-    (:share_at_least(a), :share_at_least(b)) => a <= b
-    else => false
+// A plain number is given as a rate with no base.
+fn as_rate(check: Check) -> Rate? {
+  is_most = check is :size_at_most(_) | :share_at_most(_)
+  match check {
+    :rate(rate) => rate
+    :share_at_most(n) | :share_at_least(n) => Rate { fact: "size", is_most, n, m: 100, base: "lot" }
+    :size_at_most(n) | :size_at_least(n) | :lot_at_least(n) => Rate {
+      fact: subject(check),
+      is_most,
+      n,
+      m: 1,
+      base: "",
+    }
+    :use_is(_) | :use_is_not(_) => none
   }
+}
+
+fn is_as_tight(own: Check?, limit: Check) -> Bool {
+  a = as_rate(own else return false) else return false
+  b = as_rate(limit) else return false
+  (a.fact, a.is_most, ranked_base(a)) == (b.fact, b.is_most, ranked_base(b))
+    and if a.is_most { a.n * b.m <= b.n * a.m } else { a.n * b.m >= b.n * a.m }
+}
+
+fn ranked_base(rate: Rate) -> Text {
+  if rate.n == 0 { "" } else { rate.base }
 }
 
 fn Facts.since(self, fact: Str) -> Int? { @town.date_of(fact).map(slot => @get(slot)) }
@@ -217,14 +259,14 @@ fn Facts.first_day(self, rule: Rule, limit: Check) -> Int {
   )
   conditions = (exceptions + [rule]).filter_map(each => each.when)
   checks = conditions.flat_map(when => checks_in(when))
-  var named = checks.map(check => subject(check))
-  if (checks + [limit]).any(check => check is :share_at_most(_) | :share_at_least(_)) {
-    named.push("lot")
-  }
-
+  var named = (checks + [limit]).flat_map(check => named_in(check))
   if subject(limit) == "use" and @town.is_use_sized { named.push("size") }
 
   var first = @since(subject(limit)) else @get(:built)
+  if limit is :rate(rate) and rate.base != "lot" and @since(rate.base) is none {
+    first = max(first, @get(:built))
+  }
+
   for day in named.filter_map(fact => @since(fact)) { first = max(first, day) }
   for date in conditions.flat_map(when => dates_in(when)) {
     if ["lot", "size", "use"].any(fact => @town.date_of(fact) == date) {
@@ -252,6 +294,7 @@ fn Facts.has_rights(self, rule: Rule, limit: Check) -> Bool {
 fn Facts.grows(self, limit: Check) -> Bool {
   (before, after) = (@existing(), @proposed())
   match limit {
+    :rate(rate) => max(@shortfall(rate, after), 0) > max(@shortfall(rate, before), 0)
     :size_at_most(_) | :share_at_most(_) => after.size > before.size
     :size_at_least(_) | :share_at_least(_) => after.size < before.size
     :lot_at_least(_) => false
@@ -406,7 +449,41 @@ fn compare(drawn: Town) -> zoning.Report? {
   expect ("{report.verdict.name}", report.missing_facts)
     == summary(worlds, failed.map(topics => topics.is_empty()))
   check_conflict(report, failed)
+  check_figures(report, town, worlds)
   report
+}
+
+// Finds a limit's figure by trying each value in turn.
+fn figure_of(limit: Check?, town: Town, worlds: [List<Int>]) -> Text? {
+  rate = try as_rate(try limit)
+  if rate.base == "" { return none }
+  bases = worlds.map(values => {
+    facts = Facts { town, values }
+    facts.hundredths(rate.base, facts.proposed())
+  })
+
+  if bases.min() != bases.max() { return none }
+  tried = List.filled_by(20, steps => steps * towns.step_of(rate.fact))
+  edge = if rate.is_most {
+    tried.filter(value => value * rate.m <= rate.n * bases[0]).max()
+  } else {
+    tried.filter(value => value * rate.m >= rate.n * bases[0]).min()
+  }
+
+  towns.decimal(edge else panic("no figure is that large"))
+}
+
+fn check_figures(report: zoning.Report, town: Town, worlds: [List<Int>]) {
+  reliefs = town.grants.flat_map(grant => grant.reliefs)
+  for ruling in report.findings.flat_map(finding => finding.rulings) {
+    rule = town.rules.first_where(each => "R{each.id}" == ruling.provision.citation)
+    expect ruling.provision.figure == figure_of(rule?.limit, town, worlds)
+
+    cited = ruling.exception else continue
+    relief =
+      reliefs.first_where(each => each.limit.written() == cited.wording.cut_text(" provided").0)
+    expect cited.figure == figure_of(relief?.limit, town, worlds)
+  }
 }
 
 // `failed` has the requirements that fail in each world.
@@ -495,4 +572,21 @@ test "they agree where conditions ask about `since` dates" (seed: u64) {
 test "they agree on 1,500 fixed towns whose conditions ask about `since` dates" {
   set_time_limit(120s)
   for seed in 0..1500 { _ = compare(towns.converted_town(u64(seed))) }
+}
+
+test "they agree on towns with rates" (seed: u64) { _ = compare(towns.rated_town(seed)) }
+
+test "they agree on 2,000 fixed towns with rates, in which a rate reaches every basis but a waiver" {
+  set_time_limit(120s)
+  var bases = Set<Text>(), missed = Set<Text>()
+  for seed in 0..2000 {
+    report = compare(towns.rated_town(u64(seed))) else continue
+    missed.extend(report.missing_facts)
+    for ruling in report.findings.flat_map(finding => finding.rulings) {
+      if ruling.provision.figure is not none { bases.add(ruling.basis.name) }
+    }
+  }
+
+  expect bases.size == zoning.Basis.all.size - 1
+  expect ["built", "existing.units", "proposed.units"].all(fact => missed.has(fact))
 }

@@ -5,24 +5,30 @@ import random
 pub const today = 6
 
 // The variables, in the order in which a report names them.
-pub table Slot | label: Str      | low: Int | high: Int {
-  district     | "district"      | 0        | 1
-  built        | "built"         | 1        | 6
-  upper        | "upper"         | 0        | 1
-  lower        | "lower"         | 0        | 1
-  lot          | "lot"           | 0        | 4
-  lot_created  | "lot_created"   | 1        | 6
-  old_size     | "existing.size" | 0        | 4
-  new_size     | "proposed.size" | 0        | 4
-  resized      | "resized"       | 1        | 6
-  old_use      | "existing.use"  | 0        | 2
-  new_use      | "proposed.use"  | 0        | 2
-  use_began    | "use_began"     | 1        | 6
+pub table Slot | label: Str       | low: Int | high: Int {
+  district     | "district"       | 0        | 1
+  built        | "built"          | 1        | 6
+  upper        | "upper"          | 0        | 1
+  lower        | "lower"          | 0        | 1
+  lot          | "lot"            | 0        | 4
+  lot_created  | "lot_created"    | 1        | 6
+  old_size     | "existing.size"  | 0        | 4
+  new_size     | "proposed.size"  | 0        | 4
+  resized      | "resized"        | 1        | 6
+  old_use      | "existing.use"   | 0        | 2
+  new_use      | "proposed.use"   | 0        | 2
+  use_began    | "use_began"      | 1        | 6
+  old_units    | "existing.units" | 0        | 3
+  new_units    | "proposed.units" | 0        | 3
 }
 
 const since_dates: List<Slot> = [:lot_created, :resized, :use_began]
 
+// Its fact and its base are "lot", "size" or "units", and its two numbers are in hundredths.
+pub data Rate { fact: Text, is_most: Bool, n: Int, m: Int, base: Text }
+
 pub type Check =
+  | rate(Rate)
   | size_at_most(Int)
   | size_at_least(Int)
   | share_at_most(Int)
@@ -77,13 +83,15 @@ pub data Town {
   rules: List<Rule>,
   grants: List<Grant>,
   is_use_sized: Bool,
-  dates: List<Slot> = [],    // The `since` dates that its book declares.
-  use_shares: Slot? = none,  // A date that the use has in place of its own.
+  dates: List<Slot> = [],     // The `since` dates that its book declares.
+  use_shares: Slot? = none,   // A date that the use has in place of its own.
+  units_share: Slot? = none,  // The date of the units, which have none of their own.
 
   // The proposal, which is for parcel 0.
   ranges: List<(Int, Int)>,
   is_vacant: Bool,
   is_size_unchanged: Bool,
+  are_units_unchanged: Bool = false,
   formers: List<Former>,
 }
 
@@ -142,6 +150,7 @@ fn random_relief(edit rng: random.Rng, rule: Rule) -> Relief? {
   limit: Check = match try rule.limit {
     :size_at_most(_) | :share_at_most(_) => :size_at_most(rng.below(5))
     :size_at_least(_) | :share_at_least(_) => :size_at_least(rng.below(5))
+    :rate(rate) => :rate(random_rate_on(edit rng, rate.fact, rate.is_most))
     :lot_at_least(_) => :lot_at_least(rng.below(5))
     :use_is(_) | :use_is_not(_) => :use_is(rng.below(3))
   }
@@ -175,6 +184,7 @@ pub fn random_town(seed: u64) -> Town {
 
   ranges = Slot.all.map(slot => {
     if since_dates.has(slot) { return (today, today) }
+    if slot is :old_units | :new_units { return (0, 0) }
     value = slot.low + rng.below(slot.high - slot.low + 1)
     if rng.below(5) < 2 { (slot.low, slot.high) } else { (value, value) }
   })
@@ -285,6 +295,61 @@ fn random_age(edit rng: random.Rng, dates: [Slot]) -> Condition {
   if rng.below(3) == 0 { :opposite(is_old) } else { is_old }
 }
 
+// A town with rates in its limits, conditions and variances, which often go round in loops.
+pub fn rated_town(seed: u64) -> Town {
+  var town = if seed % 2 == 0 { dated_town(seed) } else { converted_town(seed) }
+  var rng = random.new(seed ^ 0x7777_7777)
+  usual = random_rate(edit rng)
+  for edit rule in town.rules {
+    match rng.below(5) {
+      0 | 1 => rule.limit = :rate(random_rate_on(edit rng, usual.fact, usual.is_most))
+      2 | 3 => rule.limit = :rate(random_rate(edit rng))
+      else => {}
+    }
+
+    match rng.below(8) {
+      0 => rule.when = :meets(:rate(random_rate(edit rng)))
+      1 => rule.when = :strictly(:rate(random_rate(edit rng)))
+      2 | 3 => rule.when = none
+      else => {}
+    }
+  }
+
+  for edit grant in town.grants {
+    grant.reliefs =
+      grant.reliefs.filter_map(relief => random_relief(edit rng, town.rules[relief.rule]))
+  }
+
+  for slot in [Slot.old_units, :new_units, :built] {
+    low = slot.low + rng.below(3)
+    town.ranges[Int(slot)] = (low, low + rng.below(2))
+  }
+
+  town.are_units_unchanged = not town.is_vacant and rng.below(5) == 0
+  if rng.below(2) == 0 { town.units_share = rng.choice(town.dates + [Slot.built]) }
+  town
+}
+
+const measures: List<Text> = ["lot", "size", "units"]
+
+fn random_rate(edit rng: random.Rng) -> Rate {
+  (fact, is_most) = (measures[rng.below(3)], rng.below(2) == 0)
+  random_rate_on(edit rng, fact, is_most)
+}
+
+fn random_rate_on(edit rng: random.Rng, fact: Str, is_most: Bool) -> Rate {
+  base = measures.filter(other => other != fact)[rng.below(2)]
+  n = if rng.below(12) == 0 { 0 } else { 1 + rng.below(3) }
+  Rate { fact, is_most, n: n * step_of(fact), m: (1 + rng.below(3)) * step_of(base), base }
+}
+
+// The least that a fact can change by, in hundredths.
+pub fn step_of(fact: Str) -> Int {
+  if fact == "units" { 100 } else { 1 }
+}
+
+pub fn decimal(hundredths: Int) -> Text { "{F64(hundredths) / 100.0}" }
+
 // Whether one rule is repealed the day before another of its topic starts, somewhere that both
 // cover.
 pub fn is_slip(ended: Rule, next: Rule) -> Bool {
@@ -309,6 +374,8 @@ fn date(day: Int) -> Text { "2000-01-{day.zero_pad(2)}" }
 
 pub fn Check.written(self) -> Text {
   match self {
+    :rate(Rate { fact, is_most, n, m, base }) =>
+      "{fact} {if is_most { "<=" } else { ">=" }} {decimal(n)} per {decimal(m)} {base}"
     :size_at_most(n) => "size <= 0.0{n}"
     :size_at_least(n) => "size >= 0.0{n}"
     :share_at_most(n) => "size <= {n}% of lot"
@@ -342,11 +409,12 @@ pub fn clause(keyword: Str, condition: Condition?) -> Text {
   condition.map(each => "{keyword} {each.written()}") else ""
 }
 
-// The `since` date of the lot, the size or the use, if it's declared with one.
+// The `since` date of the lot, the size, the use or the units, if it's declared with one.
 pub fn Town.date_of(self, fact: Str) -> Slot? {
   own: Slot = match fact {
     "lot" => :lot_created
     "use" => @use_shares else :use_began
+    "units" => try @units_share
     else => :resized
   }
 
@@ -360,6 +428,7 @@ pub fn Town.rule_book(self) -> Text {
   text.add("parcel lot: number {@since("lot")} building size: number {@since("size")}\n")
   text.add("building use: one of c0, c1, c2 {@since("use")}\n")
   if @is_use_sized { text.add("sized by size\n") }
+  text.add("building units: count {@since("units")}\n")
   for rule in @rules {
     verb = if rule.layer.rank == 0 {
       "sets"
@@ -402,11 +471,13 @@ pub fn Town.proposal(self) -> Text {
 
   if @is_vacant { text.add("no existing building\n") }
   for slot in Slot.all {
-    if @is_vacant and slot is :old_size | :old_use { continue }
+    if @is_vacant and slot is :old_size | :old_use | :old_units { continue }
     if since_dates.has(slot) and not @dates.has(slot) { continue }
     (low, high) = @ranges[Int(slot)]
     value: Text = match slot {
       :new_size if @is_size_unchanged => "unchanged"
+      :new_units if @are_units_unchanged => "unchanged"
+      :old_units | :new_units => "{low} to {high}"
       :built | :lot_created | :resized | :use_began => "{date(low)} to {date(high)}"
       :lot | :old_size | :new_size => "0.0{low} to 0.0{high}"
       _ if low < high => "unknown"
