@@ -60,14 +60,54 @@ pub proof fn no_new_breach_passes(
 }
 
 pub spec fn was_as_bad(case: Proposal, limit: Test, world: [Int]) -> Bool {
-  before = value_in(case, limit.fact, View { stage: :existing, day: case.today() }, world)
+  as_it_stands = View { stage: :existing, day: case.today() }
+  before = value_in(case, limit.fact, as_it_stands, world)
   after = value_in(case, limit.fact, present(case), world)
   not case.is_vacant and match limit.limit {
-    :at_most(amount) => excess(case, before, amount, present(case), world)
+    :at_most(amount) => excess(case, before, amount, as_it_stands, world)
       >= excess(case, after, amount, present(case), world)
-    :at_least(amount) => excess(case, before, amount, present(case), world)
+    :at_least(amount) => excess(case, before, amount, as_it_stands, world)
       <= excess(case, after, amount, present(case), world)
     :one_of(_) | :none_of(_) => before == after
+  }
+}
+
+// Grandfathering never lets a shortfall grow, whichever of a rate's two facts the proposal changes.
+pub proof fn no_shortfall_grows(
+  case: Proposal,
+  requirement: Requirement,
+  at: Size,
+  limit: Test,
+  base: FactId,
+  world: World,
+) {
+  require controls(case, requirement, at, present(case), world)
+  require requirement.provisions[at].standard == limit, limit.rate_of() == base
+  require every variance in case.variances {
+    variance.relaxes != requirement.provisions[at].citation
+      or not is_met(case, variance.limit, present(case), world)
+  }
+
+  require complies(case, requirement, world)
+
+  claim shortfall(case, limit, base, :proposed, world)
+    <= shortfall(case, limit, base, :existing, world)
+}
+
+// How far a building is on the wrong side of a rate. It's times `per`, so nothing is rounded.
+pub spec fn shortfall(
+  case: Proposal,
+  limit: Test,
+  base: FactId,
+  stage: Stage,
+  world: [Int],
+) -> Int {
+  has = value_in(case, limit.fact, View { stage, day: case.today() }, world)
+  size = value_in(case, base, View { stage, day: case.today() }, world)
+  match limit.limit {
+    :at_least(rate) => max(rate.value * size - has * rate.per, 0)
+    :at_most(rate) => max(has * rate.per - rate.value * size, 0)
+    :one_of(_) | :none_of(_) => 0
   }
 }
 
@@ -97,9 +137,11 @@ pub proof fn no_newer_fact_borrows_rights(
 
   require complies(case, requirement, world)
 
-  // Only the newer facts differ, and the parcel is in the same district and overlays.
+  // Only the newer facts and their dates differ, and the parcel is in the same district and
+  // overlays.
   require every fact: FactId {
     is_as_new_as(case, fact, start, world)
+      or (fact != limit.fact and is_newer_date(case, fact, start, world))
       or value_in(case, fact, present(case), former) == value_in(case, fact, present(case), world)
   }
 
@@ -128,6 +170,15 @@ pub spec fn is_as_new_as(case: Proposal, fact: FactId, day: Int, world: [Int]) -
   value_in(case, date, View { stage: :existing, day }, world) >= day
 }
 
+// Whether this is a `since` date, and is no earlier than the day.
+pub spec fn is_newer_date(case: Proposal, date: FactId, day: Int, world: [Int]) -> Bool {
+  declared = case.book.catalog.facts.get(date) else return false
+  declared.scope is :parcel
+    and declared.since is none
+    and (any fact in case.book.catalog.facts { fact.since == date })
+    and value_in(case, date, View { stage: :existing, day }, world) >= day
+}
+
 // No rights rest on a use, a lot or a size that came only after the day that earns them. If a
 // breach passes with no variance, then on some day the feature was there at its present size, the
 // provision didn't control, and the feature was lawful, whatever the newer facts were then.
@@ -151,6 +202,7 @@ pub proof fn no_rights_rest_on_newer_facts(
   claim any day in 0..=case.today() {
     value_in(case, case.book.start_of(limit.fact), View { stage: :existing, day }, world) <= day
       and had_its_sizes(case, limit.fact, day, world)
+      and had_its_base(case, limit, day, world)
       and every former: World {
         if could_have_been(case, day, world, former) {
           not controls(case, requirement, at, View { stage: :proposed, day }, former)
@@ -164,7 +216,7 @@ pub proof fn no_rights_rest_on_newer_facts(
   prove grandfathering.has_rights(case, requirement, at, limit, world)
   prove every day: Int {
     if triggers.were_in_place(case, requirement, at, limit, day, world) {
-      had_its_sizes(case, limit.fact, day, world)
+      had_its_sizes(case, limit.fact, day, world) and had_its_base(case, limit, day, world)
     }
   }
 
@@ -191,6 +243,14 @@ pub spec fn had_its_sizes(case: Proposal, fact: FactId, day: Int, world: [Int]) 
         value_in(case, date, then, world) <= day
       }
   }
+}
+
+// Whether a rate's base already had its value. A building has none until it's built.
+pub spec fn had_its_base(case: Proposal, limit: Test, day: Int, world: [Int]) -> Bool {
+  id = limit.rate_of() else return true
+  base = case.book.catalog.facts.get(id) else return true
+  (base.scope is :parcel and base.since is none)
+    or value_in(case, base.since else case.book.built, View { stage: :existing, day }, world) <= day
 }
 
 // Whether things could have been as in `former` on that day. Only the facts that came after it

@@ -38,6 +38,31 @@ proof fn same_triggers_same_breach(
       not triggers.could_relieve(provision, limit, case.today())
     }
   }
+
+  prove if limit.rate_of() is some(base) { value_in(case, base, now, former) >= 0 }
+  prove every own: Test {
+    if conditions.is_tighter(own, limit) { not is_met(case, own, now, former) }
+  } by {
+    tighter_is_broken_too(case, own, limit, now, former)
+  }
+}
+
+proof fn tighter_is_broken_too(case: Proposal, own: Test, limit: Test, view: View, world: [Int]) {
+  require conditions.is_tighter(own, limit), not is_met(case, limit, view, world)
+  require if limit.rate_of() is some(base) { value_in(case, base, view, world) >= 0 }
+  claim not is_met(case, own, view, world)
+
+  spec size = if conditions.amount_of(limit.limit) is some(amount) and amount.base() is some(base) {
+    value_in(case, base, view, world)
+  } else {
+    1
+  }
+
+  prove size >= 0
+  prove is_met(case, limit, view, world)
+    == conditions.admits(limit.limit, value_in(case, limit.fact, view, world), size)
+  prove is_met(case, own, view, world)
+    == conditions.admits(own.limit, value_in(case, limit.fact, view, world), size)
 }
 
 proof fn same_truth(case: Proposal, condition: Condition, view: View, a: [Int], b: [Int]) {
