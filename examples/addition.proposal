@@ -14,4 +14,6 @@ proposed.height = unchanged
 proposed.footprint = 2000
 proposed.front_setback = 22
 proposed.side_setback = 6
+proposed.units = 1
+proposed.parking = 2
 proposed.sprinklers = yes

@@ -10,6 +10,8 @@ building footprint: number
 building floor_area: number
 building front_setback: number
 building side_setback: number
+building units: count
+building parking: count
 building sprinklers: yes or no
 building use: one of house, duplex, shop, bar since use_began sized by floor_area
 
@@ -24,6 +26,7 @@ district R1 from 1960-01-01
 
 district R1 from 1987-06-01
   rule "§4.2" sets max_height: height <= 35
+  rule "§4.6" sets parking: parking >= 1.5 per units
 
 district C1 from 1960-01-01
   rule "§5.1" sets permitted_use: use is not house
