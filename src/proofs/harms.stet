@@ -33,13 +33,14 @@ proof fn same_triggers_same_breach(
 
   same_truth(case, requirement.provisions[at].condition, now, world, former)
   prove not is_met(case, limit, now, former)
+
+  // A higher provision that applies to the former facts is at least as strict, so it's broken too.
   prove every other, provision in requirement.provisions {
     if other < at and is_applicable(case, provision, now, former) {
       not triggers.could_relieve(provision, limit, case.today())
     }
   }
 
-  prove if limit.rate_of() is some(base) { value_in(case, base, now, former) >= 0 }
   prove every own: Test {
     if conditions.is_tighter(own, limit) { not is_met(case, own, now, former) }
   } by {
@@ -58,11 +59,8 @@ proof fn tighter_is_broken_too(case: Proposal, own: Test, limit: Test, view: Vie
     1
   }
 
-  prove size >= 0
   prove is_met(case, limit, view, world)
     == conditions.admits(limit.limit, value_in(case, limit.fact, view, world), size)
-  prove is_met(case, own, view, world)
-    == conditions.admits(own.limit, value_in(case, limit.fact, view, world), size)
 }
 
 proof fn same_truth(case: Proposal, condition: Condition, view: View, a: [Int], b: [Int]) {
