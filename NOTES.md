@@ -1,12 +1,10 @@
 # Notes
 
 ## Open questions about the spec
-- **Does a condition that names `built` add that date to grandfathering?** The program adds it only if
-  some fact is declared `since built`, which makes it a `since` date. Otherwise, under `lot_area >=
-  5000 when built >= 1990-01-01`, a rule of 1990, a lot of 1920 that was built on in 2000 is protected.
-- **Should a limit on a `since` date add that date, as a condition does?** Under `use_began <=
-  1950-01-01`, a rule of 1990, a house of 1940 whose use began in 2020 is protected. The owner's answer
-  speaks only of conditions, but this strains rule 7.
+- **Should a tolerance stretch a variance's limit, or a grandfathered size?** The ticket says that a
+  requirement shouldn't fail just for so small a miss, but rules 5 and 6 forbid both, so the miss is
+  measured from the controlling provision's limit alone. With a limit of 35 and a tolerance of 0.25, a
+  height of 40.1 fails, even with a variance to 40, or rights to an existing 40.
 
 ## Rules that must always hold
 1. A proposal or a requirement is compliant only if it passes whatever the missing facts are, and
@@ -18,12 +16,14 @@
 5. A variance relaxes only the provision that it names, on its own parcel, within its limit, dates
    and conditions.
 6. Grandfathered rights protect only what was lawful, and never let it grow further out of compliance.
-   So a shortfall never grows, whether the proposal changes the limited fact or a rate's base.
+   So they never let a shortfall grow, whether the proposal changes the limited fact or a rate's base.
 7. An old building lends no rights to a use or a lot that brought it under a rule after that rule
    took effect. This is about the law on the day of the review.
 8. No rights rest on a use, lot or size that came only after the day that earns them.
 9. A use that's only proposed never counts as an old one.
 10. A value meets a limit exactly when it's at the printed figure or on its permitted side.
+11. A tolerance never turns a pass into a failure, or changes which provision controls.
+12. A tolerance forgives nothing under a limit on another fact.
 
 ## Other rules that a user would notice
 The owner has settled these readings of the spec:
@@ -46,7 +46,8 @@ The owner has settled these readings of the spec:
 - A slow, exact answer is right, and there's no time limit.
 - A `since` date isn't known before that date. `built` is known on every day.
 - Wherever naming a fact in a condition adds its `since` date to grandfathering, naming that date
-  itself adds it too.
+  itself adds it too, and naming `built` adds `built`.
+- If the controlling provision's limit is on a `since` date, no day before that date earns rights.
 
 The rest:
 - A rule or a variance is in force on its `from` day, and not on the day it's `repealed` or `expires`.
@@ -81,8 +82,13 @@ The rest:
 - A number after `per` is always the rate's M, even if a fact has that number as its name.
 - Two conditions that differ only in how they write a rate are the same condition.
 - A later rule of the same district or overlay supersedes an earlier one's exceptions too.
-- A ruling gives the first reason that holds: the provision is met, a variance, grandfathering. A
-  failure gives the first of: beyond a variance, beyond grandfathering, a variance's conditions.
+- A ruling gives the first reason that holds: the provision is met, a variance, grandfathering, a
+  tolerance. A failure gives the first of: beyond a variance, beyond grandfathering, a variance's
+  conditions.
+- A miss that's within a tolerance passes whatever stands there now, since it needs no rights. So with
+  a limit of 35 and a tolerance of 0.25, an old 35.08 may grow to 35.25, as a new building could.
+- Tolerances may share a citation only with each other, and not with a rule, a variance or the
+  grandfather clause. A tolerance of 0 is accepted, and forgives nothing.
 - Names, citations and parcel numbers are compared exactly as they're spelled.
 - A book is refused if an overlay replaces a requirement that nothing sets, or adds one that another
   layer has. So is a rule that's hidden by a later line of the same date, which covers its districts,
