@@ -114,12 +114,13 @@ pub fn Book.known_from(self, fact: FactId) -> FactId? {
   declared.since else if declared.is_past and fact != @built { fact } else { none }
 }
 
-// The date that naming a fact adds to grandfathering: its `since` date, or itself if it is one.
+// The date that naming a fact adds to grandfathering: its `since` date, or itself if it is one or
+// is `built`.
 pub fn Book.date_added_by(self, fact: FactId) -> FactId? {
   claim if @catalog.facts.get(fact) is some(named) {
     if named.since is not none {
       result == named.since
-    } else if any other in @catalog.facts { other.since == fact } {
+    } else if fact == @built or any other in @catalog.facts { other.since == fact } {
       result == fact
     } else {
       result is none
@@ -129,7 +130,8 @@ pub fn Book.date_added_by(self, fact: FactId) -> FactId? {
   }
 
   declared = try @catalog.facts.get(fact)
-  declared.since else if @catalog.facts.any(other => other.since == fact) { fact } else { none }
+  if declared.since is not none { return declared.since }
+  if fact == @built or @catalog.facts.any(other => other.since == fact) { fact } else { none }
 }
 
 // Whether this is `built`, or a `since` date that belongs only to facts about the building.

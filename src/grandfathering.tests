@@ -319,11 +319,27 @@ test "a condition that names a `since` date adds it, as one that names its fact 
     == extra_stays
 }
 
-test "a condition that names `built` adds it only if it's some fact's `since` date" {
+test "a condition that names `built` adds it, whether or not it's some fact's `since` date" {
   rules = bar_rules + `rule "E" sets extra: lot_area >= 5000 when built >= 1990-01-01`
   dates = [("lot_created", "1920-01-01"), ("built", "2000-01-01")]
-  expect review(dates, rules).has(extra_stays)
+  expect review(dates, rules).has(extra_fails)
   expect review(dates, rules.replace("side: number", "side: number since built")).has(extra_fails)
+}
+
+// The finding on a lot of 1920 that's too small, with more text after its rule's limit.
+fn small_lot(built: Str, rest: Str) -> Text {
+  rules = bar_rules + `rule "E" sets extra: lot_area >= 5000 ` + rest
+  review([("lot_created", "1920-01-01"), ("built", built)], rules).last() else panic("no verdict")
+}
+
+test "`built` is added just where a `since` date would be" {
+  exception = `rule "F" sets extra: waived when built < 1900-01-01`
+  adding = each("when built >= 1900-01-01", exception)
+  expect small_lot("1989-12-31", adding) == extra_stays
+  expect small_lot("1990-01-01", adding) == extra_fails
+  expect small_lot("1989-12-31 to 1990-01-01", adding).starts_with("extra undetermined (built)")
+  expect small_lot("2000-01-01", "") == extra_stays
+  expect small_lot("2000-01-01", exception.replace("waived", "lot_area >= 6000")) == extra_stays
 }
 
 test "a higher provision adds its dates unless its bound is at least as strict" {

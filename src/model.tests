@@ -268,11 +268,7 @@ fn Facts.first_day(self, rule: Rule, limit: Check) -> Int {
   }
 
   for day in named.filter_map(fact => @since(fact)) { first = max(first, day) }
-  for date in conditions.flat_map(when => dates_in(when)) {
-    if ["lot", "size", "use"].any(fact => @town.date_of(fact) == date) {
-      first = max(first, @get(date))
-    }
-  }
+  for date in conditions.flat_map(when => dates_in(when)) { first = max(first, @get(date)) }
 
   first
 }
