@@ -342,6 +342,14 @@ test "`built` is added just where a `since` date would be" {
   expect small_lot("2000-01-01", exception.replace("waived", "lot_area >= 6000")) == extra_stays
 }
 
+test "a limit on a `since` date adds that date, and still counts from `built` too" {
+  date = each("use_began", "lot_created")
+  rules = bar_rules + "rule \"E\" sets extra: {date} <= 1950-01-01"
+  expect review([(date, "1989-12-31")], rules).has(extra_stays)
+  expect review([(date, "1990-01-01")], rules).has(extra_fails)
+  expect review([(date, "1989-12-31"), ("built", "1990-01-01")], rules).has(extra_fails)
+}
+
 test "a higher provision adds its dates unless its bound is at least as strict" {
   strict = each("side >= 8", "side >= 8.01")
   expect extra(wide_side + "rule \"F\" sets extra: {strict} when use is shop") == extra_stays

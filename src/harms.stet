@@ -141,7 +141,7 @@ pub proof fn no_newer_fact_borrows_rights(
   // overlays.
   require every fact: FactId {
     is_as_new_as(case, fact, start, world)
-      or (fact != limit.fact and is_newer_date(case, fact, start, world))
+      or is_newer_date(case, fact, start, world)
       or value_in(case, fact, present(case), former) == value_in(case, fact, present(case), world)
   }
 
@@ -170,12 +170,12 @@ pub spec fn is_as_new_as(case: Proposal, fact: FactId, day: Int, world: [Int]) -
   value_in(case, date, View { stage: :existing, day }, world) >= day
 }
 
-// Whether this is a `since` date, and is no earlier than the day.
+// Whether this is `built` or a `since` date, and is no earlier than the day.
 pub spec fn is_newer_date(case: Proposal, date: FactId, day: Int, world: [Int]) -> Bool {
   declared = case.book.catalog.facts.get(date) else return false
   declared.scope is :parcel
     and declared.since is none
-    and (any fact in case.book.catalog.facts { fact.since == date })
+    and (date == case.book.built or any fact in case.book.catalog.facts { fact.since == date })
     and value_in(case, date, View { stage: :existing, day }, world) >= day
 }
 

@@ -50,6 +50,8 @@ fn Facts.is_ok(self, check: Check, building: Building) -> Bool {
     :lot_at_least(n) => @get(:lot) >= n
     :use_is(n) => building.use == n
     :use_is_not(n) => building.use != n
+    :began_by(slot, day) => @began(slot, building) <= day
+    :began_from(slot, day) => @began(slot, building) >= day
   }
 }
 
@@ -60,6 +62,7 @@ fn Facts.is_on_boundary(self, check: Check, building: Building) -> Bool {
     :share_at_most(n) | :share_at_least(n) => building.size * 100 == n * @get(:lot)
     :lot_at_least(n) => @get(:lot) == n
     :use_is(_) | :use_is_not(_) => false
+    :began_by(slot, day) | :began_from(slot, day) => @began(slot, building) == day
   }
 }
 
@@ -143,6 +146,8 @@ table subject(check: Check) -> Str {
   :rate(rate)                  => rate.fact
   :lot_at_least(_)             => "lot"
   :use_is(_) or :use_is_not(_) => "use"
+  :began_by(slot, _)           => slot.label
+  :began_from(slot, _)         => slot.label
   else                         => "size"
 }
 
@@ -220,12 +225,19 @@ fn Facts.was_lawful(self, topic: Str, limit: Check, day: Int) -> Bool {
 
 // A plain number is given as a rate with no base.
 fn as_rate(check: Check) -> Rate? {
-  is_most = check is :size_at_most(_) | :share_at_most(_)
+  is_most = check is :size_at_most(_) | :share_at_most(_) | :began_by(_, _)
   match check {
     :rate(rate) => rate
     :share_at_most(n) | :share_at_least(n) => Rate { fact: "size", is_most, n, m: 100, base: "lot" }
     :size_at_most(n) | :size_at_least(n) | :lot_at_least(n) => Rate {
       fact: subject(check),
+      is_most,
+      n,
+      m: 1,
+      base: "",
+    }
+    :began_by(slot, n) | :began_from(slot, n) => Rate {
+      fact: slot.label,
       is_most,
       n,
       m: 1,
@@ -246,7 +258,11 @@ fn ranked_base(rate: Rate) -> Text {
   if rate.n == 0 { "" } else { rate.base }
 }
 
-fn Facts.since(self, fact: Str) -> Int? { @town.date_of(fact).map(slot => @get(slot)) }
+// A fact's `since` date, or itself if it is one.
+fn Facts.since(self, fact: Str) -> Int? {
+  if towns.since_dates.first_where(slot => slot.label == fact) is some(date) { return @get(date) }
+  @town.date_of(fact).map(slot => @get(slot))
+}
 
 // The first day that could earn rights against a rule.
 fn Facts.first_day(self, rule: Rule, limit: Check) -> Int {
@@ -262,7 +278,7 @@ fn Facts.first_day(self, rule: Rule, limit: Check) -> Int {
   var named = (checks + [limit]).flat_map(check => named_in(check))
   if subject(limit) == "use" and @town.is_use_sized { named.push("size") }
 
-  var first = @since(subject(limit)) else @get(:built)
+  var first = @get(@town.date_of(subject(limit)) else :built)
   if limit is :rate(rate) and rate.base != "lot" and @since(rate.base) is none {
     first = max(first, @get(:built))
   }
@@ -294,6 +310,8 @@ fn Facts.grows(self, limit: Check) -> Bool {
     :size_at_most(_) | :share_at_most(_) => after.size > before.size
     :size_at_least(_) | :share_at_least(_) => after.size < before.size
     :lot_at_least(_) => false
+    :began_by(slot, _) => @began(slot, after) > @began(slot, before)
+    :began_from(slot, _) => @began(slot, after) < @began(slot, before)
     else => after.use != before.use or (@town.is_use_sized and after.size > before.size)
   }
 }
@@ -568,6 +586,15 @@ test "they agree where conditions ask about `since` dates" (seed: u64) {
 test "they agree on 1,500 fixed towns whose conditions ask about `since` dates" {
   set_time_limit(120s)
   for seed in 0..1500 { _ = compare(towns.converted_town(u64(seed))) }
+}
+
+test "they agree where limits are on `since` dates" (seed: u64) {
+  _ = compare(towns.cutoff_town(seed))
+}
+
+test "they agree on 1,000 fixed towns with limits on `since` dates" {
+  set_time_limit(120s)
+  for seed in 0..1000 { _ = compare(towns.cutoff_town(u64(seed))) }
 }
 
 test "they agree on towns with rates" (seed: u64) { _ = compare(towns.rated_town(seed)) }

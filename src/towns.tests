@@ -22,7 +22,7 @@ pub table Slot | label: Str       | low: Int | high: Int {
   new_units    | "proposed.units" | 0        | 3
 }
 
-const since_dates: List<Slot> = [:lot_created, :resized, :use_began]
+pub const since_dates: List<Slot> = [:lot_created, :resized, :use_began]
 
 // Its fact and its base are "lot", "size" or "units", and its two numbers are in hundredths.
 pub data Rate { fact: Text, is_most: Bool, n: Int, m: Int, base: Text }
@@ -36,6 +36,8 @@ pub type Check =
   | lot_at_least(Int)
   | use_is(Int)
   | use_is_not(Int)
+  | began_by(Slot, Int)  // These two limit one of the `since` dates.
+  | began_from(Slot, Int)
 
 pub type Condition =
   | meets(Check)
@@ -153,6 +155,8 @@ fn random_relief(edit rng: random.Rng, rule: Rule) -> Relief? {
     :rate(rate) => :rate(random_rate_on(edit rng, rate.fact, rate.is_most))
     :lot_at_least(_) => :lot_at_least(rng.below(5))
     :use_is(_) | :use_is_not(_) => :use_is(rng.below(3))
+    :began_by(slot, _) => :began_by(slot, 1 + rng.below(today))
+    :began_from(slot, _) => :began_from(slot, 1 + rng.below(today))
   }
 
   Relief { rule: rule.id, limit }
@@ -295,6 +299,29 @@ fn random_age(edit rng: random.Rng, dates: [Slot]) -> Condition {
   if rng.below(3) == 0 { :opposite(is_old) } else { is_old }
 }
 
+// A town with limits on its `since` dates.
+pub fn cutoff_town(seed: u64) -> Town {
+  var town = converted_town(seed), rng = random.new(seed ^ 0x1111_1111)
+  for edit rule in town.rules {
+    slot = rng.choice(town.dates) else break
+    match rng.below(4) {
+      0 | 1 => rule.limit = :began_by(slot, 1 + rng.below(3))
+      2 => rule.limit = :began_from(slot, 1 + rng.below(today))
+      else => {}
+    }
+  }
+
+  town.redraw_reliefs(edit rng)
+  town
+}
+
+// A variance has to fit its rule's new limit.
+fn Town.redraw_reliefs(edit self, edit rng: random.Rng) {
+  for edit grant in @grants {
+    grant.reliefs = grant.reliefs.filter_map(relief => random_relief(edit rng, @rules[relief.rule]))
+  }
+}
+
 // A town with rates in its limits, conditions and variances, which often go round in loops.
 pub fn rated_town(seed: u64) -> Town {
   var town = if seed % 2 == 0 { dated_town(seed) } else { converted_town(seed) }
@@ -315,11 +342,7 @@ pub fn rated_town(seed: u64) -> Town {
     }
   }
 
-  for edit grant in town.grants {
-    grant.reliefs =
-      grant.reliefs.filter_map(relief => random_relief(edit rng, town.rules[relief.rule]))
-  }
-
+  town.redraw_reliefs(edit rng)
   for slot in [Slot.old_units, :new_units, :built] {
     low = slot.low + rng.below(3)
     town.ranges[Int(slot)] = (low, low + rng.below(2))
@@ -383,6 +406,8 @@ pub fn Check.written(self) -> Text {
     :lot_at_least(n) => "lot >= 0.0{n}"
     :use_is(n) => "use is c{n}"
     :use_is_not(n) => "use is not c{n}"
+    :began_by(slot, day) => "{slot.label} <= {date(day)}"
+    :began_from(slot, day) => "{slot.label} >= {date(day)}"
   }
 }
 
@@ -415,7 +440,8 @@ pub fn Town.date_of(self, fact: Str) -> Slot? {
     "lot" => :lot_created
     "use" => @use_shares else :use_began
     "units" => try @units_share
-    else => :resized
+    "size" => :resized
+    else => return none
   }
 
   if own is :built or @dates.has(own) { own } else { none }

@@ -12,7 +12,8 @@ import ./questions { is_met, present, stated_date }
 // A fact's date, and when that fact is a trigger.
 pub data Trigger { since: FactId, when: Formula }
 
-// Whether this fact is a trigger of the provision at `at`, which sets `standard`.
+// Whether this fact is a trigger of the provision at `at`, which sets `standard`. The limited fact
+// is one, which matters if it's itself a `since` date.
 pub spec fn is_trigger(
   case: Proposal,
   requirement: Requirement,
@@ -21,7 +22,8 @@ pub spec fn is_trigger(
   fact: FactId,
   world: [Int],
 ) -> Bool {
-  standard.rate_of() == fact
+  standard.fact == fact
+    or standard.rate_of() == fact
     or (case.book.catalog.facts.get(standard.fact) is some(feature) and feature.sized_by.has(fact))
     or any position, provision in requirement.provisions {
       is_named(fact, provision.condition)
@@ -129,6 +131,7 @@ fn triggered_by(
   }
 
   if requirement.provisions[at].condition.names(fact)
+      or standard.fact == fact
       or standard.rate_of() == fact
       or case.book.catalog.facts[standard.fact].sized_by.has(fact) {
     return :constant(true)

@@ -15,7 +15,7 @@ proof fn same_triggers_same_breach(
   require fits(world, case.ranges), controls(case, requirement, at, now, world)
   require requirement.provisions[at].standard == limit, not is_met(case, limit, now, world)
   require every fact: FactId {
-    if fact == limit.fact or is_trigger(case, requirement, at, limit, fact, world) {
+    if is_trigger(case, requirement, at, limit, fact, world) {
       value_in(case, fact, now, former) == value_in(case, fact, now, world)
     }
   }
