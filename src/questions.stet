@@ -141,7 +141,7 @@ fn is_under(case: Proposal, fact: FactId, amount: Amount, is_strict: Bool, view:
     left_scale: amount.per,
     right: measure(case, base, view.stage),
     right_scale: amount.value,
-    is_strict,
+    margin: if is_strict { -1 } else { 0 },
   }))
 }
 

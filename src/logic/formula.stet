@@ -5,13 +5,13 @@ pub type Variable = Size
 pub type World = List<Int>
 pub type Scale = Int where it >= 1
 
-// Says that left_scale * left <= right_scale * right, or < if it's strict.
+// Says that left_scale * left <= right_scale * right + margin. A margin of -1 makes it strict.
 pub data Link {
   left: Variable,
   right: Variable,
   left_scale: Scale = 1,
   right_scale: Scale = 1,
-  is_strict: Bool = false,
+  margin: i128 = 0,
 }
 
 // Says what its link does, but of how much each side has risen from another variable.
@@ -30,14 +30,14 @@ pub spec fn value_of(world: [Int], variable: Variable) -> Int { world.get(variab
 pub spec fn link_holds(link: Link, world: [Int]) -> Bool {
   left = link.left_scale * value_of(world, link.left)
   right = link.right_scale * value_of(world, link.right)
-  if link.is_strict { left < right } else { left <= right }
+  left <= right + link.margin
 }
 
 pub spec fn shift_holds(shift: Shift, world: [Int]) -> Bool {
   link = shift.link
   left = link.left_scale * (value_of(world, link.left) - value_of(world, shift.left_from))
   right = link.right_scale * (value_of(world, link.right) - value_of(world, shift.right_from))
-  if link.is_strict { left < right } else { left <= right }
+  left <= right + link.margin
 }
 
 pub spec fn atom_holds(atom: Atom, world: [Int]) -> Bool {
@@ -69,7 +69,7 @@ pub fn Link.opposite(self) -> Link {
     right: @left,
     left_scale: @right_scale,
     right_scale: @left_scale,
-    is_strict: not @is_strict,
+    margin: -1 - @margin,
   }
 }
 
@@ -81,8 +81,7 @@ pub fn Shift.opposite(self) -> Shift {
 
 // Whether the link holds when its two sides have these values.
 pub fn Link.relates(self, left: Int, right: Int) -> Bool {
-  (scaled_left, scaled_right) = (i128(@left_scale) * left, i128(@right_scale) * right)
-  if @is_strict { scaled_left < scaled_right } else { scaled_left <= scaled_right }
+  i128(@left_scale) * left <= i128(@right_scale) * right + @margin
 }
 
 pub fn no_more(left: Variable, right: Variable) -> Formula {

@@ -13,13 +13,13 @@ type Path {
   right: Variable,
   left_scale: WideScale,
   right_scale: WideScale,
-  is_strict: Bool,
+  margin: i128,
 }
 
 spec fn path_holds(path: Path, world: [Int]) -> Bool {
   left = path.left_scale * value_of(world, path.left)
   right = path.right_scale * value_of(world, path.right)
-  if path.is_strict { left < right } else { left <= right }
+  left <= right + path.margin
 }
 
 // Whether a world has no negative value, and satisfies every link.
@@ -33,8 +33,8 @@ pub fn closes_impossible_loop(link: Link, others: [Link]) -> Bool {
     if result and obeys(world, others) { not link_holds(link, world) }
   }
 
-  Link { left, right, left_scale, right_scale, is_strict } = link
-  leads_to_contradiction(Path { left, right, left_scale, right_scale, is_strict }, others, [right])
+  Link { left, right, left_scale, right_scale, margin } = link
+  leads_to_contradiction(Path { left, right, left_scale, right_scale, margin }, others, [right])
 }
 
 fn leads_to_contradiction(path: Path, links: [Link], visited: [Variable]) -> Bool {
@@ -43,14 +43,14 @@ fn leads_to_contradiction(path: Path, links: [Link], visited: [Variable]) -> Boo
   }
 
   if path.right == path.left {
-    return path.is_strict and path.left_scale >= path.right_scale
+    return path.margin < 0 and path.left_scale >= path.right_scale
   }
 
   if visited.size >= longest_loop { return false }
   for link in links {
     if link.left != path.right or visited.has(link.right) { continue }
 
-    // A path whose scales overflow is left to the slow way, which gives the same answer.
+    // A path whose numbers overflow is left to the slow way, which gives the same answer.
     longer = extended(path, link) else continue
     if leads_to_contradiction(longer, links, visited + [link.right]) { return true }
   }
@@ -68,12 +68,14 @@ fn extended(path: Path, link: Link) -> Path? {
     scales_multiply(path, link, world)
   }
 
+  carried = try path.margin.checked_mul(link.left_scale)
+  added = try path.right_scale.checked_mul(link.margin)
   Path {
     left: path.left,
     right: link.right,
     left_scale: try path.left_scale.checked_mul(link.left_scale),
     right_scale: try path.right_scale.checked_mul(link.right_scale),
-    is_strict: path.is_strict or link.is_strict,
+    margin: try carried.checked_add(added),
   }
 }
 
@@ -83,6 +85,6 @@ proof fn scales_multiply(path: Path, link: Link, world: [Int]) {
   spec first = path.left_scale * link.left_scale * value_of(world, path.left)
   spec middle = path.right_scale * link.left_scale * value_of(world, link.left)
   spec last = path.right_scale * link.right_scale * value_of(world, link.right)
-  claim if path.is_strict { first < middle } else { first <= middle }
-  claim if link.is_strict { middle < last } else { middle <= last }
+  claim first <= middle + path.margin * link.left_scale
+  claim middle <= last + path.right_scale * link.margin
 }

@@ -86,16 +86,11 @@ fn Region.implies_shift(self, shift: Shift) -> Bool {
 // The least value of a link's right variable that satisfies it, given the left one.
 fn least_right(link: Link, left: Value) -> i128 {
   claim every right: Int {
-    (result <= right)
-      == if link.is_strict {
-        link.left_scale * left < link.right_scale * right
-      } else {
-        link.left_scale * left <= link.right_scale * right
-      }
+    (result <= right) == (link.left_scale * left <= link.right_scale * right + link.margin)
   }
 
-  needed = i128(link.left_scale) * left + if link.is_strict { 1 } else { 0 }
-  (needed + link.right_scale - 1) / link.right_scale
+  needed = i128(link.left_scale) * left - link.margin
+  (needed + link.right_scale - 1).floor_div(link.right_scale)
 }
 
 fn Region.answer(self, atom: Atom) -> Bool? {

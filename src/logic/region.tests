@@ -19,6 +19,15 @@ test "a link raises the corner to whole numbers" {
   expect region.assuming(:at_most(0, 30), false) is none
 }
 
+test "a link raises the corner only once its margin is used up" {
+  link = Link { left: 0, right: 1, left_scale: 10, right_scale: 3, margin: 20 }
+  region = two_variables(100).given(:link(link))
+  expect region.assuming(:at_most(0, 1), false)?.example() == [2, 0]
+  expect region.assuming(:at_most(0, 2), false)?.example() == [3, 4]
+  expect region.assuming(:at_most(0, 31), false)?.example() == [32, 100]
+  expect region.assuming(:at_most(0, 32), false) is none
+}
+
 test "a condition is moot if both of its branches agree" {
   region = two_variables(100).given(:at_most(1, 5))
   question = formula.either(:atom(:at_most(0, 50)), :atom(:at_most(1, 7)))

@@ -50,11 +50,19 @@ test "a loop that gains very little each time around isn't followed through the 
   expect not is_possible([formula.all_of(goals), negation(at_most(0, 0))], wide_ranges(2))
 }
 
+test "margins add up around a loop" {
+  // 2x <= 3y + 7, and 3y <= 2x less a gap.
+  near = Link { left: 0, right: 1, left_scale: 2, right_scale: 3, margin: 7 }
+  gap = each(5..=9)
+  far = Link { left: 1, right: 0, left_scale: 3, right_scale: 2, margin: -gap }
+  expect is_possible([:atom(:link(near)), :atom(:link(far))], wide_ranges(2)) == (gap <= 7)
+}
+
 test "shifts are solved in whole numbers" {
   // Variable 0 rises from 1 by exactly two thirds of what 2 rises from 3.
   link = Link { left: 0, right: 2, left_scale: 3, right_scale: 2 }
   no_more = Shift { link, left_from: 1, right_from: 3 }
-  less = Shift { ..no_more, link: Link { ..link, is_strict: true } }
+  less = Shift { ..no_more, link: Link { ..link, margin: -1 } }
   rises = formula.all_of([
     :atom(:shift(no_more)),
     negation(:atom(:shift(less))),

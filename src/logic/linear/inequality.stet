@@ -18,16 +18,16 @@ pub spec fn solves(world: [Int], system: [Inequality], ranges: [Range]) -> Bool 
   fits(world, ranges) and every each in system { each.slack(world) >= 0 }
 }
 
-pub fn constant(slack: Int) -> Inequality {
+pub fn constant(slack: i128) -> Inequality {
   claim every world: World { result.slack(world) == slack }
 
-  Inequality { terms: [], constant: Integer.from_int(slack) }
+  Inequality { terms: [], constant: Integer.from_i128(slack) }
 }
 
 pub fn of_link(link: Link) -> Inequality {
   claim every world: World { (result.slack(world) >= 0) == link_holds(link, world) }
 
-  var made = constant(if link.is_strict { -1 } else { 0 })
+  var made = constant(link.margin)
   made.add_term(Integer.from_int(link.right_scale), link.right)
   made.add_term(Integer.from_int(-link.left_scale), link.left)
   made
