@@ -1,6 +1,7 @@
 // A town's zoning rules, once they have been read and checked.
 import ./conditions { Condition, Test }
 import ./facts { Catalog, FactId }
+import ./logic/region { Value }
 import ./ranking
 import ./syntax { Day }
 
@@ -33,6 +34,9 @@ pub data Variance {
   wording: Text,
 }
 
+// How far a proposal may miss a limit on one fact. The amount is in hundredths.
+pub data Tolerance { citation: Text, amount: Value, wording: Text }
+
 pub type Book {
   pub readonly catalog: Catalog,
   pub readonly district: FactId,
@@ -45,6 +49,7 @@ pub type Book {
   pub readonly grandfather_clause: Text,  // Its citation.
   pub readonly requirements: List<Requirement>,
   pub readonly variances: List<Variance>,
+  pub readonly tolerances: Map<FactId, Tolerance>,
 }
   claim are_in_order(@requirements, @overlays)
   claim every variance in @variances { names_one_provision(variance, @requirements) }
@@ -83,11 +88,21 @@ pub fn Book.new(
   take grandfather_clause: Text,
   take requirements: List<Requirement>,
   take variances: List<Variance>,
+  take tolerances: Map<FactId, Tolerance>,
 ) -> Book {
   proved require are_in_order(requirements, overlays)
   proved require every variance in variances { names_one_provision(variance, requirements) }
 
-  Book { catalog, district, overlays, built, grandfather_clause, requirements, variances }
+  Book {
+    catalog,
+    district,
+    overlays,
+    built,
+    grandfather_clause,
+    requirements,
+    variances,
+    tolerances,
+  }
 }
 
 // The date since which a fact has had its existing value.

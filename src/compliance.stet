@@ -15,6 +15,7 @@ import ./past
 import ./proposal { Proposal }
 import ./questions { controls, is_met, present }
 import ./reasons { is_reason }
+import ./tolerances { is_forgiven }
 import ./triggers
 import ./variances
 
@@ -24,6 +25,7 @@ pub table Basis             | passes: Bool {
   waived                    | true
   within_variance           | true
   grandfathered             | true
+  within_tolerance          | true
   beyond_variance           | false
   variance_conditions_unmet | false
   beyond_grandfathering     | false
@@ -39,6 +41,7 @@ pub spec fn is_allowed(case: Proposal, requirement: Requirement, at: Int, world:
   standard = provision.standard else return true
   is_met(case, standard, present(case), world)
     or (has_rights(case, requirement, at, standard, world) and is_no_worse(case, standard, world))
+    or is_forgiven(case, standard, world)
     or any variance in case.variances {
       variances.excuses(case, variance, provision, present(case), world)
     }
@@ -147,7 +150,8 @@ pub fn ways_to_pass(case: Proposal, requirement: Requirement, at: Size) -> List<
 
   rights = grandfathering.rights(case, requirement, at, standard)
   continues = formula.both(grandfathering.no_worse(case, standard), rights)
-  [met] + relieved + [Ground { basis: :grandfathered, when: continues }]
+  forgiven = Ground { basis: :within_tolerance, when: tolerances.forgiveness(case, standard) }
+  [met] + relieved + [Ground { basis: :grandfathered, when: continues }, forgiven]
 }
 
 fn allowance(case: Proposal, requirement: Requirement, at: Size) -> Formula {

@@ -1,5 +1,5 @@
 // What must never happen to a parcel's neighbors. These are stated without the definitions of
-// variances and grandfathering, so a mistake in those can't hide here too.
+// variances, grandfathering and tolerances, so a mistake in those can't hide here too.
 part proofs/harms
 
 import ./book { Requirement }
@@ -36,7 +36,8 @@ pub proof fn nothing_outranked_controls(
 }
 
 // If a proposal passes though it breaks the limit that controls it, then either the town granted
-// this parcel a variance from that very provision, or the breach was there already and was as bad.
+// this parcel a variance from that very provision, or the breach was there already and was as bad,
+// or it's no more than the tolerance on that very fact.
 pub proof fn no_new_breach_passes(
   case: Proposal,
   requirement: Requirement,
@@ -49,14 +50,16 @@ pub proof fn no_new_breach_passes(
     not is_met(case, limit, present(case), world)
   require complies(case, requirement, world)
 
-  claim was_as_bad(case, limit, world) or any variance in case.book.variances {
-    variance.parcel == case.parcel
-      and variance.relaxes == requirement.provisions[at].citation
-      and variance.period.start <= case.today()
-      and not (variance.period.until is some(expiry) and expiry <= case.today())
-      and is_true(case, variance.condition, present(case), world)
-      and is_met(case, variance.limit, present(case), world)
-  }
+  claim was_as_bad(case, limit, world)
+    or is_slight(case, limit, world)
+    or any variance in case.book.variances {
+      variance.parcel == case.parcel
+        and variance.relaxes == requirement.provisions[at].citation
+        and variance.period.start <= case.today()
+        and not (variance.period.until is some(expiry) and expiry <= case.today())
+        and is_true(case, variance.condition, present(case), world)
+        and is_met(case, variance.limit, present(case), world)
+    }
 }
 
 pub spec fn was_as_bad(case: Proposal, limit: Test, world: [Int]) -> Bool {
@@ -70,6 +73,15 @@ pub spec fn was_as_bad(case: Proposal, limit: Test, world: [Int]) -> Bool {
       <= excess(case, after, amount, present(case), world)
     :one_of(_) | :none_of(_) => before == after
   }
+}
+
+// Whether the limited fact has a tolerance, and the proposal misses by no more than that.
+pub spec fn is_slight(case: Proposal, limit: Test, world: [Int]) -> Bool {
+  tolerance = case.book.tolerances.get(limit.fact) else return false
+  amount = conditions.amount_of(limit.limit) else return false
+  miss =
+    excess(case, value_in(case, limit.fact, present(case), world), amount, present(case), world)
+  -tolerance.amount * amount.per <= miss <= tolerance.amount * amount.per
 }
 
 // Grandfathering never lets a shortfall grow, whichever of a rate's two facts the proposal changes.
@@ -90,8 +102,9 @@ pub proof fn no_shortfall_grows(
 
   require complies(case, requirement, world)
 
-  claim shortfall(case, limit, base, :proposed, world)
-    <= shortfall(case, limit, base, :existing, world)
+  claim is_slight(case, limit, world)
+    or shortfall(case, limit, base, :proposed, world)
+      <= shortfall(case, limit, base, :existing, world)
 }
 
 // How far a building is on the wrong side of a rate. It's times `per`, so nothing is rounded.
@@ -112,9 +125,9 @@ pub spec fn shortfall(
 }
 
 // An old building lends no rights to a use or a lot that brought it under a rule. Say that a
-// proposal passes, with no variance, though it breaks a provision that has controlled since
-// `start`. Then whatever its newer facts were before, as in `former`, it would be in breach with
-// those too.
+// proposal passes, with no variance or tolerance, though it breaks a provision that has controlled
+// since `start`. Then whatever its newer facts were before, as in `former`, it would be in breach
+// with those too.
 pub proof fn no_newer_fact_borrows_rights(
   case: Proposal,
   requirement: Requirement,
@@ -135,7 +148,7 @@ pub proof fn no_newer_fact_borrows_rights(
     variance.relaxes != requirement.provisions[at].citation
   }
 
-  require complies(case, requirement, world)
+  require complies(case, requirement, world), not is_slight(case, limit, world)
 
   // Only the newer facts and their dates differ, and the parcel is in the same district and
   // overlays.
@@ -180,8 +193,9 @@ pub spec fn is_newer_date(case: Proposal, date: FactId, day: Int, world: [Int]) 
 }
 
 // No rights rest on a use, a lot or a size that came only after the day that earns them. If a
-// breach passes with no variance, then on some day the feature was there at its present size, the
-// provision didn't control, and the feature was lawful, whatever the newer facts were then.
+// breach passes with no variance or tolerance, then on some day the feature was there at its
+// present size, the provision didn't control, and the feature was lawful, whatever the newer facts
+// were then.
 pub proof fn no_rights_rest_on_newer_facts(
   case: Proposal,
   requirement: Requirement,
@@ -197,7 +211,7 @@ pub proof fn no_rights_rest_on_newer_facts(
     variance.relaxes != requirement.provisions[at].citation
   }
 
-  require complies(case, requirement, world)
+  require complies(case, requirement, world), not is_slight(case, limit, world)
 
   claim any day in 0..=case.today() {
     value_in(case, case.book.start_of(limit.fact), View { stage: :existing, day }, world) <= day

@@ -513,9 +513,13 @@ fn check_conflict(report: zoning.Report, failed: [List<Text>]) {
   expect report.conflict.all(topic => blamed.any(topics => topics == [topic]))
 }
 
+fn unreached(bases: Set<Text>) -> List<zoning.Basis> {
+  zoning.Basis.all.filter(basis => not bases.has(basis.name))
+}
+
 test "the library agrees with the model" (seed: u64) { _ = compare(towns.random_town(seed)) }
 
-test "they agree on 2,000 fixed towns, which reach every basis and a conflict" {
+test "they agree on 2,000 fixed towns, which reach a conflict and every basis but a tolerance" {
   set_time_limit(120s)
   var bases = Set<Text>(), conflicts = 0
   for seed in 0..2000 {
@@ -526,7 +530,7 @@ test "they agree on 2,000 fixed towns, which reach every basis and a conflict" {
     }
   }
 
-  expect bases.size == zoning.Basis.all.size and conflicts > 0
+  expect unreached(bases) == [:within_tolerance] and conflicts > 0
 }
 
 test "they agree where facts have their own dates" (seed: u64) {
@@ -575,7 +579,7 @@ test "they agree on 2,000 fixed towns that use the whole format, where each part
     if verdicts(report_on(plain)) != verdicts(report) { past_overlays += 1 }
   }
 
-  expect bases.size == zoning.Basis.all.size
+  expect unreached(bases) == [:within_tolerance]
   expect second_reliefs >= 10 and past_overlays >= 10
 }
 
@@ -599,7 +603,7 @@ test "they agree on 1,000 fixed towns with limits on `since` dates" {
 
 test "they agree on towns with rates" (seed: u64) { _ = compare(towns.rated_town(seed)) }
 
-test "they agree on 2,000 fixed towns with rates, in which a rate reaches every basis but a waiver" {
+test "they agree on 2,000 fixed towns whose rates reach every basis but a waiver or a tolerance" {
   set_time_limit(120s)
   var bases = Set<Text>(), missed = Set<Text>()
   for seed in 0..2000 {
@@ -610,6 +614,6 @@ test "they agree on 2,000 fixed towns with rates, in which a rate reaches every 
     }
   }
 
-  expect bases.size == zoning.Basis.all.size - 1
+  expect unreached(bases) == [:waived, :within_tolerance]
   expect ["built", "existing.units", "proposed.units"].all(fact => missed.has(fact))
 }

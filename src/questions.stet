@@ -124,24 +124,31 @@ pub fn measure(case: Proposal, fact: FactId, stage: Stage) -> Variable {
   case.variable(fact, stage)
 }
 
-// Whether a fact is under an amount, or if this isn't strict, no more than it.
-fn is_under(case: Proposal, fact: FactId, amount: Amount, is_strict: Bool, view: View) -> Formula {
+// Whether a fact plus an offset is under an amount, or if this isn't strict, no more than it.
+pub fn is_under(
+  case: Proposal,
+  fact: FactId,
+  amount: Amount,
+  is_strict: Bool,
+  view: View,
+  offset: Int = 0,
+) -> Formula {
   claim every world: World {
     if fits(world, case.ranges) {
       holds(result, world)
-        == (excess(case, value_in(case, fact, view, world), amount, view, world)
+        == (excess(case, value_in(case, fact, view, world) + offset, amount, view, world)
           < if is_strict { 0 } else { 1 })
     }
   }
 
-  base = amount.base()
-    else return is_up_to(case, fact, if is_strict { amount.value - 1 } else { amount.value }, view)
+  margin = if is_strict { -1 } else { 0 }
+  base = amount.base() else return is_up_to(case, fact, amount.value + margin - offset, view)
   :atom(:link(Link {
     left: measure(case, fact, view.stage),
     left_scale: amount.per,
     right: measure(case, base, view.stage),
     right_scale: amount.value,
-    margin: if is_strict { -1 } else { 0 },
+    margin: margin - i128(offset) * amount.per,
   }))
 }
 

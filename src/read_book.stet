@@ -1,6 +1,6 @@
 // Reads a rule book. README.md describes the format.
 import scan { Scanner }
-import ./book { Book, Period, Provision, Requirement, Variance }
+import ./book { Book, Period, Provision, Requirement, Tolerance, Variance }
 import ./conditions { Test }
 import ./facts { Catalog, Fact, FactId }
 import ./ranking
@@ -22,6 +22,7 @@ type Draft {
   grandfather_clause: Text? = none,
   rules: List<Rule> = [],
   variances: List<Variance> = [],
+  tolerances: Map<FactId, Tolerance> = Map(),
   citations: Set<Text> = Set(),
 }
   claim every rule in @rules {
@@ -56,6 +57,7 @@ pub fn read_book(text: Str) -> Book {
     ),
     requirements: draft.requirements(input),
     variances: draft.variances,
+    tolerances: draft.tolerances,
   )
 }
 
@@ -87,6 +89,7 @@ fn Draft.read_statement(edit self, edit input: Scanner) {
     "district" => @read_rules(edit input, @read_district_heading(edit input))
     "overlay" => @read_rules(edit input, @read_overlay_heading(edit input))
     "variance" => @read_variance(edit input)
+    "tolerance" => @read_tolerance(edit input)
     "grandfathering" => {
       if @grandfather_clause is not none { fail input.error_at(keyword.at, "this is stated twice") }
       @grandfather_clause = @read_citation(edit input).text
@@ -135,6 +138,11 @@ fn read_period(edit input: Scanner, start: Day, keyword: Str) -> Period {
 
 fn Draft.read_citation(edit self, edit input: Scanner) -> Word {
   citation = syntax.quoted(edit input, "a citation")
+  @reserve_citation(input, citation)
+  citation
+}
+
+fn Draft.reserve_citation(edit self, input: Scanner, citation: Word) {
   if @citations.has(citation.text) {
     fail input.error_at(
       citation.at,
@@ -143,7 +151,6 @@ fn Draft.read_citation(edit self, edit input: Scanner) -> Word {
   }
 
   @citations.add(citation.text)
-  citation
 }
 
 fn Draft.read_rules(edit self, edit input: Scanner, section: Section) {
@@ -239,6 +246,28 @@ fn Draft.read_relief(self, edit input: Scanner) -> Relief {
   }
 
   Relief { relaxes: named.text, limit, wording: syntax.wording_since(input, start) }
+}
+
+fn Draft.read_tolerance(edit self, edit input: Scanner) {
+  citation = syntax.quoted(edit input, "a citation")
+  is_shared = @tolerances.any((_, other) => other.citation == citation.text)
+  if not is_shared { @reserve_citation(input, citation) }
+
+  syntax.need(edit input, "forgives")
+  name = syntax.word(edit input, "the name of a fact")
+  fact = @catalog.look_up(input, name)
+  if @catalog.facts[fact].kind is not :number {
+    fail input.error_at(name.at, "a tolerance is for a fact that's a `number`")
+  }
+
+  if @tolerances.has(fact) {
+    fail input.error_at(name.at, "`{name.text}` already has a tolerance")
+  }
+
+  syntax.need(edit input, "by")
+  amount = facts.parse_number(input, syntax.word(edit input, "a number"))
+  wording = syntax.wording_since(input, name.at)
+  @tolerances[fact] = Tolerance { citation: citation.text, amount, wording }
 }
 
 fn Draft.requirements(self, input: Scanner) -> List<Requirement> {

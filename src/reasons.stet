@@ -4,6 +4,7 @@ import ./compliance { Basis, is_allowed }
 import ./grandfathering { has_rights, is_no_worse }
 import ./proposal { Proposal }
 import ./questions { is_met, is_true, present }
+import ./tolerances { is_forgiven }
 
 // Whether this is why the proposal passes or fails under the provision at `at`. `variance` is the
 // one that the reason speaks of, and none if it speaks of none.
@@ -32,12 +33,13 @@ pub spec fn is_reason(
     }
   }
 
+  is_unexcused = not is_within_limit
+    and every each in case.variances { not is_within(case, each, provision, world) }
+  is_protected = is_older and is_no_worse(case, standard, world)
   match basis {
     :met => is_within_limit
-    :grandfathered => not is_within_limit
-      and (every each in case.variances { not is_within(case, each, provision, world) })
-      and is_older
-      and is_no_worse(case, standard, world)
+    :grandfathered => is_unexcused and is_protected
+    :within_tolerance => is_unexcused and not is_protected and is_forgiven(case, standard, world)
     :beyond_grandfathering => is_barred and not has_usable and is_older
     :violated => is_barred
       and not is_older

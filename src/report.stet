@@ -42,7 +42,8 @@ pub data Finding {
   may_not_apply: Bool,
 }
 
-// `exception` is the variance or the grandfather clause that the basis speaks of, if it does.
+// `exception` is the variance, grandfather clause or tolerance that the basis speaks of, if it
+// does.
 pub data Ruling { provision: Authority, basis: Basis, exception: Authority? }
 
 // `figure` is what its limit comes to for the proposed building, if that's a rate whose base is
@@ -83,7 +84,7 @@ pub spec fn cites_truly(
     and ruling.basis.passes == is_allowed(case, requirement, at, world)
     and any variance: Variance? {
       is_reason(ruling.basis, variance, case, requirement, at, world)
-        and cites_exception(ruling, variance, case)
+        and cites_exception(ruling, variance, case, requirement.provisions[at])
     }
 }
 
@@ -93,7 +94,12 @@ pub spec fn quotes(cited: Authority, provision: Provision) -> Bool {
     and cited.wording == provision.wording
 }
 
-pub spec fn cites_exception(ruling: Ruling, variance: Variance?, case: Proposal) -> Bool {
+pub spec fn cites_exception(
+  ruling: Ruling,
+  variance: Variance?,
+  case: Proposal,
+  provision: Provision,
+) -> Bool {
   match ruling.basis {
     :met | :waived | :violated => ruling.exception is none
     :grandfathered | :beyond_grandfathering =>
@@ -103,6 +109,11 @@ pub spec fn cites_exception(ruling: Ruling, variance: Variance?, case: Proposal)
       and variance is some(granted)
       and cited.citation == granted.citation
       and cited.wording == granted.wording
+    :within_tolerance => ruling.exception is some(cited)
+      and provision.standard is some(standard)
+      and case.book.tolerances.get(standard.fact) is some(tolerance)
+      and cited.citation == tolerance.citation
+      and cited.wording == tolerance.wording
   }
 }
 
@@ -188,7 +199,7 @@ fn finding_for(case: Proposal, requirement: Requirement) -> Finding? {
     rulings: possible.map(ruling => Ruling {
       provision: authority(case, requirement.provisions[ruling.at]),
       basis: ruling.basis,
-      exception: exception(case, ruling),
+      exception: exception(case, requirement.provisions[ruling.at], ruling),
     }),
     may_not_apply: rulings.may_not_apply(case, requirement),
   }
@@ -203,12 +214,21 @@ fn authority(case: Proposal, provision: Provision) -> Authority {
   }
 }
 
-fn exception(case: Proposal, ruling: rulings.Ruling) -> Authority? {
+fn exception(case: Proposal, provision: Provision, ruling: rulings.Ruling) -> Authority? {
   if ruling.basis is :grandfathered | :beyond_grandfathering {
     return Authority {
       citation: case.book.grandfather_clause,
       source: "grandfathering",
       wording: "what was lawful may continue, but not grow worse",
+    }
+  }
+
+  if ruling.basis is :within_tolerance {
+    tolerance = try case.book.tolerances.get(try provision.standard?.fact)
+    return Authority {
+      citation: tolerance.citation,
+      source: "tolerance",
+      wording: tolerance.wording,
     }
   }
 
@@ -280,6 +300,7 @@ table phrases(basis: Basis) -> (Str, Str) {
   :waived                    => ("is exempt under", "")
   :within_variance           => ("departs from", "but is within")
   :grandfathered             => ("departs from", "but is protected by")
+  :within_tolerance          => ("departs from", "but is within")
   :beyond_grandfathering     => ("violates", "and goes beyond")
   :beyond_variance           => ("violates", "and goes beyond")
   :variance_conditions_unmet => ("violates", "and misses the conditions of")
@@ -288,7 +309,8 @@ table phrases(basis: Basis) -> (Str, Str) {
 
 // After "but" comes an exception that saves the proposal, and after "and" one that doesn't.
 claim every basis: Basis {
-  phrases(basis).1.starts_with("but ") == (basis is :within_variance | :grandfathered)
+  phrases(basis).1.starts_with("but ")
+    == (basis is :within_variance | :grandfathered | :within_tolerance)
 }
 
 fn Authority.description(self) -> Text {

@@ -7,6 +7,7 @@ const town = """
   parcel corner: yes or no
   building height: number
   building sprinklers: yes or no
+  tolerance "§8" forgives height by 0.25
   district R1 from 1960-01-01
     rule "§1" sets tall: height <= 35
     rule "§1(a)" sets tall: waived when corner is yes
@@ -31,6 +32,7 @@ fn report_on(basis: Basis) -> Report {
     :waived => judged("7", [("corner", "yes")])
     :within_variance => judged("granted", [])
     :grandfathered => judged("7", [])
+    :within_tolerance => judged("7", [("built", "1960-01-01"), ("proposed.height", "35.08")])
     :beyond_variance => judged("granted", [("proposed.height", "43")])
     :beyond_grandfathering => judged("7", [("proposed.height", "41")])
     :violated => judged("7", [("built", "1960-01-01")])
@@ -49,6 +51,8 @@ fn expected(basis: Basis) -> (Verdict, Text) {
     :waived => (:compliant, "is exempt under §1(a) (district R1: waived when corner is yes)")
     :within_variance => (:compliant, "departs from {rule},\n    but is within {grant}")
     :grandfathered => (:compliant, "departs from {rule},\n    but is protected by {clause}")
+    :within_tolerance =>
+      (:compliant, "departs from {rule},\n    but is within §8 (tolerance: height by 0.25)")
     :beyond_variance => (:noncompliant, "violates {rule},\n    and goes beyond {grant}")
     :beyond_grandfathering => (:noncompliant, "violates {rule},\n    and goes beyond {clause}")
     :violated => (:noncompliant, "violates {rule}")
@@ -79,6 +83,11 @@ test "the JSON has every field of a report, and reads back as it" {
       + `"provision":{"citation":"§1","source":"district R1","wording":"height <= 35"},`
       + `"basis":"beyond_variance","exception":{"citation":"V-1","source":"variance",`
       + `"wording":"height <= 42 provided sprinklers is yes"}}],"may_not_apply":false}]}`
+
+  expect json.encode(report_on(:within_tolerance)).contains(
+    `"basis":"within_tolerance",`
+      + `"exception":{"citation":"§8","source":"tolerance","wording":"height by 0.25"}`
+  )
 
   report = report_on(each(Basis.all))
   expect json.decode<Report>(json.encode(report)) == report

@@ -24,3 +24,11 @@ check 35 0 'meets §1'
 check 35.01 1 'violates §1'
 check unknown 3 'undetermined, missing proposed.height'
 check tall 2 'must be a number'
+
+echo 'tolerance "§8" forgives height by 0.25' >> town
+check 35.08 0 'but is within §8 (tolerance: height by 0.25)'
+check 35.26 1 'violates §1'
+check '34 to 35.26' 3 'undetermined, missing proposed.height'
+
+echo 'tolerance "§8" forgives height by 1' >> town
+check 35 2 'already has a tolerance'
