@@ -316,6 +316,19 @@ fn Facts.grows(self, limit: Check) -> Bool {
   }
 }
 
+// The wording of the tolerance that covers a miss of this limit, if one does.
+fn Facts.forgiving(self, limit: Check) -> Text? {
+  rate = try as_rate(limit)
+  amount = try @town.tolerances.get(rate.fact)
+  miss = if rate.base == "" {
+    (@hundredths(rate.fact, @proposed()) - rate.n).abs()
+  } else {
+    @shortfall(rate, @proposed())
+  }
+
+  if miss <= amount * rate.m { "{rate.fact} by {towns.decimal(amount)}" } else { none }
+}
+
 fn Facts.outcome(self, topic: Str) -> Outcome {
   rule = @controlling(topic, @proposed(), today)
     else return Outcome { passes: true, cites: "nothing" }
@@ -334,6 +347,7 @@ fn Facts.reasoning(self, rule: Rule) -> (Bool, Text) {
 
   has_rights = @has_rights(rule, limit)
   if has_rights and not @grows(limit) { return (true, "grandfathered G") }
+  if @forgiving(limit) is some(tolerance) { return (true, "within_tolerance T {tolerance}") }
   if usable.first() is some(grant) { return (false, "beyond_variance {grant.cited()}") }
   if has_rights { return (false, "beyond_grandfathering G") }
   if granted.first() is some(grant) { return (false, "variance_conditions_unmet {grant.cited()}") }
@@ -371,7 +385,7 @@ fn citations(finding: zoning.Finding) -> List<Text> {
   var lines = finding.rulings.map(ruling => {
     line = "{ruling.provision.citation} {ruling.basis.name}"
     cited = ruling.exception else return line
-    if cited.source == "variance" {
+    if cited.source is "variance" | "tolerance" {
       "{line} {cited.citation} {cited.wording}"
     } else {
       "{line} {cited.citation}"
@@ -616,4 +630,30 @@ test "they agree on 2,000 fixed towns whose rates reach every basis but a waiver
 
   expect unreached(bases) == [:waived, :within_tolerance]
   expect ["built", "existing.units", "proposed.units"].all(fact => missed.has(fact))
+}
+
+test "they agree on towns with tolerances" (seed: u64) { _ = compare(towns.tolerant_town(seed)) }
+
+fn provisions_cited(report: zoning.Report) -> List<Set<Text>> {
+  report.findings.map(finding => Set.of(finding.rulings.map(ruling => ruling.provision.citation)))
+}
+
+test "they agree on 1,500 fixed towns with tolerances, which only ever help" {
+  set_time_limit(120s)
+  var bases = Set<Text>(), helped = 0
+  for seed in 0..1500 {
+    town = towns.tolerant_town(u64(seed))
+    report = compare(town) else continue
+    exact = report_on(Town { ..town, tolerances: Map() })
+    expect provisions_cited(report) == provisions_cited(exact)
+    for at, finding in report.findings {
+      bases.extend(finding.rulings.map(ruling => "{ruling.basis.name}"))
+      before = exact.findings[at].verdict
+      if finding.verdict == before { continue }
+      expect before is :noncompliant or finding.verdict is :compliant
+      helped += 1
+    }
+  }
+
+  expect unreached(bases) == [] and helped >= 50
 }

@@ -85,9 +85,10 @@ pub data Town {
   rules: List<Rule>,
   grants: List<Grant>,
   is_use_sized: Bool,
-  dates: List<Slot> = [],     // The `since` dates that its book declares.
-  use_shares: Slot? = none,   // A date that the use has in place of its own.
-  units_share: Slot? = none,  // The date of the units, which have none of their own.
+  dates: List<Slot> = [],              // The `since` dates that its book declares.
+  use_shares: Slot? = none,            // A date that the use has in place of its own.
+  units_share: Slot? = none,           // The date of the units, which have none of their own.
+  tolerances: Map<Text, Int> = Map(),  // In hundredths, for "lot" or "size".
 
   // The proposal, which is for parcel 0.
   ranges: List<(Int, Int)>,
@@ -353,6 +354,22 @@ pub fn rated_town(seed: u64) -> Town {
   town
 }
 
+// Any of the other kinds of town, with tolerances.
+pub fn tolerant_town(seed: u64) -> Town {
+  var rng = random.new(seed ^ 0x9999_9999)
+  var town = match rng.below(5) {
+    0 | 1 => tangled_town(seed)
+    2 => cutoff_town(seed)
+    else => rated_town(seed)
+  }
+
+  for fact in ["lot", "size"] {
+    if rng.below(4) > 0 { town.tolerances[fact] = [0, 1, 1, 2][rng.below(4)] }
+  }
+
+  town
+}
+
 const measures: List<Text> = ["lot", "size", "units"]
 
 fn random_rate(edit rng: random.Rng) -> Rate {
@@ -455,6 +472,10 @@ pub fn Town.rule_book(self) -> Text {
   text.add("building use: one of c0, c1, c2 {@since("use")}\n")
   if @is_use_sized { text.add("sized by size\n") }
   text.add("building units: count {@since("units")}\n")
+  for fact, amount in @tolerances {
+    text.add("tolerance \"T\" forgives {fact} by {decimal(amount)}\n")
+  }
+
   for rule in @rules {
     verb = if rule.layer.rank == 0 {
       "sets"

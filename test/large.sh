@@ -72,4 +72,17 @@ for shape in star chain ring; do
   check "$bar built = 1900-01-01 use_began = 1900-01-01 enlarged = 1900-01-01 proposed.units = unchanged" compliant
   check "no existing building no other overlays proposed.units = 9 proposed.m0 = 9 proposed.m1 = 10" noncompliant
   check "" 'undetermined, missing built, o0, .*, proposed.m19, .*, use_began'
+  cp town $shape
+done
+
+# The last four towns again, but each m is a number with a tolerance.
+for shape in sized star chain ring; do
+  awk '
+    /^building m/ { sub(/count/, "number") }
+    { print }
+    END { for (m = 0; m < 20; m++) print "tolerance \"T\" forgives m" m " by 0.25" }' $shape > town
+  new=$(awk 'BEGIN { for (m = 0; m < 20; m++) if (m != 5) print "proposed.m" m " = 0" }')
+  check "no existing building no other overlays lot = 0 proposed.use = house $new proposed.m5 = 0.25" compliant
+  check "no existing building o5 = yes proposed.m5 = 25.26" noncompliant
+  check "" 'undetermined, missing built, o0, .*, proposed.m19, .*, use_began'
 done
