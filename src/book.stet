@@ -105,6 +105,12 @@ pub fn Book.new(
   }
 }
 
+pub spec fn Book.is_same_but_for_tolerances(self, other: Book) -> Bool {
+  identical(@catalog, other.catalog)
+    and @built == other.built
+    and @requirements == other.requirements
+}
+
 // The date since which a fact has had its existing value.
 pub fn Book.start_of(self, fact: FactId) -> FactId {
   claim if fact < @catalog.facts.size {

@@ -344,3 +344,35 @@ pub proof fn no_proposed_use_is_old(case: Proposal, use: FactId, date: FactId, w
 pub spec fn no_later_than(date: FactId, cutoff: Day) -> Test {
   Test { fact: date, limit: :at_most(Amount { value: cutoff }) }
 }
+
+// Adding tolerances to a book, to make that of `lenient`, never changes which provision controls or
+// turns a pass into a failure. Nor does it forgive anything under a limit on another fact.
+pub proof fn tolerances_only_forgive_their_own_facts(
+  case: Proposal,
+  lenient: Proposal,
+  requirement: Requirement,
+  world: World,
+) {
+  spec before = case.book.tolerances
+  spec after = lenient.book.tolerances
+
+  require lenient.is_same_but_for_ranges_and_tolerances(case)
+  require every fact: FactId {
+    before.get(fact) is none or before.get(fact) == after.get(fact)
+  }
+
+  claim every at: Int, view: View {
+    controls(lenient, requirement, at, view, world) == controls(case, requirement, at, view, world)
+  }
+
+  claim if complies(case, requirement, world) { complies(lenient, requirement, world) }
+  claim every at, provision in requirement.provisions {
+    if controls(case, requirement, at, present(case), world)
+        and provision.standard is some(limit)
+        and before.get(limit.fact) == after.get(limit.fact) {
+      complies(lenient, requirement, world) == complies(case, requirement, world)
+    }
+  }
+
+  compliance.same_law(case, lenient, requirement, world)
+}

@@ -108,7 +108,11 @@ pub fn Proposal.former_value(self, fact: FactId, day: Int) -> Value? {
 }
 
 pub spec fn Proposal.is_same_but_for_ranges(self, other: Proposal) -> Bool {
-  identical(@book, other.book)
+  identical(@book, other.book) and @is_same_but_for_ranges_and_tolerances(other)
+}
+
+pub spec fn Proposal.is_same_but_for_ranges_and_tolerances(self, other: Proposal) -> Bool {
+  @book.is_same_but_for_tolerances(other.book)
     and @today() == other.today()
     and @is_vacant == other.is_vacant
     and @variances == other.variances

@@ -15,47 +15,54 @@ pub proof fn ranges_are_not_law(
       == is_reason(basis, variance, b, requirement, at, world)
   }
 
-  prove every fact: facts.FactId, view: questions.View {
+  same_law(a, b, requirement, world)
+}
+
+// Tolerances make no difference to what's met, what controls, what was lawful or who has rights.
+pub proof fn same_law(a: Proposal, b: Proposal, requirement: Requirement, world: [Int]) {
+  require b.is_same_but_for_ranges_and_tolerances(a)
+
+  claim every fact: facts.FactId, view: questions.View {
     questions.value_in(a, fact, view, world) == questions.value_in(b, fact, view, world)
   }
 
-  prove every test: conditions.Test, view: questions.View {
+  claim every test: conditions.Test, view: questions.View {
     is_met(a, test, view, world) == is_met(b, test, view, world)
   }
 
-  prove every condition: conditions.Condition, view: questions.View {
+  claim every condition: conditions.Condition, view: questions.View {
     questions.is_true(a, condition, view, world) == questions.is_true(b, condition, view, world)
   } by {
     same_truth(a, b, condition, view, world)
   }
 
-  prove every each: Requirement, position: Int, view: questions.View {
+  claim every each: Requirement, position: Int, view: questions.View {
     controls(a, each, position, view, world) == controls(b, each, position, view, world)
   }
 
-  prove every condition: conditions.Condition, day: Int {
+  claim every condition: conditions.Condition, day: Int {
     past.is_all_known(a, condition, day, world) == past.is_all_known(b, condition, day, world)
   }
 
-  prove every each: Requirement, position: Int, view: questions.View {
+  claim every each: Requirement, position: Int, view: questions.View {
     past.may_control(a, each, position, view, world)
       == past.may_control(b, each, position, view, world)
   }
 
-  prove every provision: book.Provision, day: Int {
+  claim every provision: book.Provision, day: Int {
     history.was_allowed(a, provision, day, world) == history.was_allowed(b, provision, day, world)
   }
 
-  prove every feature: history.Feature, day: Int {
+  claim every feature: history.Feature, day: Int {
     history.was_lawful(a, feature, day, world) == history.was_lawful(b, feature, day, world)
   }
 
-  prove every standard: conditions.Test, day: Int {
+  claim every at: Size, standard: conditions.Test, day: Int {
     triggers.were_in_place(a, requirement, at, standard, day, world)
       == triggers.were_in_place(b, requirement, at, standard, day, world)
   }
 
-  prove every standard: conditions.Test {
+  claim every at: Size, standard: conditions.Test {
     has_rights(a, requirement, at, standard, world)
       == has_rights(b, requirement, at, standard, world)
   }
