@@ -15,6 +15,8 @@ building parking: count
 building sprinklers: yes or no
 building use: one of house, duplex, shop, bar since use_began sized by floor_area
 
+tolerance "§2.6" forgives height by 0.25
+
 district R1 from 1960-01-01
   rule "§4.1" sets permitted_use: use is house, duplex
   rule "§4.2 (1960)" sets max_height: height <= 45
