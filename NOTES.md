@@ -76,7 +76,7 @@ The rest:
   fact isn't.
 - A rate of 0 ranks as a plain 0, but still names its base. So it adds that base's `since` date, or
   `built`, and has a figure only if the base is known.
-- Only the base of the controlling provision's limit can add `built`. A rate in a condition doesn't.
+- A rate's base adds `built` only in the controlling provision's limit, and not in a condition.
 - A base has "just one possible value", and so gives a figure, only if the proposal states it so. A
   range that a provision's condition narrows to one value gives none.
 - A number after `per` is always the rate's M, even if a fact has that number as its name.
