@@ -99,3 +99,112 @@ These fail:
 - Empty, doubled and Latin-1 input, a folder, a link, a report piped back in, and a full disk.
 - The library, copied into another project as README.md says: restating facts, a refused value, a
   rezoning, a teardown and ruling out overlays.
+
+## 2027-01-07, of commit e63347d
+Two more bugs, both in grandfathering a proposal that changes which provisions apply. The code is as it
+was for the last review, so its bugs stand too.
+
+### Bug 3: an unlawful conversion becomes compliant by also breaking a second rule
+The rule book:
+
+    districts R1 grandfathering "§9"
+    building height: number
+    building sprinklers: yes or no
+    building use: one of house, bar since use_began
+    district R1 from 1990-01-01
+      rule "§1" sets fire_safety: sprinklers is yes when use is bar
+      rule "§2" sets fire_safety: sprinklers is yes when height > 35
+
+The proposal, for a house that became a bar in 2020 without the sprinklers, and now adds a floor:
+
+    parcel "7" as of 2027-01-06 district = R1
+    built = 1940-01-01 use_began = 2020-01-01
+    existing.use = bar proposed.use = unchanged
+    existing.sprinklers = no proposed.sprinklers = unchanged
+    existing.height = 30 proposed.height = 40
+
+**Right answer:** noncompliant. It violates §2, without citing §9. The bar has never been lawful without
+sprinklers, and the extra floor is new, so there's nothing to continue. SPEC.md lets nothing "grow
+further out of compliance", and rules 6 and 7 of NOTES.md forbid it too. The program itself fails the
+bar if it stays at 30 feet, and fails the extra floor with `existing.use = house`.
+
+**The program:** compliant, "departs from §2, but is protected by §9", with exit 0. It fails if the two
+rules swap lines, or are written as one with `or`. With `use_began` left out it's compliant, and doesn't
+ask for that date.
+
+README.md's three terms for grandfathering let this through as they're worded. And its proved rule that
+"no breach is grandfathered that today's rules owe to a newer use or lot" holds only of the proposed
+building's breach. Here it's the existing building's breach that's owed to the newer use.
+
+Two more forms of it:
+- **A lot that was split.** The rules are `setback >= 20 when lot_area < 4000` and then `setback >= 15
+  when height > 35`. The same building has a setback of 5, on a lot of 3000 that was created in 2020.
+  It fails at 30 feet, and is protected at 40. On a lot of 6000 it fails at 40.
+- **A variance.** Give the bar one from 2020 that `relaxes "§1" to sprinklers is no`. The extra floor is
+  still protected against §2, which the variance doesn't name.
+
+### Bug 4: a building that's only too tall can't change its use, if its exception was repealed
+The rule book:
+
+    districts R1 grandfathering "§9"
+    building height: number
+    building use: one of house, church since use_began
+    district R1 from 1960-01-01
+      rule "§1" sets max_height: height <= 35
+      rule "§1(a)" sets max_height: height <= 60 when use is church repealed 2000-01-01
+
+The proposal:
+
+    parcel "7" as of 2027-01-06 district = R1
+    built = 1970-01-01 use_began = 1970-01-01
+    existing.use = church proposed.use = house
+    existing.height = 50 proposed.height = unchanged
+
+**Right answer:** compliant, protected by §9. The church was lawful under §1(a) until 2000, it breaks §1
+today, and the proposal makes that no worse. Those are README.md's three terms, and it adds that "a
+building that's only too tall may change its use". No fact here is newer than the building, so the limits
+that README.md admits to don't apply.
+
+**The program:** noncompliant, "violates §1", without citing §9, and with exit 1. With `proposed.use =
+unchanged` it's protected. The house is protected too if the exception is ended by a new `height <= 35`
+from 2000-01-01 in place of the repeal, though the limits are then the same on every day.
+
+Shrinking shows it as well. Make the exception `when units >= 10`. A block of 10 dwellings may come down
+from 50 feet to 40, but fails if it also drops to 8 dwellings.
+
+### For the owner to decide
+I ran each of these. They may be meant, but each could hurt a user.
+
+These pass:
+- **A wrong year, or a district with no rules, passes everything.** In the example book, a new bar of 900
+  feet in R1 is compliant `as of 1027-01-06`, with "No requirement applies" and exit 0. So is one today in
+  a district that's listed but has no heading yet.
+- **`no other overlays` rules out an overlay that has a `was` line.** With `historic was no before
+  2010-01-01`, and `historic = yes` forgotten, a new building of 34 feet passes, though §7.1 allows 30.
+- **Widening a rule pardons those who broke it.** Bug 3's bar fails in 2024, at its 30 feet. Require
+  sprinklers of every building from 2025, and it's protected.
+- **A building can keep a bonus and drop what earned it.** One of 1970 is 50 feet tall under `height <= 50
+  when sprinklers is yes`. Once a limit of 30 supersedes that, it may take its sprinklers out and stay
+  protected. A variance's condition would have to be kept.
+- **Rights that rest on a variance don't keep its limit.** Four dwellings have 6 spaces by a variance to
+  1.5 each. Once the rule rises from 2 each to 3, they may become two dwellings with no spaces.
+- **Repealing an amendment revives the rule before it.** In the example book, with §4.2 repealed, a new
+  house of 44 feet meets §4.2 (1960).
+
+These fail:
+- **A parcel's number is trimmed in a file, but not by `new_proposal`.** Given `"12-345 "`, the library
+  misses that parcel's variance. It also takes a blank number, or one with a line break, which a file can't.
+- **`existing.height = unknown` is refused beside `no existing building`,** though README.md calls
+  `unknown` the same as leaving a fact out.
+
+### Tried, with no other bug found
+- 150,000 random histories, each of a building that changes its use, height, yard or lot while the law
+  changes too, against a model that knows what really happened. They agreed on 98.7%. Most of the rest are
+  refusals after a past change, which README.md admits to, and I didn't read those. Of the others I read
+  the shortest of each kind, and any that could hurt a user is above or is settled in NOTES.md.
+- 30,000 random books like a real town's, with a dozen limits, rates, exceptions, amendments and overlays,
+  and proposals from nearly full to nearly empty. None panicked, and the slowest took 0.3 s. I didn't check
+  their verdicts.
+- A parking table of 60 uses, amended twice, with only the district given. It took 1.5 s.
+- Numbers such as `1e3`, `.5`, `035`, `1_0` and `nan`. Each was read at its value or refused.
+- The library, with reviews on the first and last days of the calendar.
