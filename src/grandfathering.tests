@@ -636,3 +636,38 @@ test "a slip of one day is refused, and a longer gap in the law earns rights" {
     ..,
   }
 }
+
+// The one finding on a parcel in R1, under a book that has a single requirement.
+fn ruled(rules: Str, stated: Str) -> Text {
+  book = `districts R1 grandfathering "§9" ` + rules
+  [_, finding] = review([], book, `parcel "7" as of 2027-01-06 district = R1 ` + stated)
+    else panic("there's one requirement")
+  finding.cut(' ').1 else panic("a finding has a verdict")
+}
+
+const first_stays = "compliant: §1 grandfathered by §9"
+const first_fails = "noncompliant: §1 violated"
+
+const lot_rules = """
+  parcel lot_area: number since lot_created
+  building units: count
+  district R1 from 1990-01-01
+    rule "§1" sets lot_size: lot_area >= 5000
+  """
+
+const old_lot = "lot_area = 4000 lot_created = 1920-01-01 "
+
+test "a small old lot is protected only if its building is older than the rule" {
+  expect ruled(lot_rules, old_lot) == "undetermined (built): §1 grandfathered by §9, §1 violated"
+  expect ruled(lot_rules, old_lot + "built = 1989-12-31") == first_stays
+  expect ruled(lot_rules, old_lot + each("built = 1990-01-01", "no existing building"))
+    == first_fails
+  expect ruled(lot_rules, old_lot.replace("4000", "5000")) == "compliant: §1 met"
+}
+
+test "an old lot lends no rights to a new building that brought it under a rule" {
+  rules = lot_rules.replace("5000", "12000 when units >= 3")
+  flats = old_lot + "existing.units = 4 proposed.units = unchanged built = "
+  expect ruled(rules, flats + "2000-01-01") == first_fails
+  expect ruled(rules, flats + "1950-01-01") == first_stays
+}
