@@ -217,6 +217,7 @@ pub proof fn no_rights_rest_on_newer_facts(
     value_in(case, case.book.start_of(limit.fact), View { stage: :existing, day }, world) <= day
       and had_its_sizes(case, limit.fact, day, world)
       and had_its_base(case, limit, day, world)
+      and had_its_building(case, limit.fact, day, world)
       and every former: World {
         if could_have_been(case, day, world, former) {
           not controls(case, requirement, at, View { stage: :proposed, day }, former)
@@ -265,6 +266,12 @@ pub spec fn had_its_base(case: Proposal, limit: Test, day: Int, world: [Int]) ->
   base = case.book.catalog.facts.get(id) else return true
   (base.scope is :parcel and base.since is none)
     or value_in(case, base.since else case.book.built, View { stage: :existing, day }, world) <= day
+}
+
+// Whether the building already stood, if this is a fact about the parcel.
+pub spec fn had_its_building(case: Proposal, fact: FactId, day: Int, world: [Int]) -> Bool {
+  case.book.catalog.facts.get(fact)?.scope != :parcel
+    or value_in(case, case.book.built, View { stage: :existing, day }, world) <= day
 }
 
 // Whether things could have been as in `former` on that day. Only the facts that came after it
@@ -318,6 +325,25 @@ pub spec fn kept_the_law(
       }
     }
   }
+}
+
+// A lot that may be vacant is never compliant by grandfathering. If `built` is left out, it may be
+// the day of the review, and then only a variance or a tolerance lets the parcel break a limit.
+pub proof fn no_empty_lot_has_rights(
+  case: Proposal,
+  requirement: Requirement,
+  at: Size,
+  limit: Test,
+  world: World,
+) {
+  require controls(case, requirement, at, present(case), world)
+  require requirement.provisions[at].standard == limit
+  require case.is_vacant or not had_its_building(case, limit.fact, case.today() - 1, world)
+  require complies(case, requirement, world)
+
+  claim is_met(case, limit, present(case), world)
+    or is_slight(case, limit, world)
+    or any variance in case.variances { variance.relaxes == requirement.provisions[at].citation }
 }
 
 // A use that's only proposed never counts as an old one. If the proposal changes a fact whose date

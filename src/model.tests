@@ -279,6 +279,7 @@ fn Facts.first_day(self, rule: Rule, limit: Check) -> Int {
   if subject(limit) == "use" and @town.is_use_sized { named.push("size") }
 
   var first = @get(@town.date_of(subject(limit)) else :built)
+  if subject(limit) == "lot" { first = max(first, @get(:built)) }
   if limit is :rate(rate) and rate.base != "lot" and @since(rate.base) is none {
     first = max(first, @get(:built))
   }
