@@ -24,6 +24,8 @@
 10. A value meets a limit exactly when it's at the printed figure or on its permitted side.
 11. A tolerance never turns a pass into a failure, or changes which provision controls.
 12. A tolerance forgives nothing under a limit on another fact.
+13. A fact about the parcel earns no rights before the building stood, so a lot that may be vacant is
+    never compliant by grandfathering.
 
 ## Other rules that a user would notice
 The owner has settled these readings of the spec:
@@ -65,9 +67,9 @@ The rest:
   today's provision didn't control on it either way.
 - A higher provision "covers the parcel", and so adds its `since` dates, by the district and overlays
   that the parcel is in on the day of the review.
-- Grandfathering needs an existing building, even for a fact about the parcel. To exempt old vacant
-  lots, write a rule with a condition on a date of the parcel's. A `since` date that a parcel fact
-  shares with a building fact is the parcel's.
+- Whether there's an existing building is never named as missing. `built` or an `existing.` fact is.
+  To exempt old vacant lots, write a rule with a condition on a date of the parcel's.
+- A `since` date that a parcel fact shares with a building fact is the parcel's.
 - Once the existing building is ruled out, the library refuses an `existing.` fact or `unchanged`, as
   a file does. A fact that was already `unchanged` keeps its value.
 - When a proposal moves a building from one provision to another, a rate is never counted as strict

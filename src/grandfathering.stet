@@ -42,9 +42,17 @@ pub spec fn predates(
   day: Int,
   world: [Int],
 ) -> Bool {
-  stated_date(case, case.book.start_of(fact), world) <= day
+  was_there(case, fact, day, world)
     and not may_control(case, requirement, at, View { stage: :proposed, day }, world)
     and was_lawful(case, Feature { fact, requirement: requirement.name }, day, world)
+}
+
+// A fact about the parcel may be older than the building, but earns no rights without one.
+pub spec fn was_there(case: Proposal, fact: FactId, day: Int, world: [Int]) -> Bool {
+  stated_date(case, case.book.start_of(fact), world) <= day
+    and if case.book.catalog.facts.get(fact)?.scope == :parcel {
+      stated_date(case, case.book.built, world) <= day
+    }
 }
 
 // Whether the building as it stands already breaks a limit that's at least as strict. If it
@@ -134,11 +142,20 @@ fn came_first(
     }
   }
 
-  was_there = questions.at_most(case, case.variable(case.book.start_of(fact), :existing), day)
   in_control = past.could_control(case, requirement, at, View { stage: :proposed, day })
-  was_free = both(was_there, negation(in_control))
+  was_free = both(there(case, fact, day), negation(in_control))
   if was_free is :constant(false) { return was_free }
   both(was_free, history.lawful(case, Feature { fact, requirement: requirement.name }, day))
+}
+
+fn there(case: Proposal, fact: FactId, day: Int) -> Formula {
+  claim every world: World {
+    if fits(world, case.ranges) { holds(result, world) == was_there(case, fact, day, world) }
+  }
+
+  had_begun = questions.at_most(case, case.variable(case.book.start_of(fact), :existing), day)
+  if case.book.catalog.facts[fact].scope is :building { return had_begun }
+  both(had_begun, questions.at_most(case, case.variable(case.book.built, :existing), day))
 }
 
 fn nonconforming(case: Proposal, requirement: Requirement, standard: Test) -> Formula {

@@ -320,26 +320,26 @@ test "a condition that names a `since` date adds it, as one that names its fact 
 }
 
 test "a condition that names `built` adds it, whether or not it's some fact's `since` date" {
-  rules = bar_rules + `rule "E" sets extra: lot_area >= 5000 when built >= 1990-01-01`
-  dates = [("lot_created", "1920-01-01"), ("built", "2000-01-01")]
+  rules = bar_rules + `rule "E" sets extra: use is house when built >= 1990-01-01`
+  dates = [("use_began", "1920-01-01"), ("built", "2000-01-01")]
   expect review(dates, rules).has(extra_fails)
   expect review(dates, rules.replace("side: number", "side: number since built")).has(extra_fails)
 }
 
-// The finding on a lot of 1920 that's too small, with more text after its rule's limit.
-fn small_lot(built: Str, rest: Str) -> Text {
-  rules = bar_rules + `rule "E" sets extra: lot_area >= 5000 ` + rest
-  review([("lot_created", "1920-01-01"), ("built", built)], rules).last() else panic("no verdict")
+// The finding on a yard that has been too narrow since 1920, with more text after its rule's limit.
+fn old_yard(built: Str, rest: Str) -> Text {
+  rules = bar_rules.replace("side: number", "side: number since fenced") + wide_side + rest
+  review([("fenced", "1920-01-01"), ("built", built)], rules).last() else panic("no verdict")
 }
 
 test "`built` is added just where a `since` date would be" {
   exception = `rule "F" sets extra: waived when built < 1900-01-01`
   adding = each("when built >= 1900-01-01", exception)
-  expect small_lot("1989-12-31", adding) == extra_stays
-  expect small_lot("1990-01-01", adding) == extra_fails
-  expect small_lot("1989-12-31 to 1990-01-01", adding).starts_with("extra undetermined (built)")
-  expect small_lot("2000-01-01", "") == extra_stays
-  expect small_lot("2000-01-01", exception.replace("waived", "lot_area >= 6000")) == extra_stays
+  expect old_yard("1989-12-31", adding) == extra_stays
+  expect old_yard("1990-01-01", adding) == extra_fails
+  expect old_yard("1989-12-31 to 1990-01-01", adding).starts_with("extra undetermined (built)")
+  expect old_yard("2000-01-01", "") == extra_stays
+  expect old_yard("2000-01-01", exception.replace("waived", "side >= 9")) == extra_stays
 }
 
 test "a limit on a `since` date adds that date, and still counts from `built` too" {

@@ -114,6 +114,13 @@ test "a base about the building that has no `since` counts from `built`" {
   small = "lot_area = 5000, proposed.units = unchanged"
   expect outcome("density", small, rules, stated) == "§2=6000 grandfathered §9"
   expect outcome("density", small + ", built = 2000-01-01", rules, stated) == "§2=6000 violated"
+
+  // The lot would count from `built` anyway, so try a fact about the building that has its own
+  // date.
+  fenced = book.replace("side_setback: number", "side_setback: number since fenced")
+  narrow = "fenced = 1920-01-01, proposed.side_setback = unchanged"
+  expect outcome("side_yard", narrow, fenced) == "§3=15 grandfathered §9"
+  expect outcome("side_yard", narrow + ", built = 2000-01-01", fenced) == "§3=15 violated"
 }
 
 test "missing facts leave a rate undetermined only if they could go either way" {
