@@ -671,3 +671,68 @@ test "an old lot lends no rights to a new building that brought it under a rule"
   expect ruled(rules, flats + "2000-01-01") == first_fails
   expect ruled(rules, flats + "1950-01-01") == first_stays
 }
+
+const farm_rules = """
+  parcel land_use: one of farm, junkyard
+  building setback: number
+  district R1 from 1990-01-01
+    rule "§1" sets permitted_use: land_use is farm
+  """
+
+const junkyard = "built = 1950-01-01 land_use = junkyard "
+const was_farm = "land_use was farm before 2020-01-01 "
+
+test "a junkyard that a `was` line shows to have opened after its ban has no rights" {
+  earlier =
+    each("", "land_use was junkyard before 2000-01-01", "land_use was farm before 1960-01-01")
+  expect ruled(farm_rules, junkyard + was_farm + earlier) == first_fails
+  expect ruled(farm_rules, junkyard + "land_use was farm before 1990-01-01") == first_fails
+  expect ruled(farm_rules, junkyard + "land_use was farm before 1989-12-31") == first_stays
+}
+
+test "a `was` line that gives today's value adds no date" {
+  expect ruled(farm_rules, junkyard + "land_use was junkyard before 2020-01-01") == first_stays
+}
+
+test "a `was` line counts beside the fact's own `since` date" {
+  rules = farm_rules.replace("farm, junkyard", "farm, junkyard since use_began")
+  expect ruled(rules, junkyard + was_farm + each("", "use_began = 1950-01-01")) == first_fails
+}
+
+const close = "existing.setback = 10 proposed.setback = unchanged "
+
+// The farm's book, but with a rule on yards that ends with this text.
+fn yard_rules(rest: Str) -> Text {
+  farm_rules.replace("permitted_use: land_use is farm", "yard: setback >= 100 {rest}")
+}
+
+test "an old building lends no rights to a use that a `was` line shows to be newer than the rule" {
+  rules = yard_rules(
+    each("when land_use is junkyard", `rule "§2" sets yard: waived when land_use is farm`)
+  )
+  expect ruled(rules, junkyard.replace("1950", each("1950", "2000")) + close + was_farm)
+    == first_fails
+  expect ruled(rules, junkyard + close) == first_stays
+  expect ruled(yard_rules(""), junkyard + close + was_farm) == first_stays
+}
+
+test "a `was` line counts where a condition names its fact's `since` date" {
+  rules = yard_rules("when use_began >= 1980-01-01")
+    .replace("farm, junkyard", "farm, junkyard since use_began")
+  stated = junkyard + close + "use_began = 1985-01-01 to 2025-01-01 "
+  expect ruled(rules, stated).starts_with("undetermined (use_began)")
+  expect ruled(rules, stated + was_farm) == first_fails
+}
+
+test "whether a `was` line shows a change may hang on today's value" {
+  rules = yard_rules("when land_use is farm, junkyard")
+  expect ruled(rules, "built = 1950-01-01 " + close + was_farm)
+    == "undetermined (land_use): §1 grandfathered by §9, §1 violated"
+}
+
+test "a rezoning adds no date, even if a condition names the district or the overlay" {
+  expect extra(wide_side + "when district is C1, C2", "district was C2 before 2020-01-01")
+    == extra_stays
+  expect extra(wide_side + "when view is yes, no", "view = yes view was no before 2020-01-01")
+    == extra_stays
+}
