@@ -2,7 +2,7 @@
 // variances, grandfathering and tolerances, so a mistake in those can't hide here too.
 part proofs/harms
 
-import ./book { Requirement }
+import ./book { Provision, Requirement }
 import ./compliance { complies }
 import ./conditions { Amount, Condition, Test, is_named }
 import ./facts { FactId }
@@ -154,6 +154,7 @@ pub proof fn no_newer_fact_borrows_rights(
   // overlays.
   require every fact: FactId {
     is_as_new_as(case, fact, start, world)
+      or changed_after(case, fact, start - 1, world)
       or is_newer_date(case, fact, start, world)
       or value_in(case, fact, present(case), former) == value_in(case, fact, present(case), world)
   }
@@ -181,6 +182,16 @@ pub proof fn no_newer_fact_borrows_rights(
 pub spec fn is_as_new_as(case: Proposal, fact: FactId, day: Int, world: [Int]) -> Bool {
   date = case.book.catalog.facts.get(fact)?.since else return false
   value_in(case, date, View { stage: :existing, day }, world) >= day
+}
+
+// Whether a `was` line gives this fact another value than today's, on this day or a later one. A
+// rezoning is a change of law, and not of the parcel.
+pub spec fn changed_after(case: Proposal, fact: FactId, day: Int, world: [Int]) -> Bool {
+  fact != case.book.district and not case.book.overlays.has(fact) and any former in case.formers {
+    former.fact == fact
+      and former.value != value_in(case, fact, View { stage: :existing, day }, world)
+      and day <= proposal.last_day(former)
+  }
 }
 
 // Whether this is `built` or a `since` date, and is no earlier than the day.
@@ -218,6 +229,7 @@ pub proof fn no_rights_rest_on_newer_facts(
       and had_its_sizes(case, limit.fact, day, world)
       and had_its_base(case, limit, day, world)
       and had_its_building(case, limit.fact, day, world)
+      and had_its_choices(case, requirement.provisions[at], day, world)
       and every former: World {
         if could_have_been(case, day, world, former) {
           not controls(case, requirement, at, View { stage: :proposed, day }, former)
@@ -272,6 +284,15 @@ pub spec fn had_its_base(case: Proposal, limit: Test, day: Int, world: [Int]) ->
 pub spec fn had_its_building(case: Proposal, fact: FactId, day: Int, world: [Int]) -> Bool {
   case.book.catalog.facts.get(fact)?.scope != :parcel
     or value_in(case, case.book.built, View { stage: :existing, day }, world) <= day
+}
+
+// Whether no `was` line shows a later change in a fact that the provision limits or depends on.
+pub spec fn had_its_choices(case: Proposal, provision: Provision, day: Int, world: [Int]) -> Bool {
+  every fact: FactId {
+    if provision.standard?.fact == fact or is_named(fact, provision.condition) {
+      not changed_after(case, fact, day, world)
+    }
+  }
 }
 
 // Whether things could have been as in `former` on that day. Only the facts that came after it

@@ -40,7 +40,7 @@ fn Facts.shortfall(self, rate: Rate, building: Building) -> Int {
   if rate.is_most { over } else { -over }
 }
 
-fn Facts.is_ok(self, check: Check, building: Building) -> Bool {
+fn Facts.is_ok(self, check: Check, building: Building, day: Int = today) -> Bool {
   match check {
     :rate(rate) => @shortfall(rate, building) <= 0
     :size_at_most(n) => building.size <= n
@@ -50,8 +50,9 @@ fn Facts.is_ok(self, check: Check, building: Building) -> Bool {
     :lot_at_least(n) => @get(:lot) >= n
     :use_is(n) => building.use == n
     :use_is_not(n) => building.use != n
-    :began_by(slot, day) => @began(slot, building) <= day
-    :began_from(slot, day) => @began(slot, building) >= day
+    :land_is_not(n) => @get_on(:land, day) != n
+    :began_by(slot, date) => @began(slot, building) <= date
+    :began_from(slot, date) => @began(slot, building) >= date
   }
 }
 
@@ -61,7 +62,7 @@ fn Facts.is_on_boundary(self, check: Check, building: Building) -> Bool {
     :size_at_most(n) | :size_at_least(n) => building.size == n
     :share_at_most(n) | :share_at_least(n) => building.size * 100 == n * @get(:lot)
     :lot_at_least(n) => @get(:lot) == n
-    :use_is(_) | :use_is_not(_) => false
+    :use_is(_) | :use_is_not(_) | :land_is_not(_) => false
     :began_by(slot, day) | :began_from(slot, day) => @began(slot, building) == day
   }
 }
@@ -77,8 +78,8 @@ fn Facts.began(self, date: Slot, building: Building) -> Int {
 
 fn Facts.holds(self, condition: Condition?, building: Building, day: Int) -> Bool {
   match condition else return true {
-    :meets(check) => @is_ok(check, building)
-    :strictly(check) => @is_ok(check, building) and not @is_on_boundary(check, building)
+    :meets(check) => @is_ok(check, building, day)
+    :strictly(check) => @is_ok(check, building, day) and not @is_on_boundary(check, building)
     :is_in(layer) => @is_in(layer, day)
     :built_before(date) => (if @town.is_vacant { today } else { @get(:built) }) < date
     :began_before(slot, date) => @began(slot, building) < date
@@ -146,6 +147,7 @@ table subject(check: Check) -> Str {
   :rate(rate)                  => rate.fact
   :lot_at_least(_)             => "lot"
   :use_is(_) or :use_is_not(_) => "use"
+  :land_is_not(_)              => "land"
   :began_by(slot, _)           => slot.label
   :began_from(slot, _)         => slot.label
   else                         => "size"
@@ -175,10 +177,15 @@ fn named_in(check: Check) -> List<Text> {
   if check is :share_at_most(_) | :share_at_least(_) { ["size", "lot"] } else { [subject(check)] }
 }
 
-// Whether a condition names a `since` date that's after this day, or a fact that has such a date.
+// Whether this is a `since` date that's after the day, or has one and no `was` line for that day.
+fn Facts.is_unknown(self, fact: Str, day: Int) -> Bool {
+  (@since(fact) else day) > day
+    and not @town.formers.any(former => former.slot.label == fact and day < former.before)
+}
+
 fn Facts.is_doubtful(self, condition: Condition?, day: Int) -> Bool {
   match condition else return false {
-    :meets(check) | :strictly(check) => named_in(check).any(fact => (@since(fact) else day) > day)
+    :meets(check) | :strictly(check) => named_in(check).any(fact => @is_unknown(fact, day))
     :is_in(_) | :built_before(_) => false
     :began_before(slot, _) => @get(slot) > day
     :opposite(inner) => @is_doubtful(inner, day)
@@ -243,7 +250,7 @@ fn as_rate(check: Check) -> Rate? {
       m: 1,
       base: "",
     }
-    :use_is(_) | :use_is_not(_) => none
+    :use_is(_) | :use_is_not(_) | :land_is_not(_) => none
   }
 }
 
@@ -279,21 +286,29 @@ fn Facts.first_day(self, rule: Rule, limit: Check) -> Int {
   if subject(limit) == "use" and @town.is_use_sized { named.push("size") }
 
   var first = @get(@town.date_of(subject(limit)) else :built)
-  if subject(limit) == "lot" { first = max(first, @get(:built)) }
+  if subject(limit) is "lot" | "land" { first = max(first, @get(:built)) }
   if limit is :rate(rate) and rate.base != "lot" and @since(rate.base) is none {
     first = max(first, @get(:built))
   }
 
   for day in named.filter_map(fact => @since(fact)) { first = max(first, day) }
-  for date in conditions.flat_map(when => dates_in(when)) { first = max(first, @get(date)) }
+  dates = conditions.flat_map(when => dates_in(when))
+  for date in dates { first = max(first, @get(date)) }
+
+  if named.has("land")
+      or (@town.land_shares is some(date) and (dates.has(date) or named.has(date.label))) {
+    for former in @town.formers {
+      if former.slot is :land and former.value != @get(:land) { first = max(first, former.before) }
+    }
+  }
 
   first
 }
 
 fn Facts.has_rights(self, rule: Rule, limit: Check) -> Bool {
   broken = @controlling(rule.topic, @existing(), today)?.limit else return false
-  is_no_stricter =
-    is_as_tight(broken, limit) or (subject(limit) == "use" and subject(broken) == "use")
+  is_no_stricter = is_as_tight(broken, limit)
+    or (subject(limit) is "use" | "land" and subject(broken) == subject(limit))
 
   if @town.is_vacant or @is_ok(broken, @existing()) or not is_no_stricter { return false }
   for day in @first_day(rule, limit)..=today {
@@ -310,7 +325,7 @@ fn Facts.grows(self, limit: Check) -> Bool {
     :rate(rate) => max(@shortfall(rate, after), 0) > max(@shortfall(rate, before), 0)
     :size_at_most(_) | :share_at_most(_) => after.size > before.size
     :size_at_least(_) | :share_at_least(_) => after.size < before.size
-    :lot_at_least(_) => false
+    :lot_at_least(_) | :land_is_not(_) => false
     :began_by(slot, _) => @began(slot, after) > @began(slot, before)
     :began_from(slot, _) => @began(slot, after) < @began(slot, before)
     else => after.use != before.use or (@town.is_use_sized and after.size > before.size)
@@ -614,6 +629,23 @@ test "they agree where limits are on `since` dates" (seed: u64) {
 test "they agree on 1,000 fixed towns with limits on `since` dates" {
   set_time_limit(120s)
   for seed in 0..1000 { _ = compare(towns.cutoff_town(u64(seed))) }
+}
+
+test "they agree where `was` lines are about the land" (seed: u64) {
+  _ = compare(towns.changed_town(seed))
+}
+
+test "they agree on 1,500 fixed towns with `was` lines about the land, which sometimes matter" {
+  set_time_limit(120s)
+  var mattered = 0
+  for seed in 0..1500 {
+    var town = towns.changed_town(u64(seed))
+    report = compare(town) else continue
+    town.formers.retain(former => former.slot is not :land)
+    if verdicts(report_on(town)) != verdicts(report) { mattered += 1 }
+  }
+
+  expect mattered >= 20
 }
 
 test "they agree on towns with rates" (seed: u64) { _ = compare(towns.rated_town(seed)) }

@@ -20,6 +20,7 @@ pub table Slot | label: Str       | low: Int | high: Int {
   use_began    | "use_began"      | 1        | 6
   old_units    | "existing.units" | 0        | 3
   new_units    | "proposed.units" | 0        | 3
+  land         | "land"           | 0        | 2
 }
 
 pub const since_dates: List<Slot> = [:lot_created, :resized, :use_began]
@@ -36,6 +37,7 @@ pub type Check =
   | lot_at_least(Int)
   | use_is(Int)
   | use_is_not(Int)
+  | land_is_not(Int)
   | began_by(Slot, Int)  // These two limit one of the `since` dates.
   | began_from(Slot, Int)
 
@@ -69,7 +71,7 @@ pub data Rule {
 
 pub data Relief { rule: Int, limit: Check }
 
-// The value that the district or an overlay had before a day.
+// The value that the district, an overlay or the land had before a day.
 pub data Former { slot: Slot, value: Int, before: Int }
 
 pub data Grant {
@@ -88,6 +90,7 @@ pub data Town {
   dates: List<Slot> = [],              // The `since` dates that its book declares.
   use_shares: Slot? = none,            // A date that the use has in place of its own.
   units_share: Slot? = none,           // The date of the units, which have none of their own.
+  land_shares: Slot? = none,           // The same for the land, which is a choice about the parcel.
   tolerances: Map<Text, Int> = Map(),  // In hundredths, for "lot" or "size".
 
   // The proposal, which is for parcel 0.
@@ -156,6 +159,7 @@ fn random_relief(edit rng: random.Rng, rule: Rule) -> Relief? {
     :rate(rate) => :rate(random_rate_on(edit rng, rate.fact, rate.is_most))
     :lot_at_least(_) => :lot_at_least(rng.below(5))
     :use_is(_) | :use_is_not(_) => :use_is(rng.below(3))
+    :land_is_not(_) => :land_is_not(rng.below(3))
     :began_by(slot, _) => :began_by(slot, 1 + rng.below(today))
     :began_from(slot, _) => :began_from(slot, 1 + rng.below(today))
   }
@@ -189,7 +193,7 @@ pub fn random_town(seed: u64) -> Town {
 
   ranges = Slot.all.map(slot => {
     if since_dates.has(slot) { return (today, today) }
-    if slot is :old_units | :new_units { return (0, 0) }
+    if slot is :old_units | :new_units | :land { return (0, 0) }
     value = slot.low + rng.below(slot.high - slot.low + 1)
     if rng.below(5) < 2 { (slot.low, slot.high) } else { (value, value) }
   })
@@ -370,6 +374,33 @@ pub fn tolerant_town(seed: u64) -> Town {
   town
 }
 
+// A town whose rules are often on the land, which `was` lines may show to have changed.
+pub fn changed_town(seed: u64) -> Town {
+  var town = if seed % 2 == 0 { tangled_town(seed) } else { converted_town(seed) }
+  var rng = random.new(seed ^ 0xbbbb_bbbb)
+  for edit rule in town.rules {
+    match rng.below(4) {
+      0 => rule.limit = :land_is_not(rng.below(2))
+      1 => rule.when = :meets(:land_is_not(rng.below(3)))
+      else => {}
+    }
+  }
+
+  town.redraw_reliefs(edit rng)
+  for edit grant in town.grants {
+    if rng.below(4) == 0 { grant.provided = :meets(:land_is_not(rng.below(3))) }
+  }
+
+  for before in 2..=today {
+    if rng.below(3) == 0 { town.formers.push(Former { slot: :land, value: rng.below(3), before }) }
+  }
+
+  value = rng.below(2)
+  town.ranges[Int(Slot.land)] = if rng.below(3) == 0 { (0, 2) } else { (value, value) }
+  if town.dates.has(:lot_created) and rng.below(2) == 0 { town.land_shares = :lot_created }
+  town
+}
+
 const measures: List<Text> = ["lot", "size", "units"]
 
 fn random_rate(edit rng: random.Rng) -> Rate {
@@ -423,6 +454,7 @@ pub fn Check.written(self) -> Text {
     :lot_at_least(n) => "lot >= 0.0{n}"
     :use_is(n) => "use is c{n}"
     :use_is_not(n) => "use is not c{n}"
+    :land_is_not(n) => "land is not c{n}"
     :began_by(slot, day) => "{slot.label} <= {date(day)}"
     :began_from(slot, day) => "{slot.label} >= {date(day)}"
   }
@@ -451,12 +483,13 @@ pub fn clause(keyword: Str, condition: Condition?) -> Text {
   condition.map(each => "{keyword} {each.written()}") else ""
 }
 
-// The `since` date of the lot, the size, the use or the units, if it's declared with one.
+// The `since` date of the lot, the size, the use, the units or the land, if it's declared with one.
 pub fn Town.date_of(self, fact: Str) -> Slot? {
   own: Slot = match fact {
     "lot" => :lot_created
     "use" => @use_shares else :use_began
     "units" => try @units_share
+    "land" => try @land_shares
     "size" => :resized
     else => return none
   }
@@ -472,6 +505,7 @@ pub fn Town.rule_book(self) -> Text {
   text.add("building use: one of c0, c1, c2 {@since("use")}\n")
   if @is_use_sized { text.add("sized by size\n") }
   text.add("building units: count {@since("units")}\n")
+  text.add("parcel land: one of c0, c1, c2 {@since("land")}\n")
   for fact, amount in @tolerances {
     text.add("tolerance \"T\" forgives {fact} by {decimal(amount)}\n")
   }
