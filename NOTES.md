@@ -26,6 +26,8 @@
 12. A tolerance forgives nothing under a limit on another fact.
 13. A fact about the parcel earns no rights before the building stood, so a lot that may be vacant is
     never compliant by grandfathering.
+14. No rights rest on a day before a change that a `was` line shows, in a fact that would add its
+    `since` date.
 
 ## Other rules that a user would notice
 The owner has settled these readings of the spec:
@@ -62,6 +64,8 @@ The rest:
 - The existing building is taken to have had its existing values ever since `built`, or a fact's own
   `since` date. A lapse in use isn't modeled: give the date on which the use resumed.
 - A proposal "changes" a fact whenever the two values differ, so shrinking moves its date too.
+- A `was` line's date also counts where a provision names its fact's `since` date, and not the fact.
+  A `since` date that's earlier than such a change is accepted, and the later of the two counts.
 - Each provision whose condition names an unknown fact may or may not have applied, even if two have
   opposite conditions, or the known facts would settle one. By rule 8, a day earns rights only if
   today's provision didn't control on it either way.

@@ -107,9 +107,14 @@ pub fn Book.new(
 
 pub spec fn Book.is_same_but_for_tolerances(self, other: Book) -> Bool {
   identical(@catalog, other.catalog)
+    and @district == other.district
+    and @overlays == other.overlays
     and @built == other.built
     and @requirements == other.requirements
 }
+
+// Whether this is the district or an overlay, so that a change in it is a change of law.
+pub fn Book.is_zoning(self, fact: FactId) -> Bool { fact == @district or @overlays.has(fact) }
 
 // The date since which a fact has had its existing value.
 pub fn Book.start_of(self, fact: FactId) -> FactId {

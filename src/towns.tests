@@ -392,7 +392,9 @@ pub fn changed_town(seed: u64) -> Town {
   }
 
   for before in 2..=today {
-    if rng.below(3) == 0 { town.formers.push(Former { slot: :land, value: rng.below(3), before }) }
+    if rng.below(3) == 0 {
+      town.formers.push(Former { slot: :land, value: rng.below(3), before })
+    }
   }
 
   value = rng.below(2)

@@ -1,16 +1,19 @@
 // The facts that could have brought a building under a provision, such as its use or its lot's
-// area, or further into breach of it, such as a banned shop's size. A proposal doesn't say what
-// they were before their `since` dates, so no earlier day earns rights.
-import ./book { Book, Provision, Requirement }
+// area, or further into breach of it, such as a banned shop's size. No day earns rights that's
+// before their `since` dates, or before a change in them that a `was` line shows.
+import ./book { Book, Period, Provision, Requirement }
 import ./conditions { Test, is_named, is_tighter }
 import ./facts { FactId }
-import ./logic/formula { Formula, World, holds, negation }
+import ./logic/formula { Formula, World, both, holds, negation, value_of }
 import ./logic/region { fits }
-import ./proposal { Proposal }
+import ./proposal { Former, Proposal }
 import ./questions { is_met, present, stated_date }
 
-// A fact's date, and when that fact is a trigger.
-pub data Trigger { since: FactId, when: Formula }
+// A fact took its value on one of the proposal's dates, or after the period of a `was` line.
+pub type Onset = on(FactId) | after(Period)
+
+// A fact's onset, and when that limits grandfathering.
+pub data Trigger { onset: Onset, when: Formula }
 
 // Whether this fact is a trigger of the provision at `at`, which sets `standard`. The limited fact
 // is one, which matters if it's itself a `since` date.
@@ -50,6 +53,22 @@ pub fn date_of(rules: Book, standard: Test, fact: FactId) -> FactId? {
   if is_building_base { rules.start_of(fact) } else { rules.date_added_by(fact) }
 }
 
+// Whether a `was` line shows a change in a trigger, or in a fact whose `since` date is one.
+pub spec fn restarts_clock(
+  case: Proposal,
+  requirement: Requirement,
+  at: Int,
+  standard: Test,
+  former: Former,
+  world: [Int],
+) -> Bool {
+  not case.book.is_zoning(former.fact)
+    and former.value != value_of(world, case.variable(former.fact, :existing))
+    and (is_trigger(case, requirement, at, standard, former.fact, world)
+      or (case.book.catalog.facts.get(former.fact)?.since is some(date)
+        and is_trigger(case, requirement, at, standard, date, world)))
+}
+
 // Whether every trigger already had its value on this day.
 pub spec fn were_in_place(
   case: Proposal,
@@ -59,12 +78,17 @@ pub spec fn were_in_place(
   day: Int,
   world: [Int],
 ) -> Bool {
-  every fact: FactId {
+  (every fact: FactId {
     if date_of(case.book, standard, fact) is some(since)
         and is_trigger(case, requirement, at, standard, fact, world) {
       stated_date(case, since, world) <= day
     }
-  }
+  })
+    and every former in case.formers {
+      if restarts_clock(case, requirement, at, standard, former, world) {
+        not former.period.includes(day)
+      }
+    }
 }
 
 // Whether a higher provision could spare a building from `standard`. One list of choices may allow
@@ -83,7 +107,12 @@ pub fn could_relieve(higher: Provision, standard: Test, day: Int) -> Bool {
 
 pub spec fn all_began(triggers: [Trigger], case: Proposal, day: Int, world: [Int]) -> Bool {
   every trigger in triggers {
-    if holds(trigger.when, world) { stated_date(case, trigger.since, world) <= day }
+    if holds(trigger.when, world) {
+      match trigger.onset {
+        :on(date) => stated_date(case, date, world) <= day
+        :after(period) => not period.includes(day)
+      }
+    }
   }
 }
 
@@ -111,10 +140,40 @@ pub fn find(case: Proposal, requirement: Requirement, at: Size, standard: Test) 
     }
 
     since = date_of(case.book, standard, id) else continue
-    triggers.push(Trigger { since, when: triggered_by(case, requirement, at, standard, id) })
+    triggers.push(Trigger {
+      onset: :on(since),
+      when: triggered_by(case, requirement, at, standard, id),
+    })
   }
 
-  triggers
+  triggers + case.formers.map(former => Trigger {
+    onset: :after(former.period),
+    when: restart(case, requirement, at, standard, former),
+  })
+}
+
+fn restart(
+  case: Proposal,
+  requirement: Requirement,
+  at: Size,
+  standard: Test,
+  former: Former,
+) -> Formula {
+  claim every world: World {
+    if fits(world, case.ranges) {
+      holds(result, world) == restarts_clock(case, requirement, at, standard, former, world)
+    }
+  }
+
+  if case.book.is_zoning(former.fact) { return :constant(false) }
+  current = case.variable(former.fact, :existing)
+  differs = formula.either(
+    questions.at_most(case, current, former.value - 1),
+    negation(questions.at_most(case, current, former.value)),
+  )
+  named = triggered_by(case, requirement, at, standard, former.fact)
+  date = case.book.catalog.facts[former.fact].since else return both(differs, named)
+  both(differs, formula.either(named, triggered_by(case, requirement, at, standard, date)))
 }
 
 fn triggered_by(
@@ -155,12 +214,12 @@ pub fn in_place(triggers: [Trigger], case: Proposal, day: Int) -> Formula {
     }
   }
 
-  formula.all_of(
-    triggers.map(
-      trigger => formula.either(
-        questions.at_most(case, case.variable(trigger.since, :existing), day),
-        negation(trigger.when),
-      )
-    )
-  )
+  formula.all_of(triggers.map(trigger => {
+    had_begun: Formula = match trigger.onset {
+      :on(date) => questions.at_most(case, case.variable(date, :existing), day)
+      :after(period) => :constant(not period.includes(day))
+    }
+
+    formula.either(had_begun, negation(trigger.when))
+  }))
 }
