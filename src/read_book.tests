@@ -142,6 +142,21 @@ test "a variance names a citation exactly, and can't turn a least value or a wai
     == `this isn't the limit that "§10" sets: waived`
 }
 
+test "a variance relaxes a provision only once" {
+  grant = """
+    building depth: number
+    district R1 from 1960-01-01
+      rule "§1" sets tall: height <= 35
+      rule "§2" sets deep: depth <= 50
+    variance "V" for parcel "7" from 2000-01-01 relaxes "§1" to height <= 40
+
+    """
+  between = each("", `relaxes "§2" to depth <= 60 `)
+  again = `relaxes "§1" to ` + each("height <= 40", "height <= 80% of depth", "depth <= 60")
+  expect refusal(grant + between + again)
+    == "\"V\" relaxes \"§1\" more than once, and a further limit belongs after `provided`"
+}
+
 test "a book has to cite its grandfather clause, once" {
   expect refusal(`grandfathering "§10"`) == "this is stated twice"
   expect read_book("districts R1") fails scan.ParseError {

@@ -149,6 +149,29 @@ test "a variance holds only on its parcel, and between its dates" {
   expect cited(variance.replace(granted, other), uses_variance)[0] == "tall §1 violated"
 }
 
+test "a further limit is a condition of its variance, and another variance is an alternative" {
+  rules = """
+    districts R1 grandfathering "§9"
+    parcel lot_area: number
+    building footprint: number
+    district R1 from 1960-01-01
+      rule "§1" sets coverage: footprint <= 35% of lot_area
+    variance "V" for parcel "7" from 2026-01-01
+      relaxes "§1" to footprint <= 50% of lot_area
+
+    """
+  again = `relaxes "§1" to footprint <= 2500`
+  stated = "lot_area = 6000 proposed.footprint = "
+  expect judged(rules + again, stated + "3000") fails Mistake { line: 8, column: 9, .. }
+
+  provided = rules + "provided footprint <= 2500"
+  expect cited(provided, stated + "3000") == ["coverage §1 variance_conditions_unmet"]
+  expect cited(provided, stated + "2500") == ["coverage §1 within_variance"]
+
+  separate = rules + `variance "W" for parcel "7" from 2026-01-01 ` + again
+  expect "{judged(separate, stated + "3000")}".contains("but is within V (")
+}
+
 test "a variance relaxes only the provisions that it names" {
   close = uses_variance.replace("20", "19")
   expect cited(variance, close) == ["tall §1 within_variance", "front §2 violated"]
