@@ -53,6 +53,7 @@ pub type Book {
 }
   claim are_in_order(@requirements, @overlays)
   claim every variance in @variances { names_one_provision(variance, @requirements) }
+  claim set_one_limit_each(@variances)
 
 // Whether each requirement is listed once, with its provisions in order of precedence.
 pub spec fn are_in_order(requirements: [Requirement], overlays: [FactId]) -> Bool {
@@ -80,6 +81,17 @@ pub spec fn names_one_provision(variance: Variance, requirements: [Requirement])
   }
 }
 
+// Whether no variance gives a provision two limits, of which a proposal could then keep just one.
+pub spec fn set_one_limit_each(variances: [Variance]) -> Bool {
+  every variance in variances {
+    every other in variances {
+      other.citation != variance.citation
+        or other.relaxes != variance.relaxes
+        or other.limit == variance.limit
+    }
+  }
+}
+
 pub fn Book.new(
   take catalog: Catalog,
   district: FactId,
@@ -92,6 +104,7 @@ pub fn Book.new(
 ) -> Book {
   proved require are_in_order(requirements, overlays)
   proved require every variance in variances { names_one_provision(variance, requirements) }
+  proved require set_one_limit_each(variances)
 
   Book {
     catalog,

@@ -36,8 +36,9 @@ pub proof fn nothing_outranked_controls(
 }
 
 // If a proposal passes though it breaks the limit that controls it, then either the town granted
-// this parcel a variance from that very provision, or the breach was there already and was as bad,
-// or it's no more than the tolerance on that very fact.
+// this parcel a variance from that very provision, and it keeps every limit which that one sets in
+// its place, or the breach was there already and was as bad, or it's no more than the tolerance on
+// that very fact.
 pub proof fn no_new_breach_passes(
   case: Proposal,
   requirement: Requirement,
@@ -58,7 +59,11 @@ pub proof fn no_new_breach_passes(
         and variance.period.start <= case.today()
         and not (variance.period.until is some(expiry) and expiry <= case.today())
         and is_true(case, variance.condition, present(case), world)
-        and is_met(case, variance.limit, present(case), world)
+        and every part in case.book.variances {
+          if part.citation == variance.citation and part.relaxes == variance.relaxes {
+            is_met(case, part.limit, present(case), world)
+          }
+        }
     }
 }
 

@@ -460,10 +460,27 @@ fn check_slips(town: Town) {
   expect slips == []
 }
 
+// A book is refused if a variance relaxes a rule twice, by a message that names both.
+fn check_repeats(town: Town) {
+  repeats = town.grants.flat_map(
+    grant => grant.reliefs
+      .filter(relief => grant.reliefs.count(other => other.rule == relief.rule) > 1)
+      .map(relief => "\"V{grant.id}\" relaxes \"R{relief.rule}\" more than once")
+  )
+  if repeats.is_empty() { return }
+  _ = zoning.read_rules(town.rule_book()) catch e {
+    expect repeats.any(repeat => e.message.starts_with(repeat))
+    return
+  }
+
+  expect repeats == []
+}
+
 // Returns the library's report, or none if the random rules were rightly refused.
 fn compare(drawn: Town) -> zoning.Report? {
-  check_slips(drawn)
-  town = drawn.without_slips()
+  check_repeats(drawn)
+  check_slips(drawn.without_repeats())
+  town = drawn.without_repeats().without_slips()
   rules = zoning.read_rules(town.rule_book()) catch e {
     expect e.message.contains("can never control") or e.message.contains("can't be replaced")
     expect should_refuse(town, (a, b) => mean_the_same(a, b, town))
@@ -579,7 +596,7 @@ test "they agree on 2,000 fixed towns with dates, in which each date is sometime
 }
 
 fn report_on(town: Town) -> zoning.Report {
-  rules = zoning.read_rules(town.without_slips().rule_book())
+  rules = zoning.read_rules(town.without_repeats().without_slips().rule_book())
   zoning.evaluate(zoning.read_proposal(rules, town.proposal()))
 }
 

@@ -34,6 +34,8 @@ type Draft {
     }
   }
   claim every variance in @variances { can_relax(@rules, variance.relaxes, variance.limit) }
+  claim every variance in @variances { @citations.has(variance.citation) }
+  claim book.set_one_limit_each(@variances)
 
 spec fn can_relax(rules: [Rule], citation: Text, limit: Test) -> Bool {
   any rule in rules {

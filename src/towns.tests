@@ -443,6 +443,17 @@ pub fn Town.without_slips(self) -> Town {
   town
 }
 
+// The town with only the first limit that each variance gives a rule.
+pub fn Town.without_repeats(self) -> Town {
+  var town = self
+  for edit grant in town.grants {
+    grant.reliefs =
+      grant.reliefs.group_by(relief => relief.rule).values().map(reliefs => reliefs[0])
+  }
+
+  town
+}
+
 fn date(day: Int) -> Text { "2000-01-{day.zero_pad(2)}" }
 
 pub fn Check.written(self) -> Text {
