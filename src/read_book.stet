@@ -214,26 +214,48 @@ fn Draft.read_variance(edit self, edit input: Scanner) {
   period = read_period(edit input, read_start(edit input), "expires")
 
   syntax.need(edit input, "relaxes")
-  var reliefs: List<Relief> = [@read_relief(edit input)]
-  while syntax.eat(edit input, "relaxes") { reliefs.push(@read_relief(edit input)) }
+  reliefs = @read_reliefs(edit input, citation)
 
   start = syntax.next_offset(edit input)
   condition = @read_condition_after(edit input, "provided")
   proviso = syntax.wording_since(input, start)
-  for relief in reliefs {
+  @variances.append(reliefs.map(relief => {
     Relief { relaxes, limit, .. } = relief
     wording = "{relief.wording} {proviso}".trim()
-    @variances.push(Variance { citation, parcel, period, relaxes, limit, condition, wording })
-  }
+    Variance { citation, parcel, period, relaxes, limit, condition, wording }
+  }))
 }
 
 type Relief { relaxes: Text, limit: Test, wording: Text }
 
+// Two limits on one provision would be alternatives, and a proposal could break either.
+fn Draft.read_reliefs(self, edit input: Scanner, variance: Str) -> List<Relief> {
+  claim if succeeds {
+    every relief in result {
+      can_relax(@rules, relief.relaxes, relief.limit)
+        and every other in result { other.relaxes != relief.relaxes or other == relief }
+    }
+  }
+
+  var reliefs = List<Relief>()
+  loop {
+    named = syntax.quoted(edit input, "the citation of a rule")
+    if reliefs.any(relief => relief.relaxes == named.text) {
+      fail input.error_at(
+        named.at,
+        "\"{variance}\" relaxes \"{named.text}\" more than once, and a further limit belongs after `provided`",
+      )
+    }
+
+    reliefs.push(@read_relief(edit input, named))
+    if not syntax.eat(edit input, "relaxes") { return reliefs }
+  }
+}
+
 // The new limit has to be like the old one, or meeting it would excuse something else altogether.
-fn Draft.read_relief(self, edit input: Scanner) -> Relief {
+fn Draft.read_relief(self, edit input: Scanner, named: Word) -> Relief {
   claim if succeeds { can_relax(@rules, result.relaxes, result.limit) }
 
-  named = syntax.quoted(edit input, "the citation of a rule")
   rule = @rules.first_where(rule => rule.citation.text == named.text)
     else fail input.error_at(named.at, "no rule above has the citation \"{named.text}\"")
   syntax.need(edit input, "to")
