@@ -736,3 +736,39 @@ test "a rezoning adds no date, even if a condition names the district or the ove
   expect extra(wide_side + "when view is yes, no", "view = yes view was no before 2020-01-01")
     == extra_stays
 }
+
+const steeple_rules = """
+  building height: number
+  building use: one of house, church since use_began
+  district R1 from 1960-01-01
+    rule "§1" sets max_height: height <= 35
+    rule "§1(a)" sets max_height: height <= 60 when use is church repealed 2000-01-01
+  """
+
+const steeple = """
+  built = 1970-01-01 use_began = 1970-01-01
+  existing.use = church proposed.use = house
+  existing.height = 50 proposed.height = unchanged
+  """
+
+test "a church that's only too tall, since its exception was repealed, may become a house" {
+  expect ruled(steeple_rules, steeple) == first_stays
+  expect ruled(steeple_rules, steeple.replace("unchanged", "51"))
+    == "noncompliant: §1 beyond_grandfathering by §9"
+}
+
+test "a change of use keeps only the rights that the existing building earned" {
+  expect ruled(steeple_rules.replace("repealed 2000-01-01", ""), steeple) == first_fails
+  expect ruled(steeple_rules, steeple.replace("use_began = 1970", "use_began = 2000"))
+    == first_fails
+  expect ruled(
+    steeple_rules,
+    steeple.replace("church proposed.use = house", "house proposed.use = church"),
+  ) == first_fails
+}
+
+test "a block that was allowed its height for its many dwellings may drop some of them" {
+  rules = "building units: count " + steeple_rules.replace("use is church", "units >= 10")
+  lower = steeple.replace("unchanged", "40") + " existing.units = 10 proposed.units = 8"
+  expect ruled(rules, lower) == first_stays
+}
