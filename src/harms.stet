@@ -1,4 +1,4 @@
-// What must never happen to a parcel's neighbors. These are stated without the definitions of
+// What must never happen to a parcel's neighbors or its owner. These are stated without the definitions of
 // variances, grandfathering and tolerances, so a mistake in those can't hide here too.
 part proofs/harms
 
@@ -351,6 +351,47 @@ pub spec fn kept_the_law(
       }
     }
   }
+}
+
+// A building that's protected if nothing changes, as in `same`, stays so under any proposal that the
+// same provision controls, and that makes it no worse or larger and keeps its variances' conditions.
+pub proof fn no_harmless_change_loses_rights(
+  case: Proposal,
+  requirement: Requirement,
+  at: Size,
+  limit: Test,
+  world: World,
+  same: World,
+) {
+  spec now = present(case)
+
+  require changes_nothing(case, requirement, world, same)
+  require controls(case, requirement, at, now, same), controls(case, requirement, at, now, world)
+  require requirement.provisions[at].standard == limit, not is_met(case, limit, now, same)
+  require complies(case, requirement, same), not is_slight(case, limit, same)
+  require was_as_bad(case, limit, world), had_its_sizes(case, limit.fact, case.today(), world)
+  require every variance in case.variances {
+    variance.relaxes != requirement.provisions[at].citation
+      and is_true(case, variance.condition, now, world)
+  }
+
+  claim complies(case, requirement, world)
+}
+
+// Whether `same` has the parcel and the existing building of `world`, and proposes no change.
+pub spec fn changes_nothing(
+  case: Proposal,
+  requirement: Requirement,
+  world: [Int],
+  same: [Int],
+) -> Bool {
+  (every fact: FactId, stage: Stage {
+    value_of(same, case.variable(fact, stage)) == value_of(world, case.variable(fact, :existing))
+  })
+    and every provision in requirement.provisions {
+      is_met(case, provision.area, present(case), same)
+        == is_met(case, provision.area, present(case), world)
+    }
 }
 
 // A lot that may be vacant is never compliant by grandfathering. If `built` is left out, it may be

@@ -306,13 +306,14 @@ fn Facts.first_day(self, rule: Rule, limit: Check) -> Int {
 }
 
 fn Facts.has_rights(self, rule: Rule, limit: Check) -> Bool {
-  broken = @controlling(rule.topic, @existing(), today)?.limit else return false
+  own = @controlling(rule.topic, @existing(), today) else return false
+  broken = own.limit else return false
   is_no_stricter = is_as_tight(broken, limit)
     or (subject(limit) is "use" | "land" and subject(broken) == subject(limit))
 
   if @town.is_vacant or @is_ok(broken, @existing()) or not is_no_stricter { return false }
   for day in @first_day(rule, limit)..=today {
-    was_free = @could_control(rule.topic, @proposed(), day).all(other => other.id != rule.id)
+    was_free = @could_control(rule.topic, @existing(), day).all(other => other.id != own.id)
     if was_free and @was_lawful(rule.topic, limit, day) { return true }
   }
 
