@@ -17,8 +17,9 @@
    and conditions.
 6. Grandfathered rights protect only what was lawful, and never let it grow further out of compliance.
    So they never let a shortfall grow, whether the proposal changes the limited fact or a rate's base.
-7. An old building lends no rights to a use or a lot that brought it under a rule after that rule
-   took effect. This is about the law on the day of the review.
+7. An old building lends no rights to a use or a lot that brought it under a rule. That counts from
+   when the provision that controls the existing building took control of it, and is about the law on
+   the day of the review.
 8. No rights rest on a use, lot or size that came only after the day that earns them.
 9. A use that's only proposed never counts as an old one.
 10. A value meets a limit exactly when it's at the printed figure or on its permitted side.
@@ -31,10 +32,10 @@
 
 ## Other rules that a user would notice
 The owner has settled these readings of the spec:
-- Something was "lawful before a rule took effect" if, on some day, the rule didn't control yet and
-  that feature (its height, say) met every rule on it that did. That day can't be before the
-  feature's start, or the `since` dates that README.md lists. A violation in one feature doesn't
-  cost another feature its rights.
+- Something was "lawful before a rule took effect" if, on some day, the provision that controls the
+  existing building today didn't control it yet, and that feature (its height, say) met every rule on
+  it that did. That day can't be before the feature's start, or the dates that README.md lists. A
+  violation in one feature doesn't cost another feature its rights.
 - A variance doesn't outlive an amendment. It names a provision, and doesn't relax the one that
   replaces it. What was built under it is grandfathered, but only while the variance has not expired
   and its conditions are still met.
@@ -68,7 +69,7 @@ The rest:
   A `since` date that's earlier than such a change is accepted, and the later of the two counts.
 - Each provision whose condition names an unknown fact may or may not have applied, even if two have
   opposite conditions, or the known facts would settle one. By rule 8, a day earns rights only if
-  today's provision didn't control on it either way.
+  the existing building's provision didn't control on it either way.
 - A higher provision "covers the parcel", and so adds its `since` dates, by the district and overlays
   that the parcel is in on the day of the review.
 - Whether there's an existing building is never named as missing. `built` or an `existing.` fact is.

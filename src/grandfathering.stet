@@ -27,24 +27,32 @@ pub spec fn has_rights(
   not case.is_vacant
     and is_nonconforming(case, requirement, standard, world)
     and any day in 0..=case.today() {
-      predates(case, requirement, at, standard.fact, day, world)
+      predates(case, requirement, standard.fact, day, world)
         and were_in_place(case, requirement, at, standard, day, world)
     }
 }
 
-// Whether on this day the feature was there, and was lawful, and the provision can't have
-// controlled.
+// Whether on this day the feature was there, and was lawful, and the building was free of the
+// provision that controls it now.
 pub spec fn predates(
   case: Proposal,
   requirement: Requirement,
-  at: Int,
   fact: FactId,
   day: Int,
   world: [Int],
 ) -> Bool {
   was_there(case, fact, day, world)
-    and not may_control(case, requirement, at, View { stage: :proposed, day }, world)
+    and was_free(case, requirement, day, world)
     and was_lawful(case, Feature { fact, requirement: requirement.name }, day, world)
+}
+
+// Whether the provision that controls the existing building today can't have controlled it then.
+pub spec fn was_free(case: Proposal, requirement: Requirement, day: Int, world: [Int]) -> Bool {
+  every own in 0..requirement.provisions.size {
+    if controls(case, requirement, own, existing_on(case.today()), world) {
+      not may_control(case, requirement, own, existing_on(day), world)
+    }
+  }
 }
 
 // A fact about the parcel may be older than the building, but earns no rights without one.
@@ -110,42 +118,48 @@ pub fn rights(case: Proposal, requirement: Requirement, at: Size, standard: Test
   prove every world: World, day: Day {
     if fits(world, case.ranges)
         and day <= case.today()
-        and predates(case, requirement, at, standard.fact, day, world) {
+        and predates(case, requirement, standard.fact, day, world) {
       any last in days {
-        day <= last and predates(case, requirement, at, standard.fact, last, world)
+        day <= last and predates(case, requirement, standard.fact, last, world)
       }
     }
   } by {
-    last_days_suffice(case, requirement, at, standard.fact, days, day, world)
+    last_days_suffice(case, requirement, standard.fact, days, day, world)
   }
 
+  standing = priority.possible_winners(
+    questions.contenders(case, requirement, existing_on(case.today())),
+    case.ranges,
+  )
   dated = triggers.find(case, requirement, at, standard)
   earlier = days.map(
     day => both(
       triggers.in_place(dated, case, day),
-      came_first(case, requirement, at, standard.fact, day),
+      came_first(case, requirement, standing, standard.fact, day),
     )
   )
   both(nonconforming(case, requirement, standard), formula.any_of(earlier))
 }
 
+// `standing` says which provision controls the existing building today.
 fn came_first(
   case: Proposal,
   requirement: Requirement,
-  at: Size,
+  standing: [Formula],
   fact: FactId,
   day: Int,
 ) -> Formula {
+  proved require questions.picks_controlling(standing, case, requirement, existing_on(case.today()))
   claim every world: World {
     if fits(world, case.ranges) {
-      holds(result, world) == predates(case, requirement, at, fact, day, world)
+      holds(result, world) == predates(case, requirement, fact, day, world)
     }
   }
 
-  in_control = past.could_control(case, requirement, at, View { stage: :proposed, day })
-  was_free = both(there(case, fact, day), negation(in_control))
-  if was_free is :constant(false) { return was_free }
-  both(was_free, history.lawful(case, Feature { fact, requirement: requirement.name }, day))
+  was_exempt =
+    both(there(case, fact, day), past.escaped(case, requirement, existing_on(day), standing))
+  if was_exempt is :constant(false) { return was_exempt }
+  both(was_exempt, history.lawful(case, Feature { fact, requirement: requirement.name }, day))
 }
 
 fn there(case: Proposal, fact: FactId, day: Int) -> Formula {

@@ -500,7 +500,17 @@ test "a newer fact doesn't show that a provision once didn't control" {
     """
   converts = [("use_began", "1970-01-01"), ("proposed.use", "shop")]
   expect max_height(converts, rules) == "compliant: §1 grandfathered by §9"
-  expect max_height(converts + [("enlarged", "2020-01-01")], rules) == "noncompliant: §1 violated"
+
+  // The church's own provision is §3, so it makes no difference whether §1 would have controlled.
+  expect max_height(converts + [("enlarged", "2020-01-01")], rules)
+    == "compliant: §1 grandfathered by §9"
+
+  // A shop's is §1. Its variance made it lawful either way, but only §1(a) earned it rights.
+  excused = rules.replace("<= 30", "<= 40")
+    + ` variance "V" for parcel "7" from 1970-01-01 relaxes "§1" to height <= 50`
+  shop = [("use_began", "1970-01-01"), ("existing.use", "shop"), ("proposed.use", "church")]
+  expect max_height(shop, excused) == height_stays
+  expect max_height(shop + [("enlarged", "2020-01-01")], excused) == height_fails
 }
 
 fn permitted_use(

@@ -1,5 +1,6 @@
-// What must never happen to a parcel's neighbors or its owner. These are stated without the definitions of
-// variances, grandfathering and tolerances, so a mistake in those can't hide here too.
+// What must never happen to a parcel's neighbors or its owner. These are stated without the
+// definitions of variances, grandfathering and tolerances, so a mistake in those can't hide here
+// too.
 part proofs/harms
 
 import ./book { Provision, Requirement }
@@ -16,6 +17,7 @@ import ./questions { View, controls, excess, is_applicable, is_met, is_true, pre
 import ./ranking
 import ./syntax { Day }
 import ./triggers { is_trigger }
+import ./variances
 
 // The provision that controls is in force and applies, and no other that does takes precedence.
 pub proof fn nothing_outranked_controls(
@@ -130,22 +132,24 @@ pub spec fn shortfall(
 }
 
 // An old building lends no rights to a use or a lot that brought it under a rule. Say that a
-// proposal passes, with no variance or tolerance, though it breaks a provision that has controlled
-// since `start`. Then whatever its newer facts were before, as in `former`, it would be in breach
-// with those too.
+// proposal passes, with no variance or tolerance, though it breaks a provision, and that the one at
+// `own` has controlled the existing building since `start`. Then whatever its newer facts were
+// before, as in `former`, it would be in breach with those too.
 pub proof fn no_newer_fact_borrows_rights(
   case: Proposal,
   requirement: Requirement,
   at: Size,
+  own: Size,
   limit: Test,
   start: Day,
   world: World,
   former: World,
 ) {
   require fits(world, case.ranges), controls(case, requirement, at, present(case), world)
-  require every day in start..=case.today() {
-    controls(case, requirement, at, View { stage: :proposed, day }, world)
-  }
+  require start <= case.today(),
+    every day in start..=case.today() {
+      controls(case, requirement, own, View { stage: :existing, day }, world)
+    }
 
   require requirement.provisions[at].standard == limit,
     not is_met(case, limit, present(case), world)
@@ -172,7 +176,7 @@ pub proof fn no_newer_fact_borrows_rights(
   claim is_applicable(case, requirement.provisions[at], present(case), former)
   claim every other, provision in requirement.provisions {
     if controls(case, requirement, other, present(case), former) {
-      provision.standard is some(own) and not is_met(case, own, present(case), former)
+      provision.standard is some(broken) and not is_met(case, broken, present(case), former)
     }
   }
 
@@ -210,17 +214,19 @@ pub spec fn is_newer_date(case: Proposal, date: FactId, day: Int, world: [Int]) 
 
 // No rights rest on a use, a lot or a size that came only after the day that earns them. If a
 // breach passes with no variance or tolerance, then on some day the feature was there at its
-// present size, the provision didn't control, and the feature was lawful, whatever the newer facts
-// were then.
+// present size, the provision at `own`, which controls the existing building today, didn't control
+// it, and the feature was lawful, whatever the newer facts were then.
 pub proof fn no_rights_rest_on_newer_facts(
   case: Proposal,
   requirement: Requirement,
   at: Size,
+  own: Size,
   limit: Test,
   world: World,
 ) {
   require case.book.requirements.has(requirement)
   require controls(case, requirement, at, present(case), world)
+  require controls(case, requirement, own, View { stage: :existing, day: case.today() }, world)
   require requirement.provisions[at].standard == limit,
     not is_met(case, limit, present(case), world)
   require every variance in case.variances {
@@ -237,7 +243,7 @@ pub proof fn no_rights_rest_on_newer_facts(
       and had_its_choices(case, requirement.provisions[at], day, world)
       and every former: World {
         if could_have_been(case, day, world, former) {
-          not controls(case, requirement, at, View { stage: :proposed, day }, former)
+          not controls(case, requirement, own, View { stage: :existing, day }, former)
             and kept_the_law(case, requirement, limit.fact, day, former)
         }
       }
@@ -253,13 +259,13 @@ pub proof fn no_rights_rest_on_newer_facts(
   }
 
   prove every day: Int, former: World {
-    if grandfathering.predates(case, requirement, at, limit.fact, day, world)
+    if grandfathering.predates(case, requirement, limit.fact, day, world)
         and could_have_been(case, day, world, former) {
-      not controls(case, requirement, at, View { stage: :proposed, day }, former)
+      not controls(case, requirement, own, View { stage: :existing, day }, former)
         and kept_the_law(case, requirement, limit.fact, day, former)
     }
   } by {
-    doubt_covers_every_past(case, requirement, View { stage: :proposed, day }, world, former)
+    doubt_covers_every_past(case, requirement, View { stage: :existing, day }, world, former)
     lawful_in_every_past(case, requirement, limit.fact, day, world, former)
   }
 }
@@ -353,8 +359,9 @@ pub spec fn kept_the_law(
   }
 }
 
-// A building that's protected if nothing changes, as in `same`, stays so under any proposal that the
-// same provision controls, and that makes it no worse or larger and keeps its variances' conditions.
+// A building that's protected if nothing changes, as in `same`, stays so under any proposal that
+// the same provision controls, and that makes it no worse or larger and keeps its variances'
+// conditions.
 pub proof fn no_harmless_change_loses_rights(
   case: Proposal,
   requirement: Requirement,
@@ -376,6 +383,8 @@ pub proof fn no_harmless_change_loses_rights(
   }
 
   claim complies(case, requirement, world)
+
+  rights_carry_over(case, requirement, at, limit, same, world)
 }
 
 // Whether `same` has the parcel and the existing building of `world`, and proposes no change.

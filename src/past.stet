@@ -98,19 +98,47 @@ fn applied(case: Proposal, provision: Provision, view: View, guess: Formula) -> 
   both(covers, formula.choose(is_settled, as_stated, guess))
 }
 
-pub fn could_control(case: Proposal, requirement: Requirement, at: Size, view: View) -> Formula {
+// Whether the provision that wins among `contenders` can't have controlled. One pass serves them
+// all, since a formula for each would repeat every provision above it.
+pub fn escaped(
+  case: Proposal,
+  requirement: Requirement,
+  view: View,
+  contenders: [Formula],
+) -> Formula {
+  require contenders.size == requirement.provisions.size
   claim every world: World {
     if fits(world, case.ranges) {
-      holds(result, world) == may_control(case, requirement, at, view, world)
+      holds(result, world) == every at in 0..contenders.size {
+        if priority.wins(contenders, at, world) {
+          not may_control(case, requirement, at, view, world)
+        }
+      }
     }
   }
 
-  higher =
-    requirement.provisions[..at].map(provision => applied(case, provision, view, :constant(false)))
-  both(
-    applied(case, requirement.provisions[at], view, :constant(true)),
-    negation(formula.any_of(higher)),
-  )
+  provisions = requirement.provisions
+  var rest = Formula.constant(true)
+  for at in reverse 0..provisions.size {
+    invariant every world: World {
+      if fits(world, case.ranges) {
+        holds(rest, world) == every i in at..provisions.size {
+          if holds(contenders[i], world) and every j in at..i { not holds(contenders[j], world) } {
+            not may_apply(case, provisions[i], view, world)
+              or any j in at..i { must_apply(case, provisions[j], view, world) }
+          }
+        }
+      }
+    }
+
+    rest = formula.choose(
+      contenders[at],
+      negation(applied(case, provisions[at], view, :constant(true))),
+      formula.either(applied(case, provisions[at], view, :constant(false)), rest),
+    )
+  }
+
+  rest
 }
 
 // Whether each provision that may have controlled has its outcome.

@@ -5,7 +5,6 @@ part of grandfathering
 proof fn last_days_suffice(
   case: Proposal,
   requirement: Requirement,
-  at: Int,
   fact: FactId,
   days: [Int],
   day: Day,
@@ -18,18 +17,18 @@ proof fn last_days_suffice(
     days.has(each) or history.is_same_law(case, feature, requirement, each, each + 1)
   }
 
-  require predates(case, requirement, at, fact, day, world)
+  require predates(case, requirement, fact, day, world)
 
   claim any last in days {
-    day <= last and predates(case, requirement, at, fact, last, world)
+    day <= last and predates(case, requirement, fact, last, world)
   }
 
   decreases case.today() - day
 
   if not days.has(day) {
-    no_more_doubt(case, requirement, :proposed, day, day + 1, world)
+    no_more_doubt(case, requirement, day, day + 1, world)
     still_lawful(case, feature, requirement, day, day + 1, world)
-    last_days_suffice(case, requirement, at, fact, days, day + 1, world)
+    last_days_suffice(case, requirement, fact, days, day + 1, world)
   }
 }
 
@@ -55,40 +54,33 @@ proof fn still_lawful(
       questions.is_true(case, variance.condition, existing_on(a), world)
         == questions.is_true(case, variance.condition, existing_on(b), world)
     } by {
-      same_truth(case, variance.condition, :existing, a, b, world)
+      same_truth(case, variance.condition, a, b, world)
     }
   }
 
   prove every requirement in case.book.requirements {
     history.was_lawful_under(case, feature, requirement, b, world)
   } by {
-    if feature.concerns(requirement) { no_more_doubt(case, requirement, :existing, a, b, world) }
+    if feature.concerns(requirement) { no_more_doubt(case, requirement, a, b, world) }
   }
 }
 
-proof fn no_more_doubt(
-  case: Proposal,
-  requirement: Requirement,
-  stage: Stage,
-  a: Int,
-  b: Int,
-  world: [Int],
-) {
+proof fn no_more_doubt(case: Proposal, requirement: Requirement, a: Int, b: Int, world: [Int]) {
   require fits(world, case.ranges), a <= b
   require history.is_steady(case, requirement, a, b), history.is_same_parcel(case, a, b)
   claim every at: Int {
-    if may_control(case, requirement, at, View { stage, day: b }, world) {
-      may_control(case, requirement, at, View { stage, day: a }, world)
+    if may_control(case, requirement, at, existing_on(b), world) {
+      may_control(case, requirement, at, existing_on(a), world)
     }
   }
 
   prove every provision in requirement.provisions {
-    (not past.may_apply(case, provision, View { stage, day: b }, world)
-        or past.may_apply(case, provision, View { stage, day: a }, world))
-      and (not past.must_apply(case, provision, View { stage, day: a }, world)
-        or past.must_apply(case, provision, View { stage, day: b }, world))
+    (not past.may_apply(case, provision, existing_on(b), world)
+        or past.may_apply(case, provision, existing_on(a), world))
+      and (not past.must_apply(case, provision, existing_on(a), world)
+        or past.must_apply(case, provision, existing_on(b), world))
   } by {
-    same_truth(case, provision.condition, stage, a, b, world)
+    same_truth(case, provision.condition, a, b, world)
   }
 }
 
@@ -99,15 +91,8 @@ proof fn still_known(case: Proposal, a: Int, b: Int, world: [Int]) {
   }
 }
 
-proof fn same_truth(
-  case: Proposal,
-  condition: conditions.Condition,
-  stage: Stage,
-  a: Int,
-  b: Int,
-  world: [Int],
-) {
+proof fn same_truth(case: Proposal, condition: conditions.Condition, a: Int, b: Int, world: [Int]) {
   require every fact: FactId { case.former_value(fact, a) == case.former_value(fact, b) }
-  claim questions.is_true(case, condition, View { stage, day: a }, world)
-    == questions.is_true(case, condition, View { stage, day: b }, world)
+  claim questions.is_true(case, condition, existing_on(a), world)
+    == questions.is_true(case, condition, existing_on(b), world)
 }

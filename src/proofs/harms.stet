@@ -133,3 +133,75 @@ proof fn lawful_in_every_past(
     }
   }
 }
+
+// Rights against a provision don't depend on what's proposed, except through a variance's
+// conditions.
+proof fn rights_carry_over(
+  case: Proposal,
+  requirement: Requirement,
+  at: Size,
+  limit: Test,
+  a: [Int],
+  b: [Int],
+) {
+  require have_same_past(case, a, b), grandfathering.has_rights(case, requirement, at, limit, a)
+  require every provision in requirement.provisions {
+    is_met(case, provision.area, present(case), a) == is_met(case, provision.area, present(case), b)
+  }
+
+  require every variance in case.variances {
+    if variances.is_standing(case, variance, a) { variances.is_standing(case, variance, b) }
+  }
+
+  claim grandfathering.has_rights(case, requirement, at, limit, b)
+
+  same_past_same_law(case, a, b)
+  prove every provision: Provision, day: Int {
+    if history.was_allowed(case, provision, day, a) { history.was_allowed(case, provision, day, b) }
+  }
+
+  prove every feature: history.Feature, day: Int {
+    if history.was_lawful(case, feature, day, a) { history.was_lawful(case, feature, day, b) }
+  }
+
+  prove every position: Int, standard: Test, day: Int {
+    triggers.were_in_place(case, requirement, position, standard, day, a)
+      == triggers.were_in_place(case, requirement, position, standard, day, b)
+  }
+}
+
+spec fn have_same_past(case: Proposal, a: [Int], b: [Int]) -> Bool {
+  every fact: FactId {
+    value_of(a, case.variable(fact, :existing)) == value_of(b, case.variable(fact, :existing))
+  }
+}
+
+proof fn same_past_same_law(case: Proposal, a: [Int], b: [Int]) {
+  require have_same_past(case, a, b)
+
+  claim every test: Test, day: Int {
+    is_met(case, test, history.existing_on(day), a)
+      == is_met(case, test, history.existing_on(day), b)
+  }
+
+  claim every condition: Condition, day: Int {
+    is_true(case, condition, history.existing_on(day), a)
+      == is_true(case, condition, history.existing_on(day), b)
+  } by {
+    same_truth(case, condition, history.existing_on(day), a, b)
+  }
+
+  claim every requirement: Requirement, at: Int, day: Int {
+    controls(case, requirement, at, history.existing_on(day), a)
+      == controls(case, requirement, at, history.existing_on(day), b)
+  }
+
+  claim every condition: Condition, day: Int {
+    past.is_all_known(case, condition, day, a) == past.is_all_known(case, condition, day, b)
+  }
+
+  claim every requirement: Requirement, at: Int, day: Int {
+    past.may_control(case, requirement, at, history.existing_on(day), a)
+      == past.may_control(case, requirement, at, history.existing_on(day), b)
+  }
+}
