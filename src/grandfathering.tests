@@ -782,3 +782,66 @@ test "a block that was allowed its height for its many dwellings may drop some o
   lower = steeple.replace("unchanged", "40") + " existing.units = 10 proposed.units = 8"
   expect ruled(rules, lower) == first_stays
 }
+
+const fire_rules = """
+  building height: number
+  building sprinklers: yes or no
+  building use: one of house, bar since use_began
+  district R1 from 1990-01-01
+    rule "§1" sets fire_safety: sprinklers is yes when use is bar
+    rule "§2" sets fire_safety: sprinklers is yes when height > 35
+
+  """
+
+// A bar with no sprinklers adds a floor.
+const taller = """
+  built = 1940-01-01
+  existing.use = bar proposed.use = unchanged
+  existing.sprinklers = no proposed.sprinklers = unchanged
+  existing.height = 30 proposed.height = 40
+
+  """
+
+const second_stays = "compliant: §2 grandfathered by §9"
+const second_fails = "noncompliant: §2 violated"
+
+test "an unlawful bar gains no rights by coming under a second rule" {
+  grant = `variance "V" for parcel "7" from 2020-01-01 relaxes "§1" to sprinklers is no`
+  expect ruled(fire_rules + each("", grant), taller + "use_began = 2020-01-01") == second_fails
+  expect ruled(fire_rules, taller)
+    == "undetermined (use_began): §2 grandfathered by §9, §2 violated"
+  expect ruled(fire_rules, taller + "use_began = 1989-12-31") == second_stays
+}
+
+test "nor does a building that a split lot or a `was` line puts in breach" {
+  rules = """
+    parcel lot_area: number since lot_created
+    parcel corner: yes or no
+    building height: number
+    building setback: number
+    district R1 from 1990-01-01
+      rule "§1" sets yard: setback >= 20 when lot_area < 4000 or corner is yes
+      rule "§2" sets yard: setback >= 15 when height > 35
+    """
+  stated = close + "built = 1940-01-01 existing.height = 30 proposed.height = 40 "
+  old = stated + "lot_area = 3000 corner = yes lot_created = 1920-01-01 "
+  expect ruled(rules, old) == second_stays
+  expect ruled(rules, each(old.replace("1920", "2020"), old + "corner was no before 2020-01-01"))
+    == second_fails
+}
+
+test "a proposal can't revive rights that lapsed with a variance's conditions" {
+  rules = """
+    parcel next_door: one of field, houses
+    building height: number
+    building sprinklers: yes or no
+    district R1 from 1960-01-01 rule "§1" sets max_height: height <= 35
+    district R1 from 1990-01-01 rule "§2" sets max_height: height <= 30
+    variance "V" for parcel "7" from 1970-01-01 relaxes "§1" to height <= 50
+      provided next_door is field or sprinklers is yes
+    """
+  stated = heights("1971-01-01", 50, 50)
+    + "next_door = houses next_door was field before 2000-01-01 existing.sprinklers = "
+  expect ruled(rules, stated + "yes proposed.sprinklers = yes") == second_stays
+  expect ruled(rules, stated + "no proposed.sprinklers = " + each("no", "yes")) == second_fails
+}
