@@ -134,7 +134,7 @@ pub spec fn shortfall(
 // An old building lends no rights to a use or a lot that brought it under a rule. Say that a
 // proposal passes, with no variance or tolerance, though it breaks a provision, and that the one at
 // `own` has controlled the existing building since `start`. Then whatever its newer facts were
-// before, as in `former`, it would be in breach with those too.
+// before, as in `former`, the building at either stage would be in breach with those too.
 pub proof fn no_newer_fact_borrows_rights(
   case: Proposal,
   requirement: Requirement,
@@ -142,14 +142,17 @@ pub proof fn no_newer_fact_borrows_rights(
   own: Size,
   limit: Test,
   start: Day,
+  stage: Stage,
   world: World,
   former: World,
 ) {
+  spec now = View { stage, day: case.today() }
+  spec breached = if stage is :proposed { at } else { own }
+
   require fits(world, case.ranges), controls(case, requirement, at, present(case), world)
-  require start <= case.today(),
-    every day in start..=case.today() {
-      controls(case, requirement, own, View { stage: :existing, day }, world)
-    }
+  require start <= case.today(), every day in start..=case.today() {
+    controls(case, requirement, own, View { stage: :existing, day }, world)
+  }
 
   require requirement.provisions[at].standard == limit,
     not is_met(case, limit, present(case), world)
@@ -165,27 +168,32 @@ pub proof fn no_newer_fact_borrows_rights(
     is_as_new_as(case, fact, start, world)
       or changed_after(case, fact, start - 1, world)
       or is_newer_date(case, fact, start, world)
-      or value_in(case, fact, present(case), former) == value_in(case, fact, present(case), world)
+      or value_in(case, fact, now, former) == value_in(case, fact, now, world)
   }
 
   require every provision in requirement.provisions {
-    is_met(case, provision.area, present(case), former)
-      == is_met(case, provision.area, present(case), world)
+    is_met(case, provision.area, now, former) == is_met(case, provision.area, now, world)
+      and is_met(case, provision.area, now, world)
+        == is_met(case, provision.area, present(case), world)
   }
 
-  claim is_applicable(case, requirement.provisions[at], present(case), former)
+  claim is_applicable(case, requirement.provisions[breached], now, former)
   claim every other, provision in requirement.provisions {
-    if controls(case, requirement, other, present(case), former) {
-      provision.standard is some(broken) and not is_met(case, broken, present(case), former)
+    if controls(case, requirement, other, now, former) {
+      provision.standard is some(broken) and not is_met(case, broken, now, former)
     }
   }
 
   // The rights were earned before `start`, so no trigger is among the newer facts.
+  prove grandfathering.has_rights(case, requirement, at, limit, world)
+  prove controls(case, requirement, breached, now, world)
+  prove requirement.provisions[breached].standard is not none
+  spec standard = requirement.provisions[breached].standard else limit
   prove any day in 0..start {
-    triggers.were_in_place(case, requirement, at, limit, day, world)
+    triggers.were_in_place(case, requirement, breached, standard, day, world)
   }
 
-  same_triggers_same_breach(case, requirement, at, limit, world, former)
+  same_triggers_same_breach(case, requirement, breached, standard, stage, world, former)
 }
 
 pub spec fn is_as_new_as(case: Proposal, fact: FactId, day: Int, world: [Int]) -> Bool {
@@ -241,6 +249,7 @@ pub proof fn no_rights_rest_on_newer_facts(
       and had_its_base(case, limit, day, world)
       and had_its_building(case, limit.fact, day, world)
       and had_its_choices(case, requirement.provisions[at], day, world)
+      and had_its_choices(case, requirement.provisions[own], day, world)
       and every former: World {
         if could_have_been(case, day, world, former) {
           not controls(case, requirement, own, View { stage: :existing, day }, former)
@@ -357,6 +366,27 @@ pub spec fn kept_the_law(
       }
     }
   }
+}
+
+// A building that would have no rights if nothing changed, as in `same`, gains none by a proposal.
+pub proof fn no_proposal_earns_rights(
+  case: Proposal,
+  requirement: Requirement,
+  at: Size,
+  limit: Test,
+  world: World,
+  same: World,
+) {
+  require changes_nothing(case, requirement, world, same)
+  require grandfathering.has_rights(case, requirement, at, limit, world)
+
+  claim any own, provision in requirement.provisions {
+    controls(case, requirement, own, present(case), same)
+      and provision.standard is some(broken)
+      and grandfathering.has_rights(case, requirement, own, broken, same)
+  }
+
+  claim complies(case, requirement, same)
 }
 
 // A building that's protected if nothing changes, as in `same`, stays so under any proposal that

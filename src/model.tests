@@ -225,6 +225,7 @@ fn Facts.was_lawful(self, topic: Str, limit: Check, day: Int) -> Bool {
         grant => today < grant.end
           and @surely_held(:meets(grant.limit), day)
           and @surely_held(grant.provided, day)
+          and @holds(grant.provided, @existing(), today)
           and @holds(grant.provided, @proposed(), today)
       )
   })
@@ -312,7 +313,7 @@ fn Facts.has_rights(self, rule: Rule, limit: Check) -> Bool {
     or (subject(limit) is "use" | "land" and subject(broken) == subject(limit))
 
   if @town.is_vacant or @is_ok(broken, @existing()) or not is_no_stricter { return false }
-  for day in @first_day(rule, limit)..=today {
+  for day in max(@first_day(rule, limit), @first_day(own, broken))..=today {
     was_free = @could_control(rule.topic, @existing(), day).all(other => other.id != own.id)
     if was_free and @was_lawful(rule.topic, limit, day) { return true }
   }
@@ -664,6 +665,15 @@ test "they agree on 1,500 fixed towns with `was` lines about the land, which som
   }
 
   expect mattered >= 20
+}
+
+test "they agree where a change of use brings a building under another rule" (seed: u64) {
+  _ = compare(towns.switching_town(seed))
+}
+
+test "they agree on 1,000 fixed towns where a change of use may do that" {
+  set_time_limit(120s)
+  for seed in 0..1000 { _ = compare(towns.switching_town(u64(seed))) }
 }
 
 test "they agree on towns with rates" (seed: u64) { _ = compare(towns.rated_town(seed)) }

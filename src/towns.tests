@@ -403,6 +403,36 @@ pub fn changed_town(seed: u64) -> Town {
   town
 }
 
+// A town whose old building is too large, and may come under another rule by changing its use.
+pub fn switching_town(seed: u64) -> Town {
+  var town = changed_town(seed), rng = random.new(seed ^ 0xdddd_dddd)
+  for edit rule in town.rules {
+    rule.layer = :both
+    rule.topic = "t0"
+    rule.start = 2 + rng.below(3)
+    rule.end = random_end(edit rng, rule.start)
+    rule.limit = :size_at_most(rng.below(2))
+    rule.when = match rng.below(4) {
+      0 => :meets(:lot_at_least(rng.below(3)))
+      1 => :meets(:land_is_not(rng.below(3)))
+      else => :meets(:use_is(rng.below(3)))
+    }
+  }
+
+  town.redraw_reliefs(edit rng)
+  for edit grant in town.grants {
+    if rng.below(2) == 0 { continue }
+    grant.provided = :either(:meets(:land_is_not(rng.below(2))), :meets(:use_is(rng.below(3))))
+  }
+
+  town.is_vacant = false
+  town.is_size_unchanged = true
+  town.ranges[Int(Slot.new_size)] = (0, 0)
+  town.ranges[Int(Slot.old_size)] = (2, 2)
+  town.ranges[Int(Slot.new_use)] = (0, 2)
+  town
+}
+
 const measures: List<Text> = ["lot", "size", "units"]
 
 fn random_rate(edit rng: random.Rng) -> Rate {

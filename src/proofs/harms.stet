@@ -7,10 +7,11 @@ proof fn same_triggers_same_breach(
   requirement: Requirement,
   at: Size,
   limit: Test,
+  stage: Stage,
   world: World,
   former: World,
 ) {
-  spec now = present(case)
+  spec now = View { stage, day: case.today() }
 
   require fits(world, case.ranges), controls(case, requirement, at, now, world)
   require requirement.provisions[at].standard == limit, not is_met(case, limit, now, world)
@@ -22,6 +23,8 @@ proof fn same_triggers_same_breach(
 
   require every provision in requirement.provisions {
     is_met(case, provision.area, now, former) == is_met(case, provision.area, now, world)
+      and is_met(case, provision.area, now, world)
+        == is_met(case, provision.area, present(case), world)
   }
 
   claim is_applicable(case, requirement.provisions[at], now, former)
