@@ -18,8 +18,8 @@
 6. Grandfathered rights protect only what was lawful, and never let it grow further out of compliance.
    So they never let a shortfall grow, whether the proposal changes the limited fact or a rate's base.
 7. An old building lends no rights to a use or a lot that brought it under a rule. That counts from
-   when the provision that controls the existing building took control of it, and is about the law on
-   the day of the review.
+   when the provision that controls the existing building took control of it, and covers that
+   building's breach as well as the proposal's. This is about the law on the day of the review.
 8. No rights rest on a use, lot or size that came only after the day that earns them.
 9. A use that's only proposed never counts as an old one.
 10. A value meets a limit exactly when it's at the printed figure or on its permitted side.
@@ -29,6 +29,7 @@
     never compliant by grandfathering.
 14. No rights rest on a day before a change that a `was` line shows, in a fact that would add its
     `since` date.
+15. A building that would have no rights if nothing changed gains none by a proposal.
 
 ## Other rules that a user would notice
 The owner has settled these readings of the spec:
@@ -72,6 +73,9 @@ The rest:
   the existing building's provision didn't control on it either way.
 - A higher provision "covers the parcel", and so adds its `since` dates, by the district and overlays
   that the parcel is in on the day of the review.
+- By rule 15, a use that put a building in breach leaves it no rights even if the proposal gives that
+  use up. Nor can a proposal win back rights by meeting a variance's conditions that the existing
+  building no longer meets.
 - Whether there's an existing building is never named as missing. `built` or an `existing.` fact is.
   To exempt old vacant lots, write a rule with a condition on a date of the parcel's.
 - A `since` date that a parcel fact shares with a building fact is the parcel's.

@@ -14,7 +14,7 @@ import ./proposal { Proposal, Stage }
 import ./questions { View, controls, excess, is_met, measure, present, stated_date, value_in }
 import ./renewals
 import ./syntax { Day }
-import ./triggers { were_in_place }
+import ./triggers { Trigger, were_in_place }
 
 // Whether the existing building has rights against the provision at `at`, which sets `standard`.
 pub spec fn has_rights(
@@ -29,7 +29,24 @@ pub spec fn has_rights(
     and any day in 0..=case.today() {
       predates(case, requirement, standard.fact, day, world)
         and were_in_place(case, requirement, at, standard, day, world)
+        and own_were_in_place(case, requirement, day, world)
     }
+}
+
+// A day also has to count for the provision that controls the existing building. Otherwise one that
+// a newer use put in breach could gain rights by coming under a second rule.
+pub spec fn own_were_in_place(
+  case: Proposal,
+  requirement: Requirement,
+  day: Int,
+  world: [Int],
+) -> Bool {
+  every own, provision in requirement.provisions {
+    if controls(case, requirement, own, existing_on(case.today()), world)
+        and provision.standard is some(broken) {
+      were_in_place(case, requirement, own, broken, day, world)
+    }
+  }
 }
 
 // Whether on this day the feature was there, and was lawful, and the building was free of the
@@ -132,13 +149,36 @@ pub fn rights(case: Proposal, requirement: Requirement, at: Size, standard: Test
     case.ranges,
   )
   dated = triggers.find(case, requirement, at, standard)
-  earlier = days.map(
-    day => both(
-      triggers.in_place(dated, case, day),
-      came_first(case, requirement, standing, standard.fact, day),
-    )
-  )
+  own_dated = List.filled_by(standing.size, own => own_triggers(case, requirement, standing, own))
+  earlier = days.map(day => formula.all_of([
+    triggers.in_place(dated, case, day),
+    priority.winner_has(standing, own_dated.map(each => triggers.in_place(each, case, day))),
+    came_first(case, requirement, standing, standard.fact, day),
+  ]))
   both(nonconforming(case, requirement, standard), formula.any_of(earlier))
+}
+
+// The triggers of a provision, if it could be the existing building's own.
+fn own_triggers(
+  case: Proposal,
+  requirement: Requirement,
+  standing: [Formula],
+  own: Size,
+) -> List<Trigger> {
+  claim every world: World, day: Int {
+    if fits(world, case.ranges) and holds(standing[own], world) {
+      triggers.all_began(result, case, day, world)
+        == if requirement.provisions[own].standard is some(broken) {
+          were_in_place(case, requirement, own, broken, day, world)
+        } else {
+          true
+        }
+    }
+  }
+
+  if standing[own] is :constant(false) { return [] }
+  broken = requirement.provisions[own].standard else return []
+  triggers.find(case, requirement, own, broken)
 }
 
 // `standing` says which provision controls the existing building today.

@@ -264,12 +264,13 @@ test "a new use has no rights against its own stricter limit" {
     == ["noncompliant", coverage_fails, fire_fails, "yard noncompliant: §4(a) violated"]
 }
 
-test "giving up a use that has a stricter limit keeps the rights against the general one" {
-  expect review([
-    ("existing.use", "shop"),
-    ("proposed.use", "house"),
-    ("lot_created", "1950-01-01"),
-  ]) == ["compliant", coverage_stays, "fire compliant: §3(a) waived", yard_stays]
+test "giving up a use that has a stricter limit keeps the rights that it had, and earns none" {
+  reverts = [("existing.use", "shop"), ("proposed.use", "house"), ("lot_created", "1950-01-01")]
+  fire_waived = "fire compliant: §3(a) waived"
+  expect review(reverts + [("use_began", "1989-12-31")])
+    == ["compliant", coverage_stays, fire_waived, yard_stays]
+  expect review(reverts)
+    == ["noncompliant", coverage_stays, fire_waived, "yard noncompliant: §4 violated"]
 }
 
 test "an exception that has been repealed adds no date" {

@@ -150,9 +150,10 @@ pub proof fn no_newer_fact_borrows_rights(
   spec breached = if stage is :proposed { at } else { own }
 
   require fits(world, case.ranges), controls(case, requirement, at, present(case), world)
-  require start <= case.today(), every day in start..=case.today() {
-    controls(case, requirement, own, View { stage: :existing, day }, world)
-  }
+  require start <= case.today(),
+    every day in start..=case.today() {
+      controls(case, requirement, own, View { stage: :existing, day }, world)
+    }
 
   require requirement.provisions[at].standard == limit,
     not is_met(case, limit, present(case), world)
@@ -387,6 +388,38 @@ pub proof fn no_proposal_earns_rights(
   }
 
   claim complies(case, requirement, same)
+
+  // With no change, the proposed building is the existing one, so it's judged by its own provision.
+  spec as_it_stands = View { stage: :existing, day: case.today() }
+  same_past_same_law(case, world, same)
+  prove every fact: FactId {
+    value_in(case, fact, present(case), same) == value_in(case, fact, as_it_stands, same)
+  }
+
+  prove every condition: Condition {
+    is_true(case, condition, present(case), same) == is_true(case, condition, as_it_stands, same)
+  } by {
+    same_at_both_stages(case, condition, same)
+  }
+
+  prove every own: Size {
+    controls(case, requirement, own, present(case), same)
+      == controls(case, requirement, own, as_it_stands, world)
+  }
+
+  prove every own, provision in requirement.provisions {
+    if controls(case, requirement, own, as_it_stands, world)
+        and provision.standard is some(broken) {
+      grandfathering.has_rights(case, requirement, own, broken, same)
+        and grandfathering.is_no_worse(case, broken, same)
+    }
+  } by {
+    if controls(case, requirement, own, as_it_stands, world)
+        and provision.standard is some(broken) {
+      prove grandfathering.has_rights(case, requirement, own, broken, world)
+      rights_carry_over(case, requirement, own, broken, world, same)
+    }
+  }
 }
 
 // A building that's protected if nothing changes, as in `same`, stays so under any proposal that

@@ -36,9 +36,12 @@ pub fn excuse(case: Proposal, variance: Variance, provision: Provision, view: Vi
   )
 }
 
-// Whether the variance hasn't expired, and the proposal keeps its conditions.
+// Whether the variance hasn't expired, and both the existing building and the proposal keep its
+// conditions. Rights that have lapsed can't be won back by a proposal.
 pub spec fn is_standing(case: Proposal, variance: Variance, world: [Int]) -> Bool {
-  variance.period.includes(case.today()) and is_true(case, variance.condition, present(case), world)
+  variance.period.includes(case.today())
+    and is_true(case, variance.condition, View { stage: :existing, day: case.today() }, world)
+    and is_true(case, variance.condition, present(case), world)
 }
 
 pub fn still_stands(case: Proposal, variance: Variance) -> Formula {
@@ -47,5 +50,8 @@ pub fn still_stands(case: Proposal, variance: Variance) -> Formula {
   }
 
   if not variance.period.includes(case.today()) { return :constant(false) }
-  questions.satisfies(case, variance.condition, present(case))
+  both(
+    questions.satisfies(case, variance.condition, View { stage: :existing, day: case.today() }),
+    questions.satisfies(case, variance.condition, present(case)),
+  )
 }

@@ -208,3 +208,14 @@ proof fn same_past_same_law(case: Proposal, a: [Int], b: [Int]) {
       == past.may_control(case, requirement, at, history.existing_on(day), b)
   }
 }
+
+proof fn same_at_both_stages(case: Proposal, condition: Condition, world: [Int]) {
+  spec as_it_stands = history.existing_on(case.today())
+
+  require every fact: FactId {
+    value_in(case, fact, present(case), world) == value_in(case, fact, as_it_stands, world)
+  }
+
+  claim is_true(case, condition, present(case), world)
+    == is_true(case, condition, as_it_stands, world)
+}
