@@ -144,18 +144,53 @@ pub fn rights(case: Proposal, requirement: Requirement, at: Size, standard: Test
     last_days_suffice(case, requirement, standard.fact, days, day, world)
   }
 
-  standing = priority.possible_winners(
-    questions.contenders(case, requirement, existing_on(case.today())),
-    case.ranges,
-  )
+  standing = own_contenders(case, requirement, standard)
   dated = triggers.find(case, requirement, at, standard)
   own_dated = List.filled_by(standing.size, own => own_triggers(case, requirement, standing, own))
-  earlier = days.map(day => formula.all_of([
+
+  // Today earns nothing, since the building's own provision controls it.
+  earlier = days.filter(day => day < case.today()).map(day => formula.all_of([
     triggers.in_place(dated, case, day),
-    priority.winner_has(standing, own_dated.map(each => triggers.in_place(each, case, day))),
     came_first(case, requirement, standing, standard.fact, day),
+    priority.winner_has(standing, own_dated.map(each => triggers.in_place(each, case, day))),
   ]))
   both(nonconforming(case, requirement, standard), formula.any_of(earlier))
+}
+
+// Whether the first of these formulas that holds is that of the existing building's provision.
+spec fn picks_own(
+  standing: [Formula],
+  case: Proposal,
+  requirement: Requirement,
+  world: [Int],
+) -> Bool {
+  every own: Int {
+    priority.wins(standing, own, world)
+      == controls(case, requirement, own, existing_on(case.today()), world)
+  }
+}
+
+// Whether each provision applies to the existing building, if that's nonconforming. These are
+// repeated for every past day, so one that can't control it, or isn't strict enough, is plainly
+// false.
+fn own_contenders(case: Proposal, requirement: Requirement, standard: Test) -> List<Formula> {
+  claim result.size == requirement.provisions.size
+  claim every world: World {
+    if fits(world, case.ranges) and is_nonconforming(case, requirement, standard, world) {
+      picks_own(result, case, requirement, world)
+    }
+  }
+
+  contenders = questions.contenders(case, requirement, existing_on(case.today()))
+  List.filled_by(contenders.size, own => {
+    is_strict =
+      requirement.provisions[own].standard is some(limit) and limit.is_as_strict_as(standard)
+    if is_strict and priority.can_win(contenders, own, case.ranges) {
+      contenders[own]
+    } else {
+      Formula.constant(false)
+    }
+  })
 }
 
 // The triggers of a provision, if it could be the existing building's own.
@@ -181,7 +216,6 @@ fn own_triggers(
   triggers.find(case, requirement, own, broken)
 }
 
-// `standing` says which provision controls the existing building today.
 fn came_first(
   case: Proposal,
   requirement: Requirement,
@@ -189,9 +223,8 @@ fn came_first(
   fact: FactId,
   day: Int,
 ) -> Formula {
-  proved require questions.picks_controlling(standing, case, requirement, existing_on(case.today()))
   claim every world: World {
-    if fits(world, case.ranges) {
+    if fits(world, case.ranges) and picks_own(standing, case, requirement, world) {
       holds(result, world) == predates(case, requirement, fact, day, world)
     }
   }

@@ -191,20 +191,6 @@ fn applies(case: Proposal, provision: Provision, view: View) -> Formula {
   both(meets(case, provision.area, view), satisfies(case, provision.condition, view))
 }
 
-// Whether there's a formula for each provision, and the first that holds is the controlling one's.
-pub spec fn picks_controlling(
-  conditions: [Formula],
-  case: Proposal,
-  requirement: Requirement,
-  view: View,
-) -> Bool {
-  conditions.size == requirement.provisions.size and every world: World, at: Int {
-    if fits(world, case.ranges) {
-      priority.wins(conditions, at, world) == controls(case, requirement, at, view, world)
-    }
-  }
-}
-
 // Whether each of a requirement's provisions applies.
 pub fn contenders(case: Proposal, requirement: Requirement, view: View) -> List<Formula> {
   claim result.size == requirement.provisions.size

@@ -24,20 +24,6 @@ pub fn can_win(conditions: [Formula], at: Size, ranges: [Range]) -> Bool {
   search.is_possible([winner_is(conditions, at)], ranges)
 }
 
-// The same conditions, but each that can't win is plainly false, so that it folds away.
-pub fn possible_winners(conditions: [Formula], ranges: [Range]) -> List<Formula> {
-  claim result.size == conditions.size
-  claim every world: World, at: Int {
-    if fits(world, ranges) { wins(result, at, world) == wins(conditions, at, world) }
-  }
-
-  List.filled_by(conditions.size, at => if can_win(conditions, at, ranges) {
-    conditions[at]
-  } else {
-    Formula.constant(false)
-  })
-}
-
 // Whether the winner's outcome holds. If nothing wins, this holds.
 pub fn winner_has(conditions: [Formula], outcomes: [Formula]) -> Formula {
   require outcomes.size == conditions.size
