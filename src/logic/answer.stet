@@ -40,6 +40,11 @@ pub fn decide(goals: [Formula], ranges: [Range]) -> Answer {
   if not is_possible(goals, ranges) { return :no }
   if not goals.any(goal => is_possible([negation(goal)], ranges)) { return :yes }
 
+  // This walks every formula, so it's done once and not for each variable.
+  if goals.any(goal => twin.mentions(goal, ranges.size)) {
+    panic("each variable in a formula has a range")
+  }
+
   var variables = List<Variable>()
   for variable in 0..ranges.size {
     if can_flip(variable, goals, ranges) { variables.push(variable) }
@@ -59,8 +64,18 @@ pub fn decide(goals: [Formula], ranges: [Range]) -> Answer {
   :depends_on(variables)
 }
 
+// Whether no goal depends on this variable, so that it can serve as another's twin.
+spec fn leave_spare(goals: [Formula], spare: Variable) -> Bool {
+  every goal in goals {
+    every a: World, b: World {
+      if twin.agree_except(a, b, spare) { holds(goal, a) == holds(goal, b) }
+    }
+  }
+}
+
 fn can_flip(variable: Variable, goals: [Formula], ranges: [Range]) -> Bool {
   require variable < ranges.size
+  proved require leave_spare(goals, ranges.size)
   claim result == matters(variable, goals, ranges)
 
   if ranges[variable].low == ranges[variable].high { return false }
@@ -81,6 +96,7 @@ fn breaking_pair(
   ranges: [Range],
 ) -> (World, World)? {
   require variable < ranges.size
+  proved require goals.has(goal), leave_spare(goals, ranges.size)
   claim if result is some((passing, failing)) {
     is_pair(passing, failing, variable, ranges)
       and all_hold(goals, passing)
@@ -94,10 +110,6 @@ fn breaking_pair(
   }
 
   spare = ranges.size
-  if twin.mentions(goal, spare) or goals.any(each => twin.mentions(each, spare)) {
-    panic("each variable in a formula has a range")
-  }
-
   changed = twin.renamed(goal, variable, spare)
   wider = ranges + [ranges[variable]]
   wanted = [negation(changed)] + goals
