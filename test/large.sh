@@ -57,6 +57,14 @@ check "$bar built = 1900-01-01 use_began = 1900-01-01 enlarged = 2020-01-01" non
 check "$bar built = 1910-01-01 use_began = 1990-01-01 existing.m2 = 80" noncompliant
 check "" 'undetermined, missing built, o0, .*, enlarged, .*, use_began'
 
+# A rule for corner lots outranks the others, so the rights of a lot that became one start again.
+echo 'parcel corner: yes or no
+  district d7 from 1997-01-01 rule "corners" sets r6: m6 <= 20 when corner is yes' >> town
+corner="$bar built = 1900-01-01 use_began = 1900-01-01 enlarged = 1900-01-01 existing.m6 = 21"
+check "$corner corner = yes corner was no before 1996-12-31" compliant
+check "$corner corner = yes corner was no before 1997-01-01 o6 = no" noncompliant
+check "corner was no before 1997-01-01" 'undetermined, missing built, o0, .*, use_began, corner'
+
 # The town has rates, and each m is a count. First every rate is per dwelling, and then each is per
 # the m before it, in a chain and in a ring.
 for shape in star chain ring; do
