@@ -1,10 +1,7 @@
 # Notes
 
 ## Open questions about the spec
-- **Should a tolerance stretch a variance's limit, or a grandfathered size?** The ticket says that a
-  requirement shouldn't fail just for so small a miss, but rules 5 and 6 forbid both, so the miss is
-  measured from the controlling provision's limit alone. With a limit of 35 and a tolerance of 0.25, a
-  height of 40.1 fails, even with a variance to 40, or rights to an existing 40.
+None.
 
 ## Rules that must always hold
 1. A proposal or a requirement is compliant only if it passes whatever the missing facts are, and
@@ -54,6 +51,7 @@ The owner has settled these readings of the spec:
 - Wherever naming a fact in a condition adds its `since` date to grandfathering, naming that date
   itself adds it too, and naming `built` adds `built`.
 - If the controlling provision's limit is on a `since` date, no day before that date earns rights.
+- A tolerance stretches neither a variance's limit nor a grandfathered size.
 
 The rest:
 - A rule or a variance is in force on its `from` day, and not on the day it's `repealed` or `expires`.
@@ -66,7 +64,7 @@ The rest:
 - The existing building is taken to have had its existing values ever since `built`, or a fact's own
   `since` date. A lapse in use isn't modeled: give the date on which the use resumed.
 - A proposal "changes" a fact whenever the two values differ, so shrinking moves its date too.
-- A `was` line's date also counts where a provision names its fact's `since` date, and not the fact.
+- A `was` line's date also counts where a provision names just its fact's `since` date.
   A `since` date that's earlier than such a change is accepted, and the later of the two counts.
 - Each provision whose condition names an unknown fact may or may not have applied, even if two have
   opposite conditions, or the known facts would settle one. By rule 8, a day earns rights only if
