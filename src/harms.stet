@@ -540,4 +540,12 @@ pub proof fn tolerances_only_forgive_their_own_facts(
   }
 
   compliance.same_law(case, lenient, requirement, world)
+
+  // A tolerance bears on a provision only through its limit's fact. The proof is slow without this.
+  prove every at, provision in requirement.provisions {
+    if provision.standard is some(limit) and before.get(limit.fact) == after.get(limit.fact) {
+      compliance.is_allowed(lenient, requirement, at, world)
+        == compliance.is_allowed(case, requirement, at, world)
+    }
+  }
 }
