@@ -3,15 +3,15 @@ part proofs/compliance
 
 import ./book { Requirement, Variance }
 import ./conditions
+import ./doubt
 import ./facts
 import ./grandfathering { has_rights, is_no_worse }
-import ./history
+import ./lawfulness
 import ./logic/answer { Answer, is_pair }
 import ./logic/formula { Formula, Variable, World, holds }
 import ./logic/priority
 import ./logic/region { Range, fits }
 import ./logic/search { all_hold }
-import ./past
 import ./proposal { Proposal }
 import ./questions { controls, is_met, present }
 import ./reasons { is_reason }

@@ -4,14 +4,16 @@ part proofs/grandfathering
 
 import ./book { Provision, Requirement }
 import ./conditions { Test }
+import ./doubt { may_control }
 import ./facts { FactId }
-import ./history { Feature, existing_on, was_lawful }
+import ./lawfulness { Feature, was_lawful }
 import ./logic/formula { Formula, Link, Scale, Shift, World, both, holds, negation }
 import ./logic/priority
 import ./logic/region { fits }
-import ./past { may_control }
 import ./proposal { Proposal, Stage }
-import ./questions { View, controls, excess, is_met, measure, present, stated_date, value_in }
+import ./questions {
+  View, controls, excess, existing_on, is_met, measure, present, stated_date, value_in,
+}
 import ./renewals
 import ./syntax { Day }
 import ./triggers { Trigger, were_in_place }
@@ -91,9 +93,9 @@ pub spec fn is_nonconforming(
   as_it_stands = existing_on(case.today())
   any at, provision in requirement.provisions {
     controls(case, requirement, at, as_it_stands, world)
-      and provision.standard is some(own)
-      and own.is_as_strict_as(standard)
-      and not is_met(case, own, as_it_stands, world)
+      and provision.standard is some(limit)
+      and limit.is_as_strict_as(standard)
+      and not is_met(case, limit, as_it_stands, world)
   }
 }
 
@@ -127,7 +129,7 @@ pub fn rights(case: Proposal, requirement: Requirement, at: Size, standard: Test
   }
 
   if case.is_vacant { return :constant(false) }
-  days = history.last_days(
+  days = lawfulness.last_days(
     case,
     Feature { fact: standard.fact, requirement: requirement.name },
     requirement,
@@ -230,9 +232,9 @@ fn came_first(
   }
 
   was_exempt =
-    both(there(case, fact, day), past.escaped(case, requirement, existing_on(day), standing))
+    both(there(case, fact, day), doubt.escaped(case, requirement, existing_on(day), standing))
   if was_exempt is :constant(false) { return was_exempt }
-  both(was_exempt, history.lawful(case, Feature { fact, requirement: requirement.name }, day))
+  both(was_exempt, lawfulness.lawful(case, Feature { fact, requirement: requirement.name }, day))
 }
 
 fn there(case: Proposal, fact: FactId, day: Int) -> Formula {
@@ -254,8 +256,8 @@ fn nonconforming(case: Proposal, requirement: Requirement, standard: Test) -> Fo
 
   as_it_stands = existing_on(case.today())
   conforms = requirement.provisions.map(
-    provision => if provision.standard is some(own) and own.is_as_strict_as(standard) {
-      questions.meets(case, own, as_it_stands)
+    provision => if provision.standard is some(limit) and limit.is_as_strict_as(standard) {
+      questions.meets(case, limit, as_it_stands)
     } else {
       Formula.constant(true)
     }

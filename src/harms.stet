@@ -6,14 +6,16 @@ part proofs/harms
 import ./book { Provision, Requirement }
 import ./compliance { complies }
 import ./conditions { Amount, Condition, Test, is_named }
+import ./doubt
 import ./facts { FactId }
 import ./grandfathering
-import ./history
+import ./lawfulness
 import ./logic/formula { World, value_of }
 import ./logic/region { fits }
-import ./past
 import ./proposal { Proposal, Stage }
-import ./questions { View, controls, excess, is_applicable, is_met, is_true, present, value_in }
+import ./questions {
+  View, controls, excess, existing_on, is_applicable, is_met, is_true, present, value_in,
+}
 import ./ranking
 import ./syntax { Day }
 import ./triggers { is_trigger }

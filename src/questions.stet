@@ -14,6 +14,8 @@ pub data View { stage: Stage, day: Int }
 
 pub fn present(case: Proposal) -> View { View { stage: :proposed, day: case.today() } }
 
+pub fn existing_on(day: Int) -> View { View { stage: :existing, day } }
+
 pub spec fn value_in(case: Proposal, fact: FactId, view: View, world: [Int]) -> Int {
   if view.stage is :proposed and is_renewed(case, fact, world) { return case.today() }
   value_of(world, case.variable(fact, view.stage))

@@ -97,12 +97,12 @@ pub fn could_relieve(higher: Provision, standard: Test, day: Int) -> Bool {
   claim result
     == (higher.period.includes(day)
       and (higher.standard is none
-        or (higher.standard is some(own) and not is_tighter(own, standard))))
+        or (higher.standard is some(limit) and not is_tighter(limit, standard))))
 
   higher.period.includes(day)
-    and not (higher.standard is some(own)
-      and own.limit is :at_most(_) | :at_least(_)
-      and own.is_as_strict_as(standard))
+    and not (higher.standard is some(limit)
+      and limit.limit is :at_most(_) | :at_least(_)
+      and limit.is_as_strict_as(standard))
 }
 
 pub spec fn all_began(triggers: [Trigger], case: Proposal, day: Int, world: [Int]) -> Bool {

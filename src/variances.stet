@@ -3,7 +3,7 @@ import ./book { Provision, Variance }
 import ./logic/formula { Formula, World, both, holds }
 import ./logic/region { fits }
 import ./proposal { Proposal }
-import ./questions { View, is_met, is_true, present }
+import ./questions { View, existing_on, is_met, is_true, present }
 
 pub fn covers(variance: Variance, provision: Provision, day: Int) -> Bool {
   variance.relaxes == provision.citation and variance.period.includes(day)
@@ -40,7 +40,7 @@ pub fn excuse(case: Proposal, variance: Variance, provision: Provision, view: Vi
 // conditions. Rights that have lapsed can't be won back by a proposal.
 pub spec fn is_standing(case: Proposal, variance: Variance, world: [Int]) -> Bool {
   variance.period.includes(case.today())
-    and is_true(case, variance.condition, View { stage: :existing, day: case.today() }, world)
+    and is_true(case, variance.condition, existing_on(case.today()), world)
     and is_true(case, variance.condition, present(case), world)
 }
 
@@ -51,7 +51,7 @@ pub fn still_stands(case: Proposal, variance: Variance) -> Formula {
 
   if not variance.period.includes(case.today()) { return :constant(false) }
   both(
-    questions.satisfies(case, variance.condition, View { stage: :existing, day: case.today() }),
+    questions.satisfies(case, variance.condition, existing_on(case.today())),
     questions.satisfies(case, variance.condition, present(case)),
   )
 }

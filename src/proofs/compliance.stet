@@ -41,20 +41,21 @@ pub proof fn same_law(a: Proposal, b: Proposal, requirement: Requirement, world:
   }
 
   claim every condition: conditions.Condition, day: Int {
-    past.is_all_known(a, condition, day, world) == past.is_all_known(b, condition, day, world)
+    doubt.is_all_known(a, condition, day, world) == doubt.is_all_known(b, condition, day, world)
   }
 
   claim every each: Requirement, position: Int, view: questions.View {
-    past.may_control(a, each, position, view, world)
-      == past.may_control(b, each, position, view, world)
+    doubt.may_control(a, each, position, view, world)
+      == doubt.may_control(b, each, position, view, world)
   }
 
   claim every provision: book.Provision, day: Int {
-    history.was_allowed(a, provision, day, world) == history.was_allowed(b, provision, day, world)
+    lawfulness.was_allowed(a, provision, day, world)
+      == lawfulness.was_allowed(b, provision, day, world)
   }
 
-  claim every feature: history.Feature, day: Int {
-    history.was_lawful(a, feature, day, world) == history.was_lawful(b, feature, day, world)
+  claim every feature: lawfulness.Feature, day: Int {
+    lawfulness.was_lawful(a, feature, day, world) == lawfulness.was_lawful(b, feature, day, world)
   }
 
   claim every at: Size, standard: conditions.Test, day: Int {

@@ -14,7 +14,7 @@ proof fn last_days_suffice(
 
   require fits(world, case.ranges), day <= case.today(), days.has(case.today())
   require every each in 0..case.today() {
-    days.has(each) or history.is_same_law(case, feature, requirement, each, each + 1)
+    days.has(each) or lawfulness.is_same_law(case, feature, requirement, each, each + 1)
   }
 
   require predates(case, requirement, fact, day, world)
@@ -35,19 +35,20 @@ proof fn last_days_suffice(
 proof fn still_lawful(
   case: Proposal,
   feature: Feature,
-  own: Requirement,
+  objecting: Requirement,
   a: Int,
   b: Int,
   world: [Int],
 ) {
   require fits(world, case.ranges), a <= b
-  require history.is_same_law(case, feature, own, a, b), was_lawful(case, feature, a, world)
+  require lawfulness.is_same_law(case, feature, objecting, a, b),
+    was_lawful(case, feature, a, world)
   claim was_lawful(case, feature, b, world)
 
   still_known(case, a, b, world)
   prove every provision: Provision {
-    if history.was_allowed(case, provision, a, world) {
-      history.was_allowed(case, provision, b, world)
+    if lawfulness.was_allowed(case, provision, a, world) {
+      lawfulness.was_allowed(case, provision, b, world)
     }
   } by {
     prove every variance in case.variances {
@@ -59,7 +60,7 @@ proof fn still_lawful(
   }
 
   prove every requirement in case.book.requirements {
-    history.was_lawful_under(case, feature, requirement, b, world)
+    lawfulness.was_lawful_under(case, feature, requirement, b, world)
   } by {
     if feature.concerns(requirement) { no_more_doubt(case, requirement, a, b, world) }
   }
@@ -67,7 +68,7 @@ proof fn still_lawful(
 
 proof fn no_more_doubt(case: Proposal, requirement: Requirement, a: Int, b: Int, world: [Int]) {
   require fits(world, case.ranges), a <= b
-  require history.is_steady(case, requirement, a, b), history.is_same_parcel(case, a, b)
+  require lawfulness.is_steady(case, requirement, a, b), lawfulness.is_same_parcel(case, a, b)
   claim every at: Int {
     if may_control(case, requirement, at, existing_on(b), world) {
       may_control(case, requirement, at, existing_on(a), world)
@@ -75,19 +76,21 @@ proof fn no_more_doubt(case: Proposal, requirement: Requirement, a: Int, b: Int,
   }
 
   prove every provision in requirement.provisions {
-    (not past.may_apply(case, provision, existing_on(b), world)
-        or past.may_apply(case, provision, existing_on(a), world))
-      and (not past.must_apply(case, provision, existing_on(a), world)
-        or past.must_apply(case, provision, existing_on(b), world))
+    (not doubt.may_apply(case, provision, existing_on(b), world)
+        or doubt.may_apply(case, provision, existing_on(a), world))
+      and (not doubt.must_apply(case, provision, existing_on(a), world)
+        or doubt.must_apply(case, provision, existing_on(b), world))
   } by {
     same_truth(case, provision.condition, a, b, world)
   }
 }
 
 proof fn still_known(case: Proposal, a: Int, b: Int, world: [Int]) {
-  require history.is_same_parcel(case, a, b), a <= b
+  require lawfulness.is_same_parcel(case, a, b), a <= b
   claim every condition: conditions.Condition {
-    if past.is_all_known(case, condition, a, world) { past.is_all_known(case, condition, b, world) }
+    if doubt.is_all_known(case, condition, a, world) {
+      doubt.is_all_known(case, condition, b, world)
+    }
   }
 }
 

@@ -86,7 +86,7 @@ proof fn doubt_covers_every_past(
   require could_have_been(case, view.day, world, former), case.book.requirements.has(requirement)
   claim every at: Int {
     if controls(case, requirement, at, view, former) {
-      past.may_control(case, requirement, at, view, world)
+      doubt.may_control(case, requirement, at, view, world)
     }
   }
 
@@ -96,11 +96,11 @@ proof fn doubt_covers_every_past(
 proof fn known_is_settled(case: Proposal, view: View, world: [Int], former: [Int]) {
   require could_have_been(case, view.day, world, former)
   claim every condition: Condition {
-    if past.is_all_known(case, condition, view.day, world) {
+    if doubt.is_all_known(case, condition, view.day, world) {
       is_true(case, condition, view, former) == is_true(case, condition, view, world)
     }
   } by {
-    if past.is_all_known(case, condition, view.day, world) {
+    if doubt.is_all_known(case, condition, view.day, world) {
       same_truth(case, condition, view, former, world)
     }
   }
@@ -117,13 +117,18 @@ proof fn lawful_in_every_past(
   spec then = View { stage: :existing, day }
 
   require could_have_been(case, day, world, former)
-  require history.was_lawful(case, history.Feature { fact, requirement: own.name }, day, world)
+  require lawfulness.was_lawful(
+    case,
+    lawfulness.Feature { fact, requirement: own.name },
+    day,
+    world,
+  )
 
   claim kept_the_law(case, own, fact, day, former)
 
   known_is_settled(case, then, world, former)
   prove every limit: Test {
-    if past.is_all_known(case, :test(limit), day, world) {
+    if doubt.is_all_known(case, :test(limit), day, world) {
       is_met(case, limit, then, former) == is_met(case, limit, then, world)
     }
   }
@@ -131,7 +136,7 @@ proof fn lawful_in_every_past(
   prove every requirement in case.book.requirements {
     every at: Int {
       if controls(case, requirement, at, then, former) {
-        past.may_control(case, requirement, at, then, world)
+        doubt.may_control(case, requirement, at, then, world)
       }
     }
   }
@@ -160,11 +165,13 @@ proof fn rights_carry_over(
 
   same_past_same_law(case, a, b)
   prove every provision: Provision, day: Int {
-    if history.was_allowed(case, provision, day, a) { history.was_allowed(case, provision, day, b) }
+    if lawfulness.was_allowed(case, provision, day, a) {
+      lawfulness.was_allowed(case, provision, day, b)
+    }
   }
 
-  prove every feature: history.Feature, day: Int {
-    if history.was_lawful(case, feature, day, a) { history.was_lawful(case, feature, day, b) }
+  prove every feature: lawfulness.Feature, day: Int {
+    if lawfulness.was_lawful(case, feature, day, a) { lawfulness.was_lawful(case, feature, day, b) }
   }
 
   prove every position: Int, standard: Test, day: Int {
@@ -183,34 +190,32 @@ proof fn same_past_same_law(case: Proposal, a: [Int], b: [Int]) {
   require have_same_past(case, a, b)
 
   claim every test: Test, day: Int {
-    is_met(case, test, history.existing_on(day), a)
-      == is_met(case, test, history.existing_on(day), b)
+    is_met(case, test, existing_on(day), a) == is_met(case, test, existing_on(day), b)
   }
 
   claim every condition: Condition, day: Int {
-    is_true(case, condition, history.existing_on(day), a)
-      == is_true(case, condition, history.existing_on(day), b)
+    is_true(case, condition, existing_on(day), a) == is_true(case, condition, existing_on(day), b)
   } by {
-    same_truth(case, condition, history.existing_on(day), a, b)
+    same_truth(case, condition, existing_on(day), a, b)
   }
 
   claim every requirement: Requirement, at: Int, day: Int {
-    controls(case, requirement, at, history.existing_on(day), a)
-      == controls(case, requirement, at, history.existing_on(day), b)
+    controls(case, requirement, at, existing_on(day), a)
+      == controls(case, requirement, at, existing_on(day), b)
   }
 
   claim every condition: Condition, day: Int {
-    past.is_all_known(case, condition, day, a) == past.is_all_known(case, condition, day, b)
+    doubt.is_all_known(case, condition, day, a) == doubt.is_all_known(case, condition, day, b)
   }
 
   claim every requirement: Requirement, at: Int, day: Int {
-    past.may_control(case, requirement, at, history.existing_on(day), a)
-      == past.may_control(case, requirement, at, history.existing_on(day), b)
+    doubt.may_control(case, requirement, at, existing_on(day), a)
+      == doubt.may_control(case, requirement, at, existing_on(day), b)
   }
 }
 
 proof fn same_at_both_stages(case: Proposal, condition: Condition, world: [Int]) {
-  spec as_it_stands = history.existing_on(case.today())
+  spec as_it_stands = existing_on(case.today())
 
   require every fact: FactId {
     value_in(case, fact, present(case), world) == value_in(case, fact, as_it_stands, world)

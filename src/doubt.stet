@@ -1,5 +1,5 @@
-// What's known about a day in the past. A proposal doesn't say what a fact was before its `since`
-// date, so a provision whose condition names that fact may or may not have applied.
+// What's in doubt about a day in the past. A proposal doesn't say what a fact was before its
+// `since` date, so a provision whose condition names that fact may or may not have applied.
 import ./book { Provision, Requirement }
 import ./conditions { Condition, is_named }
 import ./facts { FactId }

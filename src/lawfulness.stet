@@ -1,19 +1,17 @@
 // Whether a feature of the existing building, such as its height, was lawful on a day in the past.
 import ./book { Period, Provision, Requirement }
 import ./conditions { Test }
+import ./doubt { is_all_known, is_sure, may_control }
 import ./facts { FactId }
 import ./logic/formula { Formula, World, both, holds }
 import ./logic/region { fits }
-import ./past { is_all_known, is_sure, may_control }
 import ./proposal { Proposal }
-import ./questions { View, is_met }
+import ./questions { View, existing_on, is_met }
 import ./syntax { Day }
 import ./variances
 
 // What's being traced: a fact, and the requirement that now objects to it.
 pub data Feature { fact: FactId, requirement: Text }
-
-pub fn existing_on(day: Int) -> View { View { stage: :existing, day } }
 
 // A building can't have been lawfully 50 feet tall under one rule while another held it to 35.
 pub fn Feature.is_governed_by(self, requirement: Requirement, provision: Provision) -> Bool {
@@ -28,8 +26,9 @@ pub fn Feature.is_governed_by(self, requirement: Requirement, provision: Provisi
   requirement.name == @requirement or provision.standard?.fact == @fact
 }
 
-// A variance only counts if it's still in force and its conditions will still be met. Otherwise
-// grandfathering would make a temporary or conditional variance permanent and unconditional.
+// A variance only counts if it's still in force, and both the existing building and the proposed
+// one keep its conditions. Otherwise grandfathering would make a temporary or conditional variance
+// permanent and unconditional.
 pub spec fn was_allowed(case: Proposal, provision: Provision, day: Int, world: [Int]) -> Bool {
   standard = provision.standard else return true
   is_sure(case, :test(standard), existing_on(day), world) or any variance in case.variances {
@@ -71,13 +70,13 @@ fn allowed(case: Proposal, provision: Provision, day: Int) -> Formula {
   standard = provision.standard else return :constant(true)
   excused = case.variances.map(variance => formula.all_of([
     variances.excuse(case, variance, provision, existing_on(day)),
-    past.all_known(case, variance.condition, day),
-    past.all_known(case, :test(variance.limit), day),
+    doubt.all_known(case, variance.condition, day),
+    doubt.all_known(case, :test(variance.limit), day),
     variances.still_stands(case, variance),
   ]))
   met = both(
     questions.meets(case, standard, existing_on(day)),
-    past.all_known(case, :test(standard), day),
+    doubt.all_known(case, :test(standard), day),
   )
   formula.either(met, formula.any_of(excused))
 }
@@ -97,7 +96,7 @@ fn lawful_under(case: Proposal, feature: Feature, requirement: Requirement, day:
       Formula.constant(true)
     }
   )
-  past.either_way(case, requirement, existing_on(day), outcomes)
+  doubt.either_way(case, requirement, existing_on(day), outcomes)
 }
 
 pub fn Feature.concerns(self, requirement: Requirement) -> Bool {
@@ -116,15 +115,16 @@ pub fn lawful(case: Proposal, feature: Feature, day: Int) -> Formula {
   )
 }
 
-// Whether the law on this feature, and the requirement's own provisions, are the same on both days.
+// Whether the law on this feature, and the provisions of the requirement that objects to it, are
+// the same on both days.
 pub spec fn is_same_law(
   case: Proposal,
   feature: Feature,
-  own: Requirement,
+  objecting: Requirement,
   a: Int,
   b: Int,
 ) -> Bool {
-  is_steady(case, own, a, b)
+  is_steady(case, objecting, a, b)
     and is_same_parcel(case, a, b)
     and (every variance in case.variances {
       variance.period.includes(a) == variance.period.includes(b)
@@ -146,10 +146,10 @@ pub spec fn is_steady(case: Proposal, requirement: Requirement, a: Int, b: Int) 
 
 // The last day of each stretch in which the law stood still, up to today. The law of any past day
 // is that of the next of these, so no others need to be tried.
-pub fn last_days(case: Proposal, feature: Feature, own: Requirement) -> List<Int> {
+pub fn last_days(case: Proposal, feature: Feature, objecting: Requirement) -> List<Int> {
   claim result.has(case.today()) and every day in result { 0 <= day <= case.today() }
   claim every day in 0..case.today() {
-    result.has(day) or is_same_law(case, feature, own, day, day + 1)
+    result.has(day) or is_same_law(case, feature, objecting, day, day + 1)
   }
 
   var eves = Set<Int>()
@@ -163,7 +163,7 @@ pub fn last_days(case: Proposal, feature: Feature, own: Requirement) -> List<Int
     if feature.concerns(requirement) { add_eves(edit eves, local_periods(case, requirement)) }
   }
 
-  add_eves(edit eves, local_periods(case, own))
+  add_eves(edit eves, local_periods(case, objecting))
   add_eves(edit eves, case.variances.map(variance => variance.period))
   add_eves(edit eves, case.formers.map(former => former.period))
   eves.keys().filter(day => 0 <= day < case.today()) + [case.today()]
