@@ -5,7 +5,8 @@ import ./book { Requirement, Variance }
 import ./conditions
 import ./doubt
 import ./facts
-import ./grandfathering { has_rights, is_no_worse }
+import ./grandfathering { has_rights }
+import ./growth { is_no_worse }
 import ./lawfulness
 import ./logic/answer { Answer, is_pair }
 import ./logic/formula { Formula, Variable, World, holds }
@@ -149,7 +150,7 @@ pub fn ways_to_pass(case: Proposal, requirement: Requirement, at: Size) -> List<
   })
 
   rights = grandfathering.rights(case, requirement, at, standard)
-  continues = formula.both(grandfathering.no_worse(case, standard), rights)
+  continues = formula.both(growth.no_worse(case, standard), rights)
   forgiven = Ground { basis: :within_tolerance, when: tolerances.forgiveness(case, standard) }
   [met] + relieved + [Ground { basis: :grandfathered, when: continues }, forgiven]
 }

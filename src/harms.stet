@@ -9,6 +9,7 @@ import ./conditions { Amount, Condition, Test, is_named }
 import ./doubt
 import ./facts { FactId }
 import ./grandfathering
+import ./growth
 import ./lawfulness
 import ./logic/formula { World, value_of }
 import ./logic/region { fits }
@@ -413,7 +414,7 @@ pub proof fn no_proposal_earns_rights(
     if controls(case, requirement, own, as_it_stands, world)
         and provision.standard is some(broken) {
       grandfathering.has_rights(case, requirement, own, broken, same)
-        and grandfathering.is_no_worse(case, broken, same)
+        and growth.is_no_worse(case, broken, same)
     }
   } by {
     if controls(case, requirement, own, as_it_stands, world)

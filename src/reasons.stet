@@ -1,7 +1,8 @@
 // What each reason that a ruling can give says about a proposal.
 import ./book { Provision, Requirement, Variance }
 import ./compliance { Basis, is_allowed }
-import ./grandfathering { has_rights, is_no_worse }
+import ./grandfathering { has_rights }
+import ./growth { is_no_worse }
 import ./proposal { Proposal }
 import ./questions { is_met, is_true, present }
 import ./tolerances { is_forgiven }
