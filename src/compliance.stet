@@ -4,6 +4,7 @@ part proofs/compliance
 import ./book { Requirement, Variance }
 import ./conditions
 import ./doubt
+import ./earning_days
 import ./facts
 import ./grandfathering { has_rights }
 import ./growth { is_no_worse }
@@ -17,7 +18,6 @@ import ./proposal { Proposal }
 import ./questions { controls, is_met, present }
 import ./reasons { is_reason }
 import ./tolerances { is_forgiven }
-import ./triggers
 import ./variances
 
 // Why a proposal passes or fails under a provision.

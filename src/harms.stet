@@ -7,6 +7,7 @@ import ./book { Provision, Requirement }
 import ./compliance { complies }
 import ./conditions { Amount, Condition, Test, is_named }
 import ./doubt
+import ./earning_days
 import ./facts { FactId }
 import ./grandfathering
 import ./growth
@@ -194,7 +195,7 @@ pub proof fn no_newer_fact_borrows_rights(
   prove requirement.provisions[breached].standard is not none
   spec standard = requirement.provisions[breached].standard else limit
   prove any day in 0..start {
-    triggers.were_in_place(case, requirement, breached, standard, day, world)
+    earning_days.counts_for(case, requirement, breached, standard, day, world)
   }
 
   same_triggers_same_breach(case, requirement, breached, standard, stage, world, former)
@@ -266,13 +267,13 @@ pub proof fn no_rights_rest_on_newer_facts(
   // wanted.
   prove grandfathering.has_rights(case, requirement, at, limit, world)
   prove every day: Int {
-    if triggers.were_in_place(case, requirement, at, limit, day, world) {
+    if earning_days.counts_for(case, requirement, at, limit, day, world) {
       had_its_sizes(case, limit.fact, day, world) and had_its_base(case, limit, day, world)
     }
   }
 
   prove every day: Int, former: World {
-    if grandfathering.predates(case, requirement, limit.fact, day, world)
+    if earning_days.predates(case, requirement, limit.fact, day, world)
         and could_have_been(case, day, world, former) {
       not controls(case, requirement, own, View { stage: :existing, day }, former)
         and kept_the_law(case, requirement, limit.fact, day, former)

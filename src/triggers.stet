@@ -1,19 +1,13 @@
 // The facts that could have brought a building under a provision, such as its use or its lot's
-// area, or further into breach of it, such as a banned shop's size. No day earns rights that's
-// before their `since` dates, or before a change in them that a `was` line shows.
-import ./book { Book, Period, Provision, Requirement }
+// area, or further into breach of it, such as a banned shop's size. earning_days.stet lets no day
+// earn rights that's before they took their present values.
+import ./book { Book, Provision, Requirement }
 import ./conditions { Test, is_named, is_tighter }
 import ./facts { FactId }
 import ./logic/formula { Formula, World, both, holds, negation, value_of }
 import ./logic/region { fits }
 import ./proposal { Former, Proposal }
-import ./questions { is_met, present, stated_date }
-
-// A fact took its value on one of the proposal's dates, or after the period of a `was` line.
-pub type Onset = on(FactId) | after(Period)
-
-// A fact's onset, and when that limits grandfathering.
-pub data Trigger { onset: Onset, when: Formula }
+import ./questions { is_met, present }
 
 // Whether this fact is a trigger of the provision at `at`, which sets `standard`. The limited fact
 // is one, which matters if it's itself a `since` date.
@@ -69,28 +63,6 @@ pub spec fn restarts_clock(
         and is_trigger(case, requirement, at, standard, date, world)))
 }
 
-// Whether every trigger already had its value on this day.
-pub spec fn were_in_place(
-  case: Proposal,
-  requirement: Requirement,
-  at: Int,
-  standard: Test,
-  day: Int,
-  world: [Int],
-) -> Bool {
-  (every fact: FactId {
-    if date_of(case.book, standard, fact) is some(since)
-        and is_trigger(case, requirement, at, standard, fact, world) {
-      stated_date(case, since, world) <= day
-    }
-  })
-    and every former in case.formers {
-      if restarts_clock(case, requirement, at, standard, former, world) {
-        not former.period.includes(day)
-      }
-    }
-}
-
 // Whether a higher provision could spare a building from `standard`. One list of choices may allow
 // what another forbids, so only a bound can be ruled out as being at least as strict.
 pub fn could_relieve(higher: Provision, standard: Test, day: Int) -> Bool {
@@ -105,54 +77,7 @@ pub fn could_relieve(higher: Provision, standard: Test, day: Int) -> Bool {
       and limit.is_as_strict_as(standard))
 }
 
-pub spec fn all_began(triggers: [Trigger], case: Proposal, day: Int, world: [Int]) -> Bool {
-  every trigger in triggers {
-    if holds(trigger.when, world) {
-      match trigger.onset {
-        :on(date) => stated_date(case, date, world) <= day
-        :after(period) => not period.includes(day)
-      }
-    }
-  }
-}
-
-// These are the same for every past day, so they're found once.
-pub fn find(case: Proposal, requirement: Requirement, at: Size, standard: Test) -> List<Trigger> {
-  claim every world: World, day: Int {
-    if fits(world, case.ranges) {
-      all_began(result, case, day, world)
-        == were_in_place(case, requirement, at, standard, day, world)
-    }
-  }
-
-  var triggers = List<Trigger>()
-  for id in 0..case.book.catalog.facts.size {
-    invariant every world: World, day: Int {
-      if fits(world, case.ranges) {
-        all_began(triggers, case, day, world) == every done: FactId {
-          if done < id
-              and date_of(case.book, standard, done) is some(since)
-              and is_trigger(case, requirement, at, standard, done, world) {
-            stated_date(case, since, world) <= day
-          }
-        }
-      }
-    }
-
-    since = date_of(case.book, standard, id) else continue
-    triggers.push(Trigger {
-      onset: :on(since),
-      when: triggered_by(case, requirement, at, standard, id),
-    })
-  }
-
-  triggers + case.formers.map(former => Trigger {
-    onset: :after(former.period),
-    when: restart(case, requirement, at, standard, former),
-  })
-}
-
-fn restart(
+pub fn restart(
   case: Proposal,
   requirement: Requirement,
   at: Size,
@@ -176,7 +101,7 @@ fn restart(
   both(differs, formula.either(named, triggered_by(case, requirement, at, standard, date)))
 }
 
-fn triggered_by(
+pub fn triggered_by(
   case: Proposal,
   requirement: Requirement,
   at: Size,
@@ -205,21 +130,4 @@ fn triggered_by(
       }
     )
   )
-}
-
-pub fn in_place(triggers: [Trigger], case: Proposal, day: Int) -> Formula {
-  claim every world: World {
-    if fits(world, case.ranges) {
-      holds(result, world) == all_began(triggers, case, day, world)
-    }
-  }
-
-  formula.all_of(triggers.map(trigger => {
-    had_begun: Formula = match trigger.onset {
-      :on(date) => questions.at_most(case, case.variable(date, :existing), day)
-      :after(period) => :constant(not period.includes(day))
-    }
-
-    formula.either(had_begun, negation(trigger.when))
-  }))
 }

@@ -59,8 +59,13 @@ pub proof fn same_law(a: Proposal, b: Proposal, requirement: Requirement, world:
   }
 
   claim every at: Size, standard: conditions.Test, day: Int {
-    triggers.were_in_place(a, requirement, at, standard, day, world)
-      == triggers.were_in_place(b, requirement, at, standard, day, world)
+    earning_days.counts_for(a, requirement, at, standard, day, world)
+      == earning_days.counts_for(b, requirement, at, standard, day, world)
+  }
+
+  claim every at: Size, standard: conditions.Test, day: Int {
+    earning_days.earns_rights(a, requirement, at, standard, day, world)
+      == earning_days.earns_rights(b, requirement, at, standard, day, world)
   }
 
   claim every at: Size, standard: conditions.Test {

@@ -175,8 +175,8 @@ proof fn rights_carry_over(
   }
 
   prove every position: Int, standard: Test, day: Int {
-    triggers.were_in_place(case, requirement, position, standard, day, a)
-      == triggers.were_in_place(case, requirement, position, standard, day, b)
+    earning_days.counts_for(case, requirement, position, standard, day, a)
+      == earning_days.counts_for(case, requirement, position, standard, day, b)
   }
 }
 

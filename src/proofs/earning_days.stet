@@ -1,6 +1,6 @@
 // Why it's enough to try the last day of each stretch in which the law stood still. A later
 // day of a stretch is as good as an earlier one, since no less is known about it.
-part of grandfathering
+part of earning_days
 
 proof fn last_days_suffice(
   case: Proposal,
