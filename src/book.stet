@@ -51,6 +51,7 @@ pub type Book {
   pub readonly variances: List<Variance>,
   pub readonly tolerances: Map<FactId, Tolerance>,
 }
+  claim @catalog.marks_its_dates(@built)
   claim are_in_order(@requirements, @overlays)
   claim every variance in @variances { names_one_provision(variance, @requirements) }
   claim set_one_limit_each(@variances)
@@ -102,6 +103,7 @@ pub fn Book.new(
   take variances: List<Variance>,
   take tolerances: Map<FactId, Tolerance>,
 ) -> Book {
+  proved require catalog.marks_its_dates(built)
   proved require are_in_order(requirements, overlays)
   proved require every variance in variances { names_one_provision(variance, requirements) }
   proved require set_one_limit_each(variances)
@@ -128,69 +130,6 @@ pub spec fn Book.is_same_but_for_tolerances(self, other: Book) -> Bool {
 
 // Whether this is the district or an overlay, so that a change in it is a change of law.
 pub fn Book.is_zoning(self, fact: FactId) -> Bool { fact == @district or @overlays.has(fact) }
-
-// The date since which a fact has had its existing value.
-pub fn Book.start_of(self, fact: FactId) -> FactId {
-  claim if fact < @catalog.facts.size {
-    if @catalog.facts[fact].since is some(own) { result == own } else { result == @built }
-  }
-
-  @catalog.facts.get(fact)?.since else @built
-}
-
-// The date before which a fact isn't known, if there is one. A `since` date tells of the value that
-// began then, so it isn't known any earlier than that value is.
-pub fn Book.known_from(self, fact: FactId) -> FactId? {
-  claim if @catalog.facts.get(fact) is some(named) {
-    if named.since is not none {
-      result == named.since
-    } else if not named.is_past or fact == @built {
-      result is none
-    }
-  }
-
-  declared = try @catalog.facts.get(fact)
-  declared.since else if declared.is_past and fact != @built { fact } else { none }
-}
-
-// The date that naming a fact adds to grandfathering: its `since` date, or itself if it is one or
-// is `built`.
-pub fn Book.date_added_by(self, fact: FactId) -> FactId? {
-  claim if @catalog.facts.get(fact) is some(named) {
-    if named.since is not none {
-      result == named.since
-    } else if fact == @built or any other in @catalog.facts { other.since == fact } {
-      result == fact
-    } else {
-      result is none
-    }
-  } else {
-    result is none
-  }
-
-  declared = try @catalog.facts.get(fact)
-  if declared.since is not none { return declared.since }
-  if fact == @built or @catalog.facts.any(other => other.since == fact) { fact } else { none }
-}
-
-// Whether this is `built`, or a `since` date that belongs only to facts about the building.
-pub fn Book.is_building_date(self, date: FactId) -> Bool {
-  date == @built
-    or (@catalog.facts[date].is_past
-      and @catalog.facts.all(fact => fact.since != date or fact.scope is :building))
-}
-
-// Whether this date starts again when a proposal changes a fact that has it.
-pub fn Book.is_renewable(self, date: FactId) -> Bool {
-  // `built` never does, and nor does a date that a parcel fact shares, or anything but a `since`
-  // date.
-  claim if result { date != @built and @catalog.facts.get(date)?.is_past == true }
-  claim every fact in @catalog.facts {
-    if fact.since == date and fact.scope is :parcel { not result }
-  }
-
-  date != @built and date < @catalog.facts.size and @is_building_date(date)
-}
 
 pub fn Period.includes(self, day: Int) -> Bool {
   // It's in force on its first day, and not on the day that it's repealed or expires.

@@ -3,6 +3,7 @@ part proofs/compliance
 
 import ./book { Requirement, Variance }
 import ./conditions
+import ./dates
 import ./doubt
 import ./earning_days
 import ./facts
@@ -98,7 +99,7 @@ pub fn supposing(case: Proposal, requirement: Requirement, at: Size) -> Proposal
   area = requirement.provisions[at].area
   :one_of([only]) = area.limit else return case
   if case.former_value(area.fact, case.today()) is not none { return case }
-  if case.book.is_renewable(area.fact) { return case }
+  if dates.is_renewable(case.book, area.fact) { return case }
   range = Range { low: only, high: only }
   narrowed = case.with_range(case.variable(area.fact, :proposed), range)
   prove every world: World {

@@ -2,6 +2,7 @@
 // `since` date, so a provision whose condition names that fact may or may not have applied.
 import ./book { Provision, Requirement }
 import ./conditions { Condition, is_named }
+import ./dates
 import ./facts { FactId }
 import ./logic/formula { Formula, World, both, holds, negation }
 import ./logic/priority
@@ -10,7 +11,7 @@ import ./proposal { Proposal }
 import ./questions { View, is_met, is_true, stated_date }
 
 pub spec fn is_known(case: Proposal, fact: FactId, day: Int, world: [Int]) -> Bool {
-  date = case.book.known_from(fact) else return true
+  date = dates.known_from(case.book, fact) else return true
   case.former_value(fact, day) is not none or stated_date(case, date, world) <= day
 }
 
@@ -55,7 +56,7 @@ fn known(case: Proposal, fact: FactId, day: Int) -> Formula {
     if fits(world, case.ranges) { holds(result, world) == is_known(case, fact, day, world) }
   }
 
-  date = case.book.known_from(fact) else return :constant(true)
+  date = dates.known_from(case.book, fact) else return :constant(true)
   if case.former_value(fact, day) is not none { return :constant(true) }
   questions.at_most(case, case.variable(date, :existing), day)
 }

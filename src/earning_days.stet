@@ -5,6 +5,7 @@ part proofs/earning_days
 
 import ./book { Period, Provision, Requirement }
 import ./conditions { Test }
+import ./dates
 import ./doubt { may_control }
 import ./facts { FactId }
 import ./lawfulness { Feature, was_lawful }
@@ -46,7 +47,7 @@ pub spec fn predates(
 
 // A fact about the parcel may be older than the building, but earns no rights without one.
 pub spec fn was_there(case: Proposal, fact: FactId, day: Int, world: [Int]) -> Bool {
-  stated_date(case, case.book.start_of(fact), world) <= day
+  stated_date(case, dates.start_of(case.book, fact), world) <= day
     and if case.book.catalog.facts.get(fact)?.scope == :parcel {
       stated_date(case, case.book.built, world) <= day
     }
@@ -71,7 +72,7 @@ pub spec fn counts_for(
   world: [Int],
 ) -> Bool {
   (every fact: FactId {
-    if triggers.date_of(case.book, standard, fact) is some(since)
+    if dates.added_by(case.book, standard, fact) is some(since)
         and is_trigger(case, requirement, at, standard, fact, world) {
       stated_date(case, since, world) <= day
     }
@@ -202,7 +203,8 @@ fn there(case: Proposal, fact: FactId, day: Int) -> Formula {
     if fits(world, case.ranges) { holds(result, world) == was_there(case, fact, day, world) }
   }
 
-  had_begun = questions.at_most(case, case.variable(case.book.start_of(fact), :existing), day)
+  had_begun =
+    questions.at_most(case, case.variable(dates.start_of(case.book, fact), :existing), day)
   if case.book.catalog.facts[fact].scope is :building { return had_begun }
   both(had_begun, questions.at_most(case, case.variable(case.book.built, :existing), day))
 }
@@ -238,7 +240,7 @@ fn starts_of(case: Proposal, requirement: Requirement, at: Size, standard: Test)
       if fits(world, case.ranges) {
         all_began(starts, case, day, world) == every done: FactId {
           if done < id
-              and triggers.date_of(case.book, standard, done) is some(since)
+              and dates.added_by(case.book, standard, done) is some(since)
               and is_trigger(case, requirement, at, standard, done, world) {
             stated_date(case, since, world) <= day
           }
@@ -246,7 +248,7 @@ fn starts_of(case: Proposal, requirement: Requirement, at: Size, standard: Test)
       }
     }
 
-    since = triggers.date_of(case.book, standard, id) else continue
+    since = dates.added_by(case.book, standard, id) else continue
     starts.push(Start {
       onset: :on(since),
       when: triggers.triggered_by(case, requirement, at, standard, id),

@@ -17,7 +17,9 @@ pub data Fact {
   name: Text,
   scope: Scope,
   kind: Kind,
-  is_past: Bool = false,  // Whether it's a date that can't be after the day of the review.
+
+  // Whether it's `built` or a `since` date, which can't be after the day of the review.
+  is_past: Bool = false,
 
   // The date since which this has been as it is, if that isn't when the building was built.
   since: FactId? = none,
@@ -77,6 +79,13 @@ pub fn Kind.unit(self) -> Int? {
   }
 }
 
+// Whether `is_past` marks `built` and the `since` dates, and nothing else.
+pub spec fn Catalog.marks_its_dates(self, built: FactId) -> Bool {
+  built < @facts.size and every id: FactId {
+    (@facts.get(id)?.is_past == true) == (id == built or any fact in @facts { fact.since == id })
+  }
+}
+
 pub fn Catalog.new() -> Catalog { Catalog { facts: [], ids: Map() } }
 
 pub fn Catalog.find(self, name: Str) -> FactId? { @ids.get(name) }
@@ -106,6 +115,10 @@ pub fn Catalog.check_new_name(self, input: Scanner, name: Word) {
 
 // Reads what follows `parcel` or `building`, such as `height: number`.
 pub fn Catalog.read_declaration(edit self, edit input: Scanner, scope: Scope) {
+  claim every built: FactId {
+    if (old self).marks_its_dates(built) { @marks_its_dates(built) }
+  }
+
   name = syntax.word(edit input, "a name for the fact")
   @check_new_name(input, name)
   input.expect_token(":")

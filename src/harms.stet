@@ -6,6 +6,7 @@ part proofs/harms
 import ./book { Provision, Requirement }
 import ./compliance { complies }
 import ./conditions { Amount, Condition, Test, is_named }
+import ./dates
 import ./doubt
 import ./earning_days
 import ./facts { FactId }
@@ -249,7 +250,8 @@ pub proof fn no_rights_rest_on_newer_facts(
   require complies(case, requirement, world), not is_slight(case, limit, world)
 
   claim any day in 0..=case.today() {
-    value_in(case, case.book.start_of(limit.fact), View { stage: :existing, day }, world) <= day
+    value_in(case, dates.start_of(case.book, limit.fact), View { stage: :existing, day }, world)
+        <= day
       and had_its_sizes(case, limit.fact, day, world)
       and had_its_base(case, limit, day, world)
       and had_its_building(case, limit.fact, day, world)

@@ -1,6 +1,7 @@
 // Whether a feature of the existing building, such as its height, was lawful on a day in the past.
 import ./book { Period, Provision, Requirement }
 import ./conditions { Test }
+import ./dates
 import ./doubt { is_all_known, is_sure, may_control }
 import ./facts { FactId }
 import ./logic/formula { Formula, World, both, holds }
@@ -192,7 +193,7 @@ pub fn is_elsewhere(case: Proposal, provision: Provision) -> Bool {
   variable = case.variable(fact, :existing)
   range = case.ranges.get(variable) else return false
   variable == case.variable(fact, :proposed)
-    and not case.book.is_renewable(fact)
+    and not dates.is_renewable(case.book, fact)
     and places.all(place => not range.low <= place <= range.high)
     and case.formers.all(former => former.fact != fact or not places.has(former.value))
 }

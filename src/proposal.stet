@@ -2,6 +2,7 @@
 import scan { Scanner }
 import time
 import ./book { Book, Period, Variance }
+import ./dates
 import ./facts { FactId }
 import ./logic/formula { Variable }
 import ./logic/region { Range, Value }
@@ -193,7 +194,7 @@ pub fn Proposal.rule_out_existing_building(edit self) {
   for id, fact in copy @book.catalog.facts {
     if fact.scope is :building {
       @record(id, :proposed, :within(@ranges[@variable(id, :proposed)]))
-    } else if @book.is_building_date(id) {
+    } else if dates.is_building_date(@book, id) {
       @record(id, :existing, :within(Range { low: @today(), high: @today() }))
     }
   }
@@ -253,7 +254,7 @@ fn Proposal.read_statement(self, edit input: Scanner, id: FactId, stage: Stage) 
 
 fn Proposal.record(edit self, fact: FactId, stage: Stage, statement: Statement) {
   // A building that will be torn down has dates, but they aren't those of what replaces it.
-  if @is_vacant and @book.is_building_date(fact) { return }
+  if @is_vacant and dates.is_building_date(@book, fact) { return }
 
   match statement {
     :unchanged => _ = @may_change.swap_remove(fact)

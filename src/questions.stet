@@ -2,6 +2,7 @@
 // spec function that says what it means once every fact has a value.
 import ./book { Provision, Requirement }
 import ./conditions { Amount, Condition, Test }
+import ./dates
 import ./facts { FactId }
 import ./logic/formula { Formula, Link, Variable, World, both, holds, negation, value_of }
 import ./logic/priority
@@ -122,7 +123,7 @@ pub fn measure(case: Proposal, fact: FactId, stage: Stage) -> Variable {
     value_of(world, result) == value_in(case, fact, View { stage, day }, world)
   }
 
-  if case.book.is_renewable(fact) { panic("a rate compares two numbers or counts") }
+  if dates.is_renewable(case.book, fact) { panic("a rate compares two numbers or counts") }
   case.variable(fact, stage)
 }
 

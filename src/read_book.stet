@@ -25,6 +25,7 @@ type Draft {
   tolerances: Map<FactId, Tolerance> = Map(),
   citations: Set<Text> = Set(),
 }
+  claim @catalog.marks_its_dates(@built)
   claim every rule in @rules {
     rule.citation.text == rule.provision.citation and @citations.has(rule.provision.citation)
   }

@@ -1,5 +1,6 @@
 // When a `since` date starts again for the proposed building, because the proposal changes its
 // fact.
+import ./dates
 import ./facts { FactId }
 import ./logic/formula { Formula, World, both, holds, negation, no_more, value_of }
 import ./proposal { Proposal }
@@ -9,7 +10,7 @@ pub spec fn is_changed(case: Proposal, fact: FactId, world: [Int]) -> Bool {
 }
 
 pub spec fn is_renewed(case: Proposal, date: FactId, world: [Int]) -> Bool {
-  case.book.is_renewable(date) and any fact: FactId {
+  dates.is_renewable(case.book, date) and any fact: FactId {
     case.book.catalog.facts.get(fact)?.since == date and is_changed(case, fact, world)
   }
 }
@@ -24,7 +25,7 @@ fn change(case: Proposal, fact: FactId) -> Formula {
 pub fn renewal(case: Proposal, date: FactId) -> Formula {
   claim every world: World { holds(result, world) == is_renewed(case, date, world) }
 
-  if not case.book.is_renewable(date) { return :constant(false) }
+  if not dates.is_renewable(case.book, date) { return :constant(false) }
   var any_change = Formula.constant(false)
   for id, fact in case.book.catalog.facts {
     if fact.since == date { any_change = formula.either(change(case, id), any_change) }

@@ -1,7 +1,7 @@
 // The facts that could have brought a building under a provision, such as its use or its lot's
 // area, or further into breach of it, such as a banned shop's size. earning_days.stet lets no day
 // earn rights that's before they took their present values.
-import ./book { Book, Provision, Requirement }
+import ./book { Provision, Requirement }
 import ./conditions { Test, is_named, is_tighter }
 import ./facts { FactId }
 import ./logic/formula { Formula, World, both, holds, negation, value_of }
@@ -29,22 +29,6 @@ pub spec fn is_trigger(
             and could_relieve(provision, standard, case.today())
             and is_met(case, provision.area, present(case), world)))
     }
-}
-
-// The date that a fact adds, if it's a trigger of a provision that sets `standard`.
-pub fn date_of(rules: Book, standard: Test, fact: FactId) -> FactId? {
-  claim if standard.rate_of() == fact
-      and rules.catalog.facts.get(fact) is some(base)
-      and base.scope is :building
-      and base.since is none {
-    result == rules.built
-  } else {
-    result == rules.date_added_by(fact)
-  }
-
-  is_building_base =
-    standard.rate_of() == fact and rules.catalog.facts.get(fact)?.scope == :building
-  if is_building_base { rules.start_of(fact) } else { rules.date_added_by(fact) }
 }
 
 // Whether a `was` line shows a change in a trigger, or in a fact whose `since` date is one.
