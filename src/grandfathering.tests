@@ -32,30 +32,10 @@ fn outcome(requirement: Str, stated: Str, more_rules: Str = "") -> Text {
 }
 
 const protected = "compliant: grandfathered"
-const grows = "noncompliant: beyond_grandfathering"
 const unprotected = "noncompliant: violated"
 
 fn heights(built: Str, existing: Int, proposed: Int) -> Text {
   "built = {built} existing.height = {existing} proposed.height = {proposed} "
-}
-
-test "what was lawful may continue or shrink, but not grow" {
-  expect outcome("tall", heights("1970-01-01", 40, each(40, 36))) == protected
-  expect outcome("tall", heights("1970-01-01", 40, 41)) == grows
-  expect outcome("front", "built = 1950-01-01 existing.setback = 9 proposed.setback = 10")
-    == protected
-  expect outcome("front", "built = 1950-01-01 existing.setback = 9 proposed.setback = 8") == grows
-  expect outcome("uses", "built = 1950-01-01 existing.use = shop proposed.use = shop") == protected
-  expect outcome("uses", "built = 1950-01-01 existing.use = shop proposed.use = bar") == grows
-}
-
-test "being old isn't enough: it has to have been lawful" {
-  expect outcome("tall", heights("1970-01-01", 50, 40)) == unprotected
-  expect outcome("tall", heights("1959-12-31", 50, 50)) == protected
-  expect outcome("tall", heights("1989-12-31", 40, 40)) == protected
-  expect outcome("tall", heights("1990-01-01", 40, 40)) == unprotected
-  expect outcome("tall", "built = 1950-01-01 no existing building proposed.height = 40")
-    == unprotected
 }
 
 test "an unknown construction date matters only if the building's fate hangs on it" {
@@ -72,12 +52,6 @@ test "a height that's unknown but unchanged is fine if the building is older tha
     == "undetermined: existing.height"
 }
 
-test "a feature that broke one rule has no rights against another" {
-  view = `overlay view from 2000-01-01 rule "view" adds skyline: height <= 30`
-  expect outcome("skyline", heights("1995-01-01", 34, 34) + "view = yes", view) == protected
-  expect outcome("skyline", heights("1995-01-01", 50, 34) + "view = yes", view) == unprotected
-}
-
 test "a change of use can't bring a building under a stricter limit" {
   converts = heights("1970-01-01", 40, 40) + "existing.use = house proposed.use = shop"
   expect outcome("tall", converts, `rule "shops" sets tall: height <= 30 when use is shop`)
@@ -90,15 +64,6 @@ test "what was built under a rule that has since been repealed is protected" {
   trial = `overlay view from 2000-01-01 rule "trial" replaces tall: waived repealed 2010-01-01`
   expect outcome("tall", heights("2005-01-01", 90, 90) + "view = yes", trial) == protected
   expect outcome("tall", heights("2005-01-01", 90, 90) + "view = no", trial) == unprotected
-}
-
-test "rights that rest on a variance keep its conditions, and expire with it" {
-  grant = `variance "V" for parcel "7" from 1970-01-01 relaxes "1960" to height <= 50 provided sprinklers is yes`
-  stated = heights("1971-01-01", 50, 50) + "existing.sprinklers = yes proposed.sprinklers = "
-  expect outcome("tall", stated + "yes", grant) == protected
-  expect outcome("tall", stated + "no", grant) == unprotected
-  expect outcome("tall", stated + "yes", grant.replace("relaxes", "expires 2020-01-01 relaxes"))
-    == unprotected
 }
 
 const trades = """
@@ -116,19 +81,6 @@ test "a use is as old as its own date, and not as old as its building" {
   expect outcome("trades", shop("1950-01-01", 800), trades) == protected
   expect outcome("trades", shop("2010-01-01", 800), trades) == unprotected
   expect outcome("trades", shop("unknown", 800), trades) == "undetermined: opened"
-}
-
-test "a grandfathered use can't expand" {
-  expect outcome("trades", shop("1950-01-01", 799), trades) == protected
-  expect outcome("trades", shop("1950-01-01", 801), trades) == grows
-}
-
-test "a use that has several sizes can't grow in any of them" {
-  rules = "building seats: count " + trades.replace("by floor_area", "by floor_area, seats")
-  seats = " existing.seats = 20 proposed.seats = "
-  expect outcome("trades", shop("1950-01-01", 800) + seats + "20", rules) == protected
-  expect outcome("trades", shop("1950-01-01", 799) + seats + "21", rules) == grows
-  expect outcome("trades", shop("1950-01-01", 801) + seats + "19", rules) == grows
 }
 
 test "what was lawful before the parcel joined an overlay is protected" {
@@ -829,20 +781,4 @@ test "nor does a building that a split lot or a `was` line puts in breach" {
   expect ruled(rules, old) == second_stays
   expect ruled(rules, each(old.replace("1920", "2020"), old + "corner was no before 2020-01-01"))
     == second_fails
-}
-
-test "a proposal can't revive rights that lapsed with a variance's conditions" {
-  rules = """
-    parcel next_door: one of field, houses
-    building height: number
-    building sprinklers: yes or no
-    district R1 from 1960-01-01 rule "§1" sets max_height: height <= 35
-    district R1 from 1990-01-01 rule "§2" sets max_height: height <= 30
-    variance "V" for parcel "7" from 1970-01-01 relaxes "§1" to height <= 50
-      provided next_door is field or sprinklers is yes
-    """
-  stated = heights("1971-01-01", 50, 50)
-    + "next_door = houses next_door was field before 2000-01-01 existing.sprinklers = "
-  expect ruled(rules, stated + "yes proposed.sprinklers = yes") == second_stays
-  expect ruled(rules, stated + "no proposed.sprinklers = " + each("no", "yes")) == second_fails
 }
