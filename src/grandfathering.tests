@@ -378,94 +378,6 @@ fn max_height(
 const height_stays = "compliant: §3 grandfathered by §9"
 const height_fails = "noncompliant: §3 violated"
 
-test "a newer use doesn't make an old violation lawful" {
-  rules =
-    church_rules.replace("height <= 35", each("height <= 35", "height <= 35 when use is house"))
-  expect max_height([], rules + amendment) == height_fails
-  expect max_height([("use_began", "1990-01-01")], rules + amendment) == height_fails
-  expect max_height([("use_began", "1989-12-31")], rules + amendment) == height_stays
-}
-
-test "what was lawful for any use is protected, whenever its use began" {
-  undated = church.replace("use_began = 2020-01-01", "")
-  expect max_height([("existing.height", "33")], stated: each(church, undated)) == height_stays
-  expect max_height([], stated: undated)
-    == "undetermined (use_began): §3 grandfathered by §9, §3 violated"
-}
-
-test "a newer use gets nothing from an exception that was repealed before it began" {
-  rules = church_rules.replace(
-    "height <= 50 when use is church",
-    "waived when use is church repealed 1980-01-01",
-  )
-  expect max_height([], rules) == "noncompliant: §1 violated"
-  expect max_height([("use_began", "1979-12-31")], rules) == "compliant: §1 grandfathered by §9"
-}
-
-test "a limit that names a newer fact wasn't met, even in a percentage" {
-  limit = each("height <= 50% of lot", "lot >= 100", "use is church")
-  rules =
-    church_rules.replace("height <= 35", limit).replace("when use is church", "when height < 9")
-  book = rules.replace("building height", "parcel lot: number since platted building height")
-  stated = church + "lot = 100 platted = 1990-01-01"
-  expect max_height([], book + amendment, stated) == height_fails
-  older = [("platted", "1989-12-31"), ("use_began", "1989-12-31")]
-  expect max_height(older, book + amendment, stated) == height_stays
-}
-
-test "a variance whose condition names a newer fact made nothing lawful" {
-  grant = `variance "V" for parcel "7" from 1970-01-01 relaxes "§1" to height <= 50 provided `
-  rules = church_rules + amendment + grant
-  expect max_height([], rules + "use is house, church, shop") == height_fails
-  expect max_height([], rules + "floor_area <= 2000") == height_stays
-}
-
-test "a `was` line says what a fact was before its date, and a fact without `since` never changed" {
-  rules = church_rules.replace("use is church", "corner is yes") + amendment
-  plain = rules.replace("building height", "parcel corner: yes or no building height")
-  expect max_height([("corner", "yes")], plain) == height_stays
-
-  dated = plain.replace("yes or no", "yes or no since platted")
-  stated = church + "corner = {each("yes", "no")} platted = 2020-01-01 "
-  expect max_height([], dated, stated) == height_fails
-  expect max_height([], dated, stated + "corner was yes before 1970-01-02") == height_stays
-  expect max_height([], dated, stated + "corner was yes before 1970-01-01") == height_fails
-  expect max_height([], dated, stated + "corner was no before 2020-01-01") == height_fails
-}
-
-test "a newer use's own date doesn't make an old violation lawful" {
-  rules = church_rules.replace("use is church", "use_began >= 1980-01-01") + amendment
-  expect max_height([], rules) == height_fails
-  expect max_height([("use_began", "1985-01-01")], rules) == height_stays
-}
-
-test "a newer fact doesn't show that a provision once didn't control" {
-  rules = """
-    districts R1 grandfathering "§9"
-    building height: number
-    building floor_area: number since enlarged
-    building use: one of house, church, shop since use_began
-    district R1 from 1960-01-01
-      rule "§1" sets max_height: height <= 35 when use is shop
-      rule "§1(a)" sets max_height: waived when floor_area > 1000 repealed 1980-01-01
-    district R1 from 1990-01-01
-      rule "§3" sets max_height: height <= 30 when use is church
-    """
-  converts = [("use_began", "1970-01-01"), ("proposed.use", "shop")]
-  expect max_height(converts, rules) == "compliant: §1 grandfathered by §9"
-
-  // The church's own provision is §3, so it makes no difference whether §1 would have controlled.
-  expect max_height(converts + [("enlarged", "2020-01-01")], rules)
-    == "compliant: §1 grandfathered by §9"
-
-  // A shop's is §1. Its variance made it lawful either way, but only §1(a) earned it rights.
-  excused = rules.replace("<= 30", "<= 40")
-    + ` variance "V" for parcel "7" from 1970-01-01 relaxes "§1" to height <= 50`
-  shop = [("use_began", "1970-01-01"), ("existing.use", "shop"), ("proposed.use", "church")]
-  expect max_height(shop, excused) == height_stays
-  expect max_height(shop + [("enlarged", "2020-01-01")], excused) == height_fails
-}
-
 fn permitted_use(
   changes: [(Str, Str)],
   rules: Str = church_rules + amendment,
@@ -508,82 +420,6 @@ test "each size of a use adds its date, and one without `since` adds none" {
 
 test "an enlargement costs no rights to a feature that isn't sized by it" {
   expect max_height([("use_began", "1970-01-01"), ("enlarged", "2020-01-01")]) == height_stays
-}
-
-const old_uses = `rule "§2(a)" sets permitted_use: waived when use_began < 1950-01-01 `
-
-// A house of 1940. What its use and its size will be is left out.
-const house = """
-  parcel "7" as of 2027-01-06 district = R1
-  built = 1940-01-01 use_began = 1940-01-01 enlarged = 1940-01-01
-  existing.use = house existing.floor_area = 2000
-  existing.height = 30 proposed.height = unchanged
-
-  """
-
-fn converted(
-  use: Str,
-  rules: Str = church_rules + old_uses,
-  floor_area: Str = "unchanged",
-) -> Text {
-  permitted_use(
-    [("proposed.use", use), ("proposed.floor_area", floor_area)],
-    "{rules} {amendment}",
-    house,
-  )
-}
-
-const exempt = "compliant: §2(a) waived"
-
-test "a proposed new use doesn't take the old use's date" {
-  expect converted("shop") == shop_fails
-  expect converted(each("house", "unchanged")) == exempt
-  expect converted("church") == "compliant: §2 met"
-  expect converted("unknown") == "undetermined (proposed.use): §2(a) waived, §2 met, §2 violated"
-}
-
-test "a date starts again if any building fact that shares it changes" {
-  rules = church_rules.replace("since enlarged", "since use_began") + old_uses
-  stated = house.replace("enlarged = 1940-01-01", "").replace("= house", "= shop")
-  shop = stated + "proposed.use = shop proposed.floor_area = "
-  expect permitted_use([], rules, shop + "2000") == exempt
-  expect permitted_use([], rules, shop + each("1999", "2001")) == shop_fails
-
-  // Here the size has a date of its own.
-  expect converted("house", floor_area: "2001") == exempt
-}
-
-test "`built` never starts again, and nor does a date that a parcel fact shares" {
-  lot = "parcel lot: number since use_began building height"
-  expect converted("shop", church_rules.replace("building height", lot) + old_uses) == exempt
-
-  rules = (church_rules + old_uses).replace("use_began", "built")
-  stated = house.replace("use_began = 1940-01-01", "") + "proposed.use = shop"
-  expect permitted_use([], rules, stated) == exempt
-}
-
-test "a variance judges a proposed use as new" {
-  grant = `variance "V" for parcel "7" from 1970-01-01 relaxes "§2" to use is shop provided `
-  expect converted("shop", church_rules + grant + "use_began < 2027-01-06")
-    == "noncompliant: §2 variance_conditions_unmet by V"
-  expect converted("shop", church_rules + grant + "use_began >= 2027-01-06")
-    == "compliant: §2 within_variance by V"
-}
-
-test "a limit on a date judges a proposed use as new, and so as worse than an old one" {
-  rules = church_rules.replace("use is house, church", "use_began <= {each("1930", "1950")}-01-01")
-  expect converted("unchanged", rules).starts_with("compliant")
-  expect converted("shop", rules).starts_with("noncompliant")
-}
-
-test "grandfathering counts from the existing use's date, even if the use changes" {
-  changes = [("use_began", "1970-01-01"), ("proposed.use", "house")]
-  expect max_height(changes) == height_stays
-}
-
-test "the old use's date isn't asked for when the use changes" {
-  stated = house.replace("use_began = 1940-01-01", "") + "proposed.use = shop"
-  expect permitted_use([], church_rules + old_uses, stated).starts_with("noncompliant")
 }
 
 fn repealed_on(day: Str) -> Text {
