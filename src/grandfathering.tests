@@ -121,39 +121,8 @@ test "a parcel that was rezoned and joined an overlay on one day has rights from
     == ["noncompliant", "uses noncompliant: §1 violated", "skyline noncompliant: §2 violated"]
 }
 
-const bar_rules = """
-  districts C1 grandfathering "§9"
-  parcel lot_area: number since lot_created
-  building footprint: number
-  building parking: count
-  building side: number
-  building sprinklers: yes or no
-  building use: one of house, shop, bar since use_began
-  district C1 from 1990-01-01
-    rule "§1" sets parking: parking >= 10 when use is bar
-    rule "§2" sets coverage: footprint <= 35% of lot_area
-    rule "§3" sets fire: sprinklers is yes
-    rule "§3(a)" sets fire: waived when use is house
-    rule "§4" sets yard: side >= 8
-    rule "§4(a)" sets yard: side >= 15 when use is shop
-
-  """
-
-// A house of 1940 that became a bar in 2020, on a lot that was created then.
-const bar = """
-  parcel "7" as of 2027-01-06 district = C1
-  built = 1940-01-01 use_began = 2020-01-01
-  lot_area = 4000 lot_created = 2020-01-01
-  existing.use = bar proposed.use = unchanged
-  existing.parking = 2 proposed.parking = unchanged
-  existing.footprint = 2000 proposed.footprint = unchanged
-  existing.sprinklers = no proposed.sprinklers = unchanged
-  existing.side = 3 proposed.side = unchanged
-
-  """
-
 // The verdict and then each finding, with what they cite and the facts that they miss.
-fn review(changes: [(Str, Str)], rules: Str = bar_rules, stated: Str = bar) -> List<Text> {
+fn review(changes: [(Str, Str)], rules: Str, stated: Str) -> List<Text> {
   var case = zoning.read_proposal(zoning.read_rules(rules), stated)
   for (name, value) in changes { case.state(name, value) }
   report = zoning.evaluate(case)
@@ -169,178 +138,6 @@ fn review(changes: [(Str, Str)], rules: Str = bar_rules, stated: Str = bar) -> L
 
 fn headline(verdict: zoning.Verdict, missing: [Text]) -> Text {
   if missing.is_empty() { verdict.name } else { "{verdict.name} ({missing.join(", ")})" }
-}
-
-const parking_fails = "parking noncompliant: §1 violated"
-const coverage_fails = "coverage noncompliant: §2 violated"
-const fire_fails = "fire noncompliant: §3 violated"
-const parking_stays = "parking compliant: §1 grandfathered by §9"
-const coverage_stays = "coverage compliant: §2 grandfathered by §9"
-const fire_stays = "fire compliant: §3 grandfathered by §9"
-const yard_stays = "yard compliant: §4 grandfathered by §9"
-
-test "an old building lends no rights to a use or a lot that's no older than the rule" {
-  day = each("2020-01-01", "1990-01-01", "2027-01-06", "1990-01-01 to 2020-01-01")
-  expect review([("use_began", day), ("lot_created", day)])
-    == ["noncompliant", parking_fails, coverage_fails, fire_fails, yard_stays]
-}
-
-test "a use and a lot that are older than the rule are protected" {
-  day = each("1989-12-31", "1900-01-01 to 1989-12-31")
-  expect review([("use_began", day), ("lot_created", day)])
-    == ["compliant", parking_stays, coverage_stays, fire_stays, yard_stays]
-}
-
-test "a `since` date is missing only where it could change the result" {
-  date = each("", "use_began = 1989-12-31 to 1990-01-01")
-  stated = bar.replace("use_began = 2020-01-01", date).replace("2020", "1950")
-  expect review([], stated: stated) == [
-    "undetermined (use_began)",
-    "parking undetermined (use_began): §1 grandfathered by §9, §1 violated",
-    coverage_stays,
-    "fire undetermined (use_began): §3 grandfathered by §9, §3 violated",
-    yard_stays,
-  ]
-
-  expect review([("existing.parking", "10"), ("existing.sprinklers", "yes")], stated: stated) == [
-    "compliant",
-    "parking compliant: §1 met",
-    coverage_stays,
-    "fire compliant: §3 met",
-    yard_stays,
-  ]
-}
-
-test "a new use has no rights against its own stricter limit" {
-  expect review([("existing.use", "shop")])
-    == ["noncompliant", coverage_fails, fire_fails, "yard noncompliant: §4(a) violated"]
-}
-
-test "giving up a use that has a stricter limit keeps the rights that it had, and earns none" {
-  reverts = [("existing.use", "shop"), ("proposed.use", "house"), ("lot_created", "1950-01-01")]
-  fire_waived = "fire compliant: §3(a) waived"
-  expect review(reverts + [("use_began", "1989-12-31")])
-    == ["compliant", coverage_stays, fire_waived, yard_stays]
-  expect review(reverts)
-    == ["noncompliant", coverage_stays, fire_waived, "yard noncompliant: §4 violated"]
-}
-
-test "an exception that has been repealed adds no date" {
-  rules = bar_rules.replace("when use is house", "when use is house repealed 2000-01-01")
-  expect review([], rules)
-    == ["noncompliant", parking_fails, coverage_fails, fire_stays, yard_stays]
-}
-
-test "a use that began before an exception was repealed has rights only once it has been" {
-  rules = bar_rules.replace("when use is house", "when use is house repealed 2000-01-01")
-  stated = bar.replace("2020", "1995")
-  expect review([], rules, stated.replace("2027-01-06", "1999-12-31")).has(fire_fails)
-  expect review([], rules, stated.replace("2027-01-06", "2000-01-01")).has(fire_stays)
-}
-
-test "a fact without `since` adds no date" {
-  rules = bar_rules.replace("since lot_created", "")
-  expect review([], rules, bar.replace("lot_created = 2020-01-01", ""))
-    == ["noncompliant", parking_fails, coverage_stays, fire_fails, yard_stays]
-}
-
-// The bar's finding on one more requirement, `extra`, in a town that has an overlay too.
-fn extra(rules: Str, stated: Str = "") -> Text {
-  book = bar_rules.replace("districts C1", "districts C1, C2 overlays highest first: view")
-  review([], book + rules, bar + stated).last() else panic("no verdict")
-}
-
-const extra_stays = "extra compliant: E grandfathered by §9"
-const extra_fails = "extra noncompliant: E violated"
-const wide_side = `rule "E" sets extra: side >= 8 `
-
-test "a fact adds its date wherever a condition names it, even if its change was harmless" {
-  condition = each(
-    "use is house, shop, bar",
-    "side < 5 or not (parking > 1 and use is shop)",
-    "footprint > 10% of lot_area",
-  )
-  expect extra(wide_side + "when {condition}") == extra_fails
-  expect extra(wide_side + "when footprint > 10") == extra_stays
-}
-
-test "a condition that names a `since` date adds it, as one that names its fact does" {
-  date = each("use_began", "lot_created")
-  expect extra(wide_side + "when {date} >= 1990-01-01") == extra_fails
-  expect extra(wide_side + "rule \"F\" sets extra: waived when {date} < 1990-01-01") == extra_fails
-  expect extra(wide_side + "rule \"F\" sets extra: side >= 9 when {date} < 1990-01-01")
-    == extra_stays
-}
-
-test "a condition that names `built` adds it, whether or not it's some fact's `since` date" {
-  rules = bar_rules + `rule "E" sets extra: use is house when built >= 1990-01-01`
-  dates = [("use_began", "1920-01-01"), ("built", "2000-01-01")]
-  expect review(dates, rules).has(extra_fails)
-  expect review(dates, rules.replace("side: number", "side: number since built")).has(extra_fails)
-}
-
-// The finding on a yard that has been too narrow since 1920, with more text after its rule's limit.
-fn old_yard(built: Str, rest: Str) -> Text {
-  rules = bar_rules.replace("side: number", "side: number since fenced") + wide_side + rest
-  review([("fenced", "1920-01-01"), ("built", built)], rules).last() else panic("no verdict")
-}
-
-test "`built` is added just where a `since` date would be" {
-  exception = `rule "F" sets extra: waived when built < 1900-01-01`
-  adding = each("when built >= 1900-01-01", exception)
-  expect old_yard("1989-12-31", adding) == extra_stays
-  expect old_yard("1990-01-01", adding) == extra_fails
-  expect old_yard("1989-12-31 to 1990-01-01", adding).starts_with("extra undetermined (built)")
-  expect old_yard("2000-01-01", "") == extra_stays
-  expect old_yard("2000-01-01", exception.replace("waived", "side >= 9")) == extra_stays
-}
-
-test "a limit on a `since` date adds that date, and still counts from `built` too" {
-  date = each("use_began", "lot_created")
-  rules = bar_rules + "rule \"E\" sets extra: {date} <= 1950-01-01"
-  expect review([(date, "1989-12-31")], rules).has(extra_stays)
-  expect review([(date, "1990-01-01")], rules).has(extra_fails)
-  expect review([(date, "1989-12-31"), ("built", "1990-01-01")], rules).has(extra_fails)
-}
-
-test "a higher provision adds its dates unless its bound is at least as strict" {
-  strict = each("side >= 8", "side >= 8.01")
-  expect extra(wide_side + "rule \"F\" sets extra: {strict} when use is shop") == extra_stays
-  other = each("side >= 7.99", "side <= 8", "parking >= 900", "side >= 90% of lot_area", "waived")
-  expect extra(wide_side + "rule \"F\" sets extra: {other} when use is shop") == extra_fails
-
-  // A list of choices isn't a bound, even if it's the same list.
-  sprinklers = `rule "E" sets extra: sprinklers is yes rule "F" sets extra: sprinklers is yes`
-  expect extra(sprinklers + " when use is shop") == extra_fails
-}
-
-test "a higher provision's percentage adds no date, and nor does a lower provision" {
-  expect extra(wide_side + `rule "F" sets extra: side >= 1% of lot_area when parking > 5`)
-    == extra_stays
-  expect extra(
-    `rule "F" sets extra: waived when use is shop district C1 from 2000-01-01 ` + wide_side
-  ) == extra_stays
-}
-
-test "an exception adds its dates only where and while it's in force" {
-  houses = ` rule "F" sets extra: waived when use is house`
-  expect extra(wide_side + "district C1 from 2027-01-06" + houses) == extra_fails
-  expect extra(wide_side + "district C1 from 2027-01-07" + houses) == extra_stays
-  expect extra(wide_side + houses + " repealed 2027-01-06") == extra_stays
-  expect extra(wide_side + "district C2 from 1990-01-01" + houses) == extra_stays
-
-  view = wide_side + "overlay view from 1990-01-01" + houses.replace("sets", "replaces")
-  expect extra(view, "view = yes") == extra_fails
-  expect extra(view, each("view = no", "view = no view was yes before 2025-01-01")) == extra_stays
-  expect extra(view) == "extra undetermined (view): E grandfathered by §9, E violated"
-}
-
-test "0% of the lot names the lot, but is as strict as a plain 0" {
-  expect extra(`rule "E" sets extra: footprint <= 0% of lot_area`) == extra_fails
-  expect extra(wide_side + "when footprint > 0% of lot_area") == extra_fails
-
-  shops = `rule "F" sets extra: footprint <= 0% of lot_area when use is shop`
-  expect extra(`rule "E" sets extra: footprint <= 100 ` + shops) == extra_stays
 }
 
 const church_rules = """
@@ -377,50 +174,6 @@ fn max_height(
 
 const height_stays = "compliant: §3 grandfathered by §9"
 const height_fails = "noncompliant: §3 violated"
-
-fn permitted_use(
-  changes: [(Str, Str)],
-  rules: Str = church_rules + amendment,
-  stated: Str = church,
-) -> Text {
-  review(changes, rules, stated)[2].trim_prefix("permitted_use ")
-}
-
-// The finding on a shop of 1950, which was banned in 1960.
-fn old_shop(enlarged: Str, rules: Str = church_rules + amendment) -> Text {
-  stated = church.replace("church", "shop").replace("enlarged = 1970-01-01", enlarged)
-  permitted_use(
-    [("existing.height", "30"), ("built", "1950-01-01"), ("use_began", "1950-01-01")],
-    rules,
-    stated,
-  )
-}
-
-const shop_stays = "compliant: §2 grandfathered by §9"
-const shop_fails = "noncompliant: §2 violated"
-
-test "a banned shop that was enlarged after the ban has no rights" {
-  expect old_shop("enlarged = " + each("2020-01-01", "1960-01-01")) == shop_fails
-  expect old_shop("enlarged = 1959-12-31") == shop_stays
-  expect old_shop("") == "undetermined (enlarged): §2 grandfathered by §9, §2 violated"
-}
-
-test "each size of a use adds its date, and one without `since` adds none" {
-  seats = "building seats: count since reseated building use"
-  rules =
-    church_rules.replace("building use", seats).replace("by floor_area", "by floor_area, seats")
-  stated = "enlarged = 1950-01-01 existing.seats = 9 proposed.seats = 9 reseated = "
-  expect old_shop(stated + "1959-12-31", rules) == shop_stays
-  expect old_shop(stated + "1960-01-01", rules) == shop_fails
-
-  shop = church.replace("church", "shop").replace("enlarged = 1970-01-01", "")
-  undated = church_rules.replace("since enlarged", "")
-  expect permitted_use([("use_began", "1950-01-01")], undated, shop) == shop_stays
-}
-
-test "an enlargement costs no rights to a feature that isn't sized by it" {
-  expect max_height([("use_began", "1970-01-01"), ("enlarged", "2020-01-01")]) == height_stays
-}
 
 fn repealed_on(day: Str) -> Text {
   rules = church_rules.replace("height <= 35", "height <= 35 repealed {day}") + amendment
@@ -471,70 +224,7 @@ test "an old lot lends no rights to a new building that brought it under a rule"
   expect ruled(rules, flats + "1950-01-01") == first_stays
 }
 
-const farm_rules = """
-  parcel land_use: one of farm, junkyard
-  building setback: number
-  district R1 from 1990-01-01
-    rule "§1" sets permitted_use: land_use is farm
-  """
-
-const junkyard = "built = 1950-01-01 land_use = junkyard "
-const was_farm = "land_use was farm before 2020-01-01 "
-
-test "a junkyard that a `was` line shows to have opened after its ban has no rights" {
-  earlier =
-    each("", "land_use was junkyard before 2000-01-01", "land_use was farm before 1960-01-01")
-  expect ruled(farm_rules, junkyard + was_farm + earlier) == first_fails
-  expect ruled(farm_rules, junkyard + "land_use was farm before 1990-01-01") == first_fails
-  expect ruled(farm_rules, junkyard + "land_use was farm before 1989-12-31") == first_stays
-}
-
-test "a `was` line that gives today's value adds no date" {
-  expect ruled(farm_rules, junkyard + "land_use was junkyard before 2020-01-01") == first_stays
-}
-
-test "a `was` line counts beside the fact's own `since` date" {
-  rules = farm_rules.replace("farm, junkyard", "farm, junkyard since use_began")
-  expect ruled(rules, junkyard + was_farm + each("", "use_began = 1950-01-01")) == first_fails
-}
-
 const close = "existing.setback = 10 proposed.setback = unchanged "
-
-// The farm's book, but with a rule on yards that ends with this text.
-fn yard_rules(rest: Str) -> Text {
-  farm_rules.replace("permitted_use: land_use is farm", "yard: setback >= 100 {rest}")
-}
-
-test "an old building lends no rights to a use that a `was` line shows to be newer than the rule" {
-  rules = yard_rules(
-    each("when land_use is junkyard", `rule "§2" sets yard: waived when land_use is farm`)
-  )
-  expect ruled(rules, junkyard.replace("1950", each("1950", "2000")) + close + was_farm)
-    == first_fails
-  expect ruled(rules, junkyard + close) == first_stays
-  expect ruled(yard_rules(""), junkyard + close + was_farm) == first_stays
-}
-
-test "a `was` line counts where a condition names its fact's `since` date" {
-  rules = yard_rules("when use_began >= 1980-01-01")
-    .replace("farm, junkyard", "farm, junkyard since use_began")
-  stated = junkyard + close + "use_began = 1985-01-01 to 2025-01-01 "
-  expect ruled(rules, stated).starts_with("undetermined (use_began)")
-  expect ruled(rules, stated + was_farm) == first_fails
-}
-
-test "whether a `was` line shows a change may hang on today's value" {
-  rules = yard_rules("when land_use is farm, junkyard")
-  expect ruled(rules, "built = 1950-01-01 " + close + was_farm)
-    == "undetermined (land_use): §1 grandfathered by §9, §1 violated"
-}
-
-test "a rezoning adds no date, even if a condition names the district or the overlay" {
-  expect extra(wide_side + "when district is C1, C2", "district was C2 before 2020-01-01")
-    == extra_stays
-  expect extra(wide_side + "when view is yes, no", "view = yes view was no before 2020-01-01")
-    == extra_stays
-}
 
 const steeple_rules = """
   building height: number

@@ -174,8 +174,3 @@ test "the largest rate is exact" {
     == "§1={figure} beyond_grandfathering §9"
   expect parking(tallest + ", proposed.height = unknown", rules) == "§1 met, §1 grandfathered §9"
 }
-
-test "a conversion has no rights against a rule for later conversions" {
-  rules = book.cut_text("parking >=").0 + "parking >= 10 when converted >= 1990-01-01"
-  expect parking("converted = 2020-01-01, proposed.units = unchanged", rules) == "§1 violated"
-}

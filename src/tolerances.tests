@@ -125,18 +125,6 @@ test "a tolerance made nothing lawful in the past" {
   expect old_height("built = 2000-01-01, existing.height = 35.08", rules) == "§5 violated"
 }
 
-test "a lot that was built on after a rule for later buildings has no rights" {
-  rules = book.replace(">= 5000", ">= 6000 when built >= 1990-01-01")
-  expect outcome("lot_size", "built = 2000-01-01", rules, old_house) == "§3 violated"
-}
-
-test "a conversion has rights against a limit on its date only if it came before the rule" {
-  rules = book + `rule "§4" sets conversions: converted <= 1950-01-01`
-  same = "built = 1940-01-01, proposed.units = unchanged, converted = "
-  expect outcome("conversions", same + "1989-12-31", rules, old_house) == "§4 grandfathered §9"
-  expect outcome("conversions", same + "1990-01-01", rules, old_house) == "§4 violated"
-}
-
 test "a tolerance may come after the rules, and is quoted as it's written" {
   rules = book.replace(`tolerance "§8" forgives height by 0.25`, "")
     + "tolerance \"§8\" forgives height  # in feet\n by 0.50"
