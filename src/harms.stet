@@ -138,26 +138,26 @@ pub spec fn shortfall(
 
 // An old building lends no rights to a use or a lot that brought it under a rule. Say that a
 // proposal passes, with no variance or tolerance, though it breaks a provision, and that the one at
-// `own` has controlled the existing building since `start`. Then whatever its newer facts were
-// before, as in `former`, the building at either stage would be in breach with those too.
+// `existing_at` has controlled the existing building since `start`. Then whatever its newer facts
+// were before, as in `earlier`, the building at either stage would be in breach with those too.
 pub proof fn no_newer_fact_borrows_rights(
   case: Proposal,
   requirement: Requirement,
   at: Size,
-  own: Size,
+  existing_at: Size,
   limit: Test,
   start: Day,
   stage: Stage,
   world: World,
-  former: World,
+  earlier: World,
 ) {
   spec now = View { stage, day: case.today() }
-  spec breached = if stage is :proposed { at } else { own }
+  spec breached = if stage is :proposed { at } else { existing_at }
 
   require fits(world, case.ranges), controls(case, requirement, at, present(case), world)
   require start <= case.today(),
     every day in start..=case.today() {
-      controls(case, requirement, own, View { stage: :existing, day }, world)
+      controls(case, requirement, existing_at, View { stage: :existing, day }, world)
     }
 
   require requirement.provisions[at].standard == limit,
@@ -174,19 +174,19 @@ pub proof fn no_newer_fact_borrows_rights(
     is_as_new_as(case, fact, start, world)
       or changed_after(case, fact, start - 1, world)
       or is_newer_date(case, fact, start, world)
-      or value_in(case, fact, now, former) == value_in(case, fact, now, world)
+      or value_in(case, fact, now, earlier) == value_in(case, fact, now, world)
   }
 
   require every provision in requirement.provisions {
-    is_met(case, provision.area, now, former) == is_met(case, provision.area, now, world)
+    is_met(case, provision.area, now, earlier) == is_met(case, provision.area, now, world)
       and is_met(case, provision.area, now, world)
         == is_met(case, provision.area, present(case), world)
   }
 
-  claim is_applicable(case, requirement.provisions[breached], now, former)
+  claim is_applicable(case, requirement.provisions[breached], now, earlier)
   claim every other, provision in requirement.provisions {
-    if controls(case, requirement, other, now, former) {
-      provision.standard is some(broken) and not is_met(case, broken, now, former)
+    if controls(case, requirement, other, now, earlier) {
+      provision.standard is some(broken) and not is_met(case, broken, now, earlier)
     }
   }
 
@@ -199,7 +199,7 @@ pub proof fn no_newer_fact_borrows_rights(
     earning_days.counts_for(case, requirement, breached, standard, day, world)
   }
 
-  same_triggers_same_breach(case, requirement, breached, standard, stage, world, former)
+  same_triggers_same_breach(case, requirement, breached, standard, stage, world, earlier)
 }
 
 pub spec fn is_as_new_as(case: Proposal, fact: FactId, day: Int, world: [Int]) -> Bool {
@@ -228,19 +228,25 @@ pub spec fn is_newer_date(case: Proposal, date: FactId, day: Int, world: [Int]) 
 
 // No rights rest on a use, a lot or a size that came only after the day that earns them. If a
 // breach passes with no variance or tolerance, then on some day the feature was there at its
-// present size, the provision at `own`, which controls the existing building today, didn't control
-// it, and the feature was lawful, whatever the newer facts were then.
+// present size, the provision at `existing_at`, which controls the existing building today, didn't
+// control it, and the feature was lawful, whatever the newer facts were then.
 pub proof fn no_rights_rest_on_newer_facts(
   case: Proposal,
   requirement: Requirement,
   at: Size,
-  own: Size,
+  existing_at: Size,
   limit: Test,
   world: World,
 ) {
   require case.book.requirements.has(requirement)
   require controls(case, requirement, at, present(case), world)
-  require controls(case, requirement, own, View { stage: :existing, day: case.today() }, world)
+  require controls(
+    case,
+    requirement,
+    existing_at,
+    View { stage: :existing, day: case.today() },
+    world,
+  )
   require requirement.provisions[at].standard == limit,
     not is_met(case, limit, present(case), world)
   require every variance in case.variances {
@@ -256,11 +262,11 @@ pub proof fn no_rights_rest_on_newer_facts(
       and had_its_base(case, limit, day, world)
       and had_its_building(case, limit.fact, day, world)
       and had_its_choices(case, requirement.provisions[at], day, world)
-      and had_its_choices(case, requirement.provisions[own], day, world)
-      and every former: World {
-        if could_have_been(case, day, world, former) {
-          not controls(case, requirement, own, View { stage: :existing, day }, former)
-            and kept_the_law(case, requirement, limit.fact, day, former)
+      and had_its_choices(case, requirement.provisions[existing_at], day, world)
+      and every earlier: World {
+        if could_have_been(case, day, world, earlier) {
+          not controls(case, requirement, existing_at, View { stage: :existing, day }, earlier)
+            and kept_the_law(case, requirement, limit.fact, day, earlier)
         }
       }
   }
@@ -274,15 +280,15 @@ pub proof fn no_rights_rest_on_newer_facts(
     }
   }
 
-  prove every day: Int, former: World {
+  prove every day: Int, earlier: World {
     if earning_days.predates(case, requirement, limit.fact, day, world)
-        and could_have_been(case, day, world, former) {
-      not controls(case, requirement, own, View { stage: :existing, day }, former)
-        and kept_the_law(case, requirement, limit.fact, day, former)
+        and could_have_been(case, day, world, earlier) {
+      not controls(case, requirement, existing_at, View { stage: :existing, day }, earlier)
+        and kept_the_law(case, requirement, limit.fact, day, earlier)
     }
   } by {
-    doubt_covers_every_past(case, requirement, View { stage: :existing, day }, world, former)
-    lawful_in_every_past(case, requirement, limit.fact, day, world, former)
+    doubt_covers_every_past(case, requirement, View { stage: :existing, day }, world, earlier)
+    lawful_in_every_past(case, requirement, limit.fact, day, world, earlier)
   }
 }
 
@@ -322,18 +328,18 @@ pub spec fn had_its_choices(case: Proposal, provision: Provision, day: Int, worl
   }
 }
 
-// Whether things could have been as in `former` on that day. Only the facts that came after it
+// Whether things could have been as in `earlier` on that day. Only the facts that came after it
 // differ, and the parcel is in the same district and overlays.
-pub spec fn could_have_been(case: Proposal, day: Int, world: [Int], former: [Int]) -> Bool {
+pub spec fn could_have_been(case: Proposal, day: Int, world: [Int], earlier: [Int]) -> Bool {
   (every fact: FactId, stage: Stage {
     came_after(case, fact, day, world)
-      or value_in(case, fact, View { stage, day }, former)
+      or value_in(case, fact, View { stage, day }, earlier)
         == value_in(case, fact, View { stage, day }, world)
   })
     and every requirement in case.book.requirements {
       every provision in requirement.provisions {
         every stage: Stage {
-          is_met(case, provision.area, View { stage, day }, former)
+          is_met(case, provision.area, View { stage, day }, earlier)
             == is_met(case, provision.area, View { stage, day }, world)
         }
       }
@@ -353,7 +359,7 @@ pub spec fn came_after(case: Proposal, fact: FactId, day: Int, world: [Int]) -> 
 // else a variance from it.
 pub spec fn kept_the_law(
   case: Proposal,
-  own: Requirement,
+  objecting: Requirement,
   fact: FactId,
   day: Int,
   world: [Int],
@@ -363,7 +369,7 @@ pub spec fn kept_the_law(
     every at, provision in requirement.provisions {
       if controls(case, requirement, at, then, world)
           and provision.standard is some(limit)
-          and (requirement.name == own.name or limit.fact == fact) {
+          and (requirement.name == objecting.name or limit.fact == fact) {
         is_met(case, limit, then, world) or any variance in case.variances {
           variance.relaxes == provision.citation
             and variance.period.includes(day)
@@ -387,10 +393,10 @@ pub proof fn no_proposal_earns_rights(
   require changes_nothing(case, requirement, world, same)
   require grandfathering.has_rights(case, requirement, at, limit, world)
 
-  claim any own, provision in requirement.provisions {
-    controls(case, requirement, own, present(case), same)
+  claim any existing_at, provision in requirement.provisions {
+    controls(case, requirement, existing_at, present(case), same)
       and provision.standard is some(broken)
-      and grandfathering.has_rights(case, requirement, own, broken, same)
+      and grandfathering.has_rights(case, requirement, existing_at, broken, same)
   }
 
   claim complies(case, requirement, same)
@@ -408,22 +414,22 @@ pub proof fn no_proposal_earns_rights(
     same_at_both_stages(case, condition, same)
   }
 
-  prove every own: Size {
-    controls(case, requirement, own, present(case), same)
-      == controls(case, requirement, own, as_it_stands, world)
+  prove every existing_at: Size {
+    controls(case, requirement, existing_at, present(case), same)
+      == controls(case, requirement, existing_at, as_it_stands, world)
   }
 
-  prove every own, provision in requirement.provisions {
-    if controls(case, requirement, own, as_it_stands, world)
+  prove every existing_at, provision in requirement.provisions {
+    if controls(case, requirement, existing_at, as_it_stands, world)
         and provision.standard is some(broken) {
-      grandfathering.has_rights(case, requirement, own, broken, same)
+      grandfathering.has_rights(case, requirement, existing_at, broken, same)
         and growth.is_no_worse(case, broken, same)
     }
   } by {
-    if controls(case, requirement, own, as_it_stands, world)
+    if controls(case, requirement, existing_at, as_it_stands, world)
         and provision.standard is some(broken) {
-      prove grandfathering.has_rights(case, requirement, own, broken, world)
-      rights_carry_over(case, requirement, own, broken, world, same)
+      prove grandfathering.has_rights(case, requirement, existing_at, broken, world)
+      rights_carry_over(case, requirement, existing_at, broken, world, same)
     }
   }
 }

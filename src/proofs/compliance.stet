@@ -33,7 +33,7 @@ pub proof fn same_law(a: Proposal, b: Proposal, requirement: Requirement, world:
   claim every condition: conditions.Condition, view: questions.View {
     questions.is_true(a, condition, view, world) == questions.is_true(b, condition, view, world)
   } by {
-    same_truth(a, b, condition, view, world)
+    same_tests_same_truth(a, b, condition, view, world)
   }
 
   claim every each: Requirement, position: Int, view: questions.View {
@@ -74,7 +74,7 @@ pub proof fn same_law(a: Proposal, b: Proposal, requirement: Requirement, world:
   }
 }
 
-proof fn same_truth(
+proof fn same_tests_same_truth(
   a: Proposal,
   b: Proposal,
   condition: conditions.Condition,

@@ -55,7 +55,7 @@ proof fn still_lawful(
       questions.is_true(case, variance.condition, existing_on(a), world)
         == questions.is_true(case, variance.condition, existing_on(b), world)
     } by {
-      same_truth(case, variance.condition, a, b, world)
+      same_parcel_same_truth(case, variance.condition, a, b, world)
     }
   }
 
@@ -81,7 +81,7 @@ proof fn no_more_doubt(case: Proposal, requirement: Requirement, a: Int, b: Int,
       and (not doubt.must_apply(case, provision, existing_on(a), world)
         or doubt.must_apply(case, provision, existing_on(b), world))
   } by {
-    same_truth(case, provision.condition, a, b, world)
+    same_parcel_same_truth(case, provision.condition, a, b, world)
   }
 }
 
@@ -94,7 +94,13 @@ proof fn still_known(case: Proposal, a: Int, b: Int, world: [Int]) {
   }
 }
 
-proof fn same_truth(case: Proposal, condition: conditions.Condition, a: Int, b: Int, world: [Int]) {
+proof fn same_parcel_same_truth(
+  case: Proposal,
+  condition: conditions.Condition,
+  a: Int,
+  b: Int,
+  world: [Int],
+) {
   require every fact: FactId { case.former_value(fact, a) == case.former_value(fact, b) }
   claim questions.is_true(case, condition, existing_on(a), world)
     == questions.is_true(case, condition, existing_on(b), world)

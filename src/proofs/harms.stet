@@ -9,7 +9,7 @@ proof fn same_triggers_same_breach(
   limit: Test,
   stage: Stage,
   world: World,
-  former: World,
+  earlier: World,
 ) {
   spec now = View { stage, day: case.today() }
 
@@ -17,44 +17,50 @@ proof fn same_triggers_same_breach(
   require requirement.provisions[at].standard == limit, not is_met(case, limit, now, world)
   require every fact: FactId {
     if is_trigger(case, requirement, at, limit, fact, world) {
-      value_in(case, fact, now, former) == value_in(case, fact, now, world)
+      value_in(case, fact, now, earlier) == value_in(case, fact, now, world)
     }
   }
 
   require every provision in requirement.provisions {
-    is_met(case, provision.area, now, former) == is_met(case, provision.area, now, world)
+    is_met(case, provision.area, now, earlier) == is_met(case, provision.area, now, world)
       and is_met(case, provision.area, now, world)
         == is_met(case, provision.area, present(case), world)
   }
 
-  claim is_applicable(case, requirement.provisions[at], now, former)
+  claim is_applicable(case, requirement.provisions[at], now, earlier)
   claim every other, provision in requirement.provisions {
-    if controls(case, requirement, other, now, former) {
-      provision.standard is some(own) and not is_met(case, own, now, former)
+    if controls(case, requirement, other, now, earlier) {
+      provision.standard is some(broken) and not is_met(case, broken, now, earlier)
     }
   }
 
-  same_truth(case, requirement.provisions[at].condition, now, world, former)
-  prove not is_met(case, limit, now, former)
+  same_facts_same_truth(case, requirement.provisions[at].condition, now, world, earlier)
+  prove not is_met(case, limit, now, earlier)
 
-  // A higher provision that applies to the former facts is at least as strict, so it's broken too.
+  // A higher provision that applies to the earlier facts is at least as strict, so it's broken too.
   prove every other, provision in requirement.provisions {
-    if other < at and is_applicable(case, provision, now, former) {
+    if other < at and is_applicable(case, provision, now, earlier) {
       not triggers.could_relieve(provision, limit, case.today())
     }
   }
 
-  prove every own: Test {
-    if conditions.is_tighter(own, limit) { not is_met(case, own, now, former) }
+  prove every tighter: Test {
+    if conditions.is_tighter(tighter, limit) { not is_met(case, tighter, now, earlier) }
   } by {
-    tighter_is_broken_too(case, own, limit, now, former)
+    tighter_is_broken_too(case, tighter, limit, now, earlier)
   }
 }
 
-proof fn tighter_is_broken_too(case: Proposal, own: Test, limit: Test, view: View, world: [Int]) {
-  require conditions.is_tighter(own, limit), not is_met(case, limit, view, world)
+proof fn tighter_is_broken_too(
+  case: Proposal,
+  tighter: Test,
+  limit: Test,
+  view: View,
+  world: [Int],
+) {
+  require conditions.is_tighter(tighter, limit), not is_met(case, limit, view, world)
   require if limit.rate_of() is some(base) { value_in(case, base, view, world) >= 0 }
-  claim not is_met(case, own, view, world)
+  claim not is_met(case, tighter, view, world)
 
   spec size = if conditions.amount_of(limit.limit) is some(amount) and amount.base() is some(base) {
     value_in(case, base, view, world)
@@ -66,7 +72,13 @@ proof fn tighter_is_broken_too(case: Proposal, own: Test, limit: Test, view: Vie
     == conditions.admits(limit.limit, value_in(case, limit.fact, view, world), size)
 }
 
-proof fn same_truth(case: Proposal, condition: Condition, view: View, a: [Int], b: [Int]) {
+proof fn same_facts_same_truth(
+  case: Proposal,
+  condition: Condition,
+  view: View,
+  a: [Int],
+  b: [Int],
+) {
   require every fact: FactId {
     if is_named(fact, condition) {
       value_in(case, fact, view, a) == value_in(case, fact, view, b)
@@ -81,61 +93,61 @@ proof fn doubt_covers_every_past(
   requirement: Requirement,
   view: View,
   world: [Int],
-  former: [Int],
+  earlier: [Int],
 ) {
-  require could_have_been(case, view.day, world, former), case.book.requirements.has(requirement)
+  require could_have_been(case, view.day, world, earlier), case.book.requirements.has(requirement)
   claim every at: Int {
-    if controls(case, requirement, at, view, former) {
+    if controls(case, requirement, at, view, earlier) {
       doubt.may_control(case, requirement, at, view, world)
     }
   }
 
-  known_is_settled(case, view, world, former)
+  known_is_settled(case, view, world, earlier)
 }
 
-proof fn known_is_settled(case: Proposal, view: View, world: [Int], former: [Int]) {
-  require could_have_been(case, view.day, world, former)
+proof fn known_is_settled(case: Proposal, view: View, world: [Int], earlier: [Int]) {
+  require could_have_been(case, view.day, world, earlier)
   claim every condition: Condition {
     if doubt.is_all_known(case, condition, view.day, world) {
-      is_true(case, condition, view, former) == is_true(case, condition, view, world)
+      is_true(case, condition, view, earlier) == is_true(case, condition, view, world)
     }
   } by {
     if doubt.is_all_known(case, condition, view.day, world) {
-      same_truth(case, condition, view, former, world)
+      same_facts_same_truth(case, condition, view, earlier, world)
     }
   }
 }
 
 proof fn lawful_in_every_past(
   case: Proposal,
-  own: Requirement,
+  objecting: Requirement,
   fact: FactId,
   day: Int,
   world: [Int],
-  former: [Int],
+  earlier: [Int],
 ) {
   spec then = View { stage: :existing, day }
 
-  require could_have_been(case, day, world, former)
+  require could_have_been(case, day, world, earlier)
   require lawfulness.was_lawful(
     case,
-    lawfulness.Feature { fact, requirement: own.name },
+    lawfulness.Feature { fact, requirement: objecting.name },
     day,
     world,
   )
 
-  claim kept_the_law(case, own, fact, day, former)
+  claim kept_the_law(case, objecting, fact, day, earlier)
 
-  known_is_settled(case, then, world, former)
+  known_is_settled(case, then, world, earlier)
   prove every limit: Test {
     if doubt.is_all_known(case, :test(limit), day, world) {
-      is_met(case, limit, then, former) == is_met(case, limit, then, world)
+      is_met(case, limit, then, earlier) == is_met(case, limit, then, world)
     }
   }
 
   prove every requirement in case.book.requirements {
     every at: Int {
-      if controls(case, requirement, at, then, former) {
+      if controls(case, requirement, at, then, earlier) {
         doubt.may_control(case, requirement, at, then, world)
       }
     }
@@ -196,7 +208,7 @@ proof fn same_past_same_law(case: Proposal, a: [Int], b: [Int]) {
   claim every condition: Condition, day: Int {
     is_true(case, condition, existing_on(day), a) == is_true(case, condition, existing_on(day), b)
   } by {
-    same_truth(case, condition, existing_on(day), a, b)
+    same_facts_same_truth(case, condition, existing_on(day), a, b)
   }
 
   claim every requirement: Requirement, at: Int, day: Int {
