@@ -127,10 +127,11 @@ fn check_paragraph(paragraph: Str, finding: Finding) {
 
 test "the text says all that the report does, and no more, on 4,000 random towns" {
   set_time_limit(120s)
-  var most_findings = 0, most_rulings = 0, conflicts = 0
+  var checked = 0, most_findings = 0, most_rulings = 0, conflicts = 0
   for seed in 0..4000 {
-    random = towns.tangled_town(u64(seed)).without_slips()
+    random = towns.tangled_town(u64(seed)).without_repeats().without_slips()
     rules = zoning.read_rules(random.rule_book()) catch _ { continue }
+    checked += 1
     report = evaluate(zoning.read_proposal(rules, random.proposal()))
     text = "{report}"
     paragraphs = text.split_text("\n\n").map(paragraph => "{paragraph}")
@@ -155,5 +156,7 @@ test "the text says all that the report does, and no more, on 4,000 random towns
     most_findings = max(most_findings, report.findings.size)
   }
 
+  // About a fifth of the books are refused, for a rule that's hidden or that replaces nothing.
+  expect checked >= 3000
   expect most_findings >= 4 and most_rulings >= 4 and conflicts > 0
 }
