@@ -479,10 +479,10 @@ fn check_repeats(town: Town) {
 }
 
 // Returns the library's report, or none if the random rules were rightly refused.
-fn compare(drawn: Town) -> zoning.Report? {
-  check_repeats(drawn)
-  check_slips(drawn.without_repeats())
-  town = drawn.without_repeats().without_slips()
+fn compare(sample: towns.Sample) -> zoning.Report? {
+  check_repeats(sample.with_repeats)
+  check_slips(sample.with_slips)
+  town = sample.town
   rules = zoning.read_rules(town.rule_book()) catch e {
     expect e.message.contains("can never control") or e.message.contains("can't be replaced")
     expect should_refuse(town, (a, b) => mean_the_same(a, b, town))
@@ -566,13 +566,13 @@ fn unreached(bases: Set<Text>) -> List<zoning.Basis> {
   zoning.Basis.all.filter(basis => not bases.has(basis.name))
 }
 
-test "the library agrees with the model" (seed: u64) { _ = compare(towns.random_town(seed)) }
+test "the library agrees with the model" (seed: u64) { _ = compare(towns.sample(:plain, seed)) }
 
 test "they agree on 2,000 fixed towns, which reach a conflict and every basis but a tolerance" {
   set_time_limit(120s)
   var bases = Set<Text>(), conflicts = 0
   for seed in 0..2000 {
-    report = compare(towns.random_town(u64(seed))) else continue
+    report = compare(towns.sample(:plain, u64(seed))) else continue
     if not report.conflict.is_empty() { conflicts += 1 }
     for finding in report.findings {
       bases.extend(finding.rulings.map(ruling => "{ruling.basis.name}"))
@@ -583,14 +583,14 @@ test "they agree on 2,000 fixed towns, which reach a conflict and every basis bu
 }
 
 test "they agree where facts have their own dates" (seed: u64) {
-  _ = compare(towns.dated_town(seed))
+  _ = compare(towns.sample(:since_dates, seed))
 }
 
 test "they agree on 2,000 fixed towns with dates, in which each date is sometimes missed" {
   set_time_limit(120s)
   var missed = Set<Text>()
   for seed in 0..2000 {
-    report = compare(towns.dated_town(u64(seed))) else continue
+    report = compare(towns.sample(:since_dates, u64(seed))) else continue
     missed.extend(report.missing_facts)
   }
 
@@ -598,7 +598,7 @@ test "they agree on 2,000 fixed towns with dates, in which each date is sometime
 }
 
 fn report_on(town: Town) -> zoning.Report {
-  rules = zoning.read_rules(town.without_repeats().without_slips().rule_book())
+  rules = zoning.read_rules(town.rule_book())
   zoning.evaluate(zoning.read_proposal(rules, town.proposal()))
 }
 
@@ -607,15 +607,16 @@ fn verdicts(report: zoning.Report) -> List<zoning.Verdict> {
 }
 
 test "they agree on towns that use the whole format" (seed: u64) {
-  _ = compare(towns.tangled_town(seed))
+  _ = compare(towns.sample(:whole_format, seed))
 }
 
 test "they agree on 2,000 fixed towns that use the whole format, where each part sometimes matters" {
   set_time_limit(120s)
   var bases = Set<Text>(), second_reliefs = 0, past_overlays = 0
   for seed in 0..2000 {
-    town = towns.tangled_town(u64(seed))
-    report = compare(town) else continue
+    sample = towns.sample(:whole_format, u64(seed))
+    town = sample.town
+    report = compare(sample) else continue
     for finding in report.findings {
       bases.extend(finding.rulings.map(ruling => "{ruling.basis.name}"))
     }
@@ -633,33 +634,34 @@ test "they agree on 2,000 fixed towns that use the whole format, where each part
 }
 
 test "they agree where conditions ask about `since` dates" (seed: u64) {
-  _ = compare(towns.converted_town(seed))
+  _ = compare(towns.sample(:date_conditions, seed))
 }
 
 test "they agree on 1,500 fixed towns whose conditions ask about `since` dates" {
   set_time_limit(120s)
-  for seed in 0..1500 { _ = compare(towns.converted_town(u64(seed))) }
+  for seed in 0..1500 { _ = compare(towns.sample(:date_conditions, u64(seed))) }
 }
 
 test "they agree where limits are on `since` dates" (seed: u64) {
-  _ = compare(towns.cutoff_town(seed))
+  _ = compare(towns.sample(:date_limits, seed))
 }
 
 test "they agree on 1,000 fixed towns with limits on `since` dates" {
   set_time_limit(120s)
-  for seed in 0..1000 { _ = compare(towns.cutoff_town(u64(seed))) }
+  for seed in 0..1000 { _ = compare(towns.sample(:date_limits, u64(seed))) }
 }
 
 test "they agree where `was` lines are about the land" (seed: u64) {
-  _ = compare(towns.changed_town(seed))
+  _ = compare(towns.sample(:land_changes, seed))
 }
 
 test "they agree on 1,500 fixed towns with `was` lines about the land, which sometimes matter" {
   set_time_limit(120s)
   var mattered = 0
   for seed in 0..1500 {
-    var town = towns.changed_town(u64(seed))
-    report = compare(town) else continue
+    sample = towns.sample(:land_changes, u64(seed))
+    report = compare(sample) else continue
+    var town = copy sample.town
     town.formers.retain(former => former.slot is not :land)
     if verdicts(report_on(town)) != verdicts(report) { mattered += 1 }
   }
@@ -668,21 +670,21 @@ test "they agree on 1,500 fixed towns with `was` lines about the land, which som
 }
 
 test "they agree where a change of use brings a building under another rule" (seed: u64) {
-  _ = compare(towns.switching_town(seed))
+  _ = compare(towns.sample(:use_changes, seed))
 }
 
 test "they agree on 1,000 fixed towns where a change of use may do that" {
   set_time_limit(120s)
-  for seed in 0..1000 { _ = compare(towns.switching_town(u64(seed))) }
+  for seed in 0..1000 { _ = compare(towns.sample(:use_changes, u64(seed))) }
 }
 
-test "they agree on towns with rates" (seed: u64) { _ = compare(towns.rated_town(seed)) }
+test "they agree on towns with rates" (seed: u64) { _ = compare(towns.sample(:rates, seed)) }
 
 test "they agree on 2,000 fixed towns whose rates reach every basis but a waiver or a tolerance" {
   set_time_limit(120s)
   var bases = Set<Text>(), missed = Set<Text>()
   for seed in 0..2000 {
-    report = compare(towns.rated_town(u64(seed))) else continue
+    report = compare(towns.sample(:rates, u64(seed))) else continue
     missed.extend(report.missing_facts)
     for ruling in report.findings.flat_map(finding => finding.rulings) {
       if ruling.provision.figure is not none { bases.add(ruling.basis.name) }
@@ -693,7 +695,9 @@ test "they agree on 2,000 fixed towns whose rates reach every basis but a waiver
   expect ["built", "existing.units", "proposed.units"].all(fact => missed.has(fact))
 }
 
-test "they agree on towns with tolerances" (seed: u64) { _ = compare(towns.tolerant_town(seed)) }
+test "they agree on towns with tolerances" (seed: u64) {
+  _ = compare(towns.sample(:tolerances, seed))
+}
 
 fn provisions_cited(report: zoning.Report) -> List<Set<Text>> {
   report.findings.map(finding => Set.of(finding.rulings.map(ruling => ruling.provision.citation)))
@@ -703,8 +707,9 @@ test "they agree on 1,500 fixed towns with tolerances, which only ever help" {
   set_time_limit(120s)
   var bases = Set<Text>(), helped = 0
   for seed in 0..1500 {
-    town = towns.tolerant_town(u64(seed))
-    report = compare(town) else continue
+    sample = towns.sample(:tolerances, u64(seed))
+    town = sample.town
+    report = compare(sample) else continue
     exact = report_on(Town { ..town, tolerances: Map() })
     expect provisions_cited(report) == provisions_cited(exact)
     for at, finding in report.findings {

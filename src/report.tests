@@ -129,7 +129,7 @@ test "the text says all that the report does, and no more, on 4,000 random towns
   set_time_limit(120s)
   var checked = 0, most_findings = 0, most_rulings = 0, conflicts = 0
   for seed in 0..4000 {
-    random = towns.tangled_town(u64(seed)).without_repeats().without_slips()
+    random = towns.sample(:whole_format, u64(seed)).town
     rules = zoning.read_rules(random.rule_book()) catch _ { continue }
     checked += 1
     report = evaluate(zoning.read_proposal(rules, random.proposal()))

@@ -101,6 +101,47 @@ pub data Town {
   formers: List<Former>,
 }
 
+// What a town exercises. Each kind's function below says more.
+//
+// A kind starts from a simpler town of the same seed, and then changes it. Its mask gives those
+// changes random numbers of their own, or they would echo the draws that made the simpler town. The
+// masks only have to differ, but another mask gives other towns.
+pub table Kind    | mask: u64 {
+  plain           | 0
+  since_dates     | 0xffff_ffff_ffff_ffff
+  whole_format    | 0x5555_5555
+  date_conditions | 0x3333_3333
+  date_limits     | 0x1111_1111
+  rates           | 0x7777_7777
+  tolerances      | 0x9999_9999
+  land_changes    | 0xbbbb_bbbb
+  use_changes     | 0xdddd_dddd
+}
+
+fn stream(kind: Kind, seed: u64) -> random.Rng { random.new(seed ^ kind.mask) }
+
+// Chance often makes two mistakes for which a book is refused: a variance that relaxes a rule
+// twice, and a gap of one day. `town` has neither, so it's the one to judge. The other two are the
+// same town before each was mended, for testing the refusals.
+pub data Sample { town: Town, with_slips: Town, with_repeats: Town }
+
+pub fn sample(kind: Kind, seed: u64) -> Sample {
+  with_repeats = match kind {
+    :plain => plain_town(seed)
+    :since_dates => town_with_since_dates(seed)
+    :whole_format => town_with_whole_format(seed)
+    :date_conditions => town_with_date_conditions(seed)
+    :date_limits => town_with_date_limits(seed)
+    :rates => town_with_rates(seed)
+    :tolerances => town_with_tolerances(seed)
+    :land_changes => town_with_land_changes(seed)
+    :use_changes => town_with_use_changes(seed)
+  }
+
+  with_slips = with_repeats.without_repeats()
+  Sample { town: with_slips.without_slips(), with_slips, with_repeats }
+}
+
 fn random_check(edit rng: random.Rng) -> Check {
   match rng.below(8) {
     0 => :size_at_least(rng.below(5))
@@ -181,8 +222,9 @@ fn random_grant(edit rng: random.Rng, id: Int, rule: Rule) -> Grant? {
   }
 }
 
-pub fn random_town(seed: u64) -> Town {
-  var rng = random.new(seed)
+// A town with districts, overlays, plain limits and variances. Every other kind starts from one.
+fn plain_town(seed: u64) -> Town {
+  var rng = stream(:plain, seed)
   rules = List.filled_by(2 + rng.below(6), id => random_rule(edit rng, id))
   var grants = List<Grant>()
   for id in 0..rng.below(4) {
@@ -218,8 +260,8 @@ pub fn random_town(seed: u64) -> Town {
 
 // A town whose facts have `since` dates. Its building is old, and more of its rules have conditions
 // and compete for one requirement, so that those dates often matter.
-pub fn dated_town(seed: u64) -> Town {
-  var town = random_town(seed), rng = random.new(~seed)
+fn town_with_since_dates(seed: u64) -> Town {
+  var town = plain_town(seed), rng = stream(:since_dates, seed)
   town.ranges[Int(Slot.built)] = (1, 1 + rng.below(2))
   for edit rule in town.rules {
     if rule.topic == "t1" and rng.below(4) > 0 { rule.topic = "t0" }
@@ -238,9 +280,9 @@ pub fn dated_town(seed: u64) -> Town {
 
 // A town that uses the rest of the format: compound and strict conditions, least shares, variances
 // from several provisions, and a parcel that has moved in and out of districts and overlays.
-pub fn tangled_town(seed: u64) -> Town {
-  var town = if seed % 2 == 0 { random_town(seed) } else { dated_town(seed) }
-  var rng = random.new(seed ^ 0x5555_5555)
+fn town_with_whole_format(seed: u64) -> Town {
+  var town = if seed % 2 == 0 { plain_town(seed) } else { town_with_since_dates(seed) }
+  var rng = stream(:whole_format, seed)
   for edit rule in town.rules {
     if rng.below(2) == 0 { rule.when = random_condition(edit rng, 2) }
     if rule.limit is :size_at_least(_) and rng.below(2) == 0 {
@@ -277,8 +319,8 @@ pub fn tangled_town(seed: u64) -> Town {
 }
 
 // A town whose conditions ask about `since` dates, which the use may share with another fact.
-pub fn converted_town(seed: u64) -> Town {
-  var town = dated_town(seed), rng = random.new(seed ^ 0x3333_3333)
+fn town_with_date_conditions(seed: u64) -> Town {
+  var town = town_with_since_dates(seed), rng = stream(:date_conditions, seed)
   if rng.below(2) == 0 {
     town.dates.retain(slot => slot is not :use_began)
     town.ranges[Int(Slot.use_began)] = (today, today)
@@ -305,8 +347,8 @@ fn random_age(edit rng: random.Rng, dates: [Slot]) -> Condition {
 }
 
 // A town with limits on its `since` dates.
-pub fn cutoff_town(seed: u64) -> Town {
-  var town = converted_town(seed), rng = random.new(seed ^ 0x1111_1111)
+fn town_with_date_limits(seed: u64) -> Town {
+  var town = town_with_date_conditions(seed), rng = stream(:date_limits, seed)
   for edit rule in town.rules {
     slot = rng.choice(town.dates) else break
     match rng.below(4) {
@@ -328,9 +370,14 @@ fn Town.redraw_reliefs(edit self, edit rng: random.Rng) {
 }
 
 // A town with rates in its limits, conditions and variances, which often go round in loops.
-pub fn rated_town(seed: u64) -> Town {
-  var town = if seed % 2 == 0 { dated_town(seed) } else { converted_town(seed) }
-  var rng = random.new(seed ^ 0x7777_7777)
+fn town_with_rates(seed: u64) -> Town {
+  var town = if seed % 2 == 0 {
+    town_with_since_dates(seed)
+  } else {
+    town_with_date_conditions(seed)
+  }
+
+  var rng = stream(:rates, seed)
   usual = random_rate(edit rng)
   for edit rule in town.rules {
     match rng.below(5) {
@@ -358,13 +405,13 @@ pub fn rated_town(seed: u64) -> Town {
   town
 }
 
-// Any of the other kinds of town, with tolerances.
-pub fn tolerant_town(seed: u64) -> Town {
-  var rng = random.new(seed ^ 0x9999_9999)
+// A town of one of three other kinds, with tolerances.
+fn town_with_tolerances(seed: u64) -> Town {
+  var rng = stream(:tolerances, seed)
   var town = match rng.below(5) {
-    0 | 1 => tangled_town(seed)
-    2 => cutoff_town(seed)
-    else => rated_town(seed)
+    0 | 1 => town_with_whole_format(seed)
+    2 => town_with_date_limits(seed)
+    else => town_with_rates(seed)
   }
 
   for fact in ["lot", "size"] {
@@ -375,9 +422,14 @@ pub fn tolerant_town(seed: u64) -> Town {
 }
 
 // A town whose rules are often on the land, which `was` lines may show to have changed.
-pub fn changed_town(seed: u64) -> Town {
-  var town = if seed % 2 == 0 { tangled_town(seed) } else { converted_town(seed) }
-  var rng = random.new(seed ^ 0xbbbb_bbbb)
+fn town_with_land_changes(seed: u64) -> Town {
+  var town = if seed % 2 == 0 {
+    town_with_whole_format(seed)
+  } else {
+    town_with_date_conditions(seed)
+  }
+
+  var rng = stream(:land_changes, seed)
   for edit rule in town.rules {
     match rng.below(4) {
       0 => rule.limit = :land_is_not(rng.below(2))
@@ -404,8 +456,8 @@ pub fn changed_town(seed: u64) -> Town {
 }
 
 // A town whose old building is too large, and may come under another rule by changing its use.
-pub fn switching_town(seed: u64) -> Town {
-  var town = changed_town(seed), rng = random.new(seed ^ 0xdddd_dddd)
+fn town_with_use_changes(seed: u64) -> Town {
+  var town = town_with_land_changes(seed), rng = stream(:use_changes, seed)
   for edit rule in town.rules {
     rule.layer = :both
     rule.topic = "t0"
@@ -464,7 +516,7 @@ pub fn is_slip(ended: Rule, next: Rule) -> Bool {
 }
 
 // The town as its clerk meant it, with each gap of one day closed.
-pub fn Town.without_slips(self) -> Town {
+fn Town.without_slips(self) -> Town {
   var town = self
   for edit rule in town.rules {
     while @rules.any(next => is_slip(rule, next)) { rule.end += 1 }
@@ -474,7 +526,7 @@ pub fn Town.without_slips(self) -> Town {
 }
 
 // The town with only the first limit that each variance gives a rule.
-pub fn Town.without_repeats(self) -> Town {
+fn Town.without_repeats(self) -> Town {
   var town = self
   for edit grant in town.grants {
     grant.reliefs =
