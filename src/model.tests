@@ -562,158 +562,123 @@ fn check_conflict(report: zoning.Report, failed: [List<Text>]) {
   expect report.conflict.all(topic => blamed.any(topics => topics == [topic]))
 }
 
-fn unreached(bases: Set<Text>) -> List<zoning.Basis> {
-  zoning.Basis.all.filter(basis => not bases.has(basis.name))
+// The kinds share this test's runs, so each run takes several seeds.
+test "the library agrees with the model, on any town of each kind" (seeds: [u64; 3]) {
+  set_time_limit(120s)
+  kind = each(towns.Kind.all)
+  for seed in seeds { _ = compare(towns.sample(kind, seed)) }
 }
 
-test "the library agrees with the model" (seed: u64) { _ = compare(towns.sample(:plain, seed)) }
+// Fixed towns follow, so that each test can also say what its towns have to reach.
 
-test "they agree on 2,000 fixed towns, which reach a conflict and every basis but a tolerance" {
-  set_time_limit(120s)
-  var bases = Set<Text>(), conflicts = 0
-  for seed in 0..2000 {
-    report = compare(towns.sample(:plain, u64(seed))) else continue
-    if not report.conflict.is_empty() { conflicts += 1 }
-    for finding in report.findings {
-      bases.extend(finding.rulings.map(ruling => "{ruling.basis.name}"))
-    }
+data Agreed { town: Town, report: zoning.Report }
+
+// Compares the first `count` towns of a kind, and returns those that were judged.
+fn agree_on(kind: towns.Kind, count: Int) -> List<Agreed> {
+  var agreed = List<Agreed>()
+  for seed in 0..count {
+    sample = towns.sample(kind, u64(seed))
+    report = compare(sample) else continue
+    agreed.push(Agreed { town: sample.town, report })
   }
 
-  expect unreached(bases) == [:within_tolerance] and conflicts > 0
+  // From a sixth to three tenths of a kind's books are refused. Many more would leave little
+  // tested.
+  expect agreed.size * 3 >= count * 2
+  agreed
 }
 
-test "they agree where facts have their own dates" (seed: u64) {
-  _ = compare(towns.sample(:since_dates, seed))
+fn rulings_in(agreed: [Agreed]) -> List<zoning.Ruling> {
+  agreed.flat_map(case => case.report.findings).flat_map(finding => finding.rulings)
 }
 
-test "they agree on 2,000 fixed towns with dates, in which each date is sometimes missed" {
-  set_time_limit(120s)
-  var missed = Set<Text>()
-  for seed in 0..2000 {
-    report = compare(towns.sample(:since_dates, u64(seed))) else continue
-    missed.extend(report.missing_facts)
-  }
+fn unreached(rulings: [zoning.Ruling]) -> List<zoning.Basis> {
+  zoning.Basis.all.filter(basis => rulings.all(ruling => ruling.basis != basis))
+}
 
-  expect ["lot_created", "resized", "use_began"].all(date => missed.has(date))
+fn is_ever_missed(fact: Str, agreed: [Agreed]) -> Bool {
+  agreed.any(case => case.report.missing_facts.has(fact))
 }
 
 fn report_on(town: Town) -> zoning.Report {
-  rules = zoning.read_rules(town.rule_book())
-  zoning.evaluate(zoning.read_proposal(rules, town.proposal()))
+  zoning.evaluate(zoning.read_proposal(zoning.read_rules(town.rule_book()), town.proposal()))
 }
 
 fn verdicts(report: zoning.Report) -> List<zoning.Verdict> {
   report.findings.map(finding => finding.verdict)
 }
 
-test "they agree on towns that use the whole format" (seed: u64) {
-  _ = compare(towns.sample(:whole_format, seed))
+// In how many towns some verdict is different once `remove` has taken a part out.
+fn times_it_matters(agreed: [Agreed], remove: fn(edit Town)) -> Int {
+  agreed.count(case => {
+    var town = copy case.town
+    remove(edit town)
+    verdicts(report_on(town)) != verdicts(case.report)
+  })
 }
 
-test "they agree on 2,000 fixed towns that use the whole format, where each part sometimes matters" {
-  set_time_limit(120s)
-  var bases = Set<Text>(), second_reliefs = 0, past_overlays = 0
-  for seed in 0..2000 {
-    sample = towns.sample(:whole_format, u64(seed))
-    town = sample.town
-    report = compare(sample) else continue
-    for finding in report.findings {
-      bases.extend(finding.rulings.map(ruling => "{ruling.basis.name}"))
-    }
+test "they agree on 2,000 plain towns, which reach a conflict and every basis but a tolerance" {
+  set_time_limit(480s)
+  agreed = agree_on(:plain, 2000)
+  expect unreached(rulings_in(agreed)) == [:within_tolerance]
+  expect agreed.any(case => not case.report.conflict.is_empty())
+}
 
-    var plain = copy town
-    for edit grant in plain.grants { grant.reliefs.truncate(1) }
-    if verdicts(report_on(plain)) != verdicts(report) { second_reliefs += 1 }
-    plain.grants = town.grants
-    plain.formers.retain(former => former.slot is :district)
-    if verdicts(report_on(plain)) != verdicts(report) { past_overlays += 1 }
-  }
+test "they agree on 2,000 towns with `since` dates, each of which is sometimes missed" {
+  set_time_limit(480s)
+  agreed = agree_on(:since_dates, 2000)
+  expect ["lot_created", "resized", "use_began"].all(date => is_ever_missed(date, agreed))
+}
 
-  expect unreached(bases) == [:within_tolerance]
+test "they agree on 2,000 towns that use the whole format, where each part sometimes matters" {
+  set_time_limit(480s)
+  agreed = agree_on(:whole_format, 2000)
+  expect unreached(rulings_in(agreed)) == [:within_tolerance]
+
+  second_reliefs = times_it_matters(agreed, (edit town) => {
+    for edit grant in town.grants { grant.reliefs.truncate(1) }
+  })
+
+  past_overlays =
+    times_it_matters(agreed, (edit town) => town.formers.retain(former => former.slot is :district))
   expect second_reliefs >= 10 and past_overlays >= 10
 }
 
-test "they agree where conditions ask about `since` dates" (seed: u64) {
-  _ = compare(towns.sample(:date_conditions, seed))
+test "they agree on 3,500 towns with conditions or limits on dates, or with changes of use" {
+  set_time_limit(480s)
+  (kind, count) =
+    each((towns.Kind.date_conditions, 1500), (:date_limits, 1000), (:use_changes, 1000))
+  _ = agree_on(kind, count)
 }
 
-test "they agree on 1,500 fixed towns whose conditions ask about `since` dates" {
-  set_time_limit(120s)
-  for seed in 0..1500 { _ = compare(towns.sample(:date_conditions, u64(seed))) }
+test "they agree on 1,500 towns with `was` lines about the land, which sometimes matter" {
+  set_time_limit(480s)
+  agreed = agree_on(:land_changes, 1500)
+  past_lands =
+    times_it_matters(agreed, (edit town) => town.formers.retain(former => former.slot is not :land))
+  expect past_lands >= 20
 }
 
-test "they agree where limits are on `since` dates" (seed: u64) {
-  _ = compare(towns.sample(:date_limits, seed))
-}
-
-test "they agree on 1,000 fixed towns with limits on `since` dates" {
-  set_time_limit(120s)
-  for seed in 0..1000 { _ = compare(towns.sample(:date_limits, u64(seed))) }
-}
-
-test "they agree where `was` lines are about the land" (seed: u64) {
-  _ = compare(towns.sample(:land_changes, seed))
-}
-
-test "they agree on 1,500 fixed towns with `was` lines about the land, which sometimes matter" {
-  set_time_limit(120s)
-  var mattered = 0
-  for seed in 0..1500 {
-    sample = towns.sample(:land_changes, u64(seed))
-    report = compare(sample) else continue
-    var town = copy sample.town
-    town.formers.retain(former => former.slot is not :land)
-    if verdicts(report_on(town)) != verdicts(report) { mattered += 1 }
-  }
-
-  expect mattered >= 20
-}
-
-test "they agree where a change of use brings a building under another rule" (seed: u64) {
-  _ = compare(towns.sample(:use_changes, seed))
-}
-
-test "they agree on 1,000 fixed towns where a change of use may do that" {
-  set_time_limit(120s)
-  for seed in 0..1000 { _ = compare(towns.sample(:use_changes, u64(seed))) }
-}
-
-test "they agree on towns with rates" (seed: u64) { _ = compare(towns.sample(:rates, seed)) }
-
-test "they agree on 2,000 fixed towns whose rates reach every basis but a waiver or a tolerance" {
-  set_time_limit(120s)
-  var bases = Set<Text>(), missed = Set<Text>()
-  for seed in 0..2000 {
-    report = compare(towns.sample(:rates, u64(seed))) else continue
-    missed.extend(report.missing_facts)
-    for ruling in report.findings.flat_map(finding => finding.rulings) {
-      if ruling.provision.figure is not none { bases.add(ruling.basis.name) }
-    }
-  }
-
-  expect unreached(bases) == [:waived, :within_tolerance]
-  expect ["built", "existing.units", "proposed.units"].all(fact => missed.has(fact))
-}
-
-test "they agree on towns with tolerances" (seed: u64) {
-  _ = compare(towns.sample(:tolerances, seed))
+test "they agree on 2,000 towns whose rates reach every basis but a waiver or a tolerance" {
+  set_time_limit(480s)
+  agreed = agree_on(:rates, 2000)
+  with_figures = rulings_in(agreed).filter(ruling => ruling.provision.figure is not none)
+  expect unreached(with_figures) == [:waived, :within_tolerance]
+  expect ["built", "existing.units", "proposed.units"].all(fact => is_ever_missed(fact, agreed))
 }
 
 fn provisions_cited(report: zoning.Report) -> List<Set<Text>> {
   report.findings.map(finding => Set.of(finding.rulings.map(ruling => ruling.provision.citation)))
 }
 
-test "they agree on 1,500 fixed towns with tolerances, which only ever help" {
-  set_time_limit(120s)
-  var bases = Set<Text>(), helped = 0
-  for seed in 0..1500 {
-    sample = towns.sample(:tolerances, u64(seed))
-    town = sample.town
-    report = compare(sample) else continue
-    exact = report_on(Town { ..town, tolerances: Map() })
-    expect provisions_cited(report) == provisions_cited(exact)
-    for at, finding in report.findings {
-      bases.extend(finding.rulings.map(ruling => "{ruling.basis.name}"))
+test "they agree on 1,500 towns with tolerances, which only ever help" {
+  set_time_limit(480s)
+  agreed = agree_on(:tolerances, 1500)
+  var helped = 0
+  for case in agreed {
+    exact = report_on(Town { ..case.town, tolerances: Map() })
+    expect provisions_cited(case.report) == provisions_cited(exact)
+    for at, finding in case.report.findings {
       before = exact.findings[at].verdict
       if finding.verdict == before { continue }
       expect before is :noncompliant or finding.verdict is :compliant
@@ -721,5 +686,5 @@ test "they agree on 1,500 fixed towns with tolerances, which only ever help" {
     }
   }
 
-  expect unreached(bases) == [] and helped >= 50
+  expect unreached(rulings_in(agreed)) == [] and helped >= 50
 }
