@@ -1,4 +1,5 @@
 import ./read_book { read_book }
+import ./read_proposal { read_proposal }
 
 const rules = """
   districts R1, R2
@@ -13,7 +14,7 @@ const rules = """
   """
 
 fn result_on(day: Str, stated: Str) -> Text {
-  case = proposal.read_proposal(
+  case = read_proposal(
     Frozen.of(read_book(rules)),
     "parcel \"7\" as of {day} no existing building {stated}",
   )

@@ -1,4 +1,5 @@
 import ./read_book { read_book }
+import ./read_proposal { read_proposal }
 
 const rules = """
   districts R1, R2

@@ -1,5 +1,6 @@
 import ./logic/answer
 import ./read_book { read_book }
+import ./read_proposal { read_proposal }
 import ./syntax
 
 // Whether a condition is true of a proposal: yes, no, or the facts that it depends on.
@@ -7,7 +8,7 @@ fn ask(condition: Str, stated: Str) -> Text {
   rules = read_book(
     `districts R1, R2 grandfathering "§9" parcel lot: number building area: number building units: count`
   )
-  case = proposal.read_proposal(Frozen.of(rules), "parcel \"7\" as of 2027-01-06 {stated}")
+  case = read_proposal(Frozen.of(rules), "parcel \"7\" as of 2027-01-06 {stated}")
   var input = syntax.scanner(condition)
   question =
     satisfies(case, conditions.read_condition(edit input, case.book.catalog), present(case))

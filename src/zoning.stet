@@ -11,6 +11,7 @@ import ./compliance
 import ./harms  // Only for its proofs, which a build of the library should include.
 import ./proposal
 import ./read_book
+import ./read_proposal as proposal_reader
 import ./report
 
 // Copying this is cheap, and any number of proposals can share it.
@@ -30,7 +31,7 @@ pub type Mistake = scan.ParseError
 pub fn read_rules(text: Str) -> Rules { Rules { book: Frozen.of(read_book.read_book(text)) } }
 
 pub fn read_proposal(rules: Rules, text: Str) -> Proposal {
-  proposal.read_proposal(rules.book, text)
+  proposal_reader.read_proposal(rules.book, text)
 }
 
 // A proposal of which nothing is known yet. Add facts to it with `state`.
