@@ -33,7 +33,7 @@ pub fn read_proposal(take book: Frozen<Book>, text: Str) -> Proposal {
     seen.add(name.text)
     input.expect_token("=")
     statement = case.read_statement(edit input, fact, stage)
-    if proposal.needs_building(name.text, statement) { describes_building = name.at }
+    if case.needs_building(fact, stage, statement) { describes_building = name.at }
     case.record(fact, stage, statement)
   }
 

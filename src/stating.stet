@@ -9,14 +9,14 @@ pub fn Proposal.state(edit self, name: Str, value: Str) {
   (fact, stage) = @resolve(input, Word { text: name, at: 0 })
   statement = @read_statement(edit input, fact, stage)
   input.expect_end()
-  if @is_vacant and needs_building(name, statement) { fail contradiction(input, 0) }
+  if @is_vacant and @needs_building(fact, stage, statement) { fail contradiction(input, 0) }
   @record(fact, stage, statement)
 }
 
 // States what the parcel's district, or another of its choices, was before a date. The value has to
 // be just one of the fact's choices. If this fails, the proposal is as it was.
 pub fn Proposal.state_former(edit self, name: Str, value: Str, before: time.Date) {
-  input = scan.new(value)
+  input = place_of_mistakes(value)
   (fact, _) = @resolve(input, Word { text: name, at: 0 })
   @check_can_have_past(input, fact)
   choice = @book.catalog.facts[fact].parse_value(input, Word { text: value, at: 0 })
@@ -28,7 +28,7 @@ pub fn Proposal.state_former(edit self, name: Str, value: Str, before: time.Date
 pub fn Proposal.rule_out_overlays(edit self, except: [Text] = []) {
   overlays = @book.overlays.map(overlay => @book.catalog.facts[overlay].name)
   if except.first_where(name => not overlays.has(name)) is some(name) {
-    fail scan.new(name).error("no overlay is called `{name}`")
+    fail place_of_mistakes(name).error("no overlay is called `{name}`")
   }
 
   @rule_out_other_overlays(except)
@@ -47,6 +47,11 @@ pub fn Proposal.rule_out_existing_building(edit self) {
 
   @is_vacant = true
 }
+
+// A call fails with the same Mistake as a file, which a scanner makes so as to give it a line and a
+// column. This one only locates a mistake in an argument. Nothing is read from it, since a name or
+// a choice has to be the whole argument, with no space or comment around it.
+fn place_of_mistakes(argument: Str) -> Scanner { scan.new(argument) }
 
 internal fn Proposal.rule_out_other_overlays(edit self, stated: [Text]) {
   for overlay in copy @book.overlays {
@@ -100,8 +105,15 @@ internal fn Proposal.read_statement(
   :within(Range { low, high })
 }
 
-internal fn needs_building(name: Str, statement: Statement) -> Bool {
-  name.starts_with("existing.") or statement is :unchanged
+// Whether a statement is about the existing building. A parcel's facts are held at that stage too,
+// but need no building.
+internal fn Proposal.needs_building(
+  self,
+  fact: FactId,
+  stage: Stage,
+  statement: Statement,
+) -> Bool {
+  (stage is :existing and @book.catalog.facts[fact].scope is :building) or statement is :unchanged
 }
 
 internal fn contradiction(input: Scanner, at: Size) -> scan.ParseError {
