@@ -138,7 +138,6 @@ pub proof fn no_newer_fact_borrows_rights(
 
   // The rights were earned before `start`, so no trigger is among the newer facts.
   prove grandfathering.has_rights(case, requirement, at, limit, world)
-  prove controls(case, requirement, breached, now, world)
   prove requirement.provisions[breached].standard is not none
   spec standard = requirement.provisions[breached].standard else limit
   prove any day in 0..start {
