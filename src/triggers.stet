@@ -53,12 +53,12 @@ pub fn could_relieve(higher: Provision, standard: Test, day: Int) -> Bool {
   claim result
     == (higher.period.includes(day)
       and (higher.standard is none
-        or (higher.standard is some(limit) and not is_tighter(limit, standard))))
+        or (higher.standard is some(other) and not is_tighter(other, standard))))
 
   higher.period.includes(day)
-    and not (higher.standard is some(limit)
-      and limit.limit is :at_most(_) | :at_least(_)
-      and limit.is_as_strict_as(standard))
+    and not (higher.standard is some(other)
+      and other.limit is :at_most(_) | :at_least(_)
+      and other.is_as_strict_as(standard))
 }
 
 pub fn restart(
